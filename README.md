@@ -1,0 +1,2 @@
+# parley
+Lets the two ends of a serial link bargain over frame size, checks and escaping.
