@@ -46,7 +46,19 @@ pub data Options { bits: u32 = 0 }
 
 pub fn Options.overlaps(self, other: Options) -> Bool { (@bits & other.bits) != 0 }
 
-pub fn Options.union(self, other: Options) -> Options { Options { bits: @bits | other.bits } }
+pub fn Options.union(self, other: Options) -> Options {
+  claim every options: Options {
+    options.overlaps(result) == (options.overlaps(self) or options.overlaps(other))
+  }
+
+  claim every options: Options {
+    if options.is_within(self) or options.is_within(other) { options.is_within(result) }
+  }
+
+  Options { bits: @bits | other.bits }
+}
+
+pub fn Options.is_within(self, other: Options) -> Bool { not @overlaps(other.complement()) }
 
 // Every option that isn't in this set, including those that this version has never heard of.
 pub fn Options.complement(self) -> Options { Options { bits: ~@bits } }
