@@ -63,6 +63,9 @@ pub fn Options.is_within(self, other: Options) -> Bool { not @overlaps(other.com
 // Every option that isn't in this set, including those that this version has never heard of.
 pub fn Options.complement(self) -> Options { Options { bits: ~@bits } }
 
+// How many options are in both sets.
+pub fn Options.count_shared(self, other: Options) -> Int { (@bits & other.bits).count_ones() }
+
 pub fn Options.frame_sizes(self) -> List<FrameSize> {
   FrameSize.all.filter(size => (@bits & size.bit) != 0)
 }
@@ -92,17 +95,26 @@ pub fn Options.settings(self) -> Settings? {
 
 // A set of settings, with one bit for each.
 pub type SettingsSet { bits: u64 = 0 }
+  claim @bits < 1 << settings_count
 
 pub fn SettingsSet.new() -> SettingsSet {
   claim every settings: Settings { not result.has(settings) }
+  claim result.size() == 0
 
   SettingsSet {}
 }
 
 pub fn SettingsSet.has(self, settings: Settings) -> Bool { ((@bits >> settings.index()) & 1) != 0 }
 
+pub fn SettingsSet.size(self) -> Int {
+  claim 0 <= result <= settings_count
+
+  @bits.count_ones()
+}
+
 pub fn SettingsSet.add(edit self, settings: Settings) {
   claim every other: Settings { @has(other) == (other == settings or (old self).has(other)) }
+  claim @size() == (old self).size() + Int(not (old self).has(settings))
 
   @bits |= u64(1) << settings.index()
 }

@@ -19,6 +19,7 @@ test "a set has what was added, and nothing else" (added: List<Settings>, other:
   for settings in added { set.add(settings) }
   expect added.all(settings => set.has(settings))
   expect set.has(other) == added.has(other)
+  expect set.size() == Set.of(added).size
 }
 
 test "settings are shown in words" {
