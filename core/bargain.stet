@@ -74,7 +74,7 @@ fn Bargain.closest_to(self, offer: Options, policy: Policy) -> Settings? {
 
   var best: Settings? = none, most_shared = 0
   for settings in policy.permitted {
-    shared_count = settings.options().count_shared(offer)
+    shared_count = settings.options().intersection(offer).size()
     if @can_offer(settings) and (best is none or shared_count > most_shared) {
       (best, most_shared) = (settings, shared_count)
     }

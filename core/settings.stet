@@ -63,8 +63,11 @@ pub fn Options.is_within(self, other: Options) -> Bool { not @overlaps(other.com
 // Every option that isn't in this set, including those that this version has never heard of.
 pub fn Options.complement(self) -> Options { Options { bits: ~@bits } }
 
-// How many options are in both sets.
-pub fn Options.count_shared(self, other: Options) -> Int { (@bits & other.bits).count_ones() }
+pub fn Options.intersection(self, other: Options) -> Options {
+  Options { bits: @bits & other.bits }
+}
+
+pub fn Options.size(self) -> Int { @bits.count_ones() }
 
 pub fn Options.frame_sizes(self) -> List<FrameSize> {
   FrameSize.all.filter(size => (@bits & size.bit) != 0)
