@@ -1,0 +1,191 @@
+// One end of the protocol, in terms of whole messages.
+//
+//     caller                      other end
+//     hello     ---------------->
+//               <---------------- welcome    (this changes nothing at that end)
+//     offer 1   ---------------->            (this starts a session there)
+//               <---------------- offer 2    (as many turns as it takes)
+//     accept 3  ---------------->
+//
+// A session only starts on a message that is addressed to an end's next ticket, and that uses the
+// ticket up. This is what keeps old messages harmless, however late they come.
+
+must only panic explicitly
+
+import ./bargain { Bargain }
+import ./message { Kind, Message, Ticket }
+import ./policy { Policy }
+import ./settings { Options, Settings }
+import ./status { Disagreement, Failure, Status }
+
+// One negotiation, and the link that it opens.
+pub data Session { mine: Ticket = 0, theirs: Ticket = 0 }
+
+pub type Phase = idle | calling | offering(Settings) | open(Settings) | failed(Failure)
+
+pub type Negotiator {
+  pub readonly policy: Policy,
+  pub readonly next_ticket: Ticket,
+  pub readonly session: Session = Session {},
+  pub readonly phase: Phase = :idle,
+  pub readonly bargain: Bargain,
+  pub readonly turn: u8 = 0,  // The last turn that this end took in the session.
+
+  // Whether this end's message ended the session, so that it may have to repeat it.
+  pub readonly has_last_word: Bool = false,
+}
+  claim if @phase is :open(settings) { @policy.permits(settings) }
+  claim if @phase is :offering(settings) {
+    @policy.permits(settings) and not settings.options().overlaps(@bargain.refused)
+  }
+
+  // No settings are offered twice, so the turns run out.
+  claim if @phase is :offering(_) { 1 <= @turn <= 2 * @bargain.offered.size() }
+
+// Each seed has a range of 2^31 tickets to itself.
+pub fn Negotiator.new(take policy: Policy, seed: u32) -> Negotiator {
+  Negotiator { policy, next_ticket: (u64(seed) << 31) + 1, bargain: Bargain.new() }
+}
+
+pub fn Negotiator.status(self) -> Status {
+  match @phase {
+    :idle => :idle
+    :calling | :offering(_) => :negotiating
+    :open(settings) => :open(settings)
+    :failed(failure) => :failed(failure)
+  }
+}
+
+// Starts a negotiation, giving up any that's under way, and returns the message to send.
+pub fn Negotiator.call(edit self) -> Message {
+  // A new ticket makes the answers to earlier calls stale.
+  @next_ticket += 1
+  @phase = :calling
+  @has_last_word = false
+  @hello()
+}
+
+// Acts on a message from the wire, and returns the reply, if there is one.
+pub fn Negotiator.receive(edit self, message: Message) -> Message? {
+  match @meaning_of(message) {
+    :call => Message { kind: :welcome, from: @next_ticket, to: message.from }
+    :welcome => {
+      @start_session(message.from)
+      @propose()
+    }
+    :proposal => {
+      @start_session(message.from)
+      @answer(message)
+    }
+    :crossed_proposal => {
+      @clear_bargain()
+      @answer(message)
+    }
+    :counteroffer => @answer(message)
+    :ending(phase) => {
+      @phase = phase
+      none
+    }
+    :repeated_offer => @standing_message()
+    :stale => none
+  }
+}
+
+type Meaning =
+  | call
+  | welcome
+  | proposal
+  | crossed_proposal
+  | counteroffer
+  | ending(Phase)
+  | repeated_offer
+  | stale
+
+fn Negotiator.meaning_of(self, message: Message) -> Meaning {
+  if message.kind == :hello { return :call }
+
+  is_proposal = message.kind == :offer and message.turn == 1
+  if message.to == @next_ticket {
+    if is_proposal { return :proposal }
+    return if message.kind == :welcome and @phase == :calling { :welcome } else { :stale }
+  }
+
+  if message.to != @session.mine or message.from != @session.theirs { return :stale }
+
+  :offering(offered) = @phase else {
+    is_repeat = message.kind == :offer and @has_last_word and Int(message.turn) + 1 == @turn
+    return if is_repeat { :repeated_offer } else { :stale }
+  }
+
+  // If both ends propose at once, the one with the lower ticket gives way.
+  if is_proposal and @turn == 1 and @session.mine < @session.theirs { return :crossed_proposal }
+  if message.turn != Int(@turn) + 1 { return :stale }
+
+  match message.kind {
+    :offer => :counteroffer
+    :accept => if message.options == offered.options() { :ending(:open(offered)) } else { :stale }
+    :refuse => :ending(disagreement(@policy, @bargain.refused.union(message.refused)))
+    :circling => :ending(:failed(:circling))
+    :hello | :welcome => :stale
+  }
+}
+
+fn Negotiator.start_session(edit self, theirs: Ticket) {
+  @session = Session { mine: @next_ticket, theirs }
+  @next_ticket += 1
+  @clear_bargain()
+}
+
+fn Negotiator.clear_bargain(edit self) {
+  @phase = :idle
+  @has_last_word = false
+  @bargain = Bargain.new()
+}
+
+fn Negotiator.propose(edit self) -> Message? {
+  favorite = @policy.permitted[0]
+  @bargain = Bargain.opening_with(favorite)
+  @turn = 1
+  @phase = :offering(favorite)
+  @standing_message()
+}
+
+fn Negotiator.answer(edit self, offer: Message) -> Message? {
+  proved require offer.turn <= 2 * @bargain.offered.size() + 1
+
+  answer = @bargain.answer(@policy, offer.options, offer.refused)
+  @turn = offer.turn + 1
+  @has_last_word = answer is not :counter(_)
+  @phase = match answer {
+    :counter(settings) => :offering(settings)
+    :accept(settings) => :open(settings)
+    :nothing_left => disagreement(@policy, @bargain.refused)
+    :circling => :failed(:circling)
+  }
+
+  @standing_message()
+}
+
+fn disagreement(policy: Policy, refused: Options) -> Phase {
+  :failed(:disagreement(Disagreement { ours: policy.supported, theirs: refused.complement() }))
+}
+
+// The message that this end sent last, if the other end may still need it.
+fn Negotiator.standing_message(self) -> Message? {
+  match @phase {
+    :calling => @hello()
+    :offering(settings) => @turn_message(:offer, settings.options())
+    :open(settings) if @has_last_word => @turn_message(:accept, settings.options())
+    :failed(:disagreement(_)) if @has_last_word => @turn_message(:refuse, Options {})
+    :failed(:circling) if @has_last_word => @turn_message(:circling, Options {})
+    :idle | :open(_) | :failed(_) => none
+  }
+}
+
+fn Negotiator.hello(self) -> Message { Message { kind: :hello, from: @next_ticket } }
+
+// Every turn lists all that this end refuses, so that no round is spent on finding that out.
+fn Negotiator.turn_message(self, kind: Kind, options: Options) -> Message {
+  refused = @policy.supported.complement()
+  Message { kind, from: @session.mine, to: @session.theirs, turn: @turn, options, refused }
+}
