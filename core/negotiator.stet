@@ -23,8 +23,13 @@ pub data Session { mine: Ticket = 0, theirs: Ticket = 0 }
 
 pub type Phase = idle | calling | offering(Settings) | open(Settings) | failed(Failure)
 
+// How long an end waits for each answer, and how many times it sends a message before it gives up.
+pub data Patience { retry_after: Duration = 3s, max_tries: Int = 10 }
+  where retry_after > 0s and max_tries >= 1
+
 pub type Negotiator {
   pub readonly policy: Policy,
+  pub readonly patience: Patience,
   pub readonly next_ticket: Ticket,
   pub readonly session: Session = Session {},
   pub readonly phase: Phase = :idle,
@@ -33,6 +38,10 @@ pub type Negotiator {
 
   // Whether this end's message ended the session, so that it may have to repeat it.
   pub readonly has_last_word: Bool = false,
+
+  // These are about the message that this end is waiting to have answered.
+  pub readonly retries_left: Int = 0,
+  pub readonly time_to_retry: Duration = 0s,
 }
   claim if @phase is :open(settings) { @policy.permits(settings) }
   claim if @phase is :offering(settings) {
@@ -43,8 +52,12 @@ pub type Negotiator {
   claim if @phase is :offering(_) { 1 <= @turn <= 2 * @bargain.offered.size() }
 
 // Each seed has a range of 2^31 tickets to itself.
-pub fn Negotiator.new(take policy: Policy, seed: u32) -> Negotiator {
-  Negotiator { policy, next_ticket: (u64(seed) << 31) + 1, bargain: Bargain.new() }
+pub fn Negotiator.new(
+  take policy: Policy,
+  seed: u32,
+  patience: Patience = Patience {},
+) -> Negotiator {
+  Negotiator { policy, patience, next_ticket: (u64(seed) << 31) + 1, bargain: Bargain.new() }
 }
 
 pub fn Negotiator.status(self) -> Status {
@@ -62,12 +75,37 @@ pub fn Negotiator.call(edit self) -> Message {
   @next_ticket += 1
   @phase = :calling
   @has_last_word = false
+  @start_waiting()
   @hello()
+}
+
+// Lets time pass, and returns a message if one is due to be sent again.
+pub fn Negotiator.tick(edit self, elapsed: Duration) -> Message? {
+  require elapsed >= 0s
+
+  if @status() != :negotiating { return none }
+  if elapsed < @time_to_retry {
+    @time_to_retry -= elapsed
+    return none
+  }
+
+  if @retries_left <= 0 {
+    @give_up(:no_answer)
+    return none
+  }
+
+  @retries_left -= 1
+  @time_to_retry = @patience.retry_after
+  @standing_message()
 }
 
 // Acts on a message from the wire, and returns the reply, if there is one.
 pub fn Negotiator.receive(edit self, message: Message) -> Message? {
   match @meaning_of(message) {
+    :echo => {
+      @give_up(:looped_back)
+      none
+    }
     :call => Message { kind: :welcome, from: @next_ticket, to: message.from }
     :welcome => {
       @start_session(message.from)
@@ -91,7 +129,9 @@ pub fn Negotiator.receive(edit self, message: Message) -> Message? {
   }
 }
 
+// What a message amounts to, given the state of the end that receives it.
 type Meaning =
+  | echo
   | call
   | welcome
   | proposal
@@ -102,6 +142,9 @@ type Meaning =
   | stale
 
 fn Negotiator.meaning_of(self, message: Message) -> Meaning {
+  if message.from == 0 { return :stale }
+  if message.from == @next_ticket { return :echo }
+  if message.from == @session.mine and @phase != :calling { return :echo }
   if message.kind == :hello { return :call }
 
   is_proposal = message.kind == :offer and message.turn == 1
@@ -147,6 +190,7 @@ fn Negotiator.propose(edit self) -> Message? {
   @bargain = Bargain.opening_with(favorite)
   @turn = 1
   @phase = :offering(favorite)
+  @start_waiting()
   @standing_message()
 }
 
@@ -163,7 +207,18 @@ fn Negotiator.answer(edit self, offer: Message) -> Message? {
     :circling => :failed(:circling)
   }
 
+  @start_waiting()
   @standing_message()
+}
+
+fn Negotiator.start_waiting(edit self) {
+  @retries_left = @patience.max_tries - 1
+  @time_to_retry = @patience.retry_after
+}
+
+fn Negotiator.give_up(edit self, failure: Failure) {
+  @phase = :failed(failure)
+  @has_last_word = false
 }
 
 fn disagreement(policy: Policy, refused: Options) -> Phase {

@@ -108,3 +108,55 @@ test "an end that is told that it's circling stops" {
   expect a.receive(Message { ..refusal, kind: :circling }) is none
   expect a.status() == :failed(:circling)
 }
+
+test "a call is sent as many times as patience allows, and then given up" {
+  policy = Policy([:bytes_64], [:crc32], [:minimal])
+  var a = Negotiator(policy, 1, Patience { retry_after: 1s, max_tries: 3 })
+  hello = a.call()
+  for _ in 0..2 {
+    expect a.tick(999ms) is none
+    expect a.tick(1ms) == hello
+  }
+
+  expect a.tick(999ms) is none and a.status() == :negotiating
+  expect a.tick(1ms) is none and a.status() == :failed(:no_answer)
+}
+
+test "each new message gets all of its tries" {
+  var a = end_with([:crc32], 1), b = end_with([:crc32], 2)
+  hello = a.call()
+  for _ in 0..9 { expect a.tick(3s) == hello }
+  proposal = a.reply(b.reply(hello))
+  for _ in 0..9 { expect a.tick(3s) == proposal }
+  expect a.tick(3s) is none and a.status() == :failed(:no_answer)
+
+  // It's too late for an answer now.
+  expect a.receive(b.reply(proposal)) is none and a.status() == :failed(:no_answer)
+}
+
+test "an open link sends nothing as time passes" {
+  var a = end_with([:crc32], 1), b = end_with([:crc32], 2)
+  _ = negotiate(edit a, edit b)
+  expect a.tick(24h) is none and b.tick(24h) is none
+  expect a.status() is :open(_) and b.status() is :open(_)
+}
+
+test "an end that hears its own call is looped back" {
+  var a = end_with([:crc32], 1)
+  hello = a.call()
+  expect a.receive(hello) is none and a.status() == :failed(:looped_back)
+}
+
+test "a loop that's made in the middle of bargaining is noticed" {
+  var a = end_with([:crc32], 1), b = end_with([:crc32], 2)
+  proposal = greet(edit a, edit b)
+  expect a.receive(proposal) is none and a.status() == :failed(:looped_back)
+}
+
+test "the echo of an earlier call doesn't stop a new one" {
+  var a = end_with([:crc32], 1)
+  earlier = a.call()
+  _ = a.call()
+  _ = a.receive(earlier)
+  expect a.status() == :negotiating
+}
