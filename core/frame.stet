@@ -36,6 +36,14 @@ const reserved_by_minimal = ascii_set_where(byte => byte == flag or byte == esca
 const reserved_by_xon_xoff = ascii_set_where(byte => byte is 0x11 | 0x13 | 0x7d | 0x7e)
 const reserved_by_controls = ascii_set_where(byte => byte < 0x20 or byte == flag or byte == escape)
 
+pub fn is_reserved(byte: u8, escaping: Escaping) -> Bool {
+  match escaping {
+    :minimal => reserved_by_minimal.has(byte)
+    :xon_xoff => reserved_by_xon_xoff.has(byte)
+    :controls => reserved_by_controls.has(byte)
+  }
+}
+
 // How many bytes come before the first reserved one. Each set is a constant in a call of its own,
 // which lets the compiler make a vector search of it.
 pub inline fn plain_run(bytes: [u8], escaping: Escaping) -> Size {

@@ -1,6 +1,6 @@
 // The slow and obvious version of the frame format, which shares no code with the real one.
 
-import ./frame { Header }
+import ./frame { Header, Style }
 import ./settings { Check, Escaping }
 
 pub fn is_reserved(byte: u8, escaping: Escaping) -> Bool {
@@ -48,4 +48,32 @@ pub fn encode(header: Header, payload: [u8]) -> List<u8> {
 
   wire.push(0x7e)
   wire
+}
+
+pub data Frame { header: Header, payload: List<u8> }
+
+// The good frames in a whole stream, for a receiver with a buffer of this size.
+pub fn decode(wire: [u8], buffer_size: Int) -> List<Frame> {
+  parts = wire.split(0x7e).list()
+  parts[..parts.size - 1].filter_map(part => decode_one(part, buffer_size))
+}
+
+fn decode_one(part: [u8], buffer_size: Int) -> Frame? {
+  start = try part.find_where(byte => not is_reserved(byte, :controls))
+  check = try Check.all.get((Int(part[start]) - 128) % 4)
+  escaping = try Escaping.all.get((Int(part[start]) - 128).floor_div(4))
+
+  var contents = List<u8>(), is_escaped = false
+  for byte in part[start..] {
+    if byte == 0x7d { is_escaped = true }
+    if is_reserved(byte, escaping) { continue }
+    contents.push(if is_escaped { byte ^ 32 } else { byte })
+    is_escaped = false
+  }
+
+  end = contents.size - check.size
+  if is_escaped or contents.size > buffer_size or end < 3 { return none }
+  if contents[end..] != check_bytes(check, contents[..end])[..] { return none }
+  header = Header { style: Style { check, escaping }, channel: contents.load_be16(1) }
+  Frame { header, payload: copy contents[3..end] }
 }

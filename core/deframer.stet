@@ -1,0 +1,103 @@
+// Finds the frames in a stream of bytes, and drops the damaged ones.
+
+must only panic explicitly
+
+import ./frame {
+  Header, Style, checksum, escape, flag, flipped_bit, header_size, is_reserved, max_check_size,
+  plain_run,
+}
+
+pub type Deframer {
+  buffer: List<u8>,  // Its first `used` bytes are the frame so far, with its escapes undone.
+  used: Size = 0,
+  state: State = :before_style,
+}
+  claim @used <= @buffer.size
+
+type State = before_style | inside(Style) | after_escape(Style) | skipping
+
+pub fn Deframer.new(max_payload: u16) -> Deframer {
+  Deframer { buffer: List.filled(header_size + Int(max_payload) + max_check_size, u8(0)) }
+}
+
+pub fn Deframer.buffer_size(self) -> Size { @buffer.size }
+
+// Takes the next bytes of the stream, cut anywhere, and calls `on_frame` with the header and the
+// payload of each good frame that they complete.
+pub fn Deframer.receive(edit self, bytes: [u8], on_frame: fn(Header, [u8])) {
+  claim @buffer_size() == (old self).buffer_size()
+
+  var at = 0
+  while at < bytes.size {
+    decreases bytes.size - at
+
+    at += @take_run(bytes[at..])
+    if at == bytes.size { return }
+    if bytes[at] == flag { @finish(on_frame) } else { @take_byte(bytes[at]) }
+    at += 1
+  }
+}
+
+// Deals at one go with the leading bytes that don't change the state, and returns how many they
+// are.
+fn Deframer.take_run(edit self, bytes: [u8]) -> Size {
+  claim result <= bytes.size and @buffer.size == old @buffer.size
+
+  match @state {
+    :inside(style) => {
+      run = plain_run(bytes, style.escaping)
+      if run > @buffer.size - @used {
+        @state = :skipping
+      } else {
+        @buffer[@used..@used + run].copy_from(bytes[..run])
+        @used += run
+      }
+
+      run
+    }
+    :skipping => bytes.find_or_end(flag)
+    :before_style | :after_escape(_) => 0
+  }
+}
+
+// A sender never puts a reserved byte on the wire, apart from the flag and the escape byte. So any
+// other was added by the line, as XON and XOFF are, and is ignored.
+fn Deframer.take_byte(edit self, byte: u8) {
+  match @state {
+    :before_style => if Style.from_byte(byte) is some(style) {
+      @store(byte, style)
+    } else if not is_reserved(byte, :controls) {
+      @state = :skipping
+    }
+    :inside(style) => if byte == escape { @state = :after_escape(style) }
+    :after_escape(style) => if not is_reserved(byte, style.escaping) {
+      @store(byte ^ flipped_bit, style)
+    }
+    :skipping => {}
+  }
+}
+
+fn Deframer.store(edit self, byte: u8, style: Style) {
+  if @used == @buffer.size {
+    @state = :skipping
+    return
+  }
+
+  @buffer[@used] = byte
+  @used += 1
+  @state = :inside(style)
+}
+
+fn Deframer.finish(edit self, on_frame: fn(Header, [u8])) {
+  if @state is :inside(style) and @used >= header_size + style.check.size {
+    check_at = @used - style.check.size
+    payload = @buffer[header_size..check_at]
+    expected = checksum(style.check, @buffer[..header_size], payload)
+    if @buffer[check_at..@used] == expected[..style.check.size] {
+      on_frame(Header { style, channel: @buffer.load_be16(1) }, payload)
+    }
+  }
+
+  @used = 0
+  @state = :before_style
+}
