@@ -25,3 +25,31 @@ pub data Message {
   options: Options = Options {},  // What is offered or accepted.
   refused: Options = Options {},  // What the sender doesn't support.
 }
+
+const message_size = 26
+
+pub fn Message.encode(self) -> [u8; message_size] {
+  claim Message.decode(result) == self
+
+  var bytes = [u8(0); message_size]
+  bytes[0] = @kind.code
+  bytes.store_be64(1, @from)
+  bytes.store_be64(9, @to)
+  bytes[17] = @turn
+  bytes.store_be32(18, @options.bits)
+  bytes.store_be32(22, @refused.bits)
+  bytes
+}
+
+// A newer device may send more bytes, which are ignored, or other kinds, for which this is none.
+pub fn Message.decode(bytes: [u8]) -> Message? {
+  if bytes.size < message_size { return none }
+  Message {
+    kind: try Kind.all.first_where(kind => kind.code == bytes[0]),
+    from: bytes.load_be64(1),
+    to: bytes.load_be64(9),
+    turn: bytes[17],
+    options: Options { bits: bytes.load_be32(18) },
+    refused: Options { bits: bytes.load_be32(22) },
+  }
+}
