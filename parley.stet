@@ -1,3 +1,90 @@
 // Lets the two ends of a serial link bargain over frame size, checks and escaping.
+//
+// A Link does no input or output, and reads no clock. Give it the bytes that arrive and the time
+// that passes, and it hands what it has to send to a `write` function of yours. If that function
+// fails, so does the call, and the Link treats the frame as lost on the wire.
 
 pub module
+
+must only panic explicitly
+
+import ./core/deframer { Deframer }
+import ./core/frame { Header, Style, write_frame }
+import ./core/message { Message }
+import ./core/negotiator { Negotiator }
+import ./core/policy
+import ./core/settings
+import ./core/status
+
+pub type FrameSize = settings.FrameSize
+pub type Check = settings.Check
+pub type Escaping = settings.Escaping
+pub type Settings = settings.Settings
+pub type Options = settings.Options
+
+pub type Policy = policy.Policy
+pub type Combination = policy.Combination
+pub type NothingPermitted = policy.NothingPermitted
+pub type NotPermitted = policy.NotPermitted
+pub type Patience = negotiator.Patience
+
+pub type Status = status.Status
+pub type Failure = status.Failure
+pub type Disagreement = status.Disagreement
+pub type Obstacle = status.Obstacle
+
+// Messages always have the strongest check and the most escaping, whatever has been agreed for
+// data. So the ends can still bargain when the agreed settings turn out not to suit the line.
+const message_header = Header {
+  style: Style { check: :crc32, escaping: :controls },
+  channel: 0x4c4e,
+}
+
+// One end of a link.
+pub type Link { negotiator: Negotiator, deframer: Deframer }
+
+// The seed has to differ from the other end's, and from any that this end had before a restart. A
+// random number will do. A new Link is idle, and answers if the other end calls.
+pub fn Link.new(take own_policy: Policy, seed: u32, patience: Patience = Patience {}) -> Link {
+  Link {
+    deframer: Deframer(own_policy.largest_frame()),
+    negotiator: Negotiator(own_policy, seed, patience),
+  }
+}
+
+pub fn Link.status(self) -> Status { @negotiator.status() }
+
+pub fn Link.policy(self) -> Policy { @negotiator.policy }
+
+// The size of this end's only buffer, which is 7 bytes more than the largest frame that it permits.
+pub fn Link.buffer_size(self) -> Size { @deframer.buffer_size() }
+
+// Starts a negotiation. It can be called in any state, and by both ends at once.
+pub fn Link.connect<E>(edit self, write: fn([u8]) fails E) fails E {
+  write_message(@negotiator.call(), write)
+}
+
+// Lets time pass, which may send a message again or give up on an answer.
+pub fn Link.tick<E>(edit self, elapsed: Duration, write: fn([u8]) fails E) fails E {
+  require elapsed >= 0s
+
+  write_message(@negotiator.tick(elapsed), write)
+}
+
+// How long it is until `tick` has something to do, or none if this end isn't waiting for an answer.
+pub fn Link.time_to_retry(self) -> Duration? {
+  if @status() == :negotiating { @negotiator.time_to_retry } else { none }
+}
+
+// Takes bytes from the wire, cut anywhere.
+pub fn Link.receive<E>(edit self, bytes: [u8], write: fn([u8]) fails E) fails E {
+  @deframer.receive(bytes, (header, payload) => {
+    if header == message_header and Message.decode(payload) is some(received) {
+      write_message(@negotiator.receive(received), write)
+    }
+  })
+}
+
+fn write_message<E>(outgoing: Message?, write: fn([u8]) fails E) fails E {
+  if outgoing is some(it) { write_frame(message_header, it.encode(), write) }
+}

@@ -6,6 +6,7 @@ import ./frame {
   Header, Style, checksum, escape, flag, flipped_bit, header_size, is_reserved, max_check_size,
   plain_run,
 }
+import ./settings { FrameSize }
 
 pub type Deframer {
   buffer: List<u8>,  // Its first `used` bytes are the frame so far, with its escapes undone.
@@ -16,15 +17,15 @@ pub type Deframer {
 
 type State = before_style | inside(Style) | after_escape(Style) | skipping
 
-pub fn Deframer.new(max_payload: u16) -> Deframer {
-  Deframer { buffer: List.filled(header_size + Int(max_payload) + max_check_size, u8(0)) }
+pub fn Deframer.new(largest: FrameSize) -> Deframer {
+  Deframer { buffer: List.filled(header_size + largest.bytes + max_check_size, u8(0)) }
 }
 
 pub fn Deframer.buffer_size(self) -> Size { @buffer.size }
 
 // Takes the next bytes of the stream, cut anywhere, and calls `on_frame` with the header and the
 // payload of each good frame that they complete.
-pub fn Deframer.receive(edit self, bytes: [u8], on_frame: fn(Header, [u8])) {
+pub fn Deframer.receive<E>(edit self, bytes: [u8], on_frame: fn(Header, [u8]) fails E) fails E {
   claim @buffer_size() == (old self).buffer_size()
 
   var at = 0
@@ -88,16 +89,17 @@ fn Deframer.store(edit self, byte: u8, style: Style) {
   @state = :inside(style)
 }
 
-fn Deframer.finish(edit self, on_frame: fn(Header, [u8])) {
-  if @state is :inside(style) and @used >= header_size + style.check.size {
-    check_at = @used - style.check.size
-    payload = @buffer[header_size..check_at]
-    expected = checksum(style.check, @buffer[..header_size], payload)
-    if @buffer[check_at..@used] == expected[..style.check.size] {
-      on_frame(Header { style, channel: @buffer.load_be16(1) }, payload)
-    }
-  }
+fn Deframer.finish<E>(edit self, on_frame: fn(Header, [u8]) fails E) fails E {
+  // The state is reset first, so that a frame isn't seen twice if `on_frame` fails.
+  state = replace(edit @state, :before_style)
+  contents = @buffer[..replace(edit @used, 0)]
+  :inside(style) = state else return
+  if contents.size < header_size + style.check.size { return }
 
-  @used = 0
-  @state = :before_style
+  check_at = contents.size - style.check.size
+  payload = contents[header_size..check_at]
+  expected = checksum(style.check, contents[..header_size], payload)
+  if contents[check_at..] == expected[..style.check.size] {
+    on_frame(Header { style, channel: contents.load_be16(1) }, payload)
+  }
 }

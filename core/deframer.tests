@@ -4,7 +4,7 @@ import ./settings { Check, Escaping }
 
 // Feeds the stream to a deframer for 32-byte payloads, in pieces of the given size.
 fn read(wire: [u8], piece_size: Int = 1000) -> List<Frame> {
-  var deframer = Deframer(32), frames = List<Frame>()
+  var deframer = Deframer(:bytes_32), frames = List<Frame>()
   for piece in wire.chunks(piece_size) {
     deframer.receive(piece, (header, payload) => frames.push(Frame { header, payload }))
   }

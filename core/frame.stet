@@ -76,7 +76,7 @@ fn byte_sum(bytes: [u8]) -> u8 {
 }
 
 // Passes the frame to `write` in pieces, most of them slices of the payload, so it needs no buffer.
-pub fn write_frame(header: Header, payload: [u8], write: fn([u8])) {
+pub fn write_frame<E>(header: Header, payload: [u8], write: fn([u8]) fails E) fails E {
   style = header.style
   channel = header.channel.be_bytes()
   start = [style.byte(), channel[0], channel[1]]
@@ -87,7 +87,7 @@ pub fn write_frame(header: Header, payload: [u8], write: fn([u8])) {
   write([flag])
 }
 
-fn write_escaped(bytes: [u8], escaping: Escaping, write: fn([u8])) {
+fn write_escaped<E>(bytes: [u8], escaping: Escaping, write: fn([u8]) fails E) fails E {
   var at = 0
   while at < bytes.size {
     run = plain_run(bytes[at..], escaping)

@@ -113,6 +113,17 @@ fn combinations(
 
 pub fn Policy.permits(self, settings: Settings) -> Bool { @permitted.has(settings) }
 
+pub fn Policy.largest_frame(self) -> FrameSize {
+  claim every settings in @permitted { settings.frame_size.bytes <= result.bytes }
+
+  var largest = FrameSize.bytes_32
+  for settings in @permitted {
+    if settings.frame_size.bytes > largest.bytes { largest = settings.frame_size }
+  }
+
+  largest
+}
+
 // Settings were asked for that the policy doesn't permit.
 pub data NotPermitted { settings: Settings }
 
