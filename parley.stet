@@ -8,6 +8,7 @@ pub module
 
 must only panic explicitly
 
+import ./core/agreement { Agreement }
 import ./core/deframer { Deframer }
 import ./core/frame { Header, Style, write_frame }
 import ./core/message { Message }
@@ -43,6 +44,17 @@ const message_header = Header {
 // One end of a link.
 pub type Link { negotiator: Negotiator, deframer: Deframer }
 
+pub type SendError = not_open | too_large(FrameSize)
+
+SendError is Shown {
+  fn text(self) -> Text {
+    match self {
+      :not_open => "the link isn't open"
+      :too_large(limit) => "the link's frames carry at most {limit.bytes} bytes"
+    }
+  }
+}
+
 // The seed has to differ from the other end's, and from any that this end had before a restart. A
 // random number will do. A new Link is idle, and answers if the other end calls.
 pub fn Link.new(take own_policy: Policy, seed: u32, patience: Patience = Patience {}) -> Link {
@@ -76,11 +88,25 @@ pub fn Link.time_to_retry(self) -> Duration? {
   if @status() == :negotiating { @negotiator.time_to_retry } else { none }
 }
 
-// Takes bytes from the wire, cut anywhere.
-pub fn Link.receive<E>(edit self, bytes: [u8], write: fn([u8]) fails E) fails E {
+// Sends one frame of data. The wire may lose it, and it isn't sent again.
+pub fn Link.send<E>(self, payload: [u8], write: fn([u8]) fails E) fails SendError | E {
+  agreement = Agreement.held_by(@negotiator) else fail SendError.not_open
+  limit = agreement.settings.frame_size
+  if payload.size > limit.bytes { fail SendError.too_large(limit) }
+  write_frame(agreement.outgoing_header(), payload, write)
+}
+
+// Takes bytes from the wire, cut anywhere, and calls `deliver` with the payload of each frame of
+// data. If either function fails, the rest of the bytes are dropped.
+pub fn Link.receive<E>(edit self, bytes: [u8], write: fn([u8]) fails E, deliver: fn([u8]) fails E)
+    fails E {
   @deframer.receive(bytes, (header, payload) => {
-    if header == message_header and Message.decode(payload) is some(received) {
-      write_message(@negotiator.receive(received), write)
+    if header == message_header {
+      reply = @negotiator.receive(Message.decode(payload) else return)
+      write_message(reply, write)
+    } else if Agreement.held_by(@negotiator) is some(agreed)
+        and agreed.admits(header, payload.size) {
+      deliver(payload)
     }
   })
 }

@@ -1,12 +1,39 @@
-// Two ends, and the bytes that are on their way to each.
-type Pair { a: Link, b: Link, to_a: List<u8> = [], to_b: List<u8> = [] }
+// Two ends, the bytes that are on their way to each, and the data that each has been given.
+type Pair {
+  a: Link,
+  b: Link,
+  to_a: List<u8> = [],
+  to_b: List<u8> = [],
+  at_a: List<Text> = [],
+  at_b: List<Text> = [],
+}
+
+fn Pair.run_a(edit self) {
+  @a.receive(
+    replace(edit @to_a, []),
+    bytes => @to_b.extend(bytes),
+    data => @at_a.push(data.utf8_lossy()),
+  )
+}
+
+fn Pair.run_b(edit self) {
+  @b.receive(
+    replace(edit @to_b, []),
+    bytes => @to_a.extend(bytes),
+    data => @at_b.push(data.utf8_lossy()),
+  )
+}
 
 fn Pair.settle(edit self) {
   while not @to_a.is_empty() or not @to_b.is_empty() {
-    @b.receive(replace(edit @to_b, []), bytes => @to_a.extend(bytes))
-    @a.receive(replace(edit @to_a, []), bytes => @to_b.extend(bytes))
+    @run_b()
+    @run_a()
   }
 }
+
+fn Pair.send_from_a(edit self, text: Str) { @a.send(text, bytes => @to_b.extend(bytes)) }
+
+fn Pair.send_from_b(edit self, text: Str) { @b.send(text, bytes => @to_a.extend(bytes)) }
 
 fn new_device() -> Policy {
   Policy([:bytes_1024, :bytes_64], [:crc32, :crc16], [:minimal, :xon_xoff])
@@ -64,6 +91,58 @@ test "a message with a weaker check than messages have is ignored" {
   var pair = idle_pair()
   weak = Header { ..message_header, style: Style { check: :sum8, escaping: :controls } }
   write_frame(weak, Message { kind: :hello, from: 7 }.encode(), bytes => pair.to_b.extend(bytes))
-  pair.b.receive(pair.to_b, bytes => pair.to_a.extend(bytes))
+  pair.run_b()
   expect pair.to_a.is_empty()
+}
+
+test "data goes both ways" {
+  var pair = open_pair()
+  pair.send_from_a("~ping}")
+  pair.send_from_b("")
+  pair.send_from_b("x".repeat(64))
+  pair.settle()
+  expect pair.at_b == ["~ping}"] and pair.at_a == ["", "x".repeat(64)]
+}
+
+test "data is refused if the link isn't open, or if it's too large" {
+  var idle = idle_pair(), open = open_pair()
+  expect idle.send_from_a("hi") fails SendError.not_open
+  expect open.send_from_a("x".repeat(65)) fails SendError.too_large(:bytes_64)
+  expect idle.to_b.is_empty() and open.to_b.is_empty()
+}
+
+test "data that breaks the agreement isn't delivered, even if it fits the buffer" {
+  var pair = open_pair()
+  header = (Agreement.held_by(pair.b.negotiator) else panic("not open")).outgoing_header()
+  weak = Header { ..header, style: Style { ..header.style, check: :sum8 } }
+  write_frame(header, "x".repeat(65), bytes => pair.to_a.extend(bytes))
+  write_frame(weak, "weak", bytes => pair.to_a.extend(bytes))
+  write_frame(header, "good", bytes => pair.to_a.extend(bytes))
+  pair.settle()
+  expect pair.at_a == ["good"]
+}
+
+test "data from an earlier session isn't delivered, though the settings are the same" {
+  var pair = open_pair()
+  pair.send_from_a("late")
+  late = replace(edit pair.to_b, [])
+  if each(false, true) { pair.a = Link(new_device(), 3) }
+  pair.a.connect(bytes => pair.to_b.extend(bytes))
+  pair.settle()
+  pair.to_b = late
+  pair.settle()
+  expect pair.b.status() == :open(in_common) and pair.at_b.is_empty()
+}
+
+test "a frame isn't delivered again after its delivery has failed" {
+  var pair = open_pair()
+  pair.send_from_a("first")
+  expect pair.b.receive(
+    replace(edit pair.to_b, []),
+    _ => {},
+    _ => { fail LineBusy {} },
+  ) fails LineBusy {}
+  pair.send_from_a("second")
+  pair.settle()
+  expect pair.at_b == ["second"]
 }

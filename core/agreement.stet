@@ -1,0 +1,33 @@
+// What an open link's data frames look like.
+
+must only panic explicitly
+
+import ./frame { Header, Style }
+import ./message { Ticket }
+import ./negotiator { Negotiator, Session }
+import ./settings { Settings }
+
+pub data Agreement { session: Session, settings: Settings }
+
+pub fn Agreement.held_by(end: Negotiator) -> Agreement? {
+  :open(settings) = end.phase else return none
+  Agreement { session: end.session, settings }
+}
+
+// Whether a frame that has arrived is the other end's data, sent under this agreement.
+pub fn Agreement.admits(self, header: Header, payload_size: Size) -> Bool {
+  header == @header(@session.theirs, @session.mine) and payload_size <= @settings.frame_size.bytes
+}
+
+pub fn Agreement.outgoing_header(self) -> Header { @header(@session.mine, @session.theirs) }
+
+// A data channel is a 1 bit, 14 bits that stand for the session, and a bit for the direction. They
+// keep out data from other sessions, and show when an end's own data has come back to it.
+fn Agreement.header(self, from: Ticket, to: Ticket) -> Header {
+  sum = from +% to
+  digest = u16.wrap(sum +% (sum >> 31) *% 0x9e37)  // A ticket's seed begins at bit 31.
+  Header {
+    style: Style { check: @settings.check, escaping: @settings.escaping },
+    channel: 0x8000 | (digest <<% 1) | (if from > to { 1 } else { 0 }),
+  }
+}
