@@ -8,7 +8,7 @@ pub module
 
 must only panic explicitly
 
-import ./core/agreement { Agreement }
+import ./core/agreement { Agreement, is_data }
 import ./core/deframer { Deframer }
 import ./core/frame { Header, Style, write_frame }
 import ./core/message { Message }
@@ -42,7 +42,13 @@ const message_header = Header {
 }
 
 // One end of a link.
-pub type Link { negotiator: Negotiator, deframer: Deframer }
+pub type Link {
+  negotiator: Negotiator,
+  deframer: Deframer,
+
+  // This outlasts the open link, since data may still be on its way when a change begins.
+  last_agreement: Agreement? = none,
+}
 
 pub type SendError = not_open | too_large(FrameSize)
 
@@ -76,6 +82,13 @@ pub fn Link.connect<E>(edit self, write: fn([u8]) fails E) fails E {
   write_message(@negotiator.call(), write)
 }
 
+// Negotiates again under a new policy, and grows the buffer if that permits larger frames. To ask
+// for other settings with no risk of a disagreement, pass `link.policy().preferring(settings)`.
+pub fn Link.change<E>(edit self, take new_policy: Policy, write: fn([u8]) fails E) fails E {
+  @deframer.make_room_for(new_policy.largest_frame())
+  write_message(@negotiator.change(new_policy), write)
+}
+
 // Lets time pass, which may send a message again or give up on an answer.
 pub fn Link.tick<E>(edit self, elapsed: Duration, write: fn([u8]) fails E) fails E {
   require elapsed >= 0s
@@ -103,10 +116,14 @@ pub fn Link.receive<E>(edit self, bytes: [u8], write: fn([u8]) fails E, deliver:
   @deframer.receive(bytes, (header, payload) => {
     if header == message_header {
       reply = @negotiator.receive(Message.decode(payload) else return)
+      @last_agreement = Agreement.held_by(@negotiator) else @last_agreement
       write_message(reply, write)
-    } else if Agreement.held_by(@negotiator) is some(agreed)
-        and agreed.admits(header, payload.size) {
-      deliver(payload)
+    } else if @last_agreement is some(agreed) and header == agreed.outgoing_header() {
+      write_message(@negotiator.test_for_loop(), write)
+    } else if is_data(header) {
+      write_message(@negotiator.notice_data(), write)
+      is_expected = @last_agreement is some(agreed) and agreed.admits(header, payload.size)
+      if is_expected and @negotiator.status() is not :failed(_) { deliver(payload) }
     }
   })
 }

@@ -146,3 +146,117 @@ test "a frame isn't delivered again after its delivery has failed" {
   pair.settle()
   expect pair.at_b == ["second"]
 }
+
+const small = Settings { frame_size: :bytes_64, check: :crc16, escaping: :xon_xoff }
+
+// Two new devices, open with 1024-byte frames.
+fn open_twins() -> Pair {
+  var pair = Pair { a: Link(new_device(), 1), b: Link(new_device(), 2) }
+  pair.a.connect(bytes => pair.to_b.extend(bytes))
+  pair.settle()
+  pair
+}
+
+fn Pair.change_a(edit self, new_policy: Policy) {
+  @a.change(new_policy, bytes => @to_b.extend(bytes))
+}
+
+test "either end can ask for other settings" {
+  var pair = open_twins()
+  wanted = new_device().preferring(small)
+  if each(false, true) {
+    pair.change_a(wanted)
+  } else {
+    pair.b.change(wanted, bytes => pair.to_a.extend(bytes))
+  }
+
+  pair.settle()
+  expect pair.a.status() == :open(small) and pair.b.status() == :open(small)
+}
+
+test "asking for what the other end can't do leaves the link open" {
+  var pair = open_pair()
+  pair.change_a(new_device().preferring(Settings { ..in_common, frame_size: :bytes_1024 }))
+  pair.settle()
+  expect pair.a.status() == :open(in_common) and pair.b.status() == :open(in_common)
+}
+
+test "data that's on its way during a change still arrives" {
+  var pair = open_twins()
+  pair.send_from_a("before")
+  pair.change_a(Policy([:bytes_64], [:crc16], [:xon_xoff]))
+  pair.run_b()
+  pair.send_from_b("x".repeat(1024))
+  pair.run_a()
+  pair.run_b()
+  pair.send_from_b("after")
+  pair.settle()
+  expect pair.a.status() == :open(small)
+  expect pair.at_b == ["before"] and pair.at_a == ["x".repeat(1024), "after"]
+}
+
+test "a change to larger frames grows the buffer, even in the middle of a frame" {
+  var pair = open_pair()
+  pair.send_from_a("cut in two")
+  rest = pair.to_b.split_off(8)
+  pair.run_b()
+  pair.b.change(new_device(), bytes => pair.to_a.extend(bytes))
+  pair.to_b = rest
+  pair.settle()
+  pair.send_from_a("x".repeat(1024))
+  pair.settle()
+  expect pair.b.buffer_size() == 1031 and pair.at_b == ["cut in two", "x".repeat(1024)]
+}
+
+test "after a change that ends in disagreement, the ends can still reach each other" {
+  var pair = open_pair()
+  pair.change_a(Policy([:bytes_2048], [:crc32], [:minimal]))
+  pair.settle()
+  expect pair.a.status() is :failed(:disagreement(_))
+    and pair.b.status() is :failed(:disagreement(_))
+  pair.change_a(new_device())
+  pair.settle()
+  expect pair.a.status() == :open(in_common) and pair.b.status() == :open(in_common)
+}
+
+test "an end that gave up on a change calls again when it hears data" {
+  var pair = open_twins()
+  pair.a.change(new_device().preferring(small), _ => {})
+  for _ in 0..10 {
+    pair.a.tick(3s, _ => {})
+  }
+
+  expect pair.a.status() == :failed(:no_answer) and pair.b.status() is :open(_)
+  pair.send_from_b("still here")
+  pair.settle()
+  expect pair.a.status() == :open(small) and pair.b.status() == :open(small)
+  expect pair.at_a == ["still here"]
+}
+
+test "so does an end that has restarted" {
+  var pair = open_twins()
+  pair.a = Link(old_device(), 3)
+  pair.send_from_b("hello?")
+  pair.settle()
+  expect pair.a.status() == :open(in_common) and pair.b.status() == :open(in_common)
+  expect pair.at_a.is_empty()
+}
+
+test "an end whose data comes back finds the loop, and doesn't deliver the data" {
+  var pair = open_pair()
+  pair.send_from_a("anyone?")
+  for _ in 0..2 {
+    pair.to_a = replace(edit pair.to_b, [])
+    pair.run_a()
+  }
+
+  expect pair.a.status() == :failed(:looped_back) and pair.at_a.is_empty()
+}
+
+test "one stray copy of an end's own data doesn't close the link" {
+  var pair = open_pair()
+  pair.send_from_a("anyone?")
+  pair.to_a = replace(edit pair.to_b, [])
+  pair.settle()
+  expect pair.a.status() == :open(in_common) and pair.b.status() == :open(in_common)
+}

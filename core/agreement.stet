@@ -7,6 +7,10 @@ import ./message { Ticket }
 import ./negotiator { Negotiator, Session }
 import ./settings { Settings }
 
+const data_bit: u16 = 0x8000
+
+pub fn is_data(header: Header) -> Bool { (header.channel & data_bit) != 0 }
+
 pub data Agreement { session: Session, settings: Settings }
 
 pub fn Agreement.held_by(end: Negotiator) -> Agreement? {
@@ -28,6 +32,6 @@ fn Agreement.header(self, from: Ticket, to: Ticket) -> Header {
   digest = u16.wrap(sum +% (sum >> 31) *% 0x9e37)  // A ticket's seed begins at bit 31.
   Header {
     style: Style { check: @settings.check, escaping: @settings.escaping },
-    channel: 0x8000 | (digest <<% 1) | (if from > to { 1 } else { 0 }),
+    channel: data_bit | (digest <<% 1) | (if from > to { 1 } else { 0 }),
   }
 }

@@ -18,8 +18,15 @@ pub type Deframer {
 type State = before_style | inside(Style) | after_escape(Style) | skipping
 
 pub fn Deframer.new(largest: FrameSize) -> Deframer {
-  Deframer { buffer: List.filled(header_size + largest.bytes + max_check_size, u8(0)) }
+  Deframer { buffer: List.filled(room_for(largest), u8(0)) }
 }
+
+// The buffer never shrinks, since larger frames may still be on their way.
+pub fn Deframer.make_room_for(edit self, largest: FrameSize) {
+  @buffer.grow_to(room_for(largest), 0)
+}
+
+fn room_for(size: FrameSize) -> Int { header_size + size.bytes + max_check_size }
 
 pub fn Deframer.buffer_size(self) -> Size { @buffer.size }
 

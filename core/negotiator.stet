@@ -79,6 +79,25 @@ pub fn Negotiator.call(edit self) -> Message {
   @hello()
 }
 
+// Calls the other end under a new policy.
+pub fn Negotiator.change(edit self, take policy: Policy) -> Message {
+  @phase = :calling
+  @policy = policy
+  @call()
+}
+
+// Data has come, so the other end believes that the link is open. If this end lost track of it, by
+// a restart or a fault in the cable, it calls again.
+pub fn Negotiator.notice_data(edit self) -> Message? {
+  if @phase is :idle | :failed(:no_answer) | :failed(:looped_back) { @call() } else { none }
+}
+
+// Data has come that looks like this end's own. Its check may be too weak to close the link on, so
+// this sends a hello, which shows the loop if it comes back, and is harmless if it doesn't.
+pub fn Negotiator.test_for_loop(self) -> Message? {
+  if @phase is :open(_) { @hello() } else { none }
+}
+
 // Lets time pass, and returns a message if one is due to be sent again.
 pub fn Negotiator.tick(edit self, elapsed: Duration) -> Message? {
   require elapsed >= 0s
