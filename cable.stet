@@ -1,0 +1,95 @@
+// A simulated serial cable with a Link at each end, for demos and tests. Time is simulated too, and
+// the same seed always gives the same faults.
+
+pub module
+
+must only panic explicitly
+
+import random
+import ./parley { Link, Policy, SendError }
+
+pub type Chance = F64 where 0.0 <= it <= 1.0
+
+pub type Plug = connected | unplugged | looped_back
+
+pub data Line {
+  baud: u32 = 9600,  // A byte takes ten bits.
+  byte_loss: Chance = 0.0,
+  byte_damage: Chance = 0.0,        // One bit of the byte is flipped.
+  swallows_xon_xoff: Bool = false,  // As a modem with software flow control does.
+  plug: Plug = :connected,          // When it's looped back, each end hears only itself.
+} where baud > 0
+
+// A Link, and the buffers that stand for its serial port and its application.
+pub type End { pub link: Link, pub received: List<List<u8>> = [], unsent: List<u8> = [] }
+
+pub fn End.connect(edit self) { @link.connect(bytes => @unsent.extend(bytes)) }
+
+pub fn End.change(edit self, take policy: Policy) {
+  @link.change(policy, bytes => @unsent.extend(bytes))
+}
+
+pub fn End.send(edit self, payload: [u8]) fails SendError {
+  @link.send(payload, bytes => @unsent.extend(bytes))
+}
+
+fn End.step(edit self, arrived: [u8]) {
+  @link.tick(time_step, bytes => @unsent.extend(bytes))
+  @link.receive(arrived, bytes => @unsent.extend(bytes), payload => @received.push(payload))
+}
+
+fn End.is_quiet(self) -> Bool { @unsent.is_empty() and @link.status() != :negotiating }
+
+const time_step = 10ms
+const baud_for_a_byte_each_step = 1000
+
+// Its ends and its line may be changed between runs, as to restart a device or pull the plug.
+pub type Cable {
+  pub a: End,
+  pub b: End,
+  pub line: Line,
+  pub readonly elapsed: Duration = 0s,
+  rng: random.Rng,
+  spare_baud: u32 = 0,  // What was left over from the last step, which wasn't enough for a byte.
+}
+
+pub fn Cable.new(take a: Link, take b: Link, line: Line = Line {}, seed: Int = 0) -> Cable {
+  Cable { a: End { link: a }, b: End { link: b }, line, rng: random.new(seed) }
+}
+
+// Runs for 10 ms.
+pub fn Cable.step(edit self) {
+  baud = Int(@spare_baud) + Int(@line.baud)
+  count = baud / baud_for_a_byte_each_step
+  @spare_baud = u32(baud % baud_for_a_byte_each_step)
+  from_a = carry(edit @a.unsent, count, @line, edit @rng)
+  from_b = carry(edit @b.unsent, count, @line, edit @rng)
+  (to_a, to_b) = match @line.plug {
+    :connected => (from_b, from_a)
+    :unplugged => ([], [])
+    :looped_back => (from_a, from_b)
+  }
+
+  @a.step(to_a)
+  @b.step(to_b)
+  @elapsed += time_step
+}
+
+// Runs until neither end is negotiating, and nothing is left on the wire.
+pub fn Cable.settle(edit self) {
+  while not (@a.is_quiet() and @b.is_quiet()) { @step() }
+}
+
+// Takes up to `count` bytes from the sender, and returns what the line makes of them.
+fn carry(edit unsent: List<u8>, count: Size, line: Line, edit rng: random.Rng) -> List<u8> {
+  sent_count = min(count, unsent.size)
+  var arrived = List<u8>()
+  for byte in unsent[..sent_count] {
+    if rng.chance(line.byte_loss) { continue }
+    heard = if rng.chance(line.byte_damage) { byte ^ (u8(1) << rng.below(8)) } else { byte }
+    if not (line.swallows_xon_xoff and heard is 0x11 | 0x13) { arrived.push(heard) }
+  }
+
+  unsent.remove_range(0, sent_count)
+  arrived
+}
