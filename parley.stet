@@ -8,7 +8,7 @@ pub module
 
 must only panic explicitly
 
-import ./core/agreement { Agreement, is_data }
+import ./core/agreement { Agreement, Expected, is_data }
 import ./core/deframer { Deframer }
 import ./core/frame { Header, Style, write_frame }
 import ./core/message { Message }
@@ -42,13 +42,7 @@ const message_header = Header {
 }
 
 // One end of a link.
-pub type Link {
-  negotiator: Negotiator,
-  deframer: Deframer,
-
-  // This outlasts the open link, since data may still be on its way when a change begins.
-  last_agreement: Agreement? = none,
-}
+pub type Link { negotiator: Negotiator, deframer: Deframer, expected: Expected }
 
 pub type SendError = not_open | too_large(FrameSize)
 
@@ -67,6 +61,7 @@ pub fn Link.new(take own_policy: Policy, seed: u32, patience: Patience = Patienc
   Link {
     deframer: Deframer(own_policy.largest_frame()),
     negotiator: Negotiator(own_policy, seed, patience),
+    expected: Expected(),
   }
 }
 
@@ -116,14 +111,14 @@ pub fn Link.receive<E>(edit self, bytes: [u8], write: fn([u8]) fails E, deliver:
   @deframer.receive(bytes, (header, payload) => {
     if header == message_header {
       reply = @negotiator.receive(Message.decode(payload) else return)
-      @last_agreement = Agreement.held_by(@negotiator) else @last_agreement
+      @expected.follow(@negotiator)
       write_message(reply, write)
-    } else if @last_agreement is some(agreed) and header == agreed.outgoing_header() {
+    } else if @expected.is_echo(header) {
       write_message(@negotiator.test_for_loop(), write)
     } else if is_data(header) {
       write_message(@negotiator.notice_data(), write)
-      is_expected = @last_agreement is some(agreed) and agreed.admits(header, payload.size)
-      if is_expected and @negotiator.status() is not :failed(_) { deliver(payload) }
+      if @negotiator.status() is :failed(_) { return }
+      if @expected.admits(header, payload.size) { deliver(payload) }
     }
   })
 }

@@ -260,3 +260,17 @@ test "one stray copy of an end's own data doesn't close the link" {
   pair.settle()
   expect pair.a.status() == :open(in_common) and pair.b.status() == :open(in_common)
 }
+
+test "data isn't lost if a second change overtakes the acceptance of the first" {
+  var pair = open_twins()
+  pair.change_a(new_device().preferring(small))
+  pair.run_b()
+  pair.run_a()
+  pair.run_b()
+  pair.send_from_b("under the first change")
+  pair.change_a(new_device())
+  pair.run_b()
+  pair.send_from_b("still under it")
+  pair.settle()
+  expect pair.at_a == ["under the first change", "still under it"]
+}

@@ -1,4 +1,4 @@
-// What an open link's data frames look like.
+// Which data frames belong to a link.
 
 must only panic explicitly
 
@@ -19,7 +19,7 @@ pub fn Agreement.held_by(end: Negotiator) -> Agreement? {
 }
 
 // Whether a frame that has arrived is the other end's data, sent under this agreement.
-pub fn Agreement.admits(self, header: Header, payload_size: Size) -> Bool {
+fn Agreement.admits(self, header: Header, payload_size: Size) -> Bool {
   header == @header(@session.theirs, @session.mine) and payload_size <= @settings.frame_size.bytes
 }
 
@@ -34,4 +34,39 @@ fn Agreement.header(self, from: Ticket, to: Ticket) -> Header {
     style: Style { check: @settings.check, escaping: @settings.escaping },
     channel: data_bit | (digest <<% 1) | (if from > to { 1 } else { 0 }),
   }
+}
+
+// The agreements under which data may arrive. The other end opens first when it accepts an offer,
+// and goes on sending until it hears of a change, so these are needed even while the link isn't
+// open.
+pub type Expected {
+  latest: Agreement? = none,   // What this end last offered or agreed to.
+  earlier: Agreement? = none,  // The same for the session before, until the latest one opens.
+}
+
+pub fn Expected.new() -> Expected { Expected {} }
+
+// Call this after each message that the end has received.
+pub fn Expected.follow(edit self, end: Negotiator) {
+  settings = match end.phase {
+    :offering(settings) | :open(settings) => settings
+    :idle | :calling | :failed(_) => return
+  }
+
+  if @latest?.session != end.session { @earlier = @latest }
+  if end.phase is :open(_) { @earlier = none }
+  @latest = Agreement { session: end.session, settings }
+}
+
+pub fn Expected.admits(self, header: Header, payload_size: Size) -> Bool {
+  @any(agreement => agreement.admits(header, payload_size))
+}
+
+// Whether a frame that has arrived looks like one that this end sent.
+pub fn Expected.is_echo(self, header: Header) -> Bool {
+  @any(agreement => agreement.outgoing_header() == header)
+}
+
+fn Expected.any(self, matches: fn(Agreement) -> Bool) -> Bool {
+  (@latest is some(latest) and matches(latest)) or (@earlier is some(earlier) and matches(earlier))
 }
