@@ -108,6 +108,8 @@ pub fn Link.send<E>(self, payload: [u8], write: fn([u8]) fails E) fails SendErro
 // data. If either function fails, the rest of the bytes are dropped.
 pub fn Link.receive<E>(edit self, bytes: [u8], write: fn([u8]) fails E, deliver: fn([u8]) fails E)
     fails E {
+  claim @buffer_size() == (old self).buffer_size()
+
   @deframer.receive(bytes, (header, payload) => {
     if header == message_header {
       reply = @negotiator.receive(Message.decode(payload) else return)

@@ -12,8 +12,7 @@ pub type Deframer {
   buffer: List<u8>,  // Its first `used` bytes are the frame so far, with its escapes undone.
   used: Size = 0,
   state: State = :before_style,
-}
-  claim @used <= @buffer.size
+} where used <= buffer.size
 
 type State = before_style | inside(Style) | after_escape(Style) | skipping
 

@@ -43,13 +43,18 @@ pub type Negotiator {
   pub readonly retries_left: Int = 0,
   pub readonly time_to_retry: Duration = 0s,
 }
+  claim @session.mine < @next_ticket
   claim if @phase is :open(settings) { @policy.permits(settings) }
   claim if @phase is :offering(settings) {
     @policy.permits(settings) and not settings.options().overlaps(@bargain.refused)
   }
 
+  claim if @phase is :offering(_) and @turn == 1 { @bargain.refused.bits == 0 }
+
   // No settings are offered twice, so the turns run out.
   claim if @phase is :offering(_) { 1 <= @turn <= 2 * @bargain.offered.size() }
+  claim if @phase is :offering(_) { @turn <= 126 }
+  claim @retries_left < @patience.max_tries and @time_to_retry <= @patience.retry_after
 
 // Each seed has a range of 2^31 tickets to itself.
 pub fn Negotiator.new(
@@ -102,6 +107,21 @@ pub fn Negotiator.test_for_loop(self) -> Message? {
 pub fn Negotiator.tick(edit self, elapsed: Duration) -> Message? {
   require elapsed >= 0s
 
+  // Every wait runs out, and then either uses up a retry or ends the negotiation.
+  claim if (old self).status() != :negotiating {
+    identical(self, old self) and result is none
+  } else if elapsed < old @time_to_retry {
+    identical(self, Negotiator { ..old self, time_to_retry: old @time_to_retry - elapsed })
+      and result is none
+  } else if old @retries_left > 0 {
+    @retries_left == old @retries_left - 1
+      and @phase == old @phase
+      and @turn == old @turn
+      and result is not none
+  } else {
+    @phase == :failed(:no_answer) and result is none
+  }
+
   if @status() != :negotiating { return none }
   if elapsed < @time_to_retry {
     @time_to_retry -= elapsed
@@ -120,6 +140,17 @@ pub fn Negotiator.tick(edit self, elapsed: Duration) -> Message? {
 
 // Acts on a message from the wire, and returns the reply, if there is one.
 pub fn Negotiator.receive(edit self, message: Message) -> Message? {
+  claim if (old self).is_stale(message) { identical(self, old self) }
+
+  // Within a negotiation, no message can put off the end unless it uses up a turn.
+  claim if @session == old @session and @status() == :negotiating {
+    identical(self, old self) or (old @phase is :offering(_) and @turn > old @turn)
+  }
+
+  claim if @session != old @session {
+    @session.mine == old @next_ticket and message.to == @session.mine
+  }
+
   match @meaning_of(message) {
     :echo => {
       @give_up(:looped_back)
@@ -145,6 +176,21 @@ pub fn Negotiator.receive(edit self, message: Message) -> Message? {
     }
     :repeated_offer => @standing_message()
     :stale => none
+  }
+}
+
+// Whether a message from the other end is a reply that this end isn't waiting for, or else a
+// proposal for a negotiation that has moved on.
+spec fn Negotiator.is_stale(self, message: Message) -> Bool {
+  if message.from == @next_ticket or message.from == @session.mine { return false }
+
+  is_in_session =
+    @phase is :offering(_) and message.to == @session.mine and message.from == @session.theirs
+  match message.kind {
+    :hello => true  // Any hello may be old, so none is allowed to change anything.
+    :welcome => @phase != :calling or message.to != @next_ticket
+    :offer if message.turn == 1 => message.to != @next_ticket and not (is_in_session and @turn == 1)
+    :offer | :accept | :refuse | :circling => not (is_in_session and message.turn == @turn + 1)
   }
 }
 
@@ -214,7 +260,7 @@ fn Negotiator.propose(edit self) -> Message? {
 }
 
 fn Negotiator.answer(edit self, offer: Message) -> Message? {
-  proved require offer.turn <= 2 * @bargain.offered.size() + 1
+  proved require 1 <= offer.turn <= 2 * @bargain.offered.size() + 1
 
   answer = @bargain.answer(@policy, offer.options, offer.refused)
   @turn = offer.turn + 1
