@@ -1,8 +1,10 @@
 // This file is only here for its proofs, which are about many calls in a row. It has no "pub
 // module" line, so the package's users can't import it.
 
-import ./core/message { Message }
-import ./core/negotiator { Negotiator }
+part proofs/two_ends
+
+import ./core/message { Message, Ticket }
+import ./core/negotiator { Negotiator, Patience, Session }
 import ./core/policy { Policy }
 import ./core/settings { Options }
 import ./parley { Link }
@@ -61,4 +63,40 @@ pub fn runs_in_its_buffer(edit link: Link, bytes: [u8], elapsed: Elapsed) {
   link.receive(bytes, _ => {}, _ => {})
   link.tick(elapsed, _ => {})
   link.send(bytes, _ => {})
+}
+
+pub data Start { policy: Policy, seed: u32, patience: Patience = Patience {} }
+
+fn Start.end(self) -> Negotiator { Negotiator(@policy, @seed, @patience) }
+
+// What can happen to one of two ends. A message is picked by its place among all that were ever
+// sent, so it may come late, out of order, many times or never.
+pub type Event = action(Action) | restart(Start) | hear_other(Size) | hear_self(Size)
+
+pub type Step = at_a(Event) | at_b(Event)
+
+// When both ends are open, they hold the same settings, and both permit them. So that no ticket is
+// used twice, a restart only counts if its seed is higher than before, and A's tickets stay below
+// B's.
+pub fn run_two_ends(a_start: Start, b_start: Start, steps: [Step]) -> (Negotiator, Negotiator) {
+  require a_start.seed < b_start.seed
+
+  claim if result.0.status() is :open(at_a) and result.1.status() is :open(at_b) {
+    at_a == at_b and result.0.policy.permits(at_a) and result.1.policy.permits(at_a)
+  }
+
+  a_end = a_start.end()
+  b_end = b_start.end()
+  var a = Side { first_ticket: a_end.next_ticket, last_ticket: b_end.next_ticket - 1, end: a_end }
+  var b = Side { first_ticket: b_end.next_ticket, last_ticket: u64.max_value(), end: b_end }
+  for step in steps {
+    invariant are_consistent(a, b)
+
+    match step {
+      :at_a(event) => happen(edit a, b, event)
+      :at_b(event) => happen(edit b, a, event)
+    }
+  }
+
+  (a.end, b.end)
 }

@@ -1,0 +1,28 @@
+// The laws would say little if the runs that they describe never got anywhere.
+
+import ./core/settings { Check, Settings }
+
+fn start(checks: [Check], seed: u32) -> Start {
+  Start { policy: Policy([:bytes_64], checks, [:minimal]), seed }
+}
+
+test "two ends can open, restart, and open again with other settings" {
+  steps: List<Step> = [
+    :at_a(:action(:call)),
+    :at_b(:hear_other(0)),
+    :at_a(:hear_other(0)),
+    :at_b(:hear_other(1)),
+    :at_a(:hear_other(1)),
+    :at_a(:restart(start([:sum8], 2))),
+    :at_a(:action(:call)),
+    :at_b(:hear_other(2)),
+    :at_a(:hear_other(2)),
+    :at_b(:hear_other(3)),
+    :at_a(:hear_other(3)),
+  ]
+
+  (count, check) = each((5, Check.crc16), (11, Check.sum8))
+  (a, b) = run_two_ends(start([:crc16], 1), start([:sum8, :crc16], 9), steps[..count])
+  expected = Settings { frame_size: :bytes_64, check, escaping: :minimal }
+  expect a.status() == :open(expected) and b.status() == :open(expected)
+}
