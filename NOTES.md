@@ -12,3 +12,16 @@
 5. If there are settings that both ends permit, and their messages get through, the link opens.
 6. Changing settings doesn't lose the other end: it can always be called again, and on a clean wire no data is lost.
 7. Nothing that arrives on the wire can crash an end, or make it use more than its one buffer.
+
+## Other rules
+- When an end can't have all of its first choices, it gives way on escaping first, then the check, then frame size.
+- An end accepts any offer that it permits. Its counteroffer keeps as much of the declined offer as it can, and its preferences break ties.
+- Every offer also refuses all the options that its sender doesn't support, including any that only newer devices know.
+- Bargaining is circling if the other end repeats an offer that was declined, or offers an option that it has been refused. Two ends that both use this package never do either.
+- If both ends propose at once, the proposal from the end with the higher seed stands.
+- Bargaining always uses CRC-32 and escapes every control character, whatever has been agreed for data.
+- From the start of a change until the link opens again, `send` fails, but data that's already on its way is still delivered.
+- A change to a policy that the other end can't meet closes the link at both ends. It doesn't fall back on settings that the new policy forbids.
+- An end that's idle, or that failed for want of an answer or by a looped cable, calls again by itself when it hears the other end's data.
+- An open link sends nothing by itself, so it doesn't notice an unplugged cable, and only notices a loop once it sends data.
+- The buffer grows when a change permits larger frames, and never shrinks.

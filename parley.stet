@@ -69,7 +69,8 @@ pub fn Link.status(self) -> Status { @negotiator.status() }
 
 pub fn Link.policy(self) -> Policy { @negotiator.policy }
 
-// The size of this end's only buffer, which is 7 bytes more than the largest frame that it permits.
+// The size of this end's only buffer: 7 bytes more than the largest frame that it has ever
+// permitted.
 pub fn Link.buffer_size(self) -> Size { @deframer.buffer_size() }
 
 // Starts a negotiation. It can be called in any state, and by both ends at once.
