@@ -274,3 +274,35 @@ test "data isn't lost if a second change overtakes the acceptance of the first" 
   pair.settle()
   expect pair.at_a == ["under the first change", "still under it"]
 }
+
+test "data that comes after a disagreement isn't delivered" {
+  var pair = open_pair()
+  pair.send_from_b("late")
+  late = replace(edit pair.to_a, [])
+  pair.change_a(Policy([:bytes_2048], [:crc32], [:minimal]))
+  pair.settle()
+  pair.to_a = late
+  pair.settle()
+  expect pair.a.status() is :failed(:disagreement(_)) and pair.at_a.is_empty()
+}
+
+test "a message that's unknown, or that has no sender, is ignored" {
+  var pair = open_pair()
+  nameless = Message { kind: :hello, from: 0 }
+  write_frame(message_header, "z".repeat(30), bytes => pair.to_b.extend(bytes))
+  write_frame(message_header, nameless.encode(), bytes => pair.to_b.extend(bytes))
+  pair.run_b()
+  expect pair.to_a.is_empty() and pair.b.status() == :open(in_common)
+}
+
+test "a caller's mistakes are explained" {
+  pair = open_pair()
+  wanted = Settings { ..in_common, check: :crc32 }
+  expect pair.b.policy().preferring(wanted) fails NotPermitted { .. }
+  expect "{NotPermitted { settings: wanted }}"
+    == "the policy doesn't permit 64-byte frames, crc32, xon_xoff escaping"
+
+  expect "{NothingPermitted {}}" == "the policy permits no settings at all"
+  expect "{SendError.not_open}" == "the link isn't open"
+  expect "{SendError.too_large(:bytes_64)}" == "the link's frames carry at most 64 bytes"
+}
