@@ -90,6 +90,7 @@ pub fn run_two_ends(a_start: Start, b_start: Start, steps: [Step]) -> (Negotiato
   var a = Side { first_ticket: a_end.next_ticket, last_ticket: b_end.next_ticket - 1, end: a_end }
   var b = Side { first_ticket: b_end.next_ticket, last_ticket: u64.max_value(), end: b_end }
   for step in steps {
+    // proofs/two_ends.stet defines this, and shows that each event preserves it.
     invariant are_consistent(a, b)
 
     match step {

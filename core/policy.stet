@@ -86,14 +86,7 @@ fn combinations(
   }
 
   var all = List<Settings>()
-  for i, frame_size in frame_sizes {
-    invariant every s: Settings {
-      all.has(s)
-        == (frame_sizes[..i].has(s.frame_size)
-          and checks.has(s.check)
-          and escapings.has(s.escaping))
-    }
-
+  for frame_size in frame_sizes {
     spec before = all
     for j, check in checks {
       invariant every s: Settings {
