@@ -242,7 +242,8 @@ test "so does an end that has restarted" {
   expect pair.at_a.is_empty()
 }
 
-test "an end whose data comes back finds the loop, and doesn't deliver the data" {
+// An open pair, in which A has sent data while it could only hear itself.
+fn looped_pair() -> Pair {
   var pair = open_pair()
   pair.send_from_a("anyone?")
   for _ in 0..2 {
@@ -250,7 +251,20 @@ test "an end whose data comes back finds the loop, and doesn't deliver the data"
     pair.run_a()
   }
 
+  pair
+}
+
+test "an end whose data comes back finds the loop, and doesn't deliver the data" {
+  pair = looped_pair()
   expect pair.a.status() == :failed(:looped_back) and pair.at_a.is_empty()
+}
+
+test "once the loop is gone, it calls again when it hears the other end's data" {
+  var pair = looped_pair()
+  pair.send_from_b("still here")
+  pair.settle()
+  expect pair.a.status() == :open(in_common) and pair.b.status() == :open(in_common)
+  expect pair.at_a == ["still here"]
 }
 
 test "one stray copy of an end's own data doesn't close the link" {
@@ -275,15 +289,16 @@ test "data isn't lost if a second change overtakes the acceptance of the first" 
   expect pair.at_a == ["under the first change", "still under it"]
 }
 
-test "data that comes after a disagreement isn't delivered" {
+test "data that comes after a disagreement isn't delivered, and doesn't start a call" {
   var pair = open_pair()
   pair.send_from_b("late")
   late = replace(edit pair.to_a, [])
   pair.change_a(Policy([:bytes_2048], [:crc32], [:minimal]))
   pair.settle()
   pair.to_a = late
-  pair.settle()
+  pair.run_a()
   expect pair.a.status() is :failed(:disagreement(_)) and pair.at_a.is_empty()
+  expect pair.to_b.is_empty()
 }
 
 test "a message that's unknown, or that has no sender, is ignored" {
