@@ -35,6 +35,11 @@ fn Pair.send_from_a(edit self, text: Str) { @a.send(text, bytes => @to_b.extend(
 
 fn Pair.send_from_b(edit self, text: Str) { @b.send(text, bytes => @to_a.extend(bytes)) }
 
+fn Pair.tick(edit self, elapsed: Duration) {
+  @a.tick(elapsed, bytes => @to_b.extend(bytes))
+  @b.tick(elapsed, bytes => @to_a.extend(bytes))
+}
+
 fn new_device() -> Policy {
   Policy([:bytes_1024, :bytes_64], [:crc32, :crc16], [:minimal, :xon_xoff])
 }
@@ -240,6 +245,29 @@ test "so does an end that has restarted" {
   pair.settle()
   expect pair.a.status() == :open(in_common) and pair.b.status() == :open(in_common)
   expect pair.at_a.is_empty()
+}
+
+test "the link opens though the other end restarts after its welcome or its counteroffer" {
+  // B's counteroffer will have sum8, which A has to decline.
+  forbidden = [Combination { check: :sum8 }]
+  wary = Policy([:bytes_64], [:crc32, :crc16, :sum8], [:xon_xoff], forbidden)
+  var pair = Pair { a: Link(wary, 1), b: Link(old_device(), 2) }
+  pair.a.connect(bytes => pair.to_b.extend(bytes))
+  pair.run_b()
+  if each(false, true) {
+    pair.run_a()
+    pair.run_b()
+  }
+
+  pair.b = Link(old_device(), 3)
+  for _ in 0..10 {
+    pair.settle()
+    expect pair.a.status() == :negotiating
+    pair.tick(3s)
+  }
+
+  pair.settle()
+  expect pair.a.status() == :open(in_common) and pair.b.status() == :open(in_common)
 }
 
 // An open pair, in which A has sent data while it could only hear itself.

@@ -9,6 +9,9 @@
 //
 // A session only starts on a message that is addressed to an end's next ticket, and that uses the
 // ticket up. This is what keeps old messages harmless, however late they come.
+//
+// So an end that restarts in the middle of a session ignores the rest of it. The other end can't
+// tell that from a dead wire, so when an offer goes unanswered, it starts over with a hello.
 
 must only panic explicitly
 
@@ -23,7 +26,8 @@ pub data Session { mine: Ticket = 0, theirs: Ticket = 0 }
 
 pub type Phase = idle | calling | offering(Settings) | open(Settings) | failed(Failure)
 
-// How long an end waits for each answer, and how many times it sends a message before it gives up.
+// How long an end waits for each answer, and how many times it sends a message. `max_tries` is also
+// how many times in a row it starts over when an offer goes unanswered.
 pub data Patience { retry_after: Duration = 3s, max_tries: Int = 10 }
   where retry_after > 0s and max_tries >= 1
 
@@ -42,6 +46,9 @@ pub type Negotiator {
   // These are about the message that this end is waiting to have answered.
   pub readonly retries_left: Int = 0,
   pub readonly time_to_retry: Duration = 0s,
+
+  // How many times this end has started over since `call`, or since a session was finished.
+  pub readonly false_starts: Size = 0,
 }
   claim @session.mine < @next_ticket
   claim if @phase is :open(settings) { @policy.permits(settings) }
@@ -76,6 +83,11 @@ pub fn Negotiator.status(self) -> Status {
 
 // Starts a negotiation, giving up any that's under way, and returns the message to send.
 pub fn Negotiator.call(edit self) -> Message {
+  @false_starts = 0
+  @greet()
+}
+
+fn Negotiator.greet(edit self) -> Message {
   // A new ticket makes the answers to earlier calls stale.
   @next_ticket += 1
   @phase = :calling
@@ -94,7 +106,7 @@ pub fn Negotiator.change(edit self, take policy: Policy) -> Message {
 // Data has come, so the other end believes that the link is open. If this end lost track of it, by
 // a restart or a fault in the cable, it calls again.
 pub fn Negotiator.notice_data(edit self) -> Message? {
-  if @phase is :idle | :failed(:no_answer) | :failed(:looped_back) { @call() } else { none }
+  if @phase is :idle | :failed(:no_answer) | :failed(:looped_back) { @greet() } else { none }
 }
 
 // Data has come that looks like this end's own. Its check may be too weak to close the link on, so
@@ -107,7 +119,7 @@ pub fn Negotiator.test_for_loop(self) -> Message? {
 pub fn Negotiator.tick(edit self, elapsed: Duration) -> Message? {
   require elapsed >= 0s
 
-  // Every wait runs out, and then either uses up a retry or ends the negotiation.
+  // Every wait runs out, and then uses up a retry, starts over or gives up.
   claim if (old self).status() != :negotiating {
     identical(self, old self) and result is none
   } else if elapsed < old @time_to_retry {
@@ -118,6 +130,8 @@ pub fn Negotiator.tick(edit self, elapsed: Duration) -> Message? {
       and @phase == old @phase
       and @turn == old @turn
       and result is not none
+  } else if old @phase is :offering(_) and old @false_starts < @patience.max_tries {
+    @false_starts == old @false_starts + 1 and @phase == :calling and result?.kind == :hello
   } else {
     @phase == :failed(:no_answer) and result is none
   }
@@ -128,14 +142,19 @@ pub fn Negotiator.tick(edit self, elapsed: Duration) -> Message? {
     return none
   }
 
-  if @retries_left <= 0 {
-    @give_up(:no_answer)
-    return none
+  if @retries_left > 0 {
+    @retries_left -= 1
+    @time_to_retry = @patience.retry_after
+    return @standing_message()
   }
 
-  @retries_left -= 1
-  @time_to_retry = @patience.retry_after
-  @standing_message()
+  if @phase is :offering(_) and @false_starts < @patience.max_tries {
+    @false_starts += 1
+    return @greet()
+  }
+
+  @give_up(:no_answer)
+  none
 }
 
 // Acts on a message from the wire, and returns the reply, if there is one.
@@ -172,6 +191,7 @@ pub fn Negotiator.receive(edit self, message: Message) -> Message? {
     :counteroffer => @answer(message)
     :ending(phase) => {
       @phase = phase
+      @false_starts = 0
       none
     }
     :repeated_offer => @standing_message()
@@ -265,6 +285,7 @@ fn Negotiator.answer(edit self, offer: Message) -> Message? {
   answer = @bargain.answer(@policy, offer.options, offer.refused)
   @turn = offer.turn + 1
   @has_last_word = answer is not :counter(_)
+  if @has_last_word { @false_starts = 0 }
   @phase = match answer {
     :counter(settings) => :offering(settings)
     :accept(settings) => :open(settings)

@@ -128,10 +128,66 @@ test "each new message gets all of its tries" {
   for _ in 0..9 { expect a.tick(3s) == hello }
   proposal = a.reply(b.reply(hello))
   for _ in 0..9 { expect a.tick(3s) == proposal }
+  second_hello = a.tick(3s) else panic("expected to start over")
+  expect second_hello.kind == :hello and second_hello != hello
+  for _ in 0..9 { expect a.tick(3s) == second_hello }
   expect a.tick(3s) is none and a.status() == :failed(:no_answer)
 
   // It's too late for an answer now.
   expect a.receive(b.reply(proposal)) is none and a.status() == :failed(:no_answer)
+}
+
+// Lets the caller run out of tries on its offer, and returns what it sends next.
+fn ignore_offer(edit caller: Negotiator) -> Message? {
+  for _ in 0..9 { expect caller.tick(3s)?.kind == :offer }
+  caller.tick(3s)
+}
+
+// The other end answers each hello, and no offer, until the caller gives up.
+fn count_hellos(edit caller: Negotiator, edit other: Negotiator, first: Message) -> Int {
+  var hello = first
+  for count in 1..100 {
+    _ = caller.reply(other.reply(hello))
+    hello = ignore_offer(edit caller) else return count
+  }
+
+  panic("the caller never gave up")
+}
+
+test "an end only starts over ten times in a row, until it's told to call" {
+  var a = end_with([:crc32], 1), b = end_with([:crc32], 2)
+  for _ in 0..2 {
+    hello = a.call()
+    expect count_hellos(edit a, edit b, hello) == 11 and a.status() == :failed(:no_answer)
+  }
+}
+
+test "or until a negotiation is finished, whichever end has the last word" {
+  var a = end_with([:crc32, :sum8], 1), b = end_with([:crc16, :sum8], 2)
+  hello = a.call()
+  _ = count_hellos(edit a, edit b, hello)
+  _ = b.change(Policy([:bytes_64], [each(Check.crc16, Check.sum8), :sum8], [:minimal]))
+  _ = negotiate(edit b, edit a)
+  expect a.status() is :open(_)
+
+  _ = b.change(Policy([:bytes_64], [:crc16, :sum8], [:minimal]))
+  _ = a.reply(greet(edit b, edit a))
+  expect ignore_offer(edit a)?.kind == :hello
+}
+
+test "two ends that lose every counteroffer don't keep each other starting over" {
+  var a = end_with([:crc32, :sum8], 1), b = end_with([:crc16, :sum8], 2)
+  var to_b: Message? = a.call(), to_a: Message? = none
+  for _ in 0..300 {
+    while to_a is not none or to_b is not none {
+      if to_b.take() is some(message) and message.turn < 2 { to_a = b.receive(message) else to_a }
+      if to_a.take() is some(message) and message.turn < 2 { to_b = a.receive(message) }
+    }
+
+    (to_b, to_a) = (a.tick(3s), b.tick(3s))
+  }
+
+  expect a.status() == :failed(:no_answer) and b.status() == :failed(:no_answer)
 }
 
 test "an open link sends nothing as time passes" {

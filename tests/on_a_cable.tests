@@ -97,6 +97,26 @@ test "through changes, restarts and faults, open ends agree, and can always meet
   expect has_right_outcome(cable, a, b)
 }
 
+// Nobody calls `connect` after the restarts. An open end is silent until it's given data.
+test "on a clean wire the ends meet by themselves, whenever one of them restarts" (seed: u32) {
+  var rng = random.new(seed)
+  a = random_device(edit rng)
+  var b = random_device(edit rng)
+  while not a.can_agree_with(b) { b = random_device(edit rng) }
+  var cable = cable_between(a, b, fast, edit rng)
+  cable.a.connect()
+  if rng.chance(0.5) { cable.b.connect() }
+  for _ in 0..rng.between(1, 3) {
+    for _ in 0..rng.below(if rng.chance(0.7) { 6 } else { 60 }) { cable.step() }
+    cable.b.link = new_link(b, edit rng)
+  }
+
+  cable.settle()
+  if cable.a.link.status() is :open(_) { cable.a.send("still there?") }
+  cable.settle()
+  expect has_right_outcome(cable, a, b)
+}
+
 // Now and then asks for other settings, and otherwise sends as large a frame as it may.
 fn keep_busy(edit end: End, device: Device, edit sent: List<List<u8>>, edit rng: Rng) {
   if rng.chance(0.05) {
