@@ -18,7 +18,7 @@
 - An end accepts any offer that it permits. Its counteroffer keeps as much of the declined offer as it can, and its preferences break ties.
 - Every offer also refuses all the options that its sender doesn't support, including any that only newer devices know.
 - Bargaining is circling if the other end repeats an offer that was declined, or offers an option that it has been refused. Two ends that both use this package never do either.
-- If both ends propose at once, the proposal from the end with the higher seed stands.
+- If both ends propose at once, the proposal from the end with the higher seed stands. If it has to be sent again, it leaves out what the other proposal refused.
 - Bargaining always uses CRC-32 and escapes every control character, whatever has been agreed for data.
 - From the start of a change until the link opens again, `send` fails, but data that's already on its way is still delivered.
 - A change to a policy that the other end can't meet closes the link at both ends. It doesn't fall back on settings that the new policy forbids.

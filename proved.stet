@@ -27,31 +27,51 @@ fn act(edit end: Negotiator, action: Action) -> Message? {
 pub type Input = action(Action) | message(Message)
 
 // Whatever the other end sends, this end never offers an option that either of them has refused in
-// the session. This keeps its own record of the refusals in the offers that the end answers.
+// the session. This keeps its own record of the refusals in every offer that comes in its turn,
+// whether or not the end answers it. The other offers are stale, and mustn't change anything.
 pub fn keeps_to_refusals(policy: Policy, seed: u32, inputs: [Input]) -> Bool {
   claim result
 
   var end = Negotiator(policy, seed), refused = Options {}
   for input in inputs {
-    invariant if end.phase is :offering(_) { refused == end.bargain.refused }
+    invariant remembers(end, refused)
 
-    before = end.session
     output = match input {
       :action(action) => act(edit end, action)
-      :message(message) => end.receive(message)
+      :message(message) => hear_refusals(edit end, edit refused, message)
     }
 
-    if end.session != before { refused = Options {} }
-    if output is some(sent) and sent.kind == :offer {
-      if input is :message(heard) and heard.kind == :offer {
-        refused = refused.union(heard.refused)
-      }
-
-      if sent.options.overlaps(refused) or sent.options.overlaps(sent.refused) { return false }
-    }
+    if breaks_a_refusal(output, refused) { return false }
   }
 
   true
+}
+
+fn breaks_a_refusal(output: Message?, refused: Options) -> Bool {
+  output is some(sent)
+    and sent.kind == :offer
+    and sent.options.overlaps(refused.union(sent.refused))
+}
+
+spec fn remembers(end: Negotiator, refused: Options) -> Bool {
+  if end.phase is :offering(_) { refused == end.bargain.refused and end.session.theirs != 0 }
+}
+
+fn hear_refusals(edit end: Negotiator, edit refused: Options, heard: Message) -> Message? {
+  proved require remembers(end, refused)
+  claim remembers(end, refused) and not breaks_a_refusal(result, refused)
+
+  before = end.session
+  is_in_turn = Session { mine: heard.to, theirs: heard.from } == before
+    and (heard.turn == Int(end.turn) + 1 or (heard.turn == 1 and end.turn == 1))
+
+  reply = end.receive(heard)
+  if end.session != before { refused = Options {} }
+  if heard.kind == :offer and (is_in_turn or end.session != before) {
+    refused = refused.union(heard.refused)
+  }
+
+  reply
 }
 
 // Once a Link has been made, these calls need no more memory, whatever arrives.

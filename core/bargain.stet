@@ -24,6 +24,8 @@ pub fn Bargain.opening_with(first: Settings) -> Bargain {
   bargain
 }
 
+pub fn Bargain.note_refusals(edit self, refused: Options) { @refused = @refused.union(refused) }
+
 // Answers an offer, which came with the options that the other end refuses.
 pub fn Bargain.answer(edit self, policy: Policy, offer: Options, refused: Options) -> Answer {
   claim @refused == (old @refused).union(refused)
@@ -46,7 +48,7 @@ pub fn Bargain.answer(edit self, policy: Policy, offer: Options, refused: Option
     every settings in policy.permitted { not @can_offer(settings) }
   }
 
-  @refused = @refused.union(refused)
+  @note_refusals(refused)
   if offer.settings() is some(settings) {
     if policy.permits(settings) { return :accept(settings) }
     if @declined.has(settings) { return :circling }

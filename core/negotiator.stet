@@ -52,11 +52,16 @@ pub type Negotiator {
 }
   claim @session.mine < @next_ticket
   claim if @phase is :open(settings) { @policy.permits(settings) }
-  claim if @phase is :offering(settings) {
-    @policy.permits(settings) and not settings.options().overlaps(@bargain.refused)
+  claim if @phase is :offering(settings) { @policy.permits(settings) }
+
+  // Only a proposal can be refused while it stands, and only at the end that doesn't give way.
+  claim if @phase is :offering(settings) and @turn > 1 {
+    not settings.options().overlaps(@bargain.refused)
   }
 
-  claim if @phase is :offering(_) and @turn == 1 { @bargain.refused.bits == 0 }
+  claim if @phase is :offering(_) and @turn == 1 and @session.mine < @session.theirs {
+    @bargain.refused.bits == 0
+  }
 
   // No settings are offered twice, so the turns run out.
   claim if @phase is :offering(_) { 1 <= @turn <= 2 * @bargain.offered.size() }
@@ -163,7 +168,8 @@ pub fn Negotiator.receive(edit self, message: Message) -> Message? {
 
   // Within a negotiation, no message can put off the end unless it uses up a turn.
   claim if @session == old @session and @status() == :negotiating {
-    identical(self, old self) or (old @phase is :offering(_) and @turn > old @turn)
+    identical(self, Negotiator { ..old self, bargain: @bargain })
+      or (old @phase is :offering(_) and @turn > old @turn)
   }
 
   claim if @session != old @session {
@@ -187,6 +193,10 @@ pub fn Negotiator.receive(edit self, message: Message) -> Message? {
     :crossed_proposal => {
       @clear_bargain()
       @answer(message)
+    }
+    :overruled_proposal => {
+      @bargain.note_refusals(message.refused)
+      none
     }
     :counteroffer => @answer(message)
     :ending(phase) => {
@@ -221,6 +231,7 @@ type Meaning =
   | welcome
   | proposal
   | crossed_proposal
+  | overruled_proposal
   | counteroffer
   | ending(Phase)
   | repeated_offer
@@ -246,7 +257,10 @@ fn Negotiator.meaning_of(self, message: Message) -> Meaning {
   }
 
   // If both ends propose at once, the one with the lower ticket gives way.
-  if is_proposal and @turn == 1 and @session.mine < @session.theirs { return :crossed_proposal }
+  if is_proposal and @turn == 1 {
+    return if @session.mine < @session.theirs { :crossed_proposal } else { :overruled_proposal }
+  }
+
   if message.turn != Int(@turn) + 1 { return :stale }
 
   match message.kind {
@@ -259,9 +273,9 @@ fn Negotiator.meaning_of(self, message: Message) -> Meaning {
 }
 
 fn Negotiator.start_session(edit self, theirs: Ticket) {
+  @clear_bargain()
   @session = Session { mine: @next_ticket, theirs }
   @next_ticket += 1
-  @clear_bargain()
 }
 
 fn Negotiator.clear_bargain(edit self) {
@@ -315,7 +329,9 @@ fn disagreement(policy: Policy, refused: Options) -> Phase {
 fn Negotiator.standing_message(self) -> Message? {
   match @phase {
     :calling => @hello()
-    :offering(settings) => @turn_message(:offer, settings.options())
+    // If a crossed proposal has refused part of this one, that part is left out. The other end
+    // declines either version, with the same answer, so it doesn't matter which of them it hears.
+    :offering(settings) => @turn_message(:offer, settings.options().without(@bargain.refused))
     :open(settings) if @has_last_word => @turn_message(:accept, settings.options())
     :failed(:disagreement(_)) if @has_last_word => @turn_message(:refuse, Options {})
     :failed(:circling) if @has_last_word => @turn_message(:circling, Options {})

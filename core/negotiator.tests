@@ -59,6 +59,35 @@ test "when proposals cross, the higher ticket's stands" {
   expect a.status() == :open(settings_with(:crc16)) and b.status() == a.status()
 }
 
+// Both ends propose at once. B, whose ticket is higher, hears A's proposal. This returns B's own.
+fn cross_proposals(edit a: Negotiator, edit b: Negotiator) -> Message {
+  (hello_a, hello_b) = (a.call(), b.call())
+  (welcome_a, welcome_b) = (a.reply(hello_b), b.reply(hello_a))
+  (offer_a, offer_b) = (a.reply(welcome_b), b.reply(welcome_a))
+  expect b.receive(offer_a) is none
+  offer_b
+}
+
+test "a proposal is sent again without what a crossed proposal refused" {
+  var a = end_with([:sum8], 1), b = end_with([:crc32, :sum8], 2)
+  proposal = cross_proposals(edit a, edit b)
+  again = b.tick(3s) else panic("expected a retry")
+  expect again == Message { ..proposal, options: Options { bits: 0x1002 } }
+
+  // It doesn't matter which of the two gets through, or if both do.
+  (first, second) = each((proposal, again), (again, proposal))
+  counteroffer = a.reply(first)
+  expect a.receive(second) is none
+  expect a.receive(b.reply(counteroffer)) is none
+  expect a.status() == :open(settings_with(:sum8)) and b.status() == a.status()
+}
+
+test "and that still gets a lost refusal repeated" {
+  var a = end_with([:sum8], 1), b = end_with([:crc32], 2)
+  refusal = a.reply(cross_proposals(edit a, edit b))
+  expect a.reply(b.tick(3s) else panic("expected a retry")) == refusal
+}
+
 test "an offer that comes again gets the same last word" {
   var a = end_with([:crc32], 1), b = end_with([each(Check.crc32, Check.sum8)], 2)
   messages = negotiate(edit a, edit b)

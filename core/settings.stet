@@ -67,6 +67,16 @@ pub fn Options.intersection(self, other: Options) -> Options {
   Options { bits: @bits & other.bits }
 }
 
+pub fn Options.without(self, other: Options) -> Options {
+  claim not result.overlaps(other)
+  claim if not @overlaps(other) { result == self }
+  claim every options: Options {
+    if result.overlaps(options) { @overlaps(options) }
+  }
+
+  @intersection(other.complement())
+}
+
 pub fn Options.size(self) -> Int { @bits.count_ones() }
 
 pub fn Options.frame_sizes(self) -> List<FrameSize> {

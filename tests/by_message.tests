@@ -86,3 +86,33 @@ test "open ends agree, and a second copy of a message changes nothing" (seed: u3
     }
   }
 }
+
+// Unlike the proof, this counts the refusals in every message that's heard, even a stale one.
+test "no offer has an option that its sender has heard refused in that negotiation" (seed: u32) {
+  var rng = random.new(seed)
+  var ends = [new_end(edit rng), new_end(edit rng)]
+  var sent: [List<Message>; 2] = [[ends[0].call()], [ends[1].call()]]
+  var heard: [List<Message>; 2] = [[], []]
+  for _ in 0..500 {
+    side = rng.below(2)
+    output: Message? = match rng.below(20) {
+      0 => {
+        sent[1 - side].push(ends[1 - side].call())
+        ends[side].change(random_device(edit rng).policy)
+      }
+      1..=4 => ends[side].tick(3s)
+      else => {
+        message = pick(sent[1 - side], edit rng)
+        heard[side].push(message)
+        ends[side].receive(message)
+      }
+    }
+
+    message = output else continue
+    sent[side].push(message)
+    if message.kind == :offer {
+      in_session = heard[side].filter(it => it.from == message.to and it.to == message.from)
+      expect in_session.all(it => not message.options.overlaps(it.refused))
+    }
+  }
+}
