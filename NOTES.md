@@ -23,6 +23,6 @@
 - From the start of a change until the link opens again, `send` fails, but data that's already on its way is still delivered.
 - A change to a policy that the other end can't meet closes the link at both ends. It doesn't fall back on settings that the new policy forbids.
 - An offer that's never answered may have gone to an end that restarted. So when its tries run out (30 s by default), the sender starts a new negotiation. It gives up if its call isn't answered either, or once it has started over `max_tries` times in a row.
-- An end that's idle, or that failed for want of an answer or by a looped cable, calls again by itself when it hears the other end's data.
+- An end that's idle, or that failed for want of an answer or by a looped cable, calls again by itself when it hears the other end's data. One that failed goes on reporting a failure until the other end answers.
 - An open link sends nothing by itself, so it doesn't notice an unplugged cable, and only notices a loop once it sends data.
 - The buffer grows when a change permits larger frames, and never shrinks.

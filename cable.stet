@@ -38,7 +38,7 @@ fn End.step(edit self, arrived: [u8]) {
   @link.receive(arrived, bytes => @unsent.extend(bytes), payload => @received.push(payload))
 }
 
-fn End.is_quiet(self) -> Bool { @unsent.is_empty() and @link.status() != :negotiating }
+fn End.is_quiet(self) -> Bool { @unsent.is_empty() and @link.time_to_retry() is none }
 
 const time_step = 10ms
 const baud_for_a_byte_each_step = 1000
@@ -75,7 +75,7 @@ pub fn Cable.step(edit self) {
   @elapsed += time_step
 }
 
-// Runs until neither end is negotiating, and nothing is left on the wire.
+// Runs until neither end is waiting for an answer, and nothing is left on the wire.
 pub fn Cable.settle(edit self) {
   while not (@a.is_quiet() and @b.is_quiet()) { @step() }
 }

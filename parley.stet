@@ -93,8 +93,9 @@ pub fn Link.tick<E>(edit self, elapsed: Duration, write: fn([u8]) fails E) fails
 }
 
 // How long it is until `tick` has something to do, or none if this end isn't waiting for an answer.
+// An end that has failed may be waiting too, since it calls again when it hears data.
 pub fn Link.time_to_retry(self) -> Duration? {
-  if @status() == :negotiating { @negotiator.time_to_retry } else { none }
+  if @negotiator.is_waiting() { @negotiator.time_to_retry } else { none }
 }
 
 // Sends one frame of data. The wire may lose it, and it isn't sent again.
@@ -120,7 +121,7 @@ pub fn Link.receive<E>(edit self, bytes: [u8], write: fn([u8]) fails E, deliver:
       write_message(@negotiator.test_for_loop(), write)
     } else if is_data(header) {
       write_message(@negotiator.notice_data(), write)
-      if @negotiator.status() is :failed(_) { return }
+      if @negotiator.phase is :failed(_) { return }
       if @expected.admits(header, payload.size) { deliver(payload) }
     }
   })

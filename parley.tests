@@ -270,6 +270,33 @@ test "the link opens though the other end restarts after its welcome or its coun
   expect pair.a.status() == :open(in_common) and pair.b.status() == :open(in_common)
 }
 
+// Runs for 100 ms, in which A sends a frame and nothing that B sends gets through.
+fn Pair.run_with_b_cut(edit self) {
+  @send_from_a("data")
+  @tick(100ms)
+  @run_b()
+  @to_a.clear()
+}
+
+test "an end that can't be heard says so, though data keeps making it call" {
+  var pair = open_pair(), statuses = List<Status>()
+  pair.b = Link(old_device(), 3)
+  for _ in 0..6000 {
+    pair.run_with_b_cut()
+    statuses.push(pair.b.status())
+    expect pair.b.time_to_retry() is not none
+  }
+
+  expect statuses[..300].all(it => it == :negotiating)
+  expect statuses[300..].all(it => it == :failed(:no_answer))
+
+  // The wire is mended.
+  pair.tick(3s)
+  pair.send_from_a("data")
+  pair.settle()
+  expect pair.a.status() == :open(in_common) and pair.b.status() == :open(in_common)
+}
+
 // An open pair, in which A has sent data while it could only hear itself.
 fn looped_pair() -> Pair {
   var pair = open_pair()
@@ -290,9 +317,22 @@ test "an end whose data comes back finds the loop, and doesn't deliver the data"
 test "once the loop is gone, it calls again when it hears the other end's data" {
   var pair = looped_pair()
   pair.send_from_b("still here")
+  pair.run_a()
+  expect pair.a.status() == :failed(:looped_back)
   pair.settle()
   expect pair.a.status() == :open(in_common) and pair.b.status() == :open(in_common)
   expect pair.at_a == ["still here"]
+}
+
+test "a call that the user asks for withdraws the explanation" {
+  var pair = looped_pair()
+  if each(false, true) {
+    pair.a.connect(_ => {})
+  } else {
+    pair.change_a(new_device())
+  }
+
+  expect pair.a.status() == :negotiating
 }
 
 test "one stray copy of an end's own data doesn't close the link" {

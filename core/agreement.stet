@@ -50,7 +50,7 @@ pub fn Expected.new() -> Expected { Expected {} }
 pub fn Expected.follow(edit self, end: Negotiator) {
   settings = match end.phase {
     :offering(settings) | :open(settings) => settings
-    :idle | :calling | :failed(_) => return
+    :idle | :calling(_) | :failed(_) => return
   }
 
   if @latest?.session != end.session { @earlier = @latest }

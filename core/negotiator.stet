@@ -24,7 +24,9 @@ import ./status { Disagreement, Failure, Status }
 // One negotiation, and the link that it opens.
 pub data Session { mine: Ticket = 0, theirs: Ticket = 0 }
 
-pub type Phase = idle | calling | offering(Settings) | open(Settings) | failed(Failure)
+// An end that has failed, and then calls by itself, goes on reporting the failure while it calls.
+// Otherwise a steady stream of data would hide the explanation for good.
+pub type Phase = idle | calling(Failure?) | offering(Settings) | open(Settings) | failed(Failure)
 
 // How long an end waits for each answer, and how many times it sends a message. `max_tries` is also
 // how many times in a row it starts over when an offer goes unanswered.
@@ -80,22 +82,25 @@ pub fn Negotiator.new(
 pub fn Negotiator.status(self) -> Status {
   match @phase {
     :idle => :idle
-    :calling | :offering(_) => :negotiating
+    :calling(none) | :offering(_) => :negotiating
     :open(settings) => :open(settings)
-    :failed(failure) => :failed(failure)
+    :failed(failure) | :calling(some(failure)) => :failed(failure)
   }
 }
+
+// Whether this end has sent a message, and is waiting for the answer.
+pub fn Negotiator.is_waiting(self) -> Bool { @phase is :calling(_) | :offering(_) }
 
 // Starts a negotiation, giving up any that's under way, and returns the message to send.
 pub fn Negotiator.call(edit self) -> Message {
   @false_starts = 0
-  @greet()
+  @greet(none)
 }
 
-fn Negotiator.greet(edit self) -> Message {
+fn Negotiator.greet(edit self, failure: Failure?) -> Message {
   // A new ticket makes the answers to earlier calls stale.
   @next_ticket += 1
-  @phase = :calling
+  @phase = :calling(failure)
   @has_last_word = false
   @start_waiting()
   @hello()
@@ -103,7 +108,7 @@ fn Negotiator.greet(edit self) -> Message {
 
 // Calls the other end under a new policy.
 pub fn Negotiator.change(edit self, take policy: Policy) -> Message {
-  @phase = :calling
+  @phase = :calling(none)
   @policy = policy
   @call()
 }
@@ -111,7 +116,11 @@ pub fn Negotiator.change(edit self, take policy: Policy) -> Message {
 // Data has come, so the other end believes that the link is open. If this end lost track of it, by
 // a restart or a fault in the cable, it calls again.
 pub fn Negotiator.notice_data(edit self) -> Message? {
-  if @phase is :idle | :failed(:no_answer) | :failed(:looped_back) { @greet() } else { none }
+  match @phase {
+    :idle => @greet(none)
+    :failed(failure) if failure is :no_answer | :looped_back => @greet(failure)
+    :calling(_) | :offering(_) | :open(_) | :failed(_) => none
+  }
 }
 
 // Data has come that looks like this end's own. Its check may be too weak to close the link on, so
@@ -125,7 +134,7 @@ pub fn Negotiator.tick(edit self, elapsed: Duration) -> Message? {
   require elapsed >= 0s
 
   // Every wait runs out, and then uses up a retry, starts over or gives up.
-  claim if (old self).status() != :negotiating {
+  claim if not (old self).is_waiting() {
     identical(self, old self) and result is none
   } else if elapsed < old @time_to_retry {
     identical(self, Negotiator { ..old self, time_to_retry: old @time_to_retry - elapsed })
@@ -136,12 +145,12 @@ pub fn Negotiator.tick(edit self, elapsed: Duration) -> Message? {
       and @turn == old @turn
       and result is not none
   } else if old @phase is :offering(_) and old @false_starts < @patience.max_tries {
-    @false_starts == old @false_starts + 1 and @phase == :calling and result?.kind == :hello
+    @false_starts == old @false_starts + 1 and @phase == :calling(none) and result?.kind == :hello
   } else {
     @phase == :failed(:no_answer) and result is none
   }
 
-  if @status() != :negotiating { return none }
+  if not @is_waiting() { return none }
   if elapsed < @time_to_retry {
     @time_to_retry -= elapsed
     return none
@@ -155,7 +164,7 @@ pub fn Negotiator.tick(edit self, elapsed: Duration) -> Message? {
 
   if @phase is :offering(_) and @false_starts < @patience.max_tries {
     @false_starts += 1
-    return @greet()
+    return @greet(none)
   }
 
   @give_up(:no_answer)
@@ -167,7 +176,7 @@ pub fn Negotiator.receive(edit self, message: Message) -> Message? {
   claim if (old self).is_stale(message) { identical(self, old self) }
 
   // Within a negotiation, no message can put off the end unless it uses up a turn.
-  claim if @session == old @session and @status() == :negotiating {
+  claim if @session == old @session and @is_waiting() {
     identical(self, Negotiator { ..old self, bargain: @bargain })
       or (old @phase is :offering(_) and @turn > old @turn)
   }
@@ -218,7 +227,7 @@ spec fn Negotiator.is_stale(self, message: Message) -> Bool {
     @phase is :offering(_) and message.to == @session.mine and message.from == @session.theirs
   match message.kind {
     :hello => true  // Any hello may be old, so none is allowed to change anything.
-    :welcome => @phase != :calling or message.to != @next_ticket
+    :welcome => @phase is not :calling(_) or message.to != @next_ticket
     :offer if message.turn == 1 => message.to != @next_ticket and not (is_in_session and @turn == 1)
     :offer | :accept | :refuse | :circling => not (is_in_session and message.turn == @turn + 1)
   }
@@ -240,13 +249,13 @@ type Meaning =
 fn Negotiator.meaning_of(self, message: Message) -> Meaning {
   if message.from == 0 { return :stale }
   if message.from == @next_ticket { return :echo }
-  if message.from == @session.mine and @phase != :calling { return :echo }
+  if message.from == @session.mine and @phase is not :calling(_) { return :echo }
   if message.kind == :hello { return :call }
 
   is_proposal = message.kind == :offer and message.turn == 1
   if message.to == @next_ticket {
     if is_proposal { return :proposal }
-    return if message.kind == :welcome and @phase == :calling { :welcome } else { :stale }
+    return if message.kind == :welcome and @phase is :calling(_) { :welcome } else { :stale }
   }
 
   if message.to != @session.mine or message.from != @session.theirs { return :stale }
@@ -328,7 +337,7 @@ fn disagreement(policy: Policy, refused: Options) -> Phase {
 // The message that this end sent last, if the other end may still need it.
 fn Negotiator.standing_message(self) -> Message? {
   match @phase {
-    :calling => @hello()
+    :calling(_) => @hello()
     // If a crossed proposal has refused part of this one, that part is left out. The other end
     // declines either version, with the same answer, so it doesn't matter which of them it hears.
     :offering(settings) => @turn_message(:offer, settings.options().without(@bargain.refused))
