@@ -8,13 +8,14 @@ pub module
 
 must only panic explicitly
 
-import ./core/agreement { Agreement, Expected, is_data }
+import ./core/agreement { Agreement }
 import ./core/deframer { Deframer }
-import ./core/frame { Header, Style, write_frame }
+import ./core/frame { write_frame }
 import ./core/message { Message }
-import ./core/negotiator { Negotiator }
+import ./core/negotiator
 import ./core/policy
 import ./core/settings
+import ./core/station { Station, message_header }
 import ./core/status
 
 pub type FrameSize = settings.FrameSize
@@ -34,15 +35,8 @@ pub type Failure = status.Failure
 pub type Disagreement = status.Disagreement
 pub type Obstacle = status.Obstacle
 
-// Messages always have the strongest check and the most escaping, whatever has been agreed for
-// data. So the ends can still bargain when the agreed settings turn out not to suit the line.
-const message_header = Header {
-  style: Style { check: :crc32, escaping: :controls },
-  channel: 0x4c4e,
-}
-
 // One end of a link.
-pub type Link { negotiator: Negotiator, deframer: Deframer, expected: Expected }
+pub type Link { station: Station, deframer: Deframer }
 
 pub type SendError = not_open | too_large(FrameSize)
 
@@ -60,14 +54,13 @@ SendError is Shown {
 pub fn Link.new(take own_policy: Policy, seed: u32, patience: Patience = Patience {}) -> Link {
   Link {
     deframer: Deframer(own_policy.largest_frame()),
-    negotiator: Negotiator(own_policy, seed, patience),
-    expected: Expected(),
+    station: Station(own_policy, seed, patience),
   }
 }
 
-pub fn Link.status(self) -> Status { @negotiator.status() }
+pub fn Link.status(self) -> Status { @station.status() }
 
-pub fn Link.policy(self) -> Policy { @negotiator.policy }
+pub fn Link.policy(self) -> Policy { @station.negotiator.policy }
 
 // The size of this end's only buffer: 7 bytes more than the largest frame that it has ever
 // permitted.
@@ -75,32 +68,32 @@ pub fn Link.buffer_size(self) -> Size { @deframer.buffer_size() }
 
 // Starts a negotiation. It can be called in any state, and by both ends at once.
 pub fn Link.connect<E>(edit self, write: fn([u8]) fails E) fails E {
-  write_message(@negotiator.call(), write)
+  write_message(@station.call(), write)
 }
 
 // Negotiates again under a new policy, and grows the buffer if that permits larger frames. To ask
 // for other settings with no risk of a disagreement, pass `link.policy().preferring(settings)`.
 pub fn Link.change<E>(edit self, take new_policy: Policy, write: fn([u8]) fails E) fails E {
   @deframer.make_room_for(new_policy.largest_frame())
-  write_message(@negotiator.change(new_policy), write)
+  write_message(@station.change(new_policy), write)
 }
 
 // Lets time pass, which may send a message again or give up on an answer.
 pub fn Link.tick<E>(edit self, elapsed: Duration, write: fn([u8]) fails E) fails E {
   require elapsed >= 0s
 
-  write_message(@negotiator.tick(elapsed), write)
+  write_message(@station.tick(elapsed), write)
 }
 
 // How long it is until `tick` has something to do, or none if this end isn't waiting for an answer.
 // An end that has failed may be waiting too, since it calls again when it hears data.
 pub fn Link.time_to_retry(self) -> Duration? {
-  if @negotiator.is_waiting() { @negotiator.time_to_retry } else { none }
+  if @station.negotiator.is_waiting() { @station.negotiator.time_to_retry } else { none }
 }
 
 // Sends one frame of data. The wire may lose it, and it isn't sent again.
 pub fn Link.send<E>(self, payload: [u8], write: fn([u8]) fails E) fails SendError | E {
-  agreement = Agreement.held_by(@negotiator) else fail SendError.not_open
+  agreement = Agreement.held_by(@station.negotiator) else fail SendError.not_open
   limit = agreement.settings.frame_size
   if payload.size > limit.bytes { fail SendError.too_large(limit) }
   write_frame(agreement.outgoing_header(), payload, write)
@@ -113,17 +106,9 @@ pub fn Link.receive<E>(edit self, bytes: [u8], write: fn([u8]) fails E, deliver:
   claim @buffer_size() == (old self).buffer_size()
 
   @deframer.receive(bytes, (header, payload) => {
-    if header == message_header {
-      reply = @negotiator.receive(Message.decode(payload) else return)
-      @expected.follow(@negotiator)
-      write_message(reply, write)
-    } else if @expected.is_echo(header) {
-      write_message(@negotiator.test_for_loop(), write)
-    } else if is_data(header) {
-      write_message(@negotiator.notice_data(), write)
-      if @negotiator.phase is :failed(_) { return }
-      if @expected.admits(header, payload.size) { deliver(payload) }
-    }
+    reaction = @station.receive(header, payload)
+    write_message(reaction.reply, write)
+    if reaction.delivers { deliver(payload) }
   })
 }
 

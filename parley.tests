@@ -1,3 +1,5 @@
+import ./core/frame { Header, Style }
+
 // Two ends, the bytes that are on their way to each, and the data that each has been given.
 type Pair {
   a: Link,
@@ -118,7 +120,7 @@ test "data is refused if the link isn't open, or if it's too large" {
 
 test "data that breaks the agreement isn't delivered, even if it fits the buffer" {
   var pair = open_pair()
-  header = (Agreement.held_by(pair.b.negotiator) else panic("not open")).outgoing_header()
+  header = (Agreement.held_by(pair.b.station.negotiator) else panic("not open")).outgoing_header()
   weak = Header { ..header, style: Style { ..header.style, check: :sum8 } }
   write_frame(header, "x".repeat(65), bytes => pair.to_a.extend(bytes))
   write_frame(weak, "weak", bytes => pair.to_a.extend(bytes))
