@@ -3,6 +3,7 @@
 - The spec doesn't say what an "option" is. Here it's one value of one setting, such as `crc32` or 256-byte frames, so refusing `crc32` leaves the other checks on the table.
 - The spec names no standard. The framing resembles PPP's, but the bargaining is this package's own, and it can't talk to a PPP peer.
 - The spec doesn't say whose preferences win. Here the end that asks gets its first choice if the other end permits it.
+- The spec doesn't say what to do with data under settings that a change has just forbidden. An end can't tell old data from new, so delivering all of it (rule 6) could mean ignoring its policy for good. Here it's delivered for a limited time (rule 8). That loses data on a clean wire only if the change itself is held up for that long, as behind a full queue.
 
 ## Rules that must always hold
 1. When both ends say that the link is open, they hold the same settings, and each of them permits those settings.
@@ -12,6 +13,7 @@
 5. If there are settings that both ends permit, and their messages get through, the link opens.
 6. Changing settings doesn't lose the other end: it can always be called again, and on a clean wire no data is lost.
 7. Nothing that arrives on the wire can crash an end, or make it use more than its one buffer.
+8. An end only delivers data under settings that it offered or accepted. If a change forbids those, it stops when its status is no longer "negotiating", or after twice the time that it gives one message (60 s by default), whichever is first.
 
 ## Other rules
 - When an end can't have all of its first choices, it gives way on escaping first, then the check, then frame size.
@@ -20,7 +22,7 @@
 - Bargaining is circling if the other end repeats an offer that was declined, or offers an option that it has been refused. Two ends that both use this package never do either.
 - If both ends propose at once, the proposal from the end with the higher seed stands. If it has to be sent again, it leaves out what the other proposal refused.
 - Bargaining always uses CRC-32 and escapes every control character, whatever has been agreed for data.
-- From the start of a change until the link opens again, `send` fails, but data that's already on its way is still delivered.
+- From the start of a change until the link opens again, `send` fails, but the other end's data is still delivered, within rule 8. If the old settings are still permitted, that goes on even after the change has failed for want of an answer.
 - A change to a policy that the other end can't meet closes the link at both ends. It doesn't fall back on settings that the new policy forbids.
 - An offer that's never answered may have gone to an end that restarted. So when its tries run out (30 s by default), the sender starts a new negotiation. It gives up if its call isn't answered either, or once it has started over `max_tries` times in a row.
 - An end that's idle, or that failed for want of an answer or by a looped cable, calls again by itself when it hears the other end's data. One that failed goes on reporting a failure until the other end answers.

@@ -299,6 +299,73 @@ test "an end that can't be heard says so, though data keeps making it call" {
   expect pair.a.status() == :open(in_common) and pair.b.status() == :open(in_common)
 }
 
+fn with_checks(checks: [Check]) -> Policy { Policy([:bytes_64], checks, [:minimal]) }
+
+// A has just forbidden the sum8 that the link was opened with, and B hasn't heard.
+fn pair_leaving_sum8() -> Pair {
+  both = with_checks([:sum8, :crc16])
+  var pair = Pair { a: Link(both, 1), b: Link(both, 2) }
+  pair.a.connect(bytes => pair.to_b.extend(bytes))
+  pair.settle()
+  pair.a.change(with_checks([:crc16]), _ => {})
+  pair
+}
+
+// Runs for 1 s, in which B sends a frame and nothing that A sends gets through.
+fn Pair.run_with_a_cut(edit self) {
+  @send_from_b("data")
+  @run_a()
+  @tick(1s)
+  @to_b.clear()
+}
+
+test "data under settings that are now forbidden stops when the change fails" {
+  var pair = pair_leaving_sum8()
+  for _ in 0..600 { pair.run_with_a_cut() }
+  expect pair.at_a.size == 30 and pair.a.status() == :failed(:no_answer)
+
+  // Trying again doesn't bring it back, but the link can still open.
+  pair.a.connect(bytes => pair.to_b.extend(bytes))
+  pair.send_from_b("data")
+  pair.settle()
+  expect pair.at_a.size == 30 and pair.a.status() is :open(settings) and settings.check == :crc16
+}
+
+test "or after a minute, if its user never lets it fail" {
+  var pair = pair_leaving_sum8()
+  changes = each(false, true)
+  for _ in 0..600 {
+    pair.run_with_a_cut()
+    if changes {
+      pair.a.change(with_checks([:crc16]), _ => {})
+    } else {
+      pair.a.connect(_ => {})
+    }
+  }
+
+  expect pair.at_a.size == 60
+}
+
+test "none of it is lost if the hello and the proposal each take almost all of their time" {
+  var pair = pair_leaving_sum8()
+  for _ in 0..2 {
+    for _ in 0..29 { pair.tick(1s) }
+    pair.send_from_b("slow")
+    pair.run_b()
+    pair.run_a()
+  }
+
+  expect pair.at_a == ["slow", "slow"]
+  expect pair.a.status() is :open(settings) and settings.check == :crc16
+}
+
+test "data under settings that are still permitted goes on being delivered" {
+  var pair = pair_leaving_sum8()
+  pair.a.change(with_checks([:crc16, :sum8]), _ => {})
+  for _ in 0..600 { pair.run_with_a_cut() }
+  expect pair.at_a.size == 600
+}
+
 // An open pair, in which A has sent data while it could only hear itself.
 fn looped_pair() -> Pair {
   var pair = open_pair()

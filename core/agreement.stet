@@ -4,7 +4,7 @@ must only panic explicitly
 
 import ./frame { Header, Style }
 import ./message { Ticket }
-import ./negotiator { Negotiator, Session }
+import ./negotiator { Negotiator, Patience, Session }
 import ./settings { Settings }
 
 const data_bit: u16 = 0x8000
@@ -36,12 +36,15 @@ fn Agreement.header(self, from: Ticket, to: Ticket) -> Header {
   }
 }
 
-// The agreements under which data may arrive. The other end opens first when it accepts an offer,
-// and goes on sending until it hears of a change, so these are needed even while the link isn't
-// open.
+// An agreement under which data may arrive, and how much longer that may go on for while this end's
+// policy forbids its settings.
+pub data Expectation { agreement: Agreement, grace: Duration }
+
+// The other end opens first when it accepts an offer, and goes on sending until it hears of a
+// change, so these are needed even while the link isn't open.
 pub type Expected {
-  latest: Agreement? = none,   // What this end last offered or agreed to.
-  earlier: Agreement? = none,  // The same for the session before, until the latest one opens.
+  pub readonly latest: Expectation? = none,   // What this end last offered or agreed to.
+  pub readonly earlier: Expectation? = none,  // The session before's, until the latest one opens.
 }
 
 pub fn Expected.new() -> Expected { Expected {} }
@@ -53,9 +56,28 @@ pub fn Expected.follow(edit self, end: Negotiator) {
     :idle | :calling(_) | :failed(_) => return
   }
 
-  if @latest?.session != end.session { @earlier = @latest }
+  if @latest?.agreement.session != end.session { @earlier = @latest }
   if end.phase is :open(_) { @earlier = none }
-  @latest = Agreement { session: end.session, settings }
+  agreement = Agreement { session: end.session, settings }
+  @latest = Expectation { agreement, grace: full_grace(end.patience) }
+}
+
+// The other end stops sending when it has heard a hello and a proposal, and each may take all of
+// its tries.
+pub fn full_grace(patience: Patience) -> Duration { patience.retry_after * patience.max_tries * 2 }
+
+// Forgets the settings that the end's policy forbids, once it has stopped negotiating or their
+// grace has run out. The other end may never hear of the change, so it can't be relied on to stop.
+pub fn Expected.expire(edit self, end: Negotiator, elapsed: Duration) {
+  @latest = aged(@latest, end, elapsed)
+  @earlier = aged(@earlier, end, elapsed)
+}
+
+fn aged(expectation: Expectation?, end: Negotiator, elapsed: Duration) -> Expectation? {
+  it = try expectation
+  if end.policy.permits(it.agreement.settings) { return it }
+  if end.status() != :negotiating or elapsed >= it.grace { return none }
+  Expectation { ..it, grace: it.grace - elapsed }
 }
 
 pub fn Expected.admits(self, header: Header, payload_size: Size) -> Bool {
@@ -68,5 +90,6 @@ pub fn Expected.is_echo(self, header: Header) -> Bool {
 }
 
 fn Expected.any(self, matches: fn(Agreement) -> Bool) -> Bool {
-  (@latest is some(latest) and matches(latest)) or (@earlier is some(earlier) and matches(earlier))
+  (@latest is some(latest) and matches(latest.agreement))
+    or (@earlier is some(earlier) and matches(earlier.agreement))
 }

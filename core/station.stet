@@ -34,7 +34,9 @@ pub fn Station.change(edit self, take policy: Policy) -> Message { @negotiator.c
 pub fn Station.tick(edit self, elapsed: Duration) -> Message? {
   require elapsed >= 0s
 
-  @negotiator.tick(elapsed)
+  retry = @negotiator.tick(elapsed)
+  @expected.expire(@negotiator, elapsed)
+  retry
 }
 
 // Acts on a frame that has passed its check.
@@ -42,6 +44,7 @@ pub fn Station.receive(edit self, header: Header, payload: [u8]) -> Reaction {
   if header == message_header {
     reply = @negotiator.receive(Message.decode(payload) else return Reaction {})
     @expected.follow(@negotiator)
+    @expected.expire(@negotiator, 0s)
     return Reaction { reply }
   }
 
