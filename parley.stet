@@ -15,7 +15,7 @@ import ./core/message { Message }
 import ./core/negotiator
 import ./core/policy
 import ./core/settings
-import ./core/station { Station, message_header }
+import ./core/station { Station, fits, message_header }
 import ./core/status
 
 pub type FrameSize = settings.FrameSize
@@ -93,6 +93,15 @@ pub fn Link.time_to_retry(self) -> Duration? {
 
 // Sends one frame of data. The wire may lose it, and it isn't sent again.
 pub fn Link.send<E>(self, payload: [u8], write: fn([u8]) fails E) fails SendError | E {
+  // Data only leaves an open end, and under its settings.
+  claim before write_frame(header, bytes, _) {
+    @status() is :open(agreed) and fits(agreed, header, bytes.size) and bytes == payload
+  } except [write]
+
+  claim if @status() is :open(agreed) and payload.size <= agreed.frame_size.bytes {
+    write_frame called
+  } except [write]
+
   agreement = Agreement.held_by(@station.negotiator) else fail SendError.not_open
   limit = agreement.settings.frame_size
   if payload.size > limit.bytes { fail SendError.too_large(limit) }

@@ -19,15 +19,20 @@ pub fn Agreement.held_by(end: Negotiator) -> Agreement? {
 }
 
 // Whether a frame that has arrived is the other end's data, sent under this agreement.
-fn Agreement.admits(self, header: Header, payload_size: Size) -> Bool {
-  header == @header(@session.theirs, @session.mine) and payload_size <= @settings.frame_size.bytes
+pub fn Agreement.admits(self, header: Header, payload_size: Size) -> Bool {
+  header == @incoming_header() and payload_size <= @settings.frame_size.bytes
 }
+
+fn Agreement.incoming_header(self) -> Header { @header(@session.theirs, @session.mine) }
 
 pub fn Agreement.outgoing_header(self) -> Header { @header(@session.mine, @session.theirs) }
 
 // A data channel is a 1 bit, 14 bits that stand for the session, and a bit for the direction. They
 // keep out data from other sessions, and show when an end's own data has come back to it.
 fn Agreement.header(self, from: Ticket, to: Ticket) -> Header {
+  claim result.style.check == @settings.check and result.style.escaping == @settings.escaping
+  claim is_data(result) and (result.channel & 1) == Int(from > to)
+
   sum = from +% to
   digest = u16.wrap(sum +% (sum >> 31) *% 0x9e37)  // A ticket's seed begins at bit 31.
   Header {

@@ -24,6 +24,8 @@ import ./status { Disagreement, Failure, Status }
 // One negotiation, and the link that it opens.
 pub data Session { mine: Ticket = 0, theirs: Ticket = 0 }
 
+pub spec fn Session.has_two_ends(self) -> Bool { @mine != 0 and @theirs != 0 and @mine != @theirs }
+
 // An end that has failed, and then calls by itself, goes on reporting the failure while it calls.
 // Otherwise a steady stream of data would hide the explanation for good.
 pub type Phase = idle | calling(Failure?) | offering(Settings) | open(Settings) | failed(Failure)
@@ -53,6 +55,7 @@ pub type Negotiator {
   pub readonly false_starts: Size = 0,
 }
   claim @session.mine < @next_ticket
+  claim if @phase is :offering(_) | :open(_) or @has_last_word { @session.has_two_ends() }
   claim if @phase is :open(settings) { @policy.permits(settings) }
   claim if @phase is :offering(settings) { @policy.permits(settings) }
 
@@ -220,7 +223,7 @@ pub fn Negotiator.receive(edit self, message: Message) -> Message? {
 
 // Whether a message from the other end is a reply that this end isn't waiting for, or else a
 // proposal for a negotiation that has moved on.
-spec fn Negotiator.is_stale(self, message: Message) -> Bool {
+pub spec fn Negotiator.is_stale(self, message: Message) -> Bool {
   if message.from == @next_ticket or message.from == @session.mine { return false }
 
   is_in_session =
@@ -294,6 +297,8 @@ fn Negotiator.clear_bargain(edit self) {
 }
 
 fn Negotiator.propose(edit self) -> Message? {
+  proved require @session.has_two_ends()
+
   favorite = @policy.permitted[0]
   @bargain = Bargain.opening_with(favorite)
   @turn = 1
@@ -303,6 +308,7 @@ fn Negotiator.propose(edit self) -> Message? {
 }
 
 fn Negotiator.answer(edit self, offer: Message) -> Message? {
+  proved require @session.has_two_ends()
   proved require 1 <= offer.turn <= 2 * @bargain.offered.size() + 1
 
   answer = @bargain.answer(@policy, offer.options, offer.refused)

@@ -2,11 +2,12 @@
 
 must only panic explicitly
 
-import ./agreement { Expected, is_data }
+import ./agreement { Agreement, Expectation, Expected, full_grace, is_data }
 import ./frame { Header, Style }
 import ./message { Message }
 import ./negotiator { Negotiator, Patience }
 import ./policy { Policy }
+import ./settings { Settings }
 import ./status { Status }
 
 // Messages always have the strongest check and the most escaping, whatever has been agreed for
@@ -17,6 +18,21 @@ pub const message_header = Header {
 }
 
 pub type Station { pub readonly negotiator: Negotiator, pub readonly expected: Expected }
+  claim if @negotiator.phase is :offering(settings) | :open(settings) {
+    @expected.latest is some(latest)
+      and latest.agreement == Agreement { session: @negotiator.session, settings }
+      and latest.grace == full_grace(@negotiator.patience)
+  }
+
+  claim if @negotiator.phase is :open(_) { @expected.earlier is none }
+  claim may_expect(@negotiator, @expected.latest) and may_expect(@negotiator, @expected.earlier)
+
+// Forbidden settings are only expected during a negotiation, and while they have some grace left.
+spec fn may_expect(end: Negotiator, expectation: Expectation?) -> Bool {
+  it = expectation else return true
+  0s < it.grace <= full_grace(end.patience)
+    and (end.policy.permits(it.agreement.settings) or end.status() == :negotiating)
+}
 
 // What an end does about a frame that has arrived.
 pub data Reaction { reply: Message? = none, delivers: Bool = false }
@@ -41,6 +57,26 @@ pub fn Station.tick(edit self, elapsed: Duration) -> Message? {
 
 // Acts on a frame that has passed its check.
 pub fn Station.receive(edit self, header: Header, payload: [u8]) -> Reaction {
+  // An open end delivers exactly the frames that keep to its agreement.
+  claim if Agreement.held_by(old @negotiator) is some(agreement) {
+    result.delivers == agreement.admits(header, payload.size)
+  }
+
+  // Unless an end is negotiating, its policy permits whatever it delivers.
+  claim if result.delivers and @status() != :negotiating {
+    is_permitted(@negotiator.policy, header, payload.size)
+  }
+
+  // A stale message changes nothing, not even which data is expected.
+  claim if message_in(header, payload) is some(message) and (old @negotiator).is_stale(message) {
+    identical(self, old self)
+  }
+
+  // Nothing but a message can change an open end.
+  claim if message_in(header, payload) is none and (old self).status() is :open(_) {
+    identical(self, old self)
+  }
+
   if header == message_header {
     reply = @negotiator.receive(Message.decode(payload) else return Reaction {})
     @expected.follow(@negotiator)
@@ -56,4 +92,20 @@ pub fn Station.receive(edit self, header: Header, payload: [u8]) -> Reaction {
     reply,
     delivers: @negotiator.phase is not :failed(_) and @expected.admits(header, payload.size),
   }
+}
+
+pub spec fn message_in(header: Header, payload: [u8]) -> Message? {
+  is_protected = header.style.check == :crc32 and header.style.escaping == :controls
+  if is_protected and header.channel == 0x4c4e { Message.decode(payload) } else { none }
+}
+
+// Whether a frame could have been sent under these settings.
+pub spec fn fits(settings: Settings, header: Header, payload_size: Int) -> Bool {
+  header.style.check == settings.check
+    and header.style.escaping == settings.escaping
+    and payload_size <= settings.frame_size.bytes
+}
+
+pub spec fn is_permitted(policy: Policy, header: Header, payload_size: Int) -> Bool {
+  any settings in policy.permitted { fits(settings, header, payload_size) }
 }
