@@ -3,28 +3,36 @@
 
 part proofs/two_ends
 
+import ./core/frame { Header }
 import ./core/message { Message, Ticket }
 import ./core/negotiator { Negotiator, Patience, Session }
 import ./core/policy { Policy }
 import ./core/settings { Options }
+import ./core/station { Reaction, Station, message_header }
 import ./parley { Link }
 
 pub type Elapsed = Duration where it >= 0s
 
-// Everything that a Link can do to its Negotiator, apart from giving it a message.
-pub type Action = call | change(Policy) | tick(Elapsed) | notice_data | test_for_loop
+// Everything that a Link does to its Station. A frame may be any at all that has passed its check.
+pub type Input = call | change(Policy) | tick(Elapsed) | frame(Header, List<u8>)
 
-fn act(edit end: Negotiator, action: Action) -> Message? {
-  match action {
-    :call => end.call()
-    :change(policy) => end.change(policy)
-    :tick(elapsed) => end.tick(elapsed)
-    :notice_data => end.notice_data()
-    :test_for_loop => end.test_for_loop()
+fn act(edit end: Station, input: Input) -> Reaction {
+  match input {
+    :call => Reaction { reply: end.call() }
+    :change(policy) => Reaction { reply: end.change(policy) }
+    :tick(elapsed) => Reaction { reply: end.tick(elapsed) }
+    :frame(header, payload) => end.receive(header, payload)
   }
 }
 
-pub type Input = action(Action) | message(Message)
+fn Input.message(self) -> Message? {
+  :frame(header, payload) = self else return none
+  if header == message_header { Message.decode(payload) } else { none }
+}
+
+fn hear(edit end: Station, message: Message) -> Message? {
+  end.receive(message_header, message.encode()).reply
+}
 
 // Whatever the other end sends, this end never offers an option that either of them has refused in
 // the session. This keeps its own record of the refusals in every offer that comes in its turn,
@@ -32,43 +40,37 @@ pub type Input = action(Action) | message(Message)
 pub fn keeps_to_refusals(policy: Policy, seed: u32, inputs: [Input]) -> Bool {
   claim result
 
-  var end = Negotiator(policy, seed), refused = Options {}
+  var end = Station(policy, seed), refused = Options {}
   for input in inputs {
-    invariant remembers(end, refused)
+    invariant remembers(end.negotiator, refused)
 
-    output = match input {
-      :action(action) => act(edit end, action)
-      :message(message) => hear_refusals(edit end, edit refused, message)
-    }
-
-    if breaks_a_refusal(output, refused) { return false }
+    reply = act_and_note_refusals(edit end, edit refused, input)
+    if breaks_a_refusal(reply, refused) { return false }
   }
 
   true
 }
 
-fn breaks_a_refusal(output: Message?, refused: Options) -> Bool {
-  output is some(sent)
-    and sent.kind == :offer
-    and sent.options.overlaps(refused.union(sent.refused))
+fn breaks_a_refusal(reply: Message?, refused: Options) -> Bool {
+  reply is some(sent) and sent.kind == :offer and sent.options.overlaps(refused.union(sent.refused))
 }
 
 spec fn remembers(end: Negotiator, refused: Options) -> Bool {
-  if end.phase is :offering(_) { refused == end.bargain.refused and end.session.theirs != 0 }
+  if end.phase is :offering(_) { refused == end.bargain.refused }
 }
 
-fn hear_refusals(edit end: Negotiator, edit refused: Options, heard: Message) -> Message? {
-  proved require remembers(end, refused)
-  claim remembers(end, refused) and not breaks_a_refusal(result, refused)
+fn act_and_note_refusals(edit end: Station, edit refused: Options, input: Input) -> Message? {
+  proved require remembers(end.negotiator, refused)
+  claim remembers(end.negotiator, refused) and not breaks_a_refusal(result, refused)
 
-  before = end.session
-  is_in_turn = Session { mine: heard.to, theirs: heard.from } == before
-    and (heard.turn == Int(end.turn) + 1 or (heard.turn == 1 and end.turn == 1))
-
-  reply = end.receive(heard)
-  if end.session != before { refused = Options {} }
-  if heard.kind == :offer and (is_in_turn or end.session != before) {
-    refused = refused.union(heard.refused)
+  (session, turn) = (end.negotiator.session, end.negotiator.turn)
+  reply = act(edit end, input).reply
+  is_new = end.negotiator.session != session
+  if is_new { refused = Options {} }
+  if input.message() is some(heard) and heard.kind == :offer {
+    is_in_turn = Session { mine: heard.to, theirs: heard.from } == session
+      and (heard.turn == Int(turn) + 1 or (heard.turn == 1 and turn == 1))
+    if is_new or is_in_turn { refused = refused.union(heard.refused) }
   }
 
   reply
@@ -87,28 +89,32 @@ pub fn runs_in_its_buffer(edit link: Link, bytes: [u8], elapsed: Elapsed) {
 
 pub data Start { policy: Policy, seed: u32, patience: Patience = Patience {} }
 
-fn Start.end(self) -> Negotiator { Negotiator(@policy, @seed, @patience) }
+fn Start.end(self) -> Station { Station(@policy, @seed, @patience) }
 
 // What can happen to one of two ends. A message is picked by its place among all that were ever
-// sent, so it may come late, out of order, many times or never.
-pub type Event = action(Action) | restart(Start) | hear_other(Size) | hear_self(Size)
+// sent, so it may come late, out of order, many times or never. An input can be any frame
+// that isn't a message, so data may be old, damaged or made up.
+pub type Event = input(Input) | restart(Start) | hear_other(Size) | hear_self(Size)
 
 pub type Step = at_a(Event) | at_b(Event)
 
 // When both ends are open, they hold the same settings, and both permit them. So that no ticket is
 // used twice, a restart only counts if its seed is higher than before, and A's tickets stay below
 // B's.
-pub fn run_two_ends(a_start: Start, b_start: Start, steps: [Step]) -> (Negotiator, Negotiator) {
+pub fn run_two_ends(a_start: Start, b_start: Start, steps: [Step]) -> (Station, Station) {
   require a_start.seed < b_start.seed
 
   claim if result.0.status() is :open(at_a) and result.1.status() is :open(at_b) {
-    at_a == at_b and result.0.policy.permits(at_a) and result.1.policy.permits(at_a)
+    at_a == at_b
+      and result.0.negotiator.policy.permits(at_a)
+      and result.1.negotiator.policy.permits(at_a)
   }
 
   a_end = a_start.end()
   b_end = b_start.end()
-  var a = Side { first_ticket: a_end.next_ticket, last_ticket: b_end.next_ticket - 1, end: a_end }
-  var b = Side { first_ticket: b_end.next_ticket, last_ticket: u64.max_value(), end: b_end }
+  (a_first, b_first) = (a_end.negotiator.next_ticket, b_end.negotiator.next_ticket)
+  var a = Side { station: a_end, first_ticket: a_first, last_ticket: b_first - 1 }
+  var b = Side { station: b_end, first_ticket: b_first, last_ticket: u64.max_value() }
   for step in steps {
     // proofs/two_ends.stet defines this, and shows that each event preserves it.
     invariant are_consistent(a, b)
@@ -119,5 +125,5 @@ pub fn run_two_ends(a_start: Start, b_start: Start, steps: [Step]) -> (Negotiato
     }
   }
 
-  (a.end, b.end)
+  (a.station, b.station)
 }

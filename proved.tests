@@ -8,13 +8,13 @@ fn start(checks: [Check], seed: u32) -> Start {
 
 test "two ends can open, restart, and open again with other settings" {
   steps: List<Step> = [
-    :at_a(:action(:call)),
+    :at_a(:input(:call)),
     :at_b(:hear_other(0)),
     :at_a(:hear_other(0)),
     :at_b(:hear_other(1)),
     :at_a(:hear_other(1)),
     :at_a(:restart(start([:sum8], 2))),
-    :at_a(:action(:call)),
+    :at_a(:input(:call)),
     :at_b(:hear_other(2)),
     :at_a(:hear_other(2)),
     :at_b(:hear_other(3)),

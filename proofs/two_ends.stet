@@ -8,31 +8,34 @@ part of proved
 
 // One of the two devices, and what an onlooker could remember about it.
 type Side {
-  end: Negotiator,
+  station: Station,
   sent: List<Message> = [],
   latest: Session = Session {},  // Its latest session, even if it has restarted since.
   first_ticket: Ticket,
   last_ticket: Ticket,
 }
 
+fn Side.end(self) -> read Negotiator { @station.negotiator }
+
 fn happen(edit side: Side, other: Side, event: Event) {
   proved require are_consistent(side, other)
   claim are_consistent(side, other)
 
-  if side.end.next_ticket >= side.last_ticket { return }
+  if side.end().next_ticket >= side.last_ticket { return }
   match event {
-    :action(action) => take_action(edit side, other, action)
+    :input(input) => if input.message() is none { take_input(edit side, other, input) }
     :restart(start) => restart(edit side, other, start)
     :hear_other(at) => if at < other.sent.size { hear_other(edit side, other, other.sent[at]) }
     :hear_self(at) => if at < side.sent.size { hear_self(edit side, other, side.sent[at]) }
   }
 }
 
-fn take_action(edit side: Side, other: Side, action: Action) {
-  proved require are_consistent(side, other) and side.end.next_ticket < side.last_ticket
+fn take_input(edit side: Side, other: Side, input: Input) {
+  proved require input.message() is none
+  proved require are_consistent(side, other) and side.end().next_ticket < side.last_ticket
   claim are_consistent(side, other)
 
-  side.record(act(edit side.end, action))
+  side.record(act(edit side.station, input).reply)
 }
 
 fn restart(edit side: Side, other: Side, start: Start) {
@@ -40,28 +43,48 @@ fn restart(edit side: Side, other: Side, start: Start) {
   claim are_consistent(side, other)
 
   fresh = start.end()
-  if side.end.next_ticket < fresh.next_ticket <= side.last_ticket { side.end = fresh }
+  if side.end().next_ticket < fresh.negotiator.next_ticket <= side.last_ticket {
+    side.station = fresh
+  }
 }
 
 fn hear_other(edit side: Side, other: Side, message: Message) {
-  proved require are_consistent(side, other) and side.end.next_ticket < side.last_ticket
+  proved require are_consistent(side, other) and side.end().next_ticket < side.last_ticket
   proved require could_have_sent(other, side, message)
   claim are_consistent(side, other)
 
-  side.record(side.end.receive(message))
+  reply = hear(edit side.station, message)
+  side.record(reply)
+
+  // Taking the parts one at a time keeps each search well inside its limit.
+  prove has_sound_tickets(side, other)
+  prove has_sound_tickets(other, side)
+  prove if side.end().phase is :open(mine) and other.end().phase is :open(theirs) {
+    mine.options() == theirs.options()
+  }
+
+  prove if side.end().phase is :open(mine) and other.end().phase is :open(theirs) {
+    mine.options().settings() == mine and theirs.options().settings() == theirs
+  }
+
+  prove is_rightly_open(side, other)
+  prove is_rightly_open(other, side)
+  prove if reply is some(sent) { could_have_sent(side, other, sent) }
+  prove every sent in (old side).sent { could_have_sent(side, other, sent) }
+  prove every sent in other.sent { could_have_sent(other, side, sent) }
 }
 
 fn hear_self(edit side: Side, other: Side, message: Message) {
-  proved require are_consistent(side, other) and side.end.next_ticket < side.last_ticket
+  proved require are_consistent(side, other) and side.end().next_ticket < side.last_ticket
   proved require could_have_sent(side, other, message)
   claim are_consistent(side, other)
 
-  side.record(side.end.receive(message))
+  side.record(hear(edit side.station, message))
 }
 
 fn Side.record(edit self, output: Message?) {
   if output is some(message) { @sent.push(message) }
-  if @end.session.mine != 0 { @latest = @end.session }
+  if @end().session.mine != 0 { @latest = @end().session }
 }
 
 spec fn are_consistent(x: Side, y: Side) -> Bool {
@@ -75,41 +98,41 @@ spec fn are_consistent(x: Side, y: Side) -> Bool {
 }
 
 spec fn Side.has_reached(self, ticket: Ticket) -> Bool {
-  @first_ticket <= ticket <= @end.next_ticket
+  @first_ticket <= ticket <= @end().next_ticket
 }
 
 spec fn has_sound_tickets(x: Side, y: Side) -> Bool {
-  is_in_session = x.end.phase is :offering(_) | :open(_) or x.end.has_last_word
-  0 < x.first_ticket <= x.end.next_ticket <= x.last_ticket
-    and x.latest.mine < x.end.next_ticket
+  is_in_session = x.end().phase is :offering(_) | :open(_) or x.end().has_last_word
+  0 < x.first_ticket <= x.end().next_ticket <= x.last_ticket
+    and x.latest.mine < x.end().next_ticket
     and (x.latest == Session {} or x.has_reached(x.latest.mine) and y.has_reached(x.latest.theirs))
-    and (x.end.session == x.latest or x.end.session == Session {})
-    and (if is_in_session { x.end.session.mine != 0 })
-    and (if x.end.phase is :offering(_) { not x.end.has_last_word })
-    and (if x.latest.theirs == y.end.next_ticket { x.latest.mine >= y.latest.theirs })
+    and (x.end().session == x.latest or x.end().session == Session {})
+    and (if is_in_session { x.end().session.mine != 0 })
+    and (if x.end().phase is :offering(_) { not x.end().has_last_word })
+    and (if x.latest.theirs == y.end().next_ticket { x.latest.mine >= y.latest.theirs })
 }
 
 // If x is open, then y has been in x's session. If y is still waiting there, x has accepted its
 // offer.
 spec fn is_rightly_open(x: Side, y: Side) -> Bool {
-  :open(settings) = x.end.phase else return true
+  :open(settings) = x.end().phase else return true
   is_shared = x.latest.mine == y.latest.theirs and x.latest.theirs == y.latest.mine
   x.latest.theirs <= y.latest.mine
     and x.latest.mine <= y.latest.theirs
-    and (if is_shared and y.end.phase is :offering(_) {
-      x.end.has_last_word and x.end.turn <= y.end.turn + 1
+    and (if is_shared and y.end().phase is :offering(_) {
+      x.end().has_last_word and x.end().turn <= y.end().turn + 1
     })
-    and (if y.end.phase is :open(theirs) { settings == theirs })
+    and (if y.end().phase is :open(theirs) { settings == theirs })
 }
 
 spec fn could_have_sent(x: Side, y: Side, message: Message) -> Bool {
   x.has_reached(message.from)
-    and (if message.to == y.end.next_ticket { message.from >= y.latest.theirs })
+    and (if message.to == y.end().next_ticket { message.from >= y.latest.theirs })
     and (if message.from == x.latest.mine { fits_session(x, message) })
     and match message.kind {
       :hello => message.to == 0
       // A looped cable can make an end welcome an old hello of its own.
-      :welcome => y.has_reached(message.to) or x.first_ticket <= message.to < x.end.next_ticket
+      :welcome => y.has_reached(message.to) or x.first_ticket <= message.to < x.end().next_ticket
       :offer | :accept | :refuse | :circling => y.has_reached(message.to)
         and message.from <= x.latest.mine
         and message.to <= x.latest.theirs
@@ -118,13 +141,13 @@ spec fn could_have_sent(x: Side, y: Side, message: Message) -> Bool {
 
 // What x's state says about a message that it sent in its latest session.
 spec fn fits_session(x: Side, message: Message) -> Bool {
-  match (message.kind, x.end.phase) {
+  match (message.kind, x.end().phase) {
     (:accept, :offering(_)) => false
     (:accept, :open(settings)) => message.options == settings.options()
-    (:offer, :offering(_)) => message.turn <= x.end.turn
+    (:offer, :offering(_)) => message.turn <= x.end().turn
     // It came before the offer that x accepted, or else it's a proposal that x withdrew.
-    (:offer, :open(_)) if x.end.has_last_word =>
-      message.turn < x.end.turn - 1 or (message.turn == 1 and x.latest.mine < x.latest.theirs)
+    (:offer, :open(_)) if x.end().has_last_word =>
+      message.turn < x.end().turn - 1 or (message.turn == 1 and x.latest.mine < x.latest.theirs)
     else => true
   }
 }
