@@ -1,14 +1,15 @@
 // This file is only here for its proofs, which are about many calls in a row. It has no "pub
 // module" line, so the package's users can't import it.
 
-part proofs/two_ends
+part proofs/delivery, proofs/two_ends
 
+import ./core/agreement { Agreement, Expectation }
 import ./core/frame { Header }
 import ./core/message { Message, Ticket }
 import ./core/negotiator { Negotiator, Patience, Session }
 import ./core/policy { Policy }
 import ./core/settings { Options }
-import ./core/station { Reaction, Station, message_header }
+import ./core/station { Reaction, Station, fits, is_permitted, message_header }
 import ./parley { Link }
 
 pub type Elapsed = Duration where it >= 0s
@@ -76,6 +77,67 @@ fn act_and_note_refusals(edit end: Station, edit refused: Options, input: Input)
   reply
 }
 
+// An end only delivers a frame that keeps to an offer or an acceptance that it has sent. This keeps
+// its own record of those.
+pub fn delivers_only_what_it_agreed_to(start: Start, inputs: [Input]) -> ProofOnly<Bool> {
+  claim result
+
+  var end = start.end(), sent = List<Message>()
+  spec var is_kept = true
+  for input in inputs {
+    invariant is_kept and expects_only(end, sent)
+
+    delivers = act_and_record(edit end, edit sent, input).delivers
+    spec is_kept = is_kept
+      and (if delivers {
+        input is :frame(header, payload) and was_agreed(header, payload.size, sent)
+      })
+  }
+
+  proof_only(is_kept)
+}
+
+spec fn was_agreed(header: Header, payload_size: Size, sent: [Message]) -> Bool {
+  any message in sent {
+    agreement_in(message) is some(agreement)
+      and fits(agreement.settings, header, payload_size)
+      and header.channel == agreement.incoming_header().channel
+  }
+}
+
+spec fn agreement_in(message: Message) -> Agreement? {
+  if message.kind is not :offer | :accept { return none }
+  settings = message.options.settings() else return none
+  Agreement { session: Session { mine: message.from, theirs: message.to }, settings }
+}
+
+// Once an end's policies have ruled out a frame for twice the time that it gives one message, that
+// frame isn't delivered, whatever has arrived and however often the end has been told to call.
+pub fn delivers_forbidden_data(
+  take end: Station,
+  inputs: [Input],
+  header: Header,
+  payload: [u8],
+) -> Bool {
+  proved require not is_permitted(end.negotiator.policy, header, payload.size)
+  proved require every input in inputs {
+    if input is :change(policy) { not is_permitted(policy, header, payload.size) }
+  }
+
+  claim not result
+
+  patience = end.negotiator.patience
+  var time_left = patience.retry_after * patience.max_tries * 2
+  for input in inputs {
+    invariant not is_permitted(end.negotiator.policy, header, payload.size)
+    invariant runs_out_within(end, header, payload.size, time_left)
+
+    act_while_forbidden(edit end, edit time_left, input, header, payload.size)
+  }
+
+  time_left <= 0s and end.receive(header, payload).delivers
+}
+
 // Once a Link has been made, these calls need no more memory, whatever arrives.
 pub fn runs_in_its_buffer(edit link: Link, bytes: [u8], elapsed: Elapsed) {
   claim never allocates
@@ -108,6 +170,13 @@ pub fn run_two_ends(a_start: Start, b_start: Start, steps: [Step]) -> (Station, 
     at_a == at_b
       and result.0.negotiator.policy.permits(at_a)
       and result.1.negotiator.policy.permits(at_a)
+  }
+
+  // So each delivers whatever the other sends, by the first claim of Station.receive.
+  claim if Agreement.held_by(result.0.negotiator) is some(at_a)
+      and Agreement.held_by(result.1.negotiator) is some(at_b) {
+    at_a.outgoing_header() == at_b.incoming_header()
+      and at_b.outgoing_header() == at_a.incoming_header()
   }
 
   a_end = a_start.end()

@@ -23,7 +23,7 @@ pub fn Agreement.admits(self, header: Header, payload_size: Size) -> Bool {
   header == @incoming_header() and payload_size <= @settings.frame_size.bytes
 }
 
-fn Agreement.incoming_header(self) -> Header { @header(@session.theirs, @session.mine) }
+pub fn Agreement.incoming_header(self) -> Header { @header(@session.theirs, @session.mine) }
 
 pub fn Agreement.outgoing_header(self) -> Header { @header(@session.mine, @session.theirs) }
 
