@@ -1,7 +1,7 @@
 // This file is only here for its proofs, which are about many calls in a row. It has no "pub
 // module" line, so the package's users can't import it.
 
-part proofs/delivery, proofs/two_ends
+part proofs/deadlines, proofs/delivery, proofs/two_ends
 
 import ./core/agreement { Agreement, Expectation }
 import ./core/frame { Header }
@@ -30,6 +30,8 @@ fn Input.message(self) -> Message? {
   :frame(header, payload) = self else return none
   if header == message_header { Message.decode(payload) } else { none }
 }
+
+fn Input.is_users_call(self) -> Bool { self is :call | :change(_) }
 
 fn hear(edit end: Station, message: Message) -> Message? {
   end.receive(message_header, message.encode()).reply
@@ -75,6 +77,71 @@ fn act_and_note_refusals(edit end: Station, edit refused: Options, input: Input)
   }
 
   reply
+}
+
+// If no message gets through, an end spends at most twice the time that it gives one message on
+// negotiating, however much data arrives.
+pub fn gives_up_on_silence(take end: Station, inputs: [Input]) -> ProofOnly<Bool> {
+  proved require every input in inputs { not input.is_users_call() and input.message() is none }
+  claim result
+
+  spec limit = 2 * time_per_message(end.negotiator.patience)
+  spec var spent = 0
+  proof times_are_bounded(end.negotiator)
+  for input in inputs {
+    invariant spent + time_left_in_silence(end.negotiator) <= limit
+
+    spec spent += time_spent(end, input)
+    act_in_silence(edit end, input)
+  }
+
+  proof times_are_bounded(end.negotiator)
+  proof_only(spent <= limit)
+}
+
+// Whatever arrives, an end only stays "negotiating" for a limited time after the clock starts.
+pub fn bargaining_ends(take end: Station, inputs: [Input]) -> ProofOnly<Bool> {
+  claim result
+
+  spec patience = end.negotiator.patience
+  spec var spent = 0
+  proof times_are_bounded(end.negotiator)
+  for input in inputs {
+    invariant end.negotiator.patience == patience
+    invariant if end.status() == :negotiating {
+      spent + time_left(end.negotiator) <= longest_negotiation(patience)
+    }
+
+    spec spent = if starts_the_clock(end, input) { 0 } else { spent + time_spent(end, input) }
+    act_against_the_clock(edit end, input)
+    proof times_are_bounded(end.negotiator)
+  }
+
+  proof times_are_bounded(end.negotiator)
+  proof_only(end.status() != :negotiating or spent <= longest_negotiation(patience))
+}
+
+// It starts when the end begins negotiating, and again if its user or the other end begins anew.
+spec fn starts_the_clock(end: Station, input: Input) -> Bool {
+  is_new_proposal = input.message() is some(heard)
+    and heard.kind == :offer
+    and heard.turn == 1
+    and heard.to == end.negotiator.next_ticket
+  end.status() != :negotiating or input.is_users_call() or is_new_proposal
+}
+
+// The microseconds of negotiating that an input takes. Sleeping past `time_to_retry` isn't counted.
+spec fn time_spent(end: Station, input: Input) -> Int {
+  :tick(elapsed) = input else return 0
+  if end.status() == :negotiating { min(elapsed, end.negotiator.time_to_retry).micros() } else { 0 }
+}
+
+spec fn time_per_message(patience: Patience) -> Int {
+  patience.max_tries * patience.retry_after.micros()
+}
+
+spec fn longest_negotiation(patience: Patience) -> Int {
+  (patience.max_tries + 1) * 65 * time_per_message(patience)
 }
 
 // An end only delivers a frame that keeps to an offer or an acceptance that it has sent. This keeps

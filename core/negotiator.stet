@@ -71,7 +71,8 @@ pub type Negotiator {
   // No settings are offered twice, so the turns run out.
   claim if @phase is :offering(_) { 1 <= @turn <= 2 * @bargain.offered.size() }
   claim if @phase is :offering(_) { @turn <= 126 }
-  claim @retries_left < @patience.max_tries and @time_to_retry <= @patience.retry_after
+  claim 0 <= @retries_left < @patience.max_tries and 0s <= @time_to_retry <= @patience.retry_after
+  claim @false_starts <= @patience.max_tries
 
 // Each seed has a range of 2^31 tickets to itself.
 pub fn Negotiator.new(

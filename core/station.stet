@@ -50,6 +50,13 @@ pub fn Station.change(edit self, take policy: Policy) -> Message { @negotiator.c
 pub fn Station.tick(edit self, elapsed: Duration) -> Message? {
   require elapsed >= 0s
 
+  // Time alone never opens or closes a link, and never withdraws an explanation.
+  claim match (old self).status() {
+    :idle | :open(_) => identical(self, old self)
+    :negotiating => @status() is :negotiating | :failed(:no_answer)
+    :failed(_) => @status() is :failed(_)
+  }
+
   retry = @negotiator.tick(elapsed)
   @expected.expire(@negotiator, elapsed)
   retry
@@ -70,6 +77,11 @@ pub fn Station.receive(edit self, header: Header, payload: [u8]) -> Reaction {
   // A stale message changes nothing, not even which data is expected.
   claim if message_in(header, payload) is some(message) and (old @negotiator).is_stale(message) {
     identical(self, old self)
+  }
+
+  // An explanation stands until the other end answers a new call, or makes one.
+  claim if (old self).status() is :failed(_) and @status() is not :failed(_) {
+    message_in(header, payload)?.to == old @negotiator.next_ticket
   }
 
   // Nothing but a message can change an open end.

@@ -1,0 +1,56 @@
+// The steps for the laws about how long an end can go on negotiating. All times are in
+// microseconds.
+
+part of proved
+
+// How long the end will go on with the message that it's waiting to have answered.
+spec fn time_left_on_message(end: Negotiator) -> Int {
+  end.retries_left * end.patience.retry_after.micros() + end.time_to_retry.micros()
+}
+
+// How many more messages it may wait on after that one. Each start has a hello and at most 64
+// offers.
+spec fn messages_left(end: Negotiator) -> Int {
+  in_this_start = if end.phase is :offering(_) { (127 - Int(end.turn)) / 2 } else { 64 }
+  (end.patience.max_tries - end.false_starts) * 65 + in_this_start
+}
+
+spec fn time_left(end: Negotiator) -> Int {
+  messages_left(end) * time_per_message(end.patience) + time_left_on_message(end)
+}
+
+// If no message arrives, there's only the hello that follows an unanswered offer.
+spec fn time_left_in_silence(end: Negotiator) -> Int {
+  match end.phase {
+    :idle => time_per_message(end.patience)
+    :calling(none) => time_left_on_message(end)
+    :offering(_) => time_left_on_message(end) + time_per_message(end.patience)
+    :calling(some(_)) | :open(_) | :failed(_) => 0
+  }
+}
+
+proof fn times_are_bounded(end: Negotiator) {
+  claim 0 <= time_left_on_message(end) <= time_per_message(end.patience)
+  claim 0 <= time_left_in_silence(end) <= 2 * time_per_message(end.patience)
+  claim if end.is_waiting() { 0 <= time_left(end) <= longest_negotiation(end.patience) }
+}
+
+fn act_in_silence(edit end: Station, input: Input) {
+  proved require not input.is_users_call() and input.message() is none
+  claim end.negotiator.patience == old end.negotiator.patience
+  claim time_left_in_silence(end.negotiator) + time_spent(old end, input)
+    <= time_left_in_silence(old end.negotiator)
+
+  proof times_are_bounded(end.negotiator)
+  _ = act(edit end, input)
+}
+
+fn act_against_the_clock(edit end: Station, input: Input) {
+  claim end.negotiator.patience == old end.negotiator.patience
+  claim if end.status() == :negotiating and not starts_the_clock(old end, input) {
+    time_left(end.negotiator) + time_spent(old end, input) <= time_left(old end.negotiator)
+  }
+
+  proof times_are_bounded(end.negotiator)
+  _ = act(edit end, input)
+}
