@@ -205,6 +205,31 @@ pub fn delivers_forbidden_data(
   time_left <= 0s and end.receive(header, payload).delivers
 }
 
+// Whatever message an end has just sent, it reports a loop if that's the next thing that it hears.
+pub fn finds_a_loop_by_a_message(take end: Station, input: Input) -> Bool {
+  claim result
+
+  sent = act(edit end, input).reply else return true
+
+  // The message has one of the end's own tickets.
+  prove sent.from == end.negotiator.next_ticket
+    or (sent.from != 0
+      and sent.from == end.negotiator.session.mine
+      and end.negotiator.phase is not :calling(_))
+
+  hear(edit end, sent) is none and end.status() == :failed(:looped_back)
+}
+
+// An open end doesn't deliver its own data. It sends a message, and so finds the loop.
+pub fn finds_a_loop_by_data(take end: Station, payload: [u8]) -> Bool {
+  claim result
+
+  agreement = Agreement.held_by(end.negotiator) else return true
+  reaction = end.receive(agreement.outgoing_header(), payload)
+  _ = hear(edit end, reaction.reply else return false)
+  not reaction.delivers and end.status() == :failed(:looped_back)
+}
+
 // Once a Link has been made, these calls need no more memory, whatever arrives.
 pub fn runs_in_its_buffer(edit link: Link, bytes: [u8], elapsed: Elapsed) {
   claim never allocates
@@ -246,14 +271,20 @@ pub fn run_two_ends(a_start: Start, b_start: Start, steps: [Step]) -> (Station, 
       and at_b.outgoing_header() == at_a.incoming_header()
   }
 
+  // An end only reports a loop if it has heard a message of its own.
+  claim if reports_a_loop(result.0) { steps.any(step => step is :at_a(:hear_self(_))) }
+  claim if reports_a_loop(result.1) { steps.any(step => step is :at_b(:hear_self(_))) }
+
   a_end = a_start.end()
   b_end = b_start.end()
   (a_first, b_first) = (a_end.negotiator.next_ticket, b_end.negotiator.next_ticket)
   var a = Side { station: a_end, first_ticket: a_first, last_ticket: b_first - 1 }
   var b = Side { station: b_end, first_ticket: b_first, last_ticket: u64.max_value() }
-  for step in steps {
+  for at, step in steps {
     // proofs/two_ends.stet defines this, and shows that each event preserves it.
     invariant are_consistent(a, b)
+    invariant if reports_a_loop(a.station) { steps[..at].any(it => it is :at_a(:hear_self(_))) }
+    invariant if reports_a_loop(b.station) { steps[..at].any(it => it is :at_b(:hear_self(_))) }
 
     match step {
       :at_a(event) => happen(edit a, b, event)
@@ -263,3 +294,5 @@ pub fn run_two_ends(a_start: Start, b_start: Start, steps: [Step]) -> (Station, 
 
   (a.station, b.station)
 }
+
+spec fn reports_a_loop(end: Station) -> Bool { end.status() == :failed(:looped_back) }

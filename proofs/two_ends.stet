@@ -20,6 +20,9 @@ fn Side.end(self) -> read Negotiator { @station.negotiator }
 fn happen(edit side: Side, other: Side, event: Event) {
   proved require are_consistent(side, other)
   claim are_consistent(side, other)
+  claim if reports_a_loop(side.station) {
+    reports_a_loop(old side.station) or event is :hear_self(_)
+  }
 
   if side.end().next_ticket >= side.last_ticket { return }
   match event {
@@ -34,6 +37,7 @@ fn take_input(edit side: Side, other: Side, input: Input) {
   proved require input.message() is none
   proved require are_consistent(side, other) and side.end().next_ticket < side.last_ticket
   claim are_consistent(side, other)
+  claim if reports_a_loop(side.station) { reports_a_loop(old side.station) }
 
   side.record(act(edit side.station, input).reply)
 }
@@ -41,6 +45,7 @@ fn take_input(edit side: Side, other: Side, input: Input) {
 fn restart(edit side: Side, other: Side, start: Start) {
   proved require are_consistent(side, other)
   claim are_consistent(side, other)
+  claim if reports_a_loop(side.station) { reports_a_loop(old side.station) }
 
   fresh = start.end()
   if side.end().next_ticket < fresh.negotiator.next_ticket <= side.last_ticket {
@@ -52,6 +57,7 @@ fn hear_other(edit side: Side, other: Side, message: Message) {
   proved require are_consistent(side, other) and side.end().next_ticket < side.last_ticket
   proved require could_have_sent(other, side, message)
   claim are_consistent(side, other)
+  claim if reports_a_loop(side.station) { reports_a_loop(old side.station) }
 
   reply = hear(edit side.station, message)
   side.record(reply)
