@@ -1,14 +1,14 @@
 // This file is only here for its proofs, which are about many calls in a row. It has no "pub
 // module" line, so the package's users can't import it.
 
-part proofs/deadlines, proofs/delivery, proofs/two_ends
+part proofs/clean_wire, proofs/deadlines, proofs/delivery, proofs/two_ends
 
 import ./core/agreement { Agreement, Expectation }
 import ./core/frame { Header }
 import ./core/message { Message, Ticket }
 import ./core/negotiator { Negotiator, Patience, Session }
 import ./core/policy { Policy }
-import ./core/settings { Options }
+import ./core/settings { Options, Settings }
 import ./core/station { Reaction, Station, fits, is_permitted, message_header }
 import ./parley { Link }
 
@@ -77,6 +77,51 @@ fn act_and_note_refusals(edit end: Station, edit refused: Options, input: Input)
   }
 
   reply
+}
+
+// Whatever state two ends are in, if one calls and their messages get through, the link opens if
+// any settings suit both, and otherwise each explains the disagreement.
+pub fn negotiate_on_a_clean_wire(edit caller: Station, edit other: Station) {
+  proved require have_distinct_tickets(caller.negotiator, other.negotiator)
+  claim terminates
+  claim have_right_outcome(caller, other)
+  claim keeps_policy(caller, old caller) and keeps_policy(other, old other)
+
+  var offer = take_first_turn(edit caller, edit other) else return
+  loop {
+    // proofs/clean_wire.stet defines this, and shows that each turn preserves it.
+    invariant is_in_step(other.negotiator, caller.negotiator, offer)
+    invariant keeps_policy(caller, old caller) and keeps_policy(other, old other)
+    decreases 255 - Int(offer.turn)
+
+    offer = take_turn(edit other, edit caller, offer) else return
+    offer = take_turn(edit caller, edit other, offer) else return
+  }
+}
+
+spec fn have_right_outcome(x: Station, y: Station) -> Bool {
+  (x_policy, y_policy) = (x.negotiator.policy, y.negotiator.policy)
+  match (x.status(), y.status()) {
+    (:open(at_x), :open(at_y)) => at_x == at_y
+    (:failed(:disagreement(at_x)), :failed(:disagreement(at_y))) => {
+      have_nothing_in_common(x_policy, y_policy)
+        and at_x.ours == x_policy.supported
+        and at_x.theirs == y_policy.supported
+        and at_y.ours == y_policy.supported
+        and at_y.theirs == x_policy.supported
+    }
+    else => false
+  }
+}
+
+spec fn have_nothing_in_common(x: Policy, y: Policy) -> Bool {
+  every settings: Settings { not (x.permits(settings) and y.permits(settings)) }
+}
+
+// The tickets that this negotiation uses aren't also the other end's. Different seeds see to that.
+spec fn have_distinct_tickets(x: Negotiator, y: Negotiator) -> Bool {
+  (x.next_ticket + 2 < y.next_ticket or y.next_ticket + 2 < x.next_ticket)
+    and y.session.mine != x.next_ticket + 1
 }
 
 // If no message gets through, an end spends at most twice the time that it gives one message on

@@ -26,3 +26,13 @@ test "two ends can open, restart, and open again with other settings" {
   expected = Settings { frame_size: :bytes_64, check, escaping: :minimal }
   expect a.status() == :open(expected) and b.status() == :open(expected)
 }
+
+test "ends with different seeds can be run on a clean wire, again and again" {
+  (checks, opens) = each(([Check.crc16, :sum8], true), ([Check.crc16, :crc16], false))
+  var a = start([:crc32, :sum8], 1).end(), b = start(checks, 2).end()
+  for _ in 0..3 {
+    negotiate_on_a_clean_wire(edit a, edit b)
+    negotiate_on_a_clean_wire(edit b, edit a)
+    expect (a.status() is :open(_)) == opens and (b.status() is :open(_)) == opens
+  }
+}

@@ -19,6 +19,10 @@ pub fn Bargain.new() -> Bargain {
 
 // Begins a bargain in which this end speaks first.
 pub fn Bargain.opening_with(first: Settings) -> Bargain {
+  claim every settings: Settings {
+    result.offered.has(settings) == (settings == first) and not result.declined.has(settings)
+  }
+
   var bargain = Bargain.new()
   bargain.offered.add(first)
   bargain
@@ -43,6 +47,20 @@ pub fn Bargain.answer(edit self, policy: Policy, offer: Options, refused: Option
   } else {
     @offered == old @offered
   }
+
+  claim every other: Settings {
+    @offered.has(other) == ((old @offered).has(other) or result == :counter(other))
+  }
+
+  claim every other: Settings {
+    if @declined.has(other) { (old @declined).has(other) or other.options() == offer }
+  }
+
+  // It's circling to repeat an offer that was declined, or to offer what has been refused.
+  claim (result == :circling)
+    == (result is not :accept(_)
+      and ((offer.settings() is some(settings) and (old @declined).has(settings))
+        or ((old @offered).size() > 0 and not offer.is_within(policy.supported))))
 
   claim if result is :nothing_left {
     every settings in policy.permitted { not @can_offer(settings) }

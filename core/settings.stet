@@ -55,13 +55,19 @@ pub fn Options.union(self, other: Options) -> Options {
     if options.is_within(self) or options.is_within(other) { options.is_within(result) }
   }
 
+  claim if @bits == 0 or self == other { result == other }
+
   Options { bits: @bits | other.bits }
 }
 
 pub fn Options.is_within(self, other: Options) -> Bool { not @overlaps(other.complement()) }
 
 // Every option that isn't in this set, including those that this version has never heard of.
-pub fn Options.complement(self) -> Options { Options { bits: ~@bits } }
+pub fn Options.complement(self) -> Options {
+  claim ~result.bits == @bits
+
+  Options { bits: ~@bits }
+}
 
 pub fn Options.intersection(self, other: Options) -> Options {
   Options { bits: @bits & other.bits }

@@ -1,0 +1,175 @@
+// Why two ends agree whenever they can, if no message is lost.
+//
+// Whatever an end has offered and had declined is something that the other doesn't permit, and
+// whatever it holds back has an option that the other doesn't support. So when it has nothing left
+// to offer, no settings suit both.
+
+part of proved
+
+// Goes from the call to the first counteroffer, or else to the end.
+fn take_first_turn(edit caller: Station, edit other: Station) -> Message? {
+  proved require have_distinct_tickets(caller.negotiator, other.negotiator)
+  claim keeps_policy(caller, old caller) and keeps_policy(other, old other)
+  claim if result is some(next) {
+    is_in_step(other.negotiator, caller.negotiator, next)
+  } else {
+    have_right_outcome(caller, other)
+  }
+
+  proposal = try greet(edit caller, edit other)
+  answer = try answer_proposal(caller.negotiator, edit other, proposal)
+  if answer.kind == :offer { return answer }
+  hear_last_word(edit caller, other, answer)
+  none
+}
+
+// Goes from a counteroffer to the next, or else to the end.
+fn take_turn(edit sender: Station, edit receiver: Station, offer: Message) -> Message? {
+  proved require is_in_step(sender.negotiator, receiver.negotiator, offer)
+  claim keeps_policy(sender, old sender) and keeps_policy(receiver, old receiver)
+  claim if result is some(next) {
+    is_in_step(receiver.negotiator, sender.negotiator, next) and next.turn > offer.turn
+  } else {
+    have_right_outcome(sender, receiver)
+  }
+
+  answer = try answer_counteroffer(sender.negotiator, edit receiver, offer)
+  if answer.kind == :offer { return answer }
+  hear_last_word(edit sender, receiver, answer)
+  none
+}
+
+fn greet(edit caller: Station, edit other: Station) -> Message? {
+  proved require have_distinct_tickets(caller.negotiator, other.negotiator)
+  claim keeps_policy(caller, old caller) and keeps_policy(other, old other)
+  claim result is some(proposal) and has_proposed(caller.negotiator, other.negotiator, proposal)
+
+  welcome = try hear(edit other, caller.call())
+  hear(edit caller, welcome)
+}
+
+fn answer_proposal(sender: Negotiator, edit receiver: Station, offer: Message) -> Message? {
+  proved require has_proposed(sender, receiver.negotiator, offer)
+  claim keeps_policy(receiver, old receiver)
+  claim result is some(answer) and is_right_answer(receiver.negotiator, sender, answer)
+
+  hear(edit receiver, offer)
+}
+
+fn answer_counteroffer(sender: Negotiator, edit receiver: Station, offer: Message) -> Message? {
+  proved require is_in_step(sender, receiver.negotiator, offer)
+  claim keeps_policy(receiver, old receiver)
+  claim result is some(answer) and is_right_answer(receiver.negotiator, sender, answer)
+
+  reply = hear(edit receiver, offer)
+  prove knows_refusals(receiver.negotiator, sender)
+  prove reply is some(answer)
+    and follows(answer, receiver.negotiator, sender)
+    and answer.kind != :circling
+  prove if receiver.status() is not :open(_) {
+    every settings: Settings {
+      if sender.bargain.offered.has(settings) { not receiver.negotiator.policy.permits(settings) }
+    }
+  }
+
+  prove if receiver.status() is :failed(_) {
+    have_nothing_in_common(receiver.negotiator.policy, sender.policy)
+  }
+
+  prove has_only_declined_offers(receiver.negotiator, sender)
+  prove has_only_declined_offers(sender, receiver.negotiator)
+  reply
+}
+
+fn hear_last_word(edit end: Station, other: Station, answer: Message) {
+  proved require is_right_answer(other.negotiator, end.negotiator, answer) and answer.kind != :offer
+  claim keeps_policy(end, old end)
+    and have_right_outcome(end, other)
+    and have_right_outcome(other, end)
+
+  _ = hear(edit end, answer)
+}
+
+spec fn keeps_policy(now: Station, before: Station) -> Bool {
+  now.negotiator.policy == before.negotiator.policy
+}
+
+// In these, x has just sent the message, and y hasn't heard it yet.
+
+spec fn has_proposed(x: Negotiator, y: Negotiator, offer: Message) -> Bool {
+  :offering(standing) = x.phase else return false
+  is_standing_offer(x, offer)
+    and x.turn == 1
+    and x.session.theirs == y.next_ticket
+    and x.session.mine != y.session.mine
+    and x.session.mine != y.next_ticket + 1
+    and x.next_ticket != y.next_ticket
+    and x.bargain.refused == Options {}
+    and (every settings: Settings {
+      x.bargain.offered.has(settings) == (settings == standing)
+        and not x.bargain.declined.has(settings)
+    })
+}
+
+spec fn is_in_step(x: Negotiator, y: Negotiator, offer: Message) -> Bool {
+  :offering(standing) = x.phase else return false
+  is_standing_offer(x, offer)
+    and follows(offer, x, y)
+    and x.session.mine != y.next_ticket
+    and y.session.mine != x.next_ticket
+    and knows_refusals(x, y)
+    and x.bargain.offered.has(standing)
+    and not y.bargain.declined.has(standing)
+    and (every settings: Settings {
+      if x.bargain.offered.has(settings) and settings != standing { not y.policy.permits(settings) }
+    })
+    and (every settings: Settings {
+      if y.bargain.offered.has(settings) { not x.policy.permits(settings) }
+    })
+    and has_only_declined_offers(x, y)
+    and has_only_declined_offers(y, x)
+}
+
+spec fn is_right_answer(x: Negotiator, y: Negotiator, answer: Message) -> Bool {
+  follows(answer, x, y) and match (answer.kind, x.phase) {
+    (:offer, _) => is_in_step(x, y, answer)
+    (:accept, :open(settings)) =>
+      y.phase == :offering(settings) and answer.options == settings.options()
+    (:refuse, :failed(:disagreement(why))) => why.ours == x.policy.supported
+      and why.theirs == y.policy.supported
+      and have_nothing_in_common(x.policy, y.policy)
+    else => false
+  }
+}
+
+spec fn is_standing_offer(x: Negotiator, offer: Message) -> Bool {
+  :offering(standing) = x.phase else return false
+  offer == Message {
+    kind: :offer,
+    from: x.session.mine,
+    to: x.session.theirs,
+    turn: x.turn,
+    options: standing.options(),
+    refused: x.policy.supported.complement(),
+  }
+}
+
+// It's the answer that y is waiting for.
+spec fn follows(message: Message, x: Negotiator, y: Negotiator) -> Bool {
+  y.phase is :offering(_)
+    and Session { mine: message.to, theirs: message.from } == y.session
+    and message.from != y.next_ticket
+    and message.turn == y.turn + 1
+    and message.refused == x.policy.supported.complement()
+    and (y.bargain.refused == Options {} or knows_refusals(y, x))
+}
+
+spec fn knows_refusals(x: Negotiator, y: Negotiator) -> Bool {
+  x.bargain.refused == y.policy.supported.complement()
+}
+
+spec fn has_only_declined_offers(x: Negotiator, y: Negotiator) -> Bool {
+  every settings: Settings {
+    if x.bargain.declined.has(settings) { y.bargain.offered.has(settings) }
+  }
+}
