@@ -37,6 +37,10 @@ pub type Obstacle = status.Obstacle
 
 // One end of a link.
 pub type Link { station: Station, deframer: Deframer }
+  // The buffer has room for any frame that the policy permits, with its header and its check.
+  claim every permitted in @station.negotiator.policy.permitted {
+    permitted.frame_size.bytes + 7 <= @deframer.buffer_size()
+  }
 
 pub type SendError = not_open | too_large(FrameSize)
 

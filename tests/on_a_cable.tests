@@ -2,7 +2,7 @@
 
 import random { Rng }
 import ../cable { Cable, End, Line, Plug }
-import ../parley { Link, Patience }
+import ../parley { Link, Patience, Settings }
 import ./devices { Device, random_device }
 
 const fast = Line { baud: 115_200 }
@@ -117,14 +117,20 @@ test "on a clean wire the ends meet by themselves, whenever one of them restarts
   expect has_right_outcome(cable, a, b)
 }
 
+fn maybe_send(edit end: End, edit sent: List<List<u8>>, edit rng: Rng) {
+  if rng.chance(0.3) and end.link.status() is :open(settings) {
+    payload = rng.bytes(min(settings.frame_size.bytes, 100))
+    end.send(payload)
+    sent.push(payload)
+  }
+}
+
 // Now and then asks for other settings, and otherwise sends as large a frame as it may.
 fn keep_busy(edit end: End, device: Device, edit sent: List<List<u8>>, edit rng: Rng) {
   if rng.chance(0.05) {
     end.change(device.policy.preferring(device.permitted[rng.below(device.permitted.size)]))
-  } else if rng.chance(0.3) and end.link.status() is :open(settings) {
-    payload = rng.bytes(min(settings.frame_size.bytes, 100))
-    end.send(payload)
-    sent.push(payload)
+  } else {
+    maybe_send(edit end, edit sent, edit rng)
   }
 }
 
@@ -143,5 +149,40 @@ test "on a clean wire no data is lost, though both ends keep changing the settin
 
   cable.settle()
   expect has_right_outcome(cable, a, b)
+  expect cable.b.received == from_a and cable.a.received == from_b
+}
+
+// A new policy is likely to forbid the settings in use, but always permits `in_common`.
+fn keep_switching(edit end: End, in_common: Settings, edit sent: List<List<u8>>, edit rng: Rng) {
+  if rng.chance(0.05) {
+    end.change(random_device_with(in_common, edit rng).policy)
+  } else {
+    maybe_send(edit end, edit sent, edit rng)
+  }
+}
+
+fn random_device_with(wanted: Settings, edit rng: Rng) -> Device {
+  loop {
+    device = random_device(edit rng)
+    if device.permitted.has(wanted) { return device }
+  }
+}
+
+test "nor is any lost when their changes forbid the settings in use" (
+  seed: u32,
+  in_common: Settings,
+) {
+  var rng = random.new(seed), from_a = List<List<u8>>(), from_b = List<List<u8>>()
+  device = random_device_with(in_common, edit rng)
+  var cable = cable_between(device, device, fast, edit rng)
+  cable.a.connect()
+  for _ in 0..200 {
+    keep_switching(edit cable.a, in_common, edit from_a, edit rng)
+    keep_switching(edit cable.b, in_common, edit from_b, edit rng)
+    cable.step()
+  }
+
+  cable.settle()
+  expect cable.a.link.status() is :open(_) and cable.b.link.status() == cable.a.link.status()
   expect cable.b.received == from_a and cable.a.received == from_b
 }
