@@ -48,3 +48,18 @@ test "settings that don't suit the line can be changed over that line" {
   cable.settle()
   expect cable.b.received == [[0x11, 0x13]]
 }
+
+test "settling waits for an end that has failed and is calling again" {
+  var cable = cable_with(Line {})
+  cable.line.plug = :unplugged
+  cable.a.connect()
+  cable.settle()
+
+  // A hears data, but its first call is lost.
+  cable.line.plug = :connected
+  cable.b.send("data")
+  while cable.a.received.is_empty() { cable.step() }
+  cable.a.unsent.clear()
+  cable.settle()
+  expect cable.a.link.status() is :open(_) and cable.b.link.status() is :open(_)
+}

@@ -80,6 +80,14 @@ test "a lost call is made again" {
   expect pair.a.status() == :open(in_common) and pair.a.time_to_retry() is none
 }
 
+test "an end keeps to the patience that it was given" {
+  var link = Link(new_device(), 1, Patience { retry_after: 1s, max_tries: 1 })
+  link.connect(_ => {})
+  expect link.time_to_retry() == 1s
+  link.tick(1s, _ => {})
+  expect link.status() == :failed(:no_answer)
+}
+
 data LineBusy {}
 
 test "a write that fails is like a lost frame" {
@@ -393,6 +401,14 @@ test "once the loop is gone, it calls again when it hears the other end's data" 
   expect pair.at_a == ["still here"]
 }
 
+test "more of its own data doesn't make it send anything" {
+  var pair = looped_pair(), before = open_pair()
+  before.send_from_a("anyone?")
+  pair.to_a = before.to_b
+  pair.run_a()
+  expect pair.a.status() == :failed(:looped_back) and pair.to_b.is_empty()
+}
+
 test "a call that the user asks for withdraws the explanation" {
   var pair = looped_pair()
   if each(false, true) {
@@ -430,7 +446,15 @@ test "data that comes after a disagreement isn't delivered, and doesn't start a 
   var pair = open_pair()
   pair.send_from_b("late")
   late = replace(edit pair.to_a, [])
-  pair.change_a(Policy([:bytes_2048], [:crc32], [:minimal]))
+
+  // If it's B that changes, A's own policy still permits the data.
+  impossible = Policy([:bytes_2048], [:crc32], [:minimal])
+  if each(false, true) {
+    pair.change_a(impossible)
+  } else {
+    pair.b.change(impossible, bytes => pair.to_a.extend(bytes))
+  }
+
   pair.settle()
   pair.to_a = late
   pair.run_a()

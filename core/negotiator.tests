@@ -93,6 +93,7 @@ test "an offer that comes again gets the same last word" {
   messages = negotiate(edit a, edit b)
   before = b
   expect b.receive(messages[0]) == messages[1]
+  expect b.receive(Message { ..messages[0], turn: 3 }) is none
   expect b == before
 }
 
