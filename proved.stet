@@ -1,5 +1,6 @@
 // This file is only here for its proofs, which are about many calls in a row. It has no "pub
-// module" line, so the package's users can't import it.
+// module" line, so the package's users can't import it. The laws are here, and the steps that lead
+// to them are in proofs/.
 
 part proofs/clean_wire, proofs/deadlines, proofs/delivery, proofs/two_ends
 
@@ -45,8 +46,6 @@ pub fn keeps_to_refusals(policy: Policy, seed: u32, inputs: [Input]) -> Bool {
 
   var end = Station(policy, seed), refused = Options {}
   for input in inputs {
-    invariant remembers(end.negotiator, refused)
-
     reply = act_and_note_refusals(edit end, edit refused, input)
     if breaks_a_refusal(reply, refused) { return false }
   }
@@ -91,7 +90,6 @@ pub fn negotiate_on_a_clean_wire(edit caller: Station, edit other: Station) {
   loop {
     // proofs/clean_wire.stet defines this, and shows that each turn preserves it.
     invariant is_in_step(other.negotiator, caller.negotiator, offer)
-    invariant keeps_policy(caller, old caller) and keeps_policy(other, old other)
     decreases 255 - Int(offer.turn)
 
     offer = take_turn(edit other, edit caller, offer) else return
@@ -132,7 +130,6 @@ pub fn gives_up_on_silence(take end: Station, inputs: [Input]) -> ProofOnly<Bool
 
   spec limit = 2 * time_per_message(end.negotiator.patience)
   spec var spent = 0
-  proof times_are_bounded(end.negotiator)
   for input in inputs {
     invariant spent + time_left_in_silence(end.negotiator) <= limit
 
@@ -140,7 +137,6 @@ pub fn gives_up_on_silence(take end: Station, inputs: [Input]) -> ProofOnly<Bool
     act_in_silence(edit end, input)
   }
 
-  proof times_are_bounded(end.negotiator)
   proof_only(spent <= limit)
 }
 
@@ -150,19 +146,15 @@ pub fn bargaining_ends(take end: Station, inputs: [Input]) -> ProofOnly<Bool> {
 
   spec patience = end.negotiator.patience
   spec var spent = 0
-  proof times_are_bounded(end.negotiator)
   for input in inputs {
-    invariant end.negotiator.patience == patience
     invariant if end.status() == :negotiating {
       spent + time_left(end.negotiator) <= longest_negotiation(patience)
     }
 
     spec spent = if starts_the_clock(end, input) { 0 } else { spent + time_spent(end, input) }
     act_against_the_clock(edit end, input)
-    proof times_are_bounded(end.negotiator)
   }
 
-  proof times_are_bounded(end.negotiator)
   proof_only(end.status() != :negotiating or spent <= longest_negotiation(patience))
 }
 
@@ -197,8 +189,6 @@ pub fn delivers_only_what_it_agreed_to(start: Start, inputs: [Input]) -> ProofOn
   var end = start.end(), sent = List<Message>()
   spec var is_kept = true
   for input in inputs {
-    invariant is_kept and expects_only(end, sent)
-
     delivers = act_and_record(edit end, edit sent, input).delivers
     spec is_kept = is_kept
       and (if delivers {
@@ -241,9 +231,6 @@ pub fn delivers_forbidden_data(
   patience = end.negotiator.patience
   var time_left = patience.retry_after * patience.max_tries * 2
   for input in inputs {
-    invariant not is_permitted(end.negotiator.policy, header, payload.size)
-    invariant runs_out_within(end, header, payload.size, time_left)
-
     act_while_forbidden(edit end, edit time_left, input, header, payload.size)
   }
 

@@ -1,5 +1,4 @@
-// The steps for the laws about how long an end can go on negotiating. All times are in
-// microseconds.
+// The steps for the laws about how long an end can negotiate. All times are in microseconds.
 
 part of proved
 
@@ -8,8 +7,7 @@ spec fn time_left_on_message(end: Negotiator) -> Int {
   end.retries_left * end.patience.retry_after.micros() + end.time_to_retry.micros()
 }
 
-// How many more messages it may wait on after that one. Each start has a hello and at most 64
-// offers.
+// How many more messages it may wait on after that. A start has a hello and up to 64 offers.
 spec fn messages_left(end: Negotiator) -> Int {
   in_this_start = if end.phase is :offering(_) { (127 - Int(end.turn)) / 2 } else { 64 }
   (end.patience.max_tries - end.false_starts) * 65 + in_this_start

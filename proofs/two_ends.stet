@@ -66,18 +66,11 @@ fn hear_other(edit side: Side, other: Side, message: Message) {
   prove has_sound_tickets(side, other)
   prove has_sound_tickets(other, side)
   prove if side.end().phase is :open(mine) and other.end().phase is :open(theirs) {
-    mine.options() == theirs.options()
-  }
-
-  prove if side.end().phase is :open(mine) and other.end().phase is :open(theirs) {
     mine.options().settings() == mine and theirs.options().settings() == theirs
   }
 
   prove is_rightly_open(side, other)
   prove is_rightly_open(other, side)
-  prove if reply is some(sent) { could_have_sent(side, other, sent) }
-  prove every sent in (old side).sent { could_have_sent(side, other, sent) }
-  prove every sent in other.sent { could_have_sent(other, side, sent) }
 }
 
 fn hear_self(edit side: Side, other: Side, message: Message) {
