@@ -1,6 +1,7 @@
 # Notes
 ## Open questions
 - The spec doesn't say what an "option" is. Here it's one value of one setting, such as `crc32` or 256-byte frames, so refusing `crc32` leaves the other checks on the table.
+- The spec doesn't say where a "negotiation" ends. Here each call begins a new one, even when an end starts over by itself, since the other end may have restarted with other options. So a new call may propose what an earlier one had refused.
 - The spec names no standard. The framing resembles PPP's, but the bargaining is this package's own, and it can't talk to a PPP peer.
 - The spec doesn't say whose preferences win. Here the end that asks gets its first choice if the other end permits it.
 - The spec doesn't say what to do with data under settings that a change has just forbidden. An end can't tell old data from new, so delivering all of it (rule 6) could mean ignoring its policy for good. Here it's delivered for a limited time (rule 8). That loses data on a clean wire only if the change itself is held up for that long, as behind a full queue.
@@ -26,5 +27,5 @@
 - A change to a policy that the other end can't meet closes the link at both ends. It doesn't fall back on settings that the new policy forbids.
 - An offer that's never answered may have gone to an end that restarted. So when its tries run out (30 s by default), the sender starts a new negotiation. It gives up if its call isn't answered either, or once it has started over `max_tries` times in a row.
 - An end that's idle, or that failed for want of an answer or by a looped cable, calls again by itself when it hears the other end's data. One that failed goes on reporting a failure until the other end answers.
-- An open link sends nothing by itself, so it doesn't notice an unplugged cable, and only notices a loop once it sends data.
+- An open link sends nothing by itself, so it doesn't notice an unplugged cable, and only notices a loop, or that the other end has restarted, once it sends data.
 - The buffer grows when a change permits larger frames, and never shrinks.

@@ -42,7 +42,7 @@ A Link does no input or output, and reads no clock. A call that may send takes a
 | `receive(bytes, write, deliver)` | Takes bytes from the wire, and passes each frame of data to `deliver`. |
 | `tick(elapsed, write)` | Lets time pass. `time_to_retry()` says how long you may sleep. On waking, call it before `receive`. |
 | `send(payload, write)` | Sends one frame of data. It fails if the link isn't open, or the payload is too large. |
-| `status()` | Returns `:idle`, `:negotiating`, `:open(settings)` or `:failed(why)`, which print as words. |
+| `status()` | Returns `:idle`, `:negotiating`, `:open(settings)` or `:failed(why)`, which print as words. An end that has failed may call again by itself, so keep calling `tick` and `receive`. |
 
 **An end's seed must differ from the other end's, and from its own before each restart.** That's how it tells old messages and its own echo from the other end's. On a real device, use a random number.
 
@@ -57,18 +57,33 @@ An end has one buffer, 7 bytes larger than the largest frame that it permits. Da
 core/negotiator.stet describes the protocol, and core/frame.stet and core/message.stet have its bytes.
 
 ## What's proved
-The first four are proved of the part that deals in whole messages. Getting those to and from the wire is only tested.
-- **When both ends are open, they hold the same settings, and both permit them,** however messages are lost, repeated, delayed, reordered or looped back, and through changes of policy and restarts. The proof assumes that a damaged message fails its CRC-32, that each restart has a higher seed, and that all of one end's seeds are below the other's. Random seeds are only tested.
-- **An end never offers an option that it has refused, or that was refused in an offer that it answered** in that negotiation, whatever the other end sends.
-- **Bargaining ends.** No offer is made after turn 126, and no message can prolong a negotiation without using up a turn. Each wait runs out, and then uses up one of a message's tries or ends the negotiation.
-- **A reply that an end isn't waiting for changes nothing,** and nor does an old proposal or any greeting from the other end.
-- `connect`, `receive`, `tick` and `send` return, and allocate nothing, if the functions that you pass do the same. No bytes from the wire can put an index out of range.
+Apart from the last two, these are proved of an end that's given whole frames (core/station.stet). The proofs stop there: turning bytes into frames and back, and the few lines of Link that pass them on, are only tested. The laws are in proved.stet. Times are for the default `Patience`.
+
+Of two ends:
+- **When both are open, they hold the same settings, both permit them, and each delivers the frames that the other sends.** That holds however messages are lost, repeated, delayed, reordered or looped back, whatever data arrives, and through changes of policy and restarts. The proof assumes that a damaged message fails its CRC-32, that each restart has a higher seed, and that all of one end's seeds are below the other's.
+- **An end only reports a looped cable if it has heard a message of its own,** on the same assumptions.
+- **If one end calls, the link opens whenever some settings suit both.** Otherwise both report a disagreement, with what each supports. That holds from any state, if their seeds differ, each message arrives, and nothing else happens meanwhile.
+
+Of one end, whatever the other sends:
+- **It never offers an option that it has refused, or that has been refused in that negotiation.** That counts the refusals in every offer that isn't stale, including a proposal that crossed its own.
+- **It doesn't stay "negotiating".** If no message arrives, it spends at most 60 s that way, however much data arrives. Whatever arrives, it stops within 6 hours, which allows for every message of the longest bargain taking all of its tries, in each of 11 starts. Both limits begin again if you call `connect` or `change`, or the other end proposes a new negotiation, and neither counts time that you sleep past `time_to_retry()`.
+- **It goes on reporting a failure** until you call `connect` or `change`, or the other end answers a new call or makes one.
+- **A reply that it isn't waiting for changes nothing,** and nor does an old proposal or any greeting from the other end.
+- **It only delivers frames that match an offer or an acceptance that it sent,** in size, check, escaping and channel. While it's open, it delivers exactly those that match its agreement. A channel has 14 bits for the negotiation, so about one earlier negotiation in 16,000 has the same one.
+- **It only delivers what its policy forbids while it's "negotiating",** and for at most 60 s after the change that forbade it, however often you call again.
+- **It reports a looped cable** if a message that it has just sent comes back. If it's open and its own data comes back, it doesn't deliver that, and sends such a message.
+
+Of a Link:
+- `send` writes a frame whenever the link is open and the payload fits, and only then, and gives it the agreed check and escaping.
+- Its buffer has room for any frame that its policy permits. `connect`, `receive`, `tick` and `send` return, and allocate nothing, if the functions that you pass do the same. No bytes from the wire can put an index out of range.
 
 These are only tested:
-- The link opens whenever some settings suit both ends, and otherwise both explain the disagreement.
-- Circles and looped cables are reported.
+- The exact bytes of each message and each style of data frame, which tests/wire_bytes.tests pins. Frames are written and read as a slow, plain version does it, damaged ones included.
+- Open ends agree when their seeds are random. Between two of these ends, no offer goes against a refusal that was heard in a stale message either.
+- The link opens when messages are lost, and when both ends call at once.
+- After a restart on a clean wire, the ends find each other by themselves. That takes 30 s if they were bargaining, and if the other end is open, it waits until that sends data. After a fault, they meet again once one of them calls or hears the other's data.
+- On a clean wire, no data is lost while settings change. NOTES.md has the limit on that for a change that forbids the settings in use.
+- Bargaining that goes in circles is reported, and an explanation has the right words.
 - A `Combination` forbids the settings that it describes, and preferences are followed.
-- On a clean wire, no data is lost while settings change. After a fault or a restart, the ends find each other again.
-- Frames are written and read as a slow, plain version does it, damaged ones included.
 
 A negative `elapsed`, a `Patience` with no time or no tries, and overflow of the 64-bit count of negotiations are checked at run time, and panic.
