@@ -442,6 +442,20 @@ test "data isn't lost if a second change overtakes the acceptance of the first" 
   expect pair.at_a == ["under the first change", "still under it"]
 }
 
+test "nor if the proposals of several changes are lost, so that the other end stays open" {
+  var pair = open_twins()
+  for attempt in 1..=3 {
+    pair.change_a(new_device().preferring(small))
+    pair.run_b()
+    pair.run_a()
+    pair.to_b.clear()
+    pair.send_from_b("after {attempt}")
+    pair.run_a()
+  }
+
+  expect pair.at_a == ["after 1", "after 2", "after 3"]
+}
+
 test "data that comes after a disagreement isn't delivered, and doesn't start a call" {
   var pair = open_pair()
   pair.send_from_b("late")
