@@ -456,6 +456,24 @@ test "nor if the proposals of several changes are lost, so that the other end st
   expect pair.at_a == ["after 1", "after 2", "after 3"]
 }
 
+test "nor if a lost proposal has since been forbidden, and forgotten" {
+  var pair = Pair { a: Link(with_checks([:crc16]), 1), b: Link(with_checks([:crc16]), 2) }
+  pair.a.connect(bytes => pair.to_b.extend(bytes))
+  pair.settle()
+  pair.change_a(with_checks([:sum8, :crc16]))
+  pair.run_b()
+  pair.run_a()
+  pair.change_a(with_checks([:crc16]))
+  for _ in 0..10 { pair.tick(3s) }
+  pair.to_b.clear()
+
+  pair.a.connect(bytes => pair.to_b.extend(bytes))
+  pair.run_b()
+  pair.send_from_b("still open")
+  pair.settle()
+  expect pair.at_a == ["still open"]
+}
+
 test "data that comes after a disagreement isn't delivered, and doesn't start a call" {
   var pair = open_pair()
   pair.send_from_b("late")

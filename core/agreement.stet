@@ -49,7 +49,7 @@ pub data Expectation { agreement: Agreement, grace: Duration }
 // change, so these are needed even while the link isn't open.
 pub type Expected {
   pub readonly latest: Expectation? = none,   // What this end last offered or agreed to.
-  pub readonly earlier: Expectation? = none,  // The session before's, until the latest one opens.
+  pub readonly earlier: Expectation? = none,  // An earlier session's, until the latest one opens.
 }
 
 pub fn Expected.new() -> Expected { Expected {} }
@@ -61,7 +61,12 @@ pub fn Expected.follow(edit self, end: Negotiator) {
     :idle | :calling(_) | :failed(_) => return
   }
 
-  if @latest?.agreement.session != end.session { @earlier = @latest }
+  // The other end uses up its ticket when it joins a session. If it still has the same one, it
+  // never heard the latest offer, and may still be open under the earlier agreement.
+  if @latest is some(latest) and latest.agreement.session.theirs != end.session.theirs {
+    @earlier = latest
+  }
+
   if end.phase is :open(_) { @earlier = none }
   agreement = Agreement { session: end.session, settings }
   @latest = Expectation { agreement, grace: full_grace(end.patience) }
