@@ -205,19 +205,29 @@ test "or until a negotiation is finished, whichever end has the last word" {
   expect ignore_offer(edit a)?.kind == :hello
 }
 
-test "two ends that lose every counteroffer don't keep each other starting over" {
-  var a = end_with([:crc32, :sum8], 1), b = end_with([:crc16, :sum8], 2)
+// A calls, and then 15 minutes pass on a wire that loses some of the messages.
+fn run_losing(edit a: Negotiator, edit b: Negotiator, is_lost: fn(Message) -> Bool) {
   var to_b: Message? = a.call(), to_a: Message? = none
   for _ in 0..300 {
     while to_a is not none or to_b is not none {
-      if to_b.take() is some(message) and message.turn < 2 { to_a = b.receive(message) else to_a }
-      if to_a.take() is some(message) and message.turn < 2 { to_b = a.receive(message) }
+      if to_b.take() is some(it) and not is_lost(it) { to_a = b.receive(it) else to_a }
+      if to_a.take() is some(it) and not is_lost(it) { to_b = a.receive(it) }
     }
 
     (to_b, to_a) = (a.tick(3s), b.tick(3s))
   }
+}
 
+test "two ends that lose every counteroffer don't keep each other starting over" {
+  var a = end_with([:crc32, :sum8], 1), b = end_with([:crc16, :sum8], 2)
+  run_losing(edit a, edit b, message => message.turn >= 2)
   expect a.status() == :failed(:no_answer) and b.status() == :failed(:no_answer)
+}
+
+test "nor do two that lose every acceptance" {
+  var a = end_with([:crc32, :sum8], 1), b = end_with([:crc16, :sum8], 2)
+  run_losing(edit a, edit b, message => message.kind == :accept)
+  expect a.status() is :open(_) and b.status() == :failed(:no_answer)
 }
 
 test "an open link sends nothing as time passes" {
