@@ -160,11 +160,11 @@ pub fn bargaining_ends(take end: Station, inputs: [Input]) -> ProofOnly<Bool> {
 
 // It starts when the end begins negotiating, and again if its user or the other end begins anew.
 spec fn starts_the_clock(end: Station, input: Input) -> Bool {
-  is_new_proposal = input.message() is some(heard)
+  hears_a_proposal = input.message() is some(heard)
     and heard.kind == :offer
     and heard.turn == 1
     and heard.to == end.negotiator.next_ticket
-  end.status() != :negotiating or input.is_users_call() or is_new_proposal
+  end.status() != :negotiating or input.is_users_call() or hears_a_proposal
 }
 
 // The microseconds of negotiating that an input takes. Sleeping past `time_to_retry` isn't counted.
@@ -179,6 +179,34 @@ spec fn time_per_message(patience: Patience) -> Int {
 
 spec fn longest_negotiation(patience: Patience) -> Int {
   (patience.max_tries + 1) * 65 * time_per_message(patience)
+}
+
+// Each proposal starts the other end's clock again, so those have to run out too. Until its user
+// calls, or the other end shows that it has finished a negotiation, an end only makes so many.
+pub fn proposals_run_out(take end: Station, inputs: [Input]) -> ProofOnly<Bool> {
+  proved require every input in inputs { leaves_it_unsettled(input) }
+  claim result
+
+  spec limit = end.negotiator.patience.max_tries + 1
+  spec var proposals = 0
+  for input in inputs {
+    invariant proposals + proposals_left(end.negotiator) <= limit
+
+    session = end.negotiator.session
+    reply = act_while_unsettled(edit end, input)
+    spec proposals += Int(is_new_proposal(reply, session))
+  }
+
+  proof_only(proposals <= limit)
+}
+
+// That leaves out the user's calls, and the other end's data and its last word in a negotiation.
+spec fn leaves_it_unsettled(input: Input) -> Bool {
+  input is :tick(_) or (input.message() is some(heard) and heard.kind is :hello | :welcome | :offer)
+}
+
+spec fn is_new_proposal(reply: Message?, before: Session) -> Bool {
+  reply is some(sent) and sent.kind == :offer and sent.turn == 1 and sent.from != before.mine
 }
 
 // An end only delivers a frame that keeps to an offer or an acceptance that it has sent. This keeps

@@ -52,3 +52,16 @@ fn act_against_the_clock(edit end: Station, input: Input) {
   proof times_are_bounded(end.negotiator)
   _ = act(edit end, input)
 }
+
+// It makes one for the call that's under way, and one each time that it starts over.
+spec fn proposals_left(end: Negotiator) -> Int {
+  Int(end.phase is :calling(_)) + end.patience.max_tries - end.false_starts
+}
+
+fn act_while_unsettled(edit end: Station, input: Input) -> Message? {
+  proved require leaves_it_unsettled(input)
+  claim proposals_left(end.negotiator) + Int(is_new_proposal(result, old end.negotiator.session))
+    <= proposals_left(old end.negotiator)
+
+  act(edit end, input).reply
+}
