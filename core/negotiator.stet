@@ -51,7 +51,8 @@ pub type Negotiator {
   pub readonly retries_left: Int = 0,
   pub readonly time_to_retry: Duration = 0s,
 
-  // How many times this end has started over since `call`, or since a session was finished.
+  // How many times this end has started over since `call`, or since the other end showed that it
+  // had finished a session. This end's own last word shows nothing, since it may be lost.
   pub readonly false_starts: Size = 0,
 }
   claim @session.mine < @next_ticket
@@ -95,6 +96,10 @@ pub fn Negotiator.status(self) -> Status {
 // Whether this end has sent a message, and is waiting for the answer.
 pub fn Negotiator.is_waiting(self) -> Bool { @phase is :calling(_) | :offering(_) }
 
+pub spec fn Negotiator.without_false_starts(self) -> Negotiator {
+  Negotiator { ..self, false_starts: 0 }
+}
+
 // Starts a negotiation, giving up any that's under way, and returns the message to send.
 pub fn Negotiator.call(edit self) -> Message {
   @false_starts = 0
@@ -123,7 +128,11 @@ pub fn Negotiator.notice_data(edit self) -> Message? {
   match @phase {
     :idle => @greet(none)
     :failed(failure) if failure is :no_answer | :looped_back => @greet(failure)
-    :calling(_) | :offering(_) | :open(_) | :failed(_) => none
+    :open(_) => {
+      @false_starts = 0
+      none
+    }
+    :calling(_) | :offering(_) | :failed(_) => none
   }
 }
 
@@ -315,7 +324,6 @@ fn Negotiator.answer(edit self, offer: Message) -> Message? {
   answer = @bargain.answer(@policy, offer.options, offer.refused)
   @turn = offer.turn + 1
   @has_last_word = answer is not :counter(_)
-  if @has_last_word { @false_starts = 0 }
   @phase = match answer {
     :counter(settings) => :offering(settings)
     :accept(settings) => :open(settings)

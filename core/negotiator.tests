@@ -192,17 +192,25 @@ test "an end only starts over ten times in a row, until it's told to call" {
   }
 }
 
-test "or until a negotiation is finished, whichever end has the last word" {
+test "or until the other end shows that it has finished, by its last word or its data" {
   var a = end_with([:crc32, :sum8], 1), b = end_with([:crc16, :sum8], 2)
   hello = a.call()
   _ = count_hellos(edit a, edit b, hello)
-  _ = b.change(Policy([:bytes_64], [each(Check.crc16, Check.sum8), :sum8], [:minimal]))
+
+  // If B proposes crc16 it has the last word, and otherwise A does.
+  (proposed, sends_data) = (each(Check.crc16, Check.sum8), each(false, true))
+  _ = b.change(Policy([:bytes_64], [proposed, :sum8], [:minimal]))
   _ = negotiate(edit b, edit a)
+  if sends_data { _ = a.notice_data() }
   expect a.status() is :open(_)
 
   _ = b.change(Policy([:bytes_64], [:crc16, :sum8], [:minimal]))
   _ = a.reply(greet(edit b, edit a))
-  expect ignore_offer(edit a)?.kind == :hello
+  if proposed == :crc16 or sends_data {
+    expect ignore_offer(edit a)?.kind == :hello
+  } else {
+    expect ignore_offer(edit a) is none and a.status() == :failed(:no_answer)
+  }
 }
 
 // A calls, and then 15 minutes pass on a wire that loses some of the messages.

@@ -84,9 +84,10 @@ pub fn Station.receive(edit self, header: Header, payload: [u8]) -> Reaction {
     message_in(header, payload)?.to == old @negotiator.next_ticket
   }
 
-  // Nothing but a message can change an open end.
+  // Nothing but a message can change an open end, except that data clears its false starts.
   claim if message_in(header, payload) is none and (old self).status() is :open(_) {
-    identical(self, old self)
+    identical(@negotiator.without_false_starts(), (old @negotiator).without_false_starts())
+      and @expected == old @expected
   }
 
   if header == message_header {

@@ -63,5 +63,19 @@ fn act_while_unsettled(edit end: Station, input: Input) -> Message? {
   claim proposals_left(end.negotiator) + Int(is_new_proposal(result, old end.negotiator.session))
     <= proposals_left(old end.negotiator)
 
-  act(edit end, input).reply
+  reply = act(edit end, input).reply
+
+  // Taking the parts one at a time keeps each search well inside its limit.
+  spec before = old end.negotiator
+  prove end.negotiator.patience == before.patience
+  prove if is_new_proposal(reply, before.session) {
+    before.phase is :calling(_) and end.negotiator.phase is :offering(_)
+  }
+
+  prove end.negotiator.false_starts >= before.false_starts
+  prove if end.negotiator.phase is :calling(_) and before.phase is not :calling(_) {
+    end.negotiator.false_starts > before.false_starts
+  }
+
+  reply
 }
