@@ -102,6 +102,31 @@ test "a write that fails is like a lost frame" {
   expect pair.a.status() == :open(in_common)
 }
 
+// Sends from A through a queue that only has room for this many more bytes.
+fn Pair.send_with_room(edit self, payload: [u8], room: Size) {
+  limit = @to_b.size + room
+  @a.send(payload, bytes => {
+    if @to_b.size + bytes.size > limit { fail LineBusy {} }
+    @to_b.extend(bytes)
+  })
+}
+
+test "data whose send has failed isn't delivered, in whole or in part" {
+  var pair = Pair { a: Link(with_checks([:sum8]), 1), b: Link(with_checks([:sum8]), 2) }
+  pair.a.connect(bytes => pair.to_b.extend(bytes))
+  pair.settle()
+
+  // The queue fills up just before the check or the closing flag, unless a byte is escaped.
+  room = each(7, 8)
+  for last in 0..256 {
+    expect pair.send_with_room(['a', 'b', u8(last)], room) fails LineBusy {}
+  }
+
+  pair.send_from_a("next")
+  pair.settle()
+  expect pair.at_b == ["next"]
+}
+
 test "a message with a weaker check than messages have is ignored" {
   var pair = idle_pair()
   weak = Header { ..message_header, style: Style { check: :sum8, escaping: :controls } }
