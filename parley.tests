@@ -1,3 +1,4 @@
+import random
 import ./core/frame { Header, Style }
 
 // Two ends, the bytes that are on their way to each, and the data that each has been given.
@@ -125,6 +126,46 @@ test "data whose send has failed isn't delivered, in whole or in part" {
   pair.send_from_a("next")
   pair.settle()
   expect pair.at_b == ["next"]
+}
+
+// The queue may take some of a piece that it has no room for.
+fn write_some(edit queue: List<u8>, bytes: [u8], edit rng: random.Rng) {
+  if rng.chance(0.05) {
+    queue.extend(bytes[..rng.below(bytes.size)])
+    fail LineBusy {}
+  }
+
+  queue.extend(bytes)
+}
+
+test "exactly the data whose send returned is delivered, whichever writes fail" (
+  seed: u32,
+  settings: Settings,
+) {
+  var rng = random.new(seed), sent = List<List<u8>>(), delivered = List<List<u8>>()
+  only = Policy([settings.frame_size], [settings.check], [settings.escaping])
+  var a = Link(only, 1), b = Link(only, 2), to_a = List<u8>(), to_b = List<u8>()
+  for _ in 0..300 {
+    _ = {
+      match rng.below(20) {
+        0 => a.connect(bytes => write_some(edit to_b, bytes, edit rng))
+        1 => a.tick(3s, bytes => write_some(edit to_b, bytes, edit rng))
+        2..=9 => {
+          arrived = replace(edit to_a, [])
+          a.receive(arrived, bytes => write_some(edit to_b, bytes, edit rng), _ => {})
+        }
+        else => if a.status() is :open(_) {
+          payload = rng.bytes(rng.below(33))
+          a.send(payload, bytes => write_some(edit to_b, bytes, edit rng))
+          sent.push(payload)
+        }
+      }
+    } catch LineBusy {} {}
+
+    b.receive(replace(edit to_b, []), bytes => to_a.extend(bytes), data => delivered.push(data))
+  }
+
+  expect delivered == sent
 }
 
 test "a message with a weaker check than messages have is ignored" {
