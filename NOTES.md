@@ -28,4 +28,5 @@
 - An offer that's never answered may have gone to an end that restarted. So when its tries run out (30 s by default), the sender starts a new negotiation. It gives up if its call isn't answered either, or once it has started over `max_tries` times in a row. That count is cleared by `connect` or `change`, by the other end's acceptance or refusal, or by its data on an open link. An end's own acceptance or refusal doesn't clear it, since that may be lost.
 - An end that's idle, or that failed for want of an answer or by a looped cable, calls again by itself when it hears the other end's data. One that failed goes on reporting a failure until the other end answers.
 - An open link sends nothing by itself, so it doesn't notice an unplugged cable, and only notices a loop, or that the other end has restarted, once it sends data.
+- If `write` fails partway through a frame, the next frame is preceded by one escape byte, which makes the other end drop the broken one.
 - The buffer grows when a change permits larger frames, and never shrinks.

@@ -2,7 +2,7 @@
 //
 // A Link does no input or output, and reads no clock. Give it the bytes that arrive and the time
 // that passes, and it hands what it has to send to a `write` function of yours. If that function
-// fails, so does the call, and the Link treats the frame as lost on the wire.
+// fails, so does the call, and the frame is lost: the other end drops whatever was written of it.
 
 pub module
 
@@ -10,7 +10,7 @@ must only panic explicitly
 
 import ./core/agreement { Agreement }
 import ./core/deframer { Deframer }
-import ./core/frame { write_frame }
+import ./core/frame { Framer, write_frame }
 import ./core/message { Message }
 import ./core/negotiator
 import ./core/policy
@@ -36,7 +36,7 @@ pub type Disagreement = status.Disagreement
 pub type Obstacle = status.Obstacle
 
 // One end of a link.
-pub type Link { station: Station, deframer: Deframer }
+pub type Link { station: Station, framer: Framer, deframer: Deframer }
   // The buffer has room for any frame that the policy permits, with its header and its check.
   claim every permitted in @station.negotiator.policy.permitted {
     permitted.frame_size.bytes + 7 <= @deframer.buffer_size()
@@ -57,6 +57,7 @@ SendError is Shown {
 // random number will do. A new Link is idle, and answers if the other end calls.
 pub fn Link.new(take own_policy: Policy, seed: u32, patience: Patience = Patience {}) -> Link {
   Link {
+    framer: Framer(),
     deframer: Deframer(own_policy.largest_frame()),
     station: Station(own_policy, seed, patience),
   }
@@ -72,21 +73,21 @@ pub fn Link.buffer_size(self) -> Size { @deframer.buffer_size() }
 
 // Starts a negotiation. It can be called in any state, and by both ends at once.
 pub fn Link.connect<E>(edit self, write: fn([u8]) fails E) fails E {
-  write_message(@station.call(), write)
+  write_message(edit @framer, @station.call(), write)
 }
 
 // Negotiates again under a new policy, and grows the buffer if that permits larger frames. To ask
 // for other settings with no risk of a disagreement, pass `link.policy().preferring(settings)`.
 pub fn Link.change<E>(edit self, take new_policy: Policy, write: fn([u8]) fails E) fails E {
   @deframer.make_room_for(new_policy.largest_frame())
-  write_message(@station.change(new_policy), write)
+  write_message(edit @framer, @station.change(new_policy), write)
 }
 
 // Lets time pass, which may send a message again or give up on an answer.
 pub fn Link.tick<E>(edit self, elapsed: Duration, write: fn([u8]) fails E) fails E {
   require elapsed >= 0s
 
-  write_message(@station.tick(elapsed), write)
+  write_message(edit @framer, @station.tick(elapsed), write)
 }
 
 // How long it is until `tick` has something to do, or none if this end isn't waiting for an answer.
@@ -96,20 +97,23 @@ pub fn Link.time_to_retry(self) -> Duration? {
 }
 
 // Sends one frame of data. The wire may lose it, and it isn't sent again.
-pub fn Link.send<E>(self, payload: [u8], write: fn([u8]) fails E) fails SendError | E {
+pub fn Link.send<E>(edit self, payload: [u8], write: fn([u8]) fails E) fails SendError | E {
   // Data only leaves an open end, and under its settings.
   claim before write_frame(header, bytes, _) {
-    @status() is :open(agreed) and fits(agreed, header, bytes.size) and bytes == payload
+    (old self).status() is :open(agreed) and fits(agreed, header, bytes.size) and bytes == payload
   } except [write]
 
-  claim if @status() is :open(agreed) and payload.size <= agreed.frame_size.bytes {
-    write_frame called
+  claim if (old self).status() is :open(agreed) and payload.size <= agreed.frame_size.bytes {
+    Framer.write called
   } except [write]
+
+  claim if succeeds { write_frame returned _ } except [write]
+  claim identical(@station, old @station)
 
   agreement = Agreement.held_by(@station.negotiator) else fail SendError.not_open
   limit = agreement.settings.frame_size
   if payload.size > limit.bytes { fail SendError.too_large(limit) }
-  write_frame(agreement.outgoing_header(), payload, write)
+  @framer.write(agreement.outgoing_header(), payload, write)
 }
 
 // Takes bytes from the wire, cut anywhere, and calls `deliver` with the payload of each frame of
@@ -120,11 +124,11 @@ pub fn Link.receive<E>(edit self, bytes: [u8], write: fn([u8]) fails E, deliver:
 
   @deframer.receive(bytes, (header, payload) => {
     reaction = @station.receive(header, payload)
-    write_message(reaction.reply, write)
+    write_message(edit @framer, reaction.reply, write)
     if reaction.delivers { deliver(payload) }
   })
 }
 
-fn write_message<E>(outgoing: Message?, write: fn([u8]) fails E) fails E {
-  if outgoing is some(it) { write_frame(message_header, it.encode(), write) }
+fn write_message<E>(edit framer: Framer, outgoing: Message?, write: fn([u8]) fails E) fails E {
+  if outgoing is some(it) { framer.write(message_header, it.encode(), write) }
 }

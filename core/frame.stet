@@ -4,7 +4,8 @@
 //
 // Between the flags, a reserved byte is sent as the escape byte and then itself with bit 5 flipped,
 // as in HDLC. The style byte names the frame's own check and escaping, so an end can read any
-// frame, whatever it believes the settings to be.
+// frame, whatever it believes the settings to be. A frame that ends in the escape byte has been
+// abandoned by its sender, and is dropped.
 
 must only panic explicitly
 
@@ -73,6 +74,19 @@ fn byte_sum(bytes: [u8]) -> u8 {
   var sum: u8 = 0
   for byte in bytes { sum = sum +% byte }
   sum
+}
+
+// Writes one frame after another, through a function that may fail partway.
+pub type Framer { is_mid_frame: Bool = false }
+
+pub fn Framer.new() -> Framer { Framer {} }
+
+pub fn Framer.write<E>(edit self, header: Header, payload: [u8], write: fn([u8]) fails E) fails E {
+  // This frame's first flag would finish one that was cut short, which might pass its check.
+  if @is_mid_frame { write([escape]) }
+  @is_mid_frame = true
+  write_frame(header, payload, write)
+  @is_mid_frame = false
 }
 
 // Passes the frame to `write` in pieces, most of them slices of the payload, so it needs no buffer.

@@ -69,7 +69,7 @@ fn reply(edit link: Link, heard: Str) -> Text {
   codec.hex(wire)
 }
 
-fn sent_data(link: Link) -> Text {
+fn sent_data(edit link: Link) -> Text {
   var wire = List<u8>()
   link.send(payload, bytes => wire.extend(bytes))
   codec.hex(wire)
@@ -87,7 +87,7 @@ test "the caller's side of a negotiation, and its data" {
   expect reply(edit link, welcome) == proposal
   expect reply(edit link, counteroffer) == second_offer
   expect reply(edit link, acceptance) == ""
-  expect sent_data(link) == data_from_caller
+  expect sent_data(edit link) == data_from_caller
   expect delivered(edit link, data_from_other) == [payload]
 }
 
@@ -96,8 +96,18 @@ test "the other end's side of it" {
   expect reply(edit link, hello) == welcome
   expect reply(edit link, proposal) == counteroffer
   expect reply(edit link, second_offer) == acceptance
-  expect sent_data(link) == data_from_other
+  expect sent_data(edit link) == data_from_other
   expect delivered(edit link, data_from_caller) == [payload]
+}
+
+data LineBusy {}
+
+test "an escape byte abandons a frame that was cut short" {
+  var link = new_other()
+  _ = reply(edit link, proposal + second_offer)
+  expect link.send(payload, _ => { fail LineBusy {} }) fails LineBusy {}
+  expect sent_data(edit link) == "7d" + data_from_other
+  expect sent_data(edit link) == data_from_other
 }
 
 test "a refusal" {
@@ -126,7 +136,7 @@ fn data_frame(check: Check, escaping: Escaping) -> Text {
   var caller = Link(policy, caller_seed), other = Link(policy, other_seed)
   _ = call(edit caller)
   _ = reply(edit caller, reply(edit other, reply(edit caller, welcome)))
-  sent_data(caller)
+  sent_data(edit caller)
 }
 
 test data_frame {
