@@ -98,9 +98,12 @@ pub fn Link.time_to_retry(self) -> Duration? {
 
 // Sends one frame of data. The wire may lose it, and it isn't sent again.
 pub fn Link.send<E>(edit self, payload: [u8], write: fn([u8]) fails E) fails SendError | E {
-  // Data only leaves an open end, and under its settings.
+  // Data only leaves an open end, under its settings and on its own channel.
   claim before write_frame(header, bytes, _) {
-    (old self).status() is :open(agreed) and fits(agreed, header, bytes.size) and bytes == payload
+    (old self).status() is :open(agreed)
+      and fits(agreed, header, bytes.size)
+      and bytes == payload
+      and Agreement.held_by(old @station.negotiator)?.outgoing_header() == header
   } except [write]
 
   claim if (old self).status() is :open(agreed) and payload.size <= agreed.frame_size.bytes {

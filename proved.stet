@@ -41,10 +41,10 @@ fn hear(edit end: Station, message: Message) -> Message? {
 // Whatever the other end sends, this end never offers an option that either of them has refused in
 // the session. This keeps its own record of the refusals in every offer that comes in its turn,
 // whether or not the end answers it. The other offers are stale, and mustn't change anything.
-pub fn keeps_to_refusals(policy: Policy, seed: u32, inputs: [Input]) -> Bool {
+pub fn keeps_to_refusals(start: Start, inputs: [Input]) -> Bool {
   claim result
 
-  var end = Station(policy, seed), refused = Options {}
+  var end = start.end(), refused = Options {}
   for input in inputs {
     reply = act_and_note_refusals(edit end, edit refused, input)
     if breaks_a_refusal(reply, refused) { return false }
@@ -327,8 +327,7 @@ pub fn run_two_ends(a_start: Start, b_start: Start, steps: [Step]) -> (Station, 
   // So each delivers whatever the other sends, by the first claim of Station.receive.
   claim if Agreement.held_by(result.0.negotiator) is some(at_a)
       and Agreement.held_by(result.1.negotiator) is some(at_b) {
-    at_a.outgoing_header() == at_b.incoming_header()
-      and at_b.outgoing_header() == at_a.incoming_header()
+    admits_all_from(at_a, at_b) and admits_all_from(at_b, at_a)
   }
 
   // An end only reports a loop if it has heard a message of its own.
@@ -353,6 +352,13 @@ pub fn run_two_ends(a_start: Start, b_start: Start, steps: [Step]) -> (Station, 
   }
 
   (a.station, b.station)
+}
+
+spec fn admits_all_from(receiver: Agreement, sender: Agreement) -> Bool {
+  sender.outgoing_header() == receiver.incoming_header()
+    and (every size: Size {
+      receiver.admits(sender.outgoing_header(), size) == (size <= sender.settings.frame_size.bytes)
+    })
 }
 
 spec fn reports_a_loop(end: Station) -> Bool { end.status() == :failed(:looped_back) }

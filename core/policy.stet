@@ -44,10 +44,23 @@ pub fn Policy.new(
   claim if succeeds {
     every settings: Settings {
       result.permits(settings)
-        == (frame_sizes.has(settings.frame_size)
-          and checks.has(settings.check)
-          and escapings.has(settings.escaping)
+        == (is_listed(settings, frame_sizes, checks, escapings)
           and not is_forbidden(settings, forbidden))
+    }
+  }
+
+  claim if fails {
+    every settings: Settings {
+      if is_listed(settings, frame_sizes, checks, escapings) { is_forbidden(settings, forbidden) }
+    }
+  }
+
+  // It supports what's in the lists, and nothing else.
+  claim if succeeds {
+    every options: Options {
+      options.overlaps(result.supported) == (any settings: Settings {
+        is_listed(settings, frame_sizes, checks, escapings) and options.overlaps(settings.options())
+      })
     }
   }
 
@@ -59,6 +72,10 @@ pub fn Policy.new(
     }
 
     invariant every earlier in permitted { earlier.options().is_within(supported) }
+    invariant every options: Options {
+      options.overlaps(supported)
+        == (any earlier in all[..at] { options.overlaps(earlier.options()) })
+    }
 
     supported = supported.union(settings.options())
     if not is_forbidden(settings, forbidden) { _ = permitted.push_unique(settings) }
@@ -66,6 +83,17 @@ pub fn Policy.new(
 
   if permitted.is_empty() { fail NothingPermitted {} }
   Policy { supported, permitted }
+}
+
+spec fn is_listed(
+  settings: Settings,
+  frame_sizes: [FrameSize],
+  checks: [Check],
+  escapings: [Escaping],
+) -> Bool {
+  frame_sizes.has(settings.frame_size)
+    and checks.has(settings.check)
+    and escapings.has(settings.escaping)
 }
 
 fn is_forbidden(settings: Settings, forbidden: [Combination]) -> Bool {
@@ -79,10 +107,7 @@ fn combinations(
   escapings: [Escaping],
 ) -> List<Settings> {
   claim every settings: Settings {
-    result.has(settings)
-      == (frame_sizes.has(settings.frame_size)
-        and checks.has(settings.check)
-        and escapings.has(settings.escaping))
+    result.has(settings) == is_listed(settings, frame_sizes, checks, escapings)
   }
 
   var all = List<Settings>()
@@ -127,7 +152,10 @@ NotPermitted is Shown {
 // Returns a policy that permits the same settings, and likes `wanted` best.
 pub fn Policy.preferring(self, wanted: Settings) -> Policy fails NotPermitted {
   claim fails == not @permits(wanted)
-  claim if succeeds { result.permitted[0] == wanted }
+  claim if succeeds {
+    result.permitted[0] == wanted and result.supported == @supported
+  }
+
   claim if succeeds {
     every settings: Settings { result.permits(settings) == @permits(settings) }
   }
