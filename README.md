@@ -32,7 +32,7 @@ fn main() {
 demo/main.stet has more scenes, and bench/main.stet times the package. Build either with `stet build FILE -o NAME`.
 
 ## Driving a Link yourself
-A Link does no input or output, and reads no clock. A call that may send takes a `write` function, which gets each frame in several small pieces, so have it add them to your port's queue.
+A Link does no input or output, and reads no clock. A call that may send takes a `write` function, which gets each frame in several small pieces, so have it add them to your port's queue. If `write` fails, so does the call, and the other end drops that frame. If it fails during `receive`, whatever that call hadn't yet delivered is lost too.
 
 | Call | What it does |
 |-|-|
@@ -46,10 +46,12 @@ A Link does no input or output, and reads no clock. A call that may send takes a
 
 **An end's seed must differ from the other end's, and from its own before each restart.** That's how it tells old messages and its own echo from the other end's. On a real device, use a random number.
 
+**Its `Patience` has to suit the line.** A message of about 50 bytes has to go out within `retry_after`, and its answer has to come back before the tries run out, behind whatever data is queued. The default suits 200 baud or more, with less than 30 s of data in the queues.
+
 | Setting | Options |
 |-|-|
 | Frame size | 32, 64, 128, 256, 512, 1024 or 2048 bytes of data |
-| Check | `sum8`, `crc16` or `crc32`. `sum8` misses about one in 256 badly damaged frames. |
+| Check | `sum8`, `crc16` or `crc32`. `sum8` misses about one in 256 badly damaged frames. It never notices bytes that are swapped, or a lost zero byte that wasn't escaped. |
 | Escaping | `minimal`, `xon_xoff`, or `controls` for all 32 control characters |
 
 An end has one buffer, 7 bytes larger than the largest frame that it permits. Data that the wire loses isn't sent again. On random data it sends and receives 250 MB/s or more, and about 65 MB/s if every byte needs escaping.
@@ -62,27 +64,31 @@ Apart from the last two, these are proved of an end that's given whole frames (c
 Of two ends:
 - **When both are open, they hold the same settings, both permit them, and each delivers the frames that the other sends.** That holds however messages are lost, repeated, delayed, reordered or looped back, whatever data arrives, and through changes of policy and restarts. The proof assumes that a damaged message fails its CRC-32, that each restart has a higher seed, and that all of one end's seeds are below the other's.
 - **An end only reports a looped cable if it has heard a message of its own,** on the same assumptions.
-- **If one end calls, the link opens whenever some settings suit both.** Otherwise both report a disagreement, with what each supports. That holds from any state, if their seeds differ, each message arrives, and nothing else happens meanwhile.
+- **If one end calls, the link opens whenever some settings suit both.** Otherwise both report a disagreement, with what each supports. That holds from any state, if their seeds differ, each message arrives, and nothing else happens meanwhile. Seeds keep two ends apart for about a billion negotiations.
 
 Of one end, whatever the other sends:
 - **It never offers an option that it has refused, or that has been refused in that negotiation.** That counts the refusals in every offer that isn't stale, including a proposal that crossed its own.
 - **It doesn't stay "negotiating".** If no message arrives, it spends at most 60 s that way, however much data arrives. Whatever arrives, it stops within 6 hours, which allows for every message of the longest bargain taking all of its tries, in each of 11 starts. Both limits begin again if you call `connect` or `change`, or the other end proposes a new negotiation, and neither counts time that you sleep past `time_to_retry()`.
+- **It doesn't keep proposing new negotiations.** It makes at most 11 proposals until you call `connect` or `change`, or it hears data or the other end's last word in a negotiation.
 - **It goes on reporting a failure** until you call `connect` or `change`, or the other end answers a new call or makes one.
-- **A reply that it isn't waiting for changes nothing,** and nor does an old proposal or any greeting from the other end.
-- **It only delivers frames that match an offer or an acceptance that it sent,** in size, check, escaping and channel. While it's open, it delivers exactly those that match its agreement. A channel has 14 bits for the negotiation, so about one earlier negotiation in 16,000 has the same one.
+- **A reply that it isn't waiting for changes nothing,** and nor does any greeting from the other end, or a proposal for a negotiation that this end has left behind. But until this end calls or joins another, it takes up a new proposal however late that comes, even if its sender has given up on it.
+- **It only delivers frames that match an offer or an acceptance that it sent,** in size, check, escaping and channel. While it's open, it delivers exactly those that match its agreement.
 - **It only delivers what its policy forbids while it's "negotiating",** and for at most 60 s after the change that forbade it, however often you call again.
 - **It reports a looped cable** if a message that it has just sent comes back. If it's open and its own data comes back, it doesn't deliver that, and sends such a message.
 
 Of a Link:
-- `send` writes a frame whenever the link is open and the payload fits, and only then, and gives it the agreed check and escaping.
+- `send` writes a frame whenever the link is open and the payload fits, and only then, unless `write` fails. It gives the frame the agreed check, escaping and channel.
 - Its buffer has room for any frame that its policy permits. `connect`, `receive`, `tick` and `send` return, and allocate nothing, if the functions that you pass do the same. No bytes from the wire can put an index out of range.
 
 These are only tested:
 - The exact bytes of each message and each style of data frame, which tests/wire_bytes.tests pins. Frames are written and read as a slow, plain version does it, damaged ones included.
 - Open ends agree when their seeds are random. Between two of these ends, no offer goes against a refusal that was heard in a stale message either.
 - The link opens when messages are lost, and when both ends call at once.
-- After a restart on a clean wire, the ends find each other by themselves. That takes 30 s if they were bargaining, and if the other end is open, it waits until that sends data. After a fault, they meet again once one of them calls or hears the other's data.
-- On a clean wire, no data is lost while settings change. NOTES.md has the limit on that for a change that forbids the settings in use.
+- Two ends that are left alone stop bargaining, whichever messages are lost.
+- If the end that was called restarts on a clean wire, the ends find each other by themselves. That takes 30 s if they were bargaining, and if the other end is open, it waits until that sends data. A caller that restarts should call again, since its greeting alone leaves the other end idle. After a fault, they meet again once one of them calls or hears the other's data.
+- On a clean wire, no data is lost while settings change. NOTES.md has the limit on that for a change that forbids the settings in use. If messages are lost, data that arrives under settings that were never forbidden is still delivered.
+- Data is delivered if its `send` returned, and not if `write` failed partway through it.
+- Data from an earlier negotiation is kept out by its channel. That has 14 bits for the negotiation, so about one in 16,000 has the same one.
 - Bargaining that goes in circles is reported, and an explanation has the right words.
 - A `Combination` forbids the settings that it describes, and preferences are followed.
 

@@ -569,6 +569,16 @@ test "a message that's unknown, or that has no sender, is ignored" {
   expect pair.to_a.is_empty() and pair.b.status() == :open(in_common)
 }
 
+test "the smallest buffer has room for a message with 6 more bytes" {
+  var pair = Pair { ..idle_pair(), b: Link(Policy([:bytes_32], [:sum8], [:minimal]), 2) }
+  var hello = copy Message { kind: :hello, from: 7 }.encode()[..]
+  (extra, is_answered) = each((6, true), (7, false))
+  hello.grow_by(extra, 0xff)
+  write_frame(message_header, hello, bytes => pair.to_b.extend(bytes))
+  pair.run_b()
+  expect pair.to_a.is_empty() != is_answered
+}
+
 test "a caller's mistakes are explained" {
   pair = open_pair()
   wanted = Settings { ..in_common, check: :crc32 }

@@ -42,6 +42,7 @@ pub fn Message.encode(self) -> [u8; message_size] {
 }
 
 // A newer device may send more bytes, which are ignored, or other kinds, for which this is none.
+// The smallest buffer only has room for 6 more.
 pub fn Message.decode(bytes: [u8]) -> Message? {
   if bytes.size < message_size { return none }
   Message {

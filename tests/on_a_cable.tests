@@ -98,7 +98,7 @@ test "through changes, restarts and faults, open ends agree, and can always meet
 }
 
 // Nobody calls `connect` after the restarts. An open end is silent until it's given data.
-test "on a clean wire the ends meet by themselves, whenever one of them restarts" (seed: u32) {
+test "on a clean wire the ends meet by themselves, whenever the called end restarts" (seed: u32) {
   var rng = random.new(seed)
   a = random_device(edit rng)
   var b = random_device(edit rng)
