@@ -4,7 +4,7 @@
 
 part proofs/clean_wire, proofs/deadlines, proofs/delivery, proofs/two_ends
 
-import ./core/agreement { Agreement, Expectation }
+import ./core/agreement { Agreement, Expectation, is_data }
 import ./core/frame { Header }
 import ./core/message { Message, Ticket }
 import ./core/negotiator { Negotiator, Patience, Session }
@@ -202,7 +202,8 @@ pub fn proposals_run_out(take end: Station, inputs: [Input]) -> ProofOnly<Bool> 
 
 // That leaves out the user's calls, and the other end's data and its last word in a negotiation.
 spec fn leaves_it_unsettled(input: Input) -> Bool {
-  input is :tick(_) or (input.message() is some(heard) and heard.kind is :hello | :welcome | :offer)
+  if input.message() is some(heard) { return heard.kind is :hello | :welcome | :offer }
+  if input is :frame(header, _) { not is_data(header) } else { not input.is_users_call() }
 }
 
 spec fn is_new_proposal(reply: Message?, before: Session) -> Bool {
