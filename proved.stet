@@ -343,6 +343,8 @@ pub fn run_two_ends(a_start: Start, b_start: Start, steps: [Step]) -> (Station, 
   for at, step in steps {
     // proofs/two_ends.stet defines this, and shows that each event preserves it.
     invariant are_consistent(a, b)
+
+    // A report of a loop goes back to a step in which that end heard itself.
     invariant if reports_a_loop(a.station) { steps[..at].any(it => it is :at_a(:hear_self(_))) }
     invariant if reports_a_loop(b.station) { steps[..at].any(it => it is :at_b(:hear_self(_))) }
 

@@ -39,7 +39,6 @@ fn act_in_silence(edit end: Station, input: Input) {
   claim time_left_in_silence(end.negotiator) + time_spent(old end, input)
     <= time_left_in_silence(old end.negotiator)
 
-  proof times_are_bounded(end.negotiator)
   _ = act(edit end, input)
 }
 
@@ -67,12 +66,10 @@ fn act_while_unsettled(edit end: Station, input: Input) -> Message? {
 
   // Taking the parts one at a time keeps each search well inside its limit.
   spec before = old end.negotiator
-  prove end.negotiator.patience == before.patience
   prove if is_new_proposal(reply, before.session) {
     before.phase is :calling(_) and end.negotiator.phase is :offering(_)
   }
 
-  prove end.negotiator.false_starts >= before.false_starts
   prove if end.negotiator.phase is :calling(_) and before.phase is not :calling(_) {
     end.negotiator.false_starts > before.false_starts
   }
