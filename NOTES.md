@@ -1,27 +1,28 @@
 # Notes
 ## Open questions
-- The spec doesn't say what an "option" is. Here it's one value of one setting, such as `crc32` or 256-byte frames, so refusing `crc32` leaves the other checks on the table.
-- The spec doesn't say where a "negotiation" ends. Here each call begins a new one, even when an end starts over by itself, since the other end may have restarted with other options. So a new call may propose what an earlier one had refused.
-- The spec names no standard. The framing resembles PPP's, but the bargaining is this package's own, and it can't talk to a PPP peer.
-- The spec doesn't say whose preferences win. Here the end that asks gets its first choice if the other end permits it.
-- The spec doesn't say what to do with data under settings that a change has just forbidden. An end can't tell old data from new, so delivering all of it (rule 6) could mean ignoring its policy for good. Here it's delivered for a limited time (rule 8). That loses data on a clean wire only if the change itself is held up for that long, as behind a full queue: at 9600 baud, of 20 frames of 2048 bytes that the other end has queued, 14 are delivered. The alternative is to deliver them until the other end has heard of the change, however long that takes.
 - Should an answer count if it comes after its end has given up? Here it's stale (rule 4). So a change that waits behind 30 s of queued data leaves this end at "doesn't answer" and the other open, on a clean wire, until this end calls or hears data. The alternative is to let a late answer to the latest call resume it.
-- Should a peer that keeps proposing new negotiations count as circling? Here each one is taken up, since it can't be told from a user who keeps calling, so such a peer can keep an end "negotiating" for ever. This package never does that by itself. The alternative is a limit on unfinished negotiations, which could turn away a real call.
 - Should `receive` carry on when `write` fails? Here it fails at once and drops the rest of its bytes, so a full outgoing queue can lose incoming data during a change. The alternative is to finish the bytes, and fail afterward.
-- Is `sum8` meant to be a plain sum? Here it is, so on a line that loses bytes it passes any frame that has lost only an unescaped zero. A stronger sum would change the bytes on the wire. Until then, such a line needs a policy without `sum8`.
-- Can every device pick a new seed at each restart? Rule 1 depends on it: an end that reuses its seed can be opened by an old proposal, with settings that the other end has left. A device with no randomness or storage can't tell that proposal from a new one, so it would have to rely on the wire never repeating or reordering a message.
 
 ## Rules that must always hold
-1. When both ends say that the link is open, they hold the same settings, and each of them permits those settings.
+1. When both ends say that the link is open, they hold the same settings, and each of them permits those settings. This depends on a fresh seed at each restart, which is the caller's duty.
 2. Once an option has been refused, it's never proposed again in that negotiation.
 3. Bargaining ends, within a bounded number of rounds, in an open link or an explanation.
 4. A stale reply changes nothing.
 5. If there are settings that both ends permit, and their messages get through, the link opens.
-6. Changing settings doesn't lose the other end: it can always be called again, and on a clean wire no data is lost.
+6. Changing settings doesn't lose the other end: it can always be called again, and on a clean wire no data is lost. Rule 8 outranks this, so a change that forbids the settings in use can lose data that's queued for longer than rule 8 allows.
 7. Nothing that arrives on the wire can crash an end, or make it use more than its one buffer.
 8. An end only delivers data under settings that it offered or accepted. If a change forbids those, it stops when its status is no longer "negotiating", or after twice the time that it gives one message (60 s by default), whichever is first.
 
 ## Other rules
+The owner has decided these:
+- An option is one value of one setting, such as `crc32` or 256-byte frames, so refusing `crc32` leaves the other checks on the table.
+- The end that asks gets its first choice if the other end permits it.
+- The framing resembles PPP's, but there's no need to talk to a PPP peer.
+- Each call, and each start over, is a new negotiation, so it may propose what an earlier one had refused.
+- A peer that keeps beginning new negotiations isn't circling. Each one is taken up, for as long as it goes on.
+- `sum8` is a plain sum, so a line that loses bytes needs a policy without it.
+
+The rest are this package's own choices:
 - When an end can't have all of its first choices, it gives way on escaping first, then the check, then frame size.
 - An end accepts any offer that it permits. Its counteroffer keeps as much of the declined offer as it can, and its preferences break ties.
 - Every offer also refuses all the options that its sender doesn't support, including any that only newer devices know.
