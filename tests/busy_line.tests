@@ -1,0 +1,108 @@
+// Changes of settings in the middle of a transfer, when a port's queue is long or full.
+
+import ../parley { Link, Policy, Settings }
+
+fn device() -> Policy {
+  Policy([:bytes_1024, :bytes_256], [:crc32, :crc16], [:minimal])
+}
+
+const large = Settings { frame_size: :bytes_1024, check: :crc32, escaping: :minimal }
+const small = Settings { frame_size: :bytes_256, check: :crc16, escaping: :minimal }
+
+// A Link, the bytes that it has written, and the data that it has delivered.
+type Port { link: Link, queue: List<u8> = [], delivered: List<Text> = [] }
+
+data QueueFull {}
+data Unwanted {}
+
+fn Port.connect(edit self) { @link.connect(bytes => @queue.extend(bytes)) }
+
+fn Port.change(edit self) {
+  @link.change(device().preferring(small), bytes => @queue.extend(bytes))
+}
+
+fn Port.send(edit self, text: Str) { @link.send(text, bytes => @queue.extend(bytes)) }
+
+fn Port.wait(edit self, seconds: Int) {
+  for _ in 0..seconds { @link.tick(1s, bytes => @queue.extend(bytes)) }
+}
+
+fn Port.drain(edit self) -> List<u8> { replace(edit @queue, []) }
+
+fn Port.receive(edit self, arrived: [u8]) {
+  @link.receive(arrived, bytes => @queue.extend(bytes), data => @delivered.push(data.utf8_lossy()))
+}
+
+fn Port.receive_while_full(edit self, arrived: [u8], unwanted: Str = "") {
+  @link.receive(
+    arrived,
+    _ => { fail QueueFull {} },
+    data => {
+      if data == unwanted.bytes { fail Unwanted {} }
+      @delivered.push(data.utf8_lossy())
+    },
+  )
+}
+
+type Pair { a: Port, b: Port }
+
+fn Pair.settle(edit self) {
+  while not @a.queue.is_empty() or not @b.queue.is_empty() {
+    @b.receive(@a.drain())
+    @a.receive(@b.drain())
+  }
+}
+
+fn Pair.is_open_with(self, settings: Settings) -> Bool {
+  @a.link.status() == :open(settings) and @b.link.status() == :open(settings)
+}
+
+fn idle_pair() -> Pair {
+  Pair { a: Port { link: Link(device(), 1) }, b: Port { link: Link(device(), 2) } }
+}
+
+fn open_pair() -> Pair {
+  var pair = idle_pair()
+  pair.a.connect()
+  pair.settle()
+  expect pair.is_open_with(large)
+  pair
+}
+
+// B has changed, and A's queue has its answer and then three frames.
+fn pair_with_data_behind_an_answer() -> Pair {
+  var pair = open_pair()
+  pair.b.change()
+  pair.a.receive(pair.b.drain())
+  for text in ["one", "two", "three"] { pair.a.send(text) }
+  pair
+}
+
+test "data that follows an answer is delivered, though the reply can't be written" {
+  var pair = pair_with_data_behind_an_answer()
+  expect pair.b.receive_while_full(pair.a.drain()) fails QueueFull {}
+  expect pair.b.delivered == ["one", "two", "three"]
+
+  pair.b.wait(3)
+  pair.settle()
+  expect pair.is_open_with(small)
+}
+
+test "a delivery that fails stops the call with its own error, though a write failed first" {
+  var pair = pair_with_data_behind_an_answer()
+  expect pair.b.receive_while_full(pair.a.drain(), unwanted: "two") fails Unwanted {}
+  expect pair.b.delivered == ["one"]
+}
+
+test "data that prompts a call is delivered, though the call can't be written" {
+  var pair = open_pair()
+  pair.b.change()
+  pair.b.wait(30)
+  pair.b.queue.clear()
+  expect pair.b.link.status() == :failed(:no_answer)
+
+  pair.a.send("one")
+  pair.a.send("two")
+  expect pair.b.receive_while_full(pair.a.drain()) fails QueueFull {}
+  expect pair.b.delivered == ["one", "two"]
+}
