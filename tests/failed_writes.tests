@@ -1,0 +1,97 @@
+// The rules of NOTES.md, tried on whole links whose `write` fails.
+
+import random { Rng }
+import ../core/deframer { Deframer }
+import ../parley { Link, Patience, Policy }
+import ./devices { random_device }
+
+// Each of a call's failed writes has the next number, from 0.
+type Trouble = queue_full(Int) | unwanted
+
+// All that a call of `receive` did.
+data Outcome {
+  written: List<u8> = [],
+  failed_writes: Int = 0,
+  delivered: List<List<u8>> = [],
+  error: Trouble? = none,
+}
+
+// Each write fails by this chance, and `deliver` fails once it has had all the frames that it
+// wants.
+fn receive(edit link: Link, bytes: [u8], chance: F64, wanted: Int, edit rng: Rng) -> Outcome {
+  var outcome = Outcome {}
+  link.receive(
+    bytes,
+    piece => {
+      if rng.chance(chance) {
+        outcome.failed_writes += 1
+        fail Trouble.queue_full(outcome.failed_writes - 1)
+      }
+
+      outcome.written.extend(piece)
+    },
+    data => {
+      if outcome.delivered.size == wanted { fail Trouble.unwanted }
+      outcome.delivered.push(data)
+    },
+  ) catch error {
+    outcome.error = error
+  }
+
+  outcome
+}
+
+fn frames_in(bytes: [u8]) -> List<List<u8>> {
+  var deframer = Deframer(:bytes_32), frames = List<List<u8>>()
+  deframer.receive(bytes, (_, payload) => frames.push(payload))
+  frames
+}
+
+// Gives the same bytes to the link, whose writes may fail, and to a copy whose writes don't.
+fn receive_and_compare(edit link: Link, bytes: [u8], edit queue: List<u8>, edit rng: Rng) {
+  var twin = copy link
+  wanted = rng.below(20)
+  smooth = receive(edit twin, bytes, 0.0, wanted, edit rng)
+  rough = receive(edit link, bytes, [0.0, 0.02, 1.0][rng.below(3)], wanted, edit rng)
+  expect rough.delivered == smooth.delivered
+  expect link.status() == twin.status() and link.time_to_retry() == twin.time_to_retry()
+
+  // Each reply is tried, and a failed write loses just that one.
+  (replies, all_replies) = (frames_in(rough.written), frames_in(smooth.written))
+  expect replies.all(reply => all_replies.has(reply))
+  expect replies.size + rough.failed_writes == all_replies.size
+
+  first_write_error: Trouble? = if rough.failed_writes > 0 { :queue_full(0) } else { none }
+  expect rough.error == (smooth.error else first_write_error)
+  queue.extend(rough.written)
+}
+
+fn act_at_random(edit link: Link, edit incoming: List<u8>, edit queue: List<u8>, edit rng: Rng) {
+  match rng.below(20) {
+    0 => {
+      permitted = link.policy().permitted
+      wanted = link.policy().preferring(permitted[rng.below(permitted.size)])
+      link.change(wanted, piece => queue.extend(piece))
+    }
+    1 | 2 => link.tick(3s, piece => queue.extend(piece))
+    3..=11 => if link.status() is :open(_) {
+      link.send(rng.bytes(rng.below(33)), piece => queue.extend(piece))
+    }
+    else => {
+      rest = incoming.split_off(if rng.chance(0.8) { incoming.size } else { incoming.size / 2 })
+      receive_and_compare(edit link, replace(edit incoming, rest), edit queue, edit rng)
+    }
+  }
+}
+
+test "a write that fails during receive only loses its reply, and fails the call at its end" (
+  seed: u32,
+) {
+  var rng = random.new(seed), to_a = List<u8>(), to_b = List<u8>()
+  (policy, patience) = (random_device(edit rng).policy, Patience { max_tries: rng.between(1, 3) })
+  var a = Link(policy, 1, patience), b = Link(policy, 2, patience)
+  for _ in 0..300 {
+    act_at_random(edit a, edit to_a, edit to_b, edit rng)
+    act_at_random(edit b, edit to_b, edit to_a, edit rng)
+  }
+}
