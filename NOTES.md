@@ -1,7 +1,6 @@
 # Notes
 ## Open questions
 - Should an answer count if it comes after its end has given up? Here it's stale (rule 4). So a change that waits behind 30 s of queued data leaves this end at "doesn't answer" and the other open, on a clean wire, until this end calls or hears data. The alternative is to let a late answer to the latest call resume it.
-- Should `receive` carry on when `write` fails? Here it fails at once and drops the rest of its bytes, so a full outgoing queue can lose incoming data during a change. The alternative is to finish the bytes, and fail afterward.
 
 ## Rules that must always hold
 1. When both ends say that the link is open, they hold the same settings, and each of them permits those settings. This depends on a fresh seed at each restart, which is the caller's duty.
@@ -12,6 +11,7 @@
 6. Changing settings doesn't lose the other end: it can always be called again, and on a clean wire no data is lost. Rule 8 outranks this, so a change that forbids the settings in use can lose data that's queued for longer than rule 8 allows.
 7. Nothing that arrives on the wire can crash an end, or make it use more than its one buffer.
 8. An end only delivers data under settings that it offered or accepted. If a change forbids those, it stops when its status is no longer "negotiating", or after twice the time that it gives one message (60 s by default), whichever is first.
+9. Whether `write` fails during a call of `receive` makes no difference to what that call delivers.
 
 ## Other rules
 The owner has decided these:

@@ -32,7 +32,7 @@ fn main() {
 demo/main.stet has more scenes, and bench/main.stet times the package. Build either with `stet build FILE -o NAME`.
 
 ## Driving a Link yourself
-A Link does no input or output, and reads no clock. A call that may send takes a `write` function, which gets each frame in several small pieces, so have it add them to your port's queue. If `write` fails, so does the call, and the other end drops that frame. If it fails during `receive`, whatever that call hadn't yet delivered is lost too.
+A Link does no input or output, and reads no clock. A call that may send takes a `write` function, which gets each frame in several small pieces, so have it add them to your port's queue. If `write` fails, so does the call, and the other end drops that frame. `receive` still acts on all of its bytes and delivers their data, and then fails with the first error from `write`. But if `deliver` fails, it stops at once with that error, and the rest of its bytes are lost.
 
 | Call | What it does |
 |-|-|
@@ -87,6 +87,7 @@ These are only tested:
 - Two ends that are left alone stop bargaining, whichever messages are lost.
 - If the end that was called restarts on a clean wire, the ends find each other by themselves. That takes 30 s if they were bargaining, and if the other end is open, it waits until that sends data. A caller that restarts should call again, since its greeting alone leaves the other end idle. After a fault, they meet again once one of them calls or hears the other's data.
 - On a clean wire, no data is lost while settings change. NOTES.md has the limit on that for a change that forbids the settings in use. If messages are lost, data that arrives under settings that were never forbidden is still delivered.
+- A `write` that fails during `receive` only loses that reply, and makes no difference to what the call delivers.
 - Data is delivered if its `send` returned, and not if `write` failed partway through it.
 - Data from an earlier negotiation is kept out by its channel. That has 14 bits for the negotiation, so about one in 16,000 has the same one.
 - Bargaining that goes in circles is reported, and an explanation has the right words.

@@ -120,16 +120,24 @@ pub fn Link.send<E>(edit self, payload: [u8], write: fn([u8]) fails E) fails Sen
 }
 
 // Takes bytes from the wire, cut anywhere, and calls `deliver` with the payload of each frame of
-// data. If either function fails, the rest of the bytes are dropped.
+// data. If `write` fails, only that reply is lost, and the call fails with the first such error
+// once it has acted on all the bytes. If `deliver` fails, the call fails at once with that error,
+// and the rest of the bytes are dropped.
 pub fn Link.receive<E>(edit self, bytes: [u8], write: fn([u8]) fails E, deliver: fn([u8]) fails E)
     fails E {
   claim @buffer_size() == (old self).buffer_size()
 
+  var write_error: E? = none
   @deframer.receive(bytes, (header, payload) => {
     reaction = @station.receive(header, payload)
-    write_message(edit @framer, reaction.reply, write)
+    write_message(edit @framer, reaction.reply, write) catch error {
+      if write_error is none { write_error = error }
+    }
+
     if reaction.delivers { deliver(payload) }
   })
+
+  if take write_error is some(error) { fail error }
 }
 
 fn write_message<E>(edit framer: Framer, outgoing: Message?, write: fn([u8]) fails E) fails E {
