@@ -1,5 +1,6 @@
 // Changes of settings in the middle of a transfer, when a port's queue is long or full.
 
+import ../cable { Cable, Line }
 import ../parley { Link, Policy, Settings }
 
 fn device() -> Policy {
@@ -105,4 +106,67 @@ test "data that prompts a call is delivered, though the call can't be written" {
   pair.a.send("two")
   expect pair.b.receive_while_full(pair.a.drain()) fails QueueFull {}
   expect pair.b.delivered == ["one", "two"]
+}
+
+test "only the first answer to the latest call counts, though both calls were given up" {
+  var pair = idle_pair(), answers = List<List<u8>>()
+  for _ in 0..2 {
+    pair.a.connect()
+    pair.b.receive(pair.a.drain())
+    answers.push(pair.b.drain())
+    pair.a.wait(30)
+    pair.a.queue.clear()
+    expect pair.a.link.status() == :failed(:no_answer)
+  }
+
+  pair.a.receive(answers[0])
+  expect pair.a.queue.is_empty() and pair.a.link.status() == :failed(:no_answer)
+
+  pair.a.receive(answers[1])
+  expect pair.a.link.status() == :negotiating
+  pair.settle()
+  expect pair.is_open_with(large)
+
+  pair.a.receive(answers[1])
+  expect pair.a.queue.is_empty() and pair.is_open_with(large)
+}
+
+fn open_slow_cable() -> Cable {
+  var cable = Cable(Link(device(), 1), Link(device(), 2), Line { baud: 1200 })
+  cable.a.connect()
+  cable.settle()
+  expect cable.is_open_with(large)
+  cable
+}
+
+fn Cable.is_open_with(self, settings: Settings) -> Bool {
+  @a.link.status() == :open(settings) and @b.link.status() == :open(settings)
+}
+
+fn Cable.run_until(edit self, time: Duration) {
+  while @elapsed < time { @step() }
+}
+
+// Full frames, each of one letter.
+fn letters(count: Size) -> List<List<u8>> {
+  List.filled_by(count, at => List.filled(1024, u8('a' + at)))
+}
+
+test "a change that waits behind this end's data is given up, and then goes through" {
+  var cable = open_slow_cable()
+  start = cable.elapsed
+  for frame in letters(4) { cable.a.send(frame) }
+  cable.a.change(device().preferring(small))
+  cable.run_until(start + 31s)
+  expect cable.a.link.status() == :failed(:no_answer)
+  cable.run_until(start + 60s)
+  expect cable.b.received == letters(4) and cable.is_open_with(small)
+}
+
+test "so does one whose answer waits behind the other end's data" {
+  var cable = open_slow_cable()
+  for frame in letters(7) { cable.b.send(frame) }
+  cable.a.change(device().preferring(small))
+  cable.settle()
+  expect cable.a.received == letters(7) and cable.is_open_with(small)
 }
