@@ -78,6 +78,65 @@ fn act_and_note_refusals(edit end: Station, edit refused: Options, input: Input)
   reply
 }
 
+// However much time passes, an end takes up the first answer to its latest call, and any other
+// answer changes nothing. This keeps its own record of the call that's still unanswered.
+pub fn takes_up_only_first_answers(start: Start, inputs: [Input]) -> ProofOnly<Bool> {
+  claim result
+
+  var end = start.end(), call: Ticket? = none
+  spec var is_kept = true
+  for input in inputs {
+    spec (before, unanswered) = (end, call)
+    reply = act_and_note_calls(edit end, edit call, input)
+    spec is_kept = is_kept and treats_answer_rightly(before, unanswered, input, end, reply)
+  }
+
+  proof_only(is_kept)
+}
+
+spec fn treats_answer_rightly(
+  before: Station,
+  call: Ticket?,
+  input: Input,
+  after: Station,
+  reply: Message?,
+) -> Bool {
+  heard = input.message() else return true
+  is_own =
+    heard.from == before.negotiator.next_ticket or heard.from == before.negotiator.session.mine
+  if heard.kind != :welcome or heard.from == 0 or is_own { return true }
+  if heard.to != call { return reply is none and identical(after, before) }
+
+  after.status() == :negotiating
+    and reply is some(sent)
+    and (sent.kind == :offer and sent.turn == 1 and sent.from == heard.to and sent.to == heard.from)
+    and sent.options == before.negotiator.policy.permitted[0].options()
+}
+
+spec fn remembers_call(end: Negotiator, call: Ticket?) -> Bool {
+  if end.phase is :calling(_) { call == end.next_ticket } else { call is none }
+}
+
+// A call is over when the end joins a negotiation or finds a loop, and not when it gives up.
+fn act_and_note_calls(edit end: Station, edit call: Ticket?, input: Input) -> Message? {
+  proved require remembers_call(end.negotiator, call)
+  claim remembers_call(end.negotiator, call)
+  claim treats_answer_rightly(old end, old call, input, end, result)
+
+  session = end.negotiator.session
+  reply = act(edit end, input).reply
+  if end.negotiator.session != session or end.negotiator.phase == :failed(:looped_back) {
+    call = none
+  }
+
+  // An open end's hello is only a test for a loop.
+  if reply is some(sent) and sent.kind == :hello and end.status() is not :open(_) {
+    call = sent.from
+  }
+
+  reply
+}
+
 // Whatever state two ends are in, if one calls and their messages get through, the link opens if
 // any settings suit both, and otherwise each explains the disagreement.
 pub fn negotiate_on_a_clean_wire(edit caller: Station, edit other: Station) {

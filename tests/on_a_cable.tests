@@ -2,7 +2,7 @@
 
 import random { Rng }
 import ../cable { Cable, End, Line, Plug }
-import ../parley { Link, Patience, Settings }
+import ../parley { Link, Patience, Policy, Settings }
 import ./devices { Device, random_device }
 
 const fast = Line { baud: 115_200 }
@@ -185,4 +185,55 @@ test "nor is any lost when their changes forbid the settings in use" (
   cable.settle()
   expect cable.a.link.status() is :open(_) and cable.b.link.status() == cable.a.link.status()
   expect cable.b.received == from_a and cable.a.received == from_b
+}
+
+// Queues nothing, or up to 8 KB of the largest frames that the link carries.
+fn fill_queue(edit end: End, edit rng: Rng) -> List<List<u8>> {
+  :open(settings) = end.link.status() else panic("the link isn't open")
+  size = settings.frame_size.bytes
+  frames = List.filled_by(if rng.chance(0.25) { 0 } else { rng.below(8192 / size + 1) }, _ => {
+    rng.bytes(size)
+  })
+
+  for frame in frames { end.send(frame) }
+  frames
+}
+
+// The longest message takes 68 ms on this line, and a full queue takes 8 s or more.
+const slow = Line { baud: 9600 }
+
+// A message goes out within `retry_after`, and the tries leave time for it and its answer.
+fn patience_for_slow(edit rng: Rng) -> Patience {
+  max_tries = rng.between(1, 10)
+  Patience { retry_after: 10ms * rng.between(if max_tries == 1 { 16 } else { 8 }, 20), max_tries }
+}
+
+test "one change leaves both ends open with its settings, however much either had queued" (
+  seed: u32,
+) {
+  var rng = random.new(seed)
+  device = random_device(edit rng)
+  a = Link(device.policy, u32(rng.below(1 << 32)), patience_for_slow(edit rng))
+  b = Link(device.policy, u32(rng.below(1 << 32)), patience_for_slow(edit rng))
+  var cable = Cable(a, b, slow)
+  cable.b.connect()
+  cable.settle()
+
+  (from_a, from_b) = (fill_queue(edit cable.a, edit rng), fill_queue(edit cable.b, edit rng))
+  wanted = device.permitted[rng.below(device.permitted.size)]
+  forbids_the_rest = rng.chance(0.5)
+  cable.a.change(
+    if forbids_the_rest {
+      Policy([wanted.frame_size], [wanted.check], [wanted.escaping])
+    } else {
+      device.policy.preferring(wanted)
+    }
+  )
+
+  cable.settle()
+  expect cable.a.link.status() == :open(wanted) and cable.b.link.status() == :open(wanted)
+  expect cable.b.received == from_a
+
+  // Rule 8 may cut off the end of what B had queued.
+  expect cable.a.received == if forbids_the_rest { from_b[..cable.a.received.size] } else { from_b }
 }
