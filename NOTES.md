@@ -1,17 +1,18 @@
 # Notes
 ## Open questions
-- Should an answer count if it comes after its end has given up? Here it's stale (rule 4). So a change that waits behind 30 s of queued data leaves this end at "doesn't answer" and the other open, on a clean wire, until this end calls or hears data. The alternative is to let a late answer to the latest call resume it.
+None.
 
 ## Rules that must always hold
 1. When both ends say that the link is open, they hold the same settings, and each of them permits those settings. This depends on a fresh seed at each restart, which is the caller's duty.
 2. Once an option has been refused, it's never proposed again in that negotiation.
 3. Bargaining ends, within a bounded number of rounds, in an open link or an explanation.
-4. A stale reply changes nothing.
+4. A stale reply changes nothing. The first answer to an end's latest call isn't stale, however late it comes. These are: an answer to an earlier call, a second answer to the same call, an answer to an offer that was given up, and an answer to a call that failed for another reason, such as a looped cable.
 5. If there are settings that both ends permit, and their messages get through, the link opens.
 6. Changing settings doesn't lose the other end: it can always be called again, and on a clean wire no data is lost. Rule 8 outranks this, so a change that forbids the settings in use can lose data that's queued for longer than rule 8 allows.
 7. Nothing that arrives on the wire can crash an end, or make it use more than its one buffer.
 8. An end only delivers data under settings that it offered or accepted. If a change forbids those, it stops when its status is no longer "negotiating", or after twice the time that it gives one message (60 s by default), whichever is first.
 9. Whether `write` fails during a call of `receive` makes no difference to what that call delivers.
+10. On a clean wire, where `write` succeeds and `Patience` suits the line's speed, one change to settings that both ends permit leaves both open with them, however much either end had queued, if no more data is sent.
 
 ## Other rules
 The owner has decided these:
@@ -32,7 +33,8 @@ The rest are this package's own choices:
 - From the start of a change until the link opens again, `send` fails, but the other end's data is still delivered, within rule 8. If the old settings are still permitted, that goes on even after the change has failed for want of an answer.
 - A change to a policy that the other end can't meet closes the link at both ends. It doesn't fall back on settings that the new policy forbids.
 - An offer that's never answered may have gone to an end that restarted. So when its tries run out (30 s by default), the sender starts a new negotiation. It gives up if its call isn't answered either, or once it has started over `max_tries` times in a row. That count is cleared by `connect` or `change`, by the other end's acceptance or refusal, or by its data on an open link. An end's own acceptance or refusal doesn't clear it, since that may be lost.
-- An end that's idle, or that failed for want of an answer or by a looped cable, calls again by itself when it hears the other end's data. One that failed goes on reporting a failure until the other end answers.
+- An end that's idle, or that failed for want of an answer or by a looped cable, calls again by itself when it hears the other end's data. One that failed goes on reporting a failure until the other end answers. That call is then its latest, so answers to the one before are stale.
+- A late answer carries on as if it had come in time, except that it doesn't bring back data that rule 8 has stopped. It doesn't count if the end has joined the other's negotiation since it called.
 - An open link sends nothing by itself, so it doesn't notice an unplugged cable, and only notices a loop, or that the other end has restarted, once it sends data.
 - A newer device may add up to 6 bytes to a message, which are ignored. A longer one doesn't fit the smallest buffer, and an end that has no room for it drops it.
 - If `write` fails partway through a frame, the next frame is preceded by one escape byte, which makes the other end drop the broken one.

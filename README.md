@@ -42,11 +42,13 @@ A Link does no input or output, and reads no clock. A call that may send takes a
 | `receive(bytes, write, deliver)` | Takes bytes from the wire, and passes each frame of data to `deliver`. |
 | `tick(elapsed, write)` | Lets time pass. `time_to_retry()` says how long you may sleep. On waking, call it before `receive`. |
 | `send(payload, write)` | Sends one frame of data. It fails if the link isn't open, or the payload is too large. |
-| `status()` | Returns `:idle`, `:negotiating`, `:open(settings)` or `:failed(why)`, which print as words. An end that has failed may call again by itself, so keep calling `tick` and `receive`. |
+| `status()` | Returns `:idle`, `:negotiating`, `:open(settings)` or `:failed(why)`, which print as words. An end that has failed may call again by itself, or get a late answer, so keep calling `tick` and `receive`. |
 
 **An end's seed must differ from the other end's, and from its own before each restart.** That's how it tells old messages and its own echo from the other end's. On a real device, use a random number.
 
-**Its `Patience` has to suit the line.** A message of about 50 bytes has to go out within `retry_after`, and its answer has to come back before the tries run out, behind whatever data is queued. The default suits 200 baud or more, with less than 30 s of data in the queues.
+**Its `Patience` has to suit the line.** A message of about 60 bytes has to go out within `retry_after`, and the tries have to leave time for it and its answer. The default suits 200 baud or more.
+
+**On a slow line, set `Patience` above your longest queue,** so that `retry_after` times `max_tries` is more than the time that the queue takes to empty. That's 30 s by default. A change that waits longer reports that the other end doesn't answer, and then carries on when the answer comes. But an end that keeps refilling its queue beyond the other's `Patience` can hold a change up for as long as it does so. And if the change forbids the settings in use, data that arrives under them after that report is lost.
 
 | Setting | Options |
 |-|-|
@@ -68,10 +70,11 @@ Of two ends:
 
 Of one end, whatever the other sends:
 - **It never offers an option that it has refused, or that has been refused in that negotiation.** That counts the refusals in every offer that isn't stale, including a proposal that crossed its own.
-- **It doesn't stay "negotiating".** If no message arrives, it spends at most 60 s that way, however much data arrives. Whatever arrives, it stops within 6 hours, which allows for every message of the longest bargain taking all of its tries, in each of 11 starts. Both limits begin again if you call `connect` or `change`, or the other end proposes a new negotiation, and neither counts time that you sleep past `time_to_retry()`.
+- **It takes up the first answer to its latest call, however late that comes,** by going back to "negotiating" and proposing its first choice, unless it has since found a loop or joined the other end's negotiation. Any other answer to a call changes nothing.
+- **It doesn't stay "negotiating".** If no message arrives, it spends at most 60 s that way, however much data arrives. Whatever arrives, it stops within 6 hours, which allows for every message of the longest bargain taking all of its tries, in each of 11 starts. A late answer to a call that it made while "negotiating" carries on with the same 6 hours. Both limits begin again if you call `connect` or `change`, or the other end proposes a new negotiation, and neither counts time that you sleep past `time_to_retry()`.
 - **It doesn't keep proposing new negotiations.** It makes at most 11 proposals until you call `connect` or `change`, or it hears data or the other end's last word in a negotiation.
-- **It goes on reporting a failure** until you call `connect` or `change`, or the other end answers a new call or makes one.
-- **A reply that it isn't waiting for changes nothing,** and nor does any greeting from the other end, or a proposal for a negotiation that this end has left behind. But until this end calls or joins another, it takes up a new proposal however late that comes, even if its sender has given up on it.
+- **It goes on reporting a failure** until you call `connect` or `change`, or the other end answers its latest call or makes one.
+- **A reply to an offer that it isn't waiting on changes nothing,** and nor does any greeting from the other end, or a proposal for a negotiation that this end has left behind. But until this end calls or joins another, it takes up a new proposal however late that comes, even if its sender has given up on it.
 - **It only delivers frames that match an offer or an acceptance that it sent,** in size, check, escaping and channel. While it's open, it delivers exactly those that match its agreement.
 - **It only delivers what its policy forbids while it's "negotiating",** and for at most 60 s after the change that forbade it, however often you call again.
 - **It reports a looped cable** if a message that it has just sent comes back. If it's open and its own data comes back, it doesn't deliver that, and sends such a message.
@@ -86,6 +89,7 @@ These are only tested:
 - The link opens when messages are lost, and when both ends call at once.
 - Two ends that are left alone stop bargaining, whichever messages are lost.
 - If the end that was called restarts on a clean wire, the ends find each other by themselves. That takes 30 s if they were bargaining, and if the other end is open, it waits until that sends data. A caller that restarts should call again, since its greeting alone leaves the other end idle. After a fault, they meet again once one of them calls or hears the other's data.
+- On a clean wire, one change to settings that both ends permit leaves both open with them, however much either had queued, if no more data is sent.
 - On a clean wire, no data is lost while settings change. NOTES.md has the limit on that for a change that forbids the settings in use. If messages are lost, data that arrives under settings that were never forbidden is still delivered.
 - A `write` that fails during `receive` only loses that reply, and makes no difference to what the call delivers.
 - Data is delivered if its `send` returned, and not if `write` failed partway through it.

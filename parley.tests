@@ -433,6 +433,17 @@ test "none of it is lost if the hello and the proposal each take almost all of t
   expect pair.a.status() is :open(settings) and settings.check == :crc16
 }
 
+test "a late answer opens the link, but doesn't bring back data that's forbidden" {
+  var pair = pair_leaving_sum8()
+  for _ in 0..10 { pair.tick(3s) }
+  expect pair.a.status() == :failed(:no_answer)
+
+  pair.run_b()
+  pair.send_from_b("behind the answer")
+  pair.settle()
+  expect pair.at_a.is_empty() and pair.a.status() is :open(settings) and settings.check == :crc16
+}
+
 test "data under settings that are still permitted goes on being delivered" {
   var pair = pair_leaving_sum8()
   pair.a.change(with_checks([:crc16, :sum8]), _ => {})

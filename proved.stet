@@ -114,7 +114,7 @@ spec fn treats_answer_rightly(
 }
 
 spec fn remembers_call(end: Negotiator, call: Ticket?) -> Bool {
-  if end.phase is :calling(_) { call == end.next_ticket } else { call is none }
+  if end.phase is :calling(_) | :overdue { call == end.next_ticket } else { call is none }
 }
 
 // A call is over when the end joins a negotiation or finds a loop, and not when it gives up.
@@ -206,7 +206,7 @@ pub fn bargaining_ends(take end: Station, inputs: [Input]) -> ProofOnly<Bool> {
   spec patience = end.negotiator.patience
   spec var spent = 0
   for input in inputs {
-    invariant if end.status() == :negotiating {
+    invariant if is_on_the_clock(end) {
       spent + time_left(end.negotiator) <= longest_negotiation(patience)
     }
 
@@ -214,7 +214,12 @@ pub fn bargaining_ends(take end: Station, inputs: [Input]) -> ProofOnly<Bool> {
     act_against_the_clock(edit end, input)
   }
 
-  proof_only(end.status() != :negotiating or spent <= longest_negotiation(patience))
+  proof_only(not is_on_the_clock(end) or spent <= longest_negotiation(patience))
+}
+
+// The clock only pauses while a call is overdue, so late answers can't buy more time.
+spec fn is_on_the_clock(end: Station) -> Bool {
+  end.status() == :negotiating or end.negotiator.phase == :overdue
 }
 
 // It starts when the end begins negotiating, and again if its user or the other end begins anew.
@@ -223,7 +228,7 @@ spec fn starts_the_clock(end: Station, input: Input) -> Bool {
     and heard.kind == :offer
     and heard.turn == 1
     and heard.to == end.negotiator.next_ticket
-  end.status() != :negotiating or input.is_users_call() or hears_a_proposal
+  not is_on_the_clock(end) or input.is_users_call() or hears_a_proposal
 }
 
 // The microseconds of negotiating that an input takes. Sleeping past `time_to_retry` isn't counted.

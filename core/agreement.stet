@@ -58,7 +58,7 @@ pub fn Expected.new() -> Expected { Expected {} }
 pub fn Expected.follow(edit self, end: Negotiator) {
   settings = match end.phase {
     :offering(settings) | :open(settings) => settings
-    :idle | :calling(_) | :failed(_) => return
+    :idle | :calling(_) | :overdue | :failed(_) => return
   }
 
   // The other end uses up its ticket when it joins a session. If it still has the same one, it

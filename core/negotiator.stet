@@ -28,7 +28,16 @@ pub spec fn Session.has_two_ends(self) -> Bool { @mine != 0 and @theirs != 0 and
 
 // An end that has failed, and then calls by itself, goes on reporting the failure while it calls.
 // Otherwise a steady stream of data would hide the explanation for good.
-pub type Phase = idle | calling(Failure?) | offering(Settings) | open(Settings) | failed(Failure)
+//
+// A call that has run out of tries is overdue. That's reported as a failure, but the answer still
+// counts, since it may only be held up behind a long queue of data.
+pub type Phase =
+  | idle
+  | calling(Failure?)
+  | overdue
+  | offering(Settings)
+  | open(Settings)
+  | failed(Failure)
 
 // How long an end waits for each answer, and how many times it sends a message. `max_tries` is also
 // how many times in a row it starts over when an offer goes unanswered.
@@ -89,6 +98,7 @@ pub fn Negotiator.status(self) -> Status {
     :idle => :idle
     :calling(none) | :offering(_) => :negotiating
     :open(settings) => :open(settings)
+    :overdue => :failed(:no_answer)
     :failed(failure) | :calling(some(failure)) => :failed(failure)
   }
 }
@@ -127,6 +137,7 @@ pub fn Negotiator.change(edit self, take policy: Policy) -> Message {
 pub fn Negotiator.notice_data(edit self) -> Message? {
   match @phase {
     :idle => @greet(none)
+    :overdue => @greet(:no_answer)
     :failed(failure) if failure is :no_answer | :looped_back => @greet(failure)
     :open(_) => {
       @false_starts = 0
@@ -160,7 +171,9 @@ pub fn Negotiator.tick(edit self, elapsed: Duration) -> Message? {
   } else if old @phase is :offering(_) and old @false_starts < @patience.max_tries {
     @false_starts == old @false_starts + 1 and @phase == :calling(none) and result?.kind == :hello
   } else {
-    @phase == :failed(:no_answer) and result is none
+    @status() == :failed(:no_answer)
+      and (@phase == :overdue) == (old @phase is :calling(_))
+      and result is none
   }
 
   if not @is_waiting() { return none }
@@ -180,7 +193,7 @@ pub fn Negotiator.tick(edit self, elapsed: Duration) -> Message? {
     return @greet(none)
   }
 
-  @give_up(:no_answer)
+  if @phase is :calling(_) { @phase = :overdue } else { @give_up(:no_answer) }
   none
 }
 
@@ -231,8 +244,8 @@ pub fn Negotiator.receive(edit self, message: Message) -> Message? {
   }
 }
 
-// Whether a message from the other end is a reply that this end isn't waiting for, or else a
-// proposal for a negotiation that has moved on.
+// Whether a message from the other end is a reply that no longer counts, or else a proposal for a
+// negotiation that has moved on.
 pub spec fn Negotiator.is_stale(self, message: Message) -> Bool {
   if message.from == @next_ticket or message.from == @session.mine { return false }
 
@@ -240,7 +253,7 @@ pub spec fn Negotiator.is_stale(self, message: Message) -> Bool {
     @phase is :offering(_) and message.to == @session.mine and message.from == @session.theirs
   match message.kind {
     :hello => true  // Any hello may be old, so none is allowed to change anything.
-    :welcome => @phase is not :calling(_) or message.to != @next_ticket
+    :welcome => @phase is not :calling(_) | :overdue or message.to != @next_ticket
     :offer if message.turn == 1 => message.to != @next_ticket and not (is_in_session and @turn == 1)
     :offer | :accept | :refuse | :circling => not (is_in_session and message.turn == @turn + 1)
   }
@@ -268,7 +281,8 @@ fn Negotiator.meaning_of(self, message: Message) -> Meaning {
   is_proposal = message.kind == :offer and message.turn == 1
   if message.to == @next_ticket {
     if is_proposal { return :proposal }
-    return if message.kind == :welcome and @phase is :calling(_) { :welcome } else { :stale }
+    is_answer = message.kind == :welcome and @phase is :calling(_) | :overdue
+    return if is_answer { :welcome } else { :stale }
   }
 
   if message.to != @session.mine or message.from != @session.theirs { return :stale }
@@ -359,7 +373,7 @@ fn Negotiator.standing_message(self) -> Message? {
     :open(settings) if @has_last_word => @turn_message(:accept, settings.options())
     :failed(:disagreement(_)) if @has_last_word => @turn_message(:refuse, Options {})
     :failed(:circling) if @has_last_word => @turn_message(:circling, Options {})
-    :idle | :open(_) | :failed(_) => none
+    :idle | :overdue | :open(_) | :failed(_) => none
   }
 }
 

@@ -213,6 +213,24 @@ test "or until the other end shows that it has finished, by its last word or its
   }
 }
 
+test "answers that all come late don't give an end any more starts" {
+  var a = end_with([:crc32], 1), b = end_with([:crc32], 2)
+  var hello: Message? = a.call(), proposals = List<Message>()
+  while hello is some(sent) and proposals.size < 100 {
+    for _ in 0..10 { _ = a.tick(3s) }
+    expect a.status() == :failed(:no_answer) and not a.is_waiting()
+    proposals.push(a.reply(b.reply(sent)))
+    hello = ignore_offer(edit a)
+  }
+
+  expect proposals.size == 11 and a.status() == :failed(:no_answer)
+
+  // It was an offer that it gave up last, so there's no answer that would count.
+  before = a
+  welcome = Message { kind: :welcome, from: b.next_ticket, to: a.next_ticket }
+  expect a.receive(welcome) is none and a.receive(b.reply(proposals[10])) is none and a == before
+}
+
 // A calls, and then 15 minutes pass on a wire that loses some of the messages.
 fn run_losing(edit a: Negotiator, edit b: Negotiator, is_lost: fn(Message) -> Bool) {
   var to_b: Message? = a.call(), to_a: Message? = none
@@ -249,6 +267,15 @@ test "an end that hears its own call is looped back" {
   var a = end_with([:crc32], 1)
   hello = a.call()
   expect a.receive(hello) is none and a.status() == :failed(:looped_back)
+}
+
+test "an answer to that call changes nothing, even if the echo came after it was given up" {
+  var a = end_with([:crc32], 1), b = end_with([:crc32], 2)
+  hello = a.call()
+  for _ in 0..each(0, 10) { _ = a.tick(3s) }
+  _ = a.receive(hello)
+  before = a
+  expect a.receive(b.reply(hello)) is none and a == before and a.status() == :failed(:looped_back)
 }
 
 test "a loop that's made in the middle of bargaining is noticed" {

@@ -79,7 +79,7 @@ pub fn Station.receive(edit self, header: Header, payload: [u8]) -> Reaction {
     identical(self, old self)
   }
 
-  // An explanation stands until the other end answers a new call, or makes one.
+  // An explanation stands until the other end answers the latest call, or makes one.
   claim if (old self).status() is :failed(_) and @status() is not :failed(_) {
     message_in(header, payload)?.to == old @negotiator.next_ticket
   }

@@ -4,6 +4,7 @@ part of proved
 
 // How long the end will go on with the message that it's waiting to have answered.
 spec fn time_left_on_message(end: Negotiator) -> Int {
+  if end.phase == :overdue { return 0 }
   end.retries_left * end.patience.retry_after.micros() + end.time_to_retry.micros()
 }
 
@@ -23,14 +24,16 @@ spec fn time_left_in_silence(end: Negotiator) -> Int {
     :idle => time_per_message(end.patience)
     :calling(none) => time_left_on_message(end)
     :offering(_) => time_left_on_message(end) + time_per_message(end.patience)
-    :calling(some(_)) | :open(_) | :failed(_) => 0
+    :calling(some(_)) | :overdue | :open(_) | :failed(_) => 0
   }
 }
 
 proof fn times_are_bounded(end: Negotiator) {
   claim 0 <= time_left_on_message(end) <= time_per_message(end.patience)
   claim 0 <= time_left_in_silence(end) <= 2 * time_per_message(end.patience)
-  claim if end.is_waiting() { 0 <= time_left(end) <= longest_negotiation(end.patience) }
+  claim if end.is_waiting() or end.phase == :overdue {
+    0 <= time_left(end) <= longest_negotiation(end.patience)
+  }
 }
 
 fn act_in_silence(edit end: Station, input: Input) {
@@ -44,7 +47,7 @@ fn act_in_silence(edit end: Station, input: Input) {
 
 fn act_against_the_clock(edit end: Station, input: Input) {
   claim end.negotiator.patience == old end.negotiator.patience
-  claim if end.status() == :negotiating and not starts_the_clock(old end, input) {
+  claim if is_on_the_clock(end) and not starts_the_clock(old end, input) {
     time_left(end.negotiator) + time_spent(old end, input) <= time_left(old end.negotiator)
   }
 
@@ -52,9 +55,9 @@ fn act_against_the_clock(edit end: Station, input: Input) {
   _ = act(edit end, input)
 }
 
-// It makes one for the call that's under way, and one each time that it starts over.
+// It makes one for the call that's unanswered, and one each time that it starts over.
 spec fn proposals_left(end: Negotiator) -> Int {
-  Int(end.phase is :calling(_)) + end.patience.max_tries - end.false_starts
+  Int(end.phase is :calling(_) | :overdue) + end.patience.max_tries - end.false_starts
 }
 
 fn act_while_unsettled(edit end: Station, input: Input) -> Message? {
@@ -67,10 +70,11 @@ fn act_while_unsettled(edit end: Station, input: Input) -> Message? {
   // Taking the parts one at a time keeps each search well inside its limit.
   spec before = old end.negotiator
   prove if is_new_proposal(reply, before.session) {
-    before.phase is :calling(_) and end.negotiator.phase is :offering(_)
+    before.phase is :calling(_) | :overdue and end.negotiator.phase is :offering(_)
   }
 
-  prove if end.negotiator.phase is :calling(_) and before.phase is not :calling(_) {
+  prove if end.negotiator.phase is :calling(_) | :overdue
+      and before.phase is not :calling(_) | :overdue {
     end.negotiator.false_starts > before.false_starts
   }
 
