@@ -108,6 +108,20 @@ test "data that prompts a call is delivered, though the call can't be written" {
   expect pair.b.delivered == ["one", "two"]
 }
 
+test "data whose send failed at the closing flag isn't delivered when a change follows" {
+  var pair = open_pair(), whole = copy pair.a
+  whole.send("hello")
+  expect pair.a.link.send("hello", bytes => {
+    if pair.a.queue.size + bytes.size == whole.queue.size { fail QueueFull {} }
+    pair.a.queue.extend(bytes)
+  }) fails QueueFull {}
+
+  expect pair.a.queue + [0x7e] == whole.queue
+  pair.a.change()
+  pair.settle()
+  expect pair.is_open_with(small) and pair.b.delivered.is_empty()
+}
+
 test "only the first answer to the latest call counts, though both calls were given up" {
   var pair = idle_pair(), answers = List<List<u8>>()
   for _ in 0..2 {

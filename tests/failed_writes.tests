@@ -95,3 +95,59 @@ test "a write that fails during receive only loses its reply, and fails the call
     act_at_random(edit b, edit to_b, edit to_a, edit rng)
   }
 }
+
+// Every way in which a Link comes to write.
+type Call = connect | change | tick | receive | send
+
+// Makes the call through a queue that only has room for this many more bytes, and returns the data
+// that it sent, if any. `receive` is given a hello, so that it has something to answer.
+fn attempt(edit link: Link, call: Call, hello: [u8], edit queue: List<u8>, room: Size) -> Text? {
+  limit = queue.size + room
+  {
+    match call {
+      :connect => link.connect(piece => add(edit queue, piece, limit))
+      :change => link.change(link.policy(), piece => add(edit queue, piece, limit))
+      :tick => link.tick(3s, piece => add(edit queue, piece, limit))
+      :receive => link.receive(hello, piece => add(edit queue, piece, limit), _ => {})
+      :send => if link.status() is :open(_) {
+        link.send("later", piece => add(edit queue, piece, limit))
+        return "later"
+      }
+    }
+  } catch Trouble(_) {}
+
+  none
+}
+
+fn add(edit queue: List<u8>, piece: [u8], limit: Int) {
+  if queue.size + piece.size > limit { fail Trouble.queue_full(0) }
+  queue.extend(piece)
+}
+
+test "data whose send failed isn't delivered, whichever calls write next and however they fail" {
+  policy = Policy([:bytes_64], [:crc32], [:minimal])
+  var a = Link(policy, 1), b = Link(policy, 2), to_a = List<u8>(), to_b = List<u8>()
+  a.connect(piece => to_b.extend(piece))
+  while not to_b.is_empty() {
+    b.receive(replace(edit to_b, []), piece => to_a.extend(piece), _ => {})
+    a.receive(replace(edit to_a, []), piece => to_b.extend(piece), _ => {})
+  }
+
+  // With all but its closing flag written, any flag would finish the frame.
+  var whole = List<u8>(), hello = List<u8>(), spare = copy a, caller = copy b
+  spare.send("failed", piece => whole.extend(piece))
+  expect a.send("failed", piece => add(edit to_b, piece, whole.size - 1)) fails Trouble.queue_full(
+    0
+  )
+  caller.connect(piece => hello.extend(piece))
+
+  var sent = List<Text>(), delivered = List<Text>()
+  for _ in 0..2 {
+    (call, room) = (each(Call.all), each(0, 1, 2, 100))
+    if attempt(edit a, call, hello, edit to_b, room) is some(data) { sent.push(data) }
+  }
+
+  a.connect(piece => to_b.extend(piece))
+  b.receive(to_b, _ => {}, data => delivered.push(data.utf8_lossy()))
+  expect delivered == sent
+}
