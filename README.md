@@ -61,7 +61,7 @@ An end has one buffer, 7 bytes larger than the largest frame that it permits. Da
 core/negotiator.stet describes the protocol, and core/frame.stet and core/message.stet have its bytes.
 
 ## What's proved
-Apart from the last two, these are proved of an end that's given whole frames (core/station.stet). The proofs stop there: turning bytes into frames and back, and the few lines of Link that pass them on, are only tested. The laws are in proved.stet. Times are for the default `Patience`.
+Apart from the last three, these are proved of an end that's given whole frames (core/station.stet). The proofs stop there: turning bytes into frames and back, and the few lines of Link that pass them on, are only tested. The laws are in proved.stet. Times are for the default `Patience`.
 
 Of two ends:
 - **When both are open, they hold the same settings, both permit them, and each delivers the frames that the other sends.** That holds however messages are lost, repeated, delayed, reordered or looped back, whatever data arrives, and through changes of policy and restarts. The proof assumes that a damaged message fails its CRC-32, that each restart has a higher seed, and that all of one end's seeds are below the other's.
@@ -81,6 +81,7 @@ Of one end, whatever the other sends:
 
 Of a Link:
 - `send` writes a frame whenever the link is open and the payload fits, and only then, unless `write` fails. It gives the frame the agreed check, escaping and channel.
+- If `send` cuts a frame short, the Link remembers that, and no call forgets it unless it abandons the frame on the wire. That this comes before the next frame, and makes the other end drop the broken one, is only tested.
 - Its buffer has room for any frame that its policy permits. `connect`, `receive`, `tick` and `send` return, and allocate nothing, if the functions that you pass do the same. No bytes from the wire can put an index out of range.
 
 These are only tested:
@@ -92,7 +93,7 @@ These are only tested:
 - On a clean wire, one change to settings that both ends permit leaves both open with them, however much either had queued, if no more data is sent.
 - On a clean wire, no data is lost while settings change. NOTES.md has the limit on that for a change that forbids the settings in use. If messages are lost, data that arrives under settings that were never forbidden is still delivered.
 - A `write` that fails during `receive` only loses that reply, and makes no difference to what the call delivers.
-- Data is delivered if its `send` returned, and not if `write` failed partway through it.
+- Data is delivered if its `send` returned, and not if `write` failed partway through it, whichever call writes next.
 - Data from an earlier negotiation is kept out by its channel. That has 14 bits for the negotiation, so about one in 16,000 has the same one.
 - Bargaining that goes in circles is reported, and an explanation has the right words.
 - A `Combination` forbids the settings that it describes, and preferences are followed.

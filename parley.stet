@@ -42,6 +42,11 @@ pub type Link { station: Station, framer: Framer, deframer: Deframer }
     permitted.frame_size.bytes + 7 <= @deframer.buffer_size()
   }
 
+  // No call forgets a frame that was cut short, unless it has abandoned it on the wire.
+  claim every method {
+    not old @framer.is_mid_frame or @framer.is_mid_frame or frame.abandon_frame returned _
+  }
+
 pub type SendError = not_open | too_large(FrameSize)
 
 SendError is Shown {
@@ -112,6 +117,9 @@ pub fn Link.send<E>(edit self, payload: [u8], write: fn([u8]) fails E) fails Sen
 
   claim if succeeds { write_frame returned _ } except [write]
   claim identical(@station, old @station)
+
+  // A frame that it cuts short is remembered, so that the next call to write abandons it.
+  claim if write_frame failed _ { @framer.is_mid_frame } except [write]
 
   agreement = Agreement.held_by(@station.negotiator) else fail SendError.not_open
   limit = agreement.settings.frame_size

@@ -366,6 +366,28 @@ pub fn runs_in_its_buffer(edit link: Link, bytes: [u8], elapsed: Elapsed) {
   link.send(bytes, _ => {})
 }
 
+// Nor do they if `write` or `deliver` fails. Link's own claims are only proved for the functions
+// that this package passes it, so these calls also have those proved for ones that fail anywhere.
+pub fn runs_out_of_room(edit link: Link, bytes: [u8], elapsed: Elapsed, edit room: Size) {
+  claim never allocates
+  claim terminates
+
+  var unread = room
+  link.send(bytes, piece => use_up(edit room, piece)) catch _ {}
+  link.tick(elapsed, piece => use_up(edit room, piece)) catch _ {}
+  link.receive(bytes, piece => use_up(edit room, piece), it => use_up(edit unread, it)) catch _ {}
+  link.connect(piece => use_up(edit room, piece)) catch _ {}
+}
+
+// This does the same for the claims of `change`, which may grow the buffer.
+pub fn changes_out_of_room(edit link: Link, take policy: Policy, edit room: Size) {
+  link.change(policy, piece => use_up(edit room, piece)) catch _ {}
+}
+
+data NoRoom {}
+
+fn use_up(edit room: Size, bytes: [u8]) { room = Size.of(room - bytes.size) else fail NoRoom {} }
+
 pub data Start { policy: Policy, seed: u32, patience: Patience = Patience {} }
 
 fn Start.end(self) -> Station { Station(@policy, @seed, @patience) }

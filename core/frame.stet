@@ -77,17 +77,19 @@ fn byte_sum(bytes: [u8]) -> u8 {
 }
 
 // Writes one frame after another, through a function that may fail partway.
-pub type Framer { is_mid_frame: Bool = false }
+pub type Framer { pub readonly is_mid_frame: Bool = false }
 
 pub fn Framer.new() -> Framer { Framer {} }
 
 pub fn Framer.write<E>(edit self, header: Header, payload: [u8], write: fn([u8]) fails E) fails E {
-  // This frame's first flag would finish one that was cut short, which might pass its check.
-  if @is_mid_frame { write([escape]) }
+  if @is_mid_frame { abandon_frame(write) }
   @is_mid_frame = true
   write_frame(header, payload, write)
   @is_mid_frame = false
 }
+
+// The next frame's first flag would finish one that was cut short, which might pass its check.
+fn abandon_frame<E>(write: fn([u8]) fails E) fails E { write([escape]) }
 
 // Passes the frame to `write` in pieces, most of them slices of the payload, so it needs no buffer.
 pub fn write_frame<E>(header: Header, payload: [u8], write: fn([u8]) fails E) fails E {
