@@ -6,7 +6,7 @@ None.
 1. When both ends say that the link is open, they hold the same settings, and each of them permits those settings. This depends on a fresh seed at each restart, which is the caller's duty.
 2. Once an option has been refused, it's never proposed again in that negotiation.
 3. Bargaining ends, within a bounded number of rounds, in an open link or an explanation.
-4. A stale reply changes nothing. The first answer to an end's latest call isn't stale, however late it comes. These are: an answer to an earlier call, a second answer to the same call, an answer to an offer that was given up, and an answer to a call that failed for another reason, such as a looped cable.
+4. A stale reply changes nothing. The first answer to an end's latest call isn't stale, however late it comes. These are stale: an answer to an earlier call, a second answer to the same call, an answer to an offer that was given up, and an answer to a call that failed for another reason, such as a looped cable.
 5. If there are settings that both ends permit, and their messages get through, the link opens.
 6. Changing settings doesn't lose the other end: it can always be called again, and on a clean wire no data is lost. Rule 8 outranks this, so a change that forbids the settings in use can lose data that's queued for longer than rule 8 allows.
 7. Nothing that arrives on the wire can crash an end, or make it use more than its one buffer.

@@ -432,6 +432,8 @@ pub fn run_two_ends(a_start: Start, b_start: Start, steps: [Step]) -> (Station, 
 
     // A report of a loop goes back to a step in which that end heard itself.
     invariant if reports_a_loop(a.station) { steps[..at].any(it => it is :at_a(:hear_self(_))) }
+
+    // The same goes for B.
     invariant if reports_a_loop(b.station) { steps[..at].any(it => it is :at_b(:hear_self(_))) }
 
     match step {

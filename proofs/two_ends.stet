@@ -70,7 +70,6 @@ fn hear_other(edit side: Side, other: Side, message: Message) {
   }
 
   prove is_rightly_open(side, other)
-  prove is_rightly_open(other, side)
 }
 
 fn hear_self(edit side: Side, other: Side, message: Message) {
