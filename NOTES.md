@@ -1,18 +1,23 @@
 # Notes
 ## Open questions
-None.
+1. **Should a change survive a watching end's call, however long the queues are?** Rule 10 had no limit on queues, but the ticket only promises that watching won't defeat a change if patience outlasts them. Past that, the watching end has to give up and call from its own first choice, which can overrule what the other end prefers. The ticket is taken to limit rule 10 in that one way.
+2. **Should a watching end always call on the second answer from an end that isn't open?** If that end's user has changed again between the two answers, a call would cross the change and could defeat it. Rule 12 is taken to come first, so such an answer counts as a first one again.
+3. **Should a line that's bad enough to lose every try of a poll undo the steps down?** The call that follows begins from the first choice, as the ticket says, so the end steps down all over again. Rule 13 is taken to be about the steps between such calls.
 
 ## Rules that must always hold
 1. When both ends say that the link is open, they hold the same settings, and each of them permits those settings. This depends on a fresh seed at each restart, which is the caller's duty.
 2. Once an option has been refused, it's never proposed again in that negotiation.
 3. Bargaining ends, within a bounded number of rounds, in an open link or an explanation.
-4. A stale reply changes nothing. The first answer to an end's latest call isn't stale, however late it comes. These are stale: an answer to an earlier call, a second answer to the same call, an answer to an offer that was given up, and an answer to a call that failed for another reason, such as a looped cable.
+4. A stale reply changes nothing. The first answer to an end's latest call isn't stale, however late it comes. These are stale: an answer to an earlier call, a second answer to the same call, an answer to an offer that was given up, an answer to a call that failed for another reason, such as a looped cable, and any answer to a poll but the first to the latest one.
 5. If there are settings that both ends permit, and their messages get through, the link opens.
 6. Changing settings doesn't lose the other end: it can always be called again, and on a clean wire no data is lost. Rule 8 outranks this, so a change that forbids the settings in use can lose data that's queued for longer than rule 8 allows.
 7. Nothing that arrives on the wire can crash an end, or make it use more than its one buffer.
 8. An end only delivers data under settings that it offered or accepted. If a change forbids those, it stops when its status is no longer "negotiating", or after twice the time that it gives one message (60 s by default), whichever is first.
 9. Whether `write` fails during a call of `receive` makes no difference to what that call delivers.
-10. On a clean wire, where `write` succeeds and `Patience` suits the line's speed, one change to settings that both ends permit leaves both open with them, however much either end had queued, if no more data is sent.
+10. On a clean wire, where `write` succeeds and `Patience` suits the line's speed, one change to settings that both ends permit leaves both open with them, however much either end had queued, if no more data is sent. If the other end watches, and the queues outlast its patience, they may open with other settings that both permit.
+11. A watching end never reports an open link for longer than one interval plus its tries (30 s by default) after it opened or was last answered.
+12. On a clean wire, watching never loses data. If patience outlasts both ends' queues together, it also never closes the link, changes its settings or defeats a change.
+13. Stepping down comes to an end, however bad the line, and never causes a disagreement.
 
 ## Other rules
 The owner has decided these:
@@ -22,6 +27,12 @@ The owner has decided these:
 - Each call, and each start over, is a new negotiation, so it may propose what an earlier one had refused.
 - A peer that keeps beginning new negotiations isn't circling. Each one is taken up, for as long as it goes on.
 - `sum8` is a plain sum, so a line that loses bytes needs a policy without it.
+- While it's open, a watching end polls one interval after it opened, and one interval after each answer. It repeats a poll as its patience says. Data is no answer. Polls are protected as bargaining is, don't interrupt sending, and are answered by the version from before watching.
+- If a poll's tries run out, the end reports that the other doesn't answer, calls at once, and still delivers the other's data. If the other end answers but isn't open, it calls on the second such answer.
+- A watching end that has failed for want of an answer, or by a looped cable, calls again one interval after each failed call or finding of the loop, and reports a failure until it's answered. It doesn't call again after a disagreement or circling.
+- Every end counts the frames of data that it has sent and delivered, and the frames that arrive malformed, too long for its buffer or with a bad check. A frame that its sender abandoned isn't damaged, and nor are XON and XOFF between frames.
+- An open, watching end steps down as soon as 5 of the last 20 good or damaged frames since it opened are damaged. Keeping the check, it asks for the first of: xon_xoff and then controls, if the escaping is minimal; each smaller frame size, largest first; and controls, if the escaping is xon_xoff.
+- A step skips settings that this end doesn't permit, that have an option which the other doesn't support, or that the other has declined in a step since this end last called for another reason. If none is left, the link stays as it is. A step doesn't alter the policy, so any other call begins from the first choice.
 
 The rest are this package's own choices:
 - When an end can't have all of its first choices, it gives way on escaping first, then the check, then frame size.
@@ -32,10 +43,14 @@ The rest are this package's own choices:
 - Bargaining always uses CRC-32 and escapes every control character, whatever has been agreed for data.
 - From the start of a change until the link opens again, `send` fails, but the other end's data is still delivered, within rule 8. If the old settings are still permitted, that goes on even after the change has failed for want of an answer.
 - A change to a policy that the other end can't meet closes the link at both ends. It doesn't fall back on settings that the new policy forbids.
-- An offer that's never answered may have gone to an end that restarted. So when its tries run out (30 s by default), the sender starts a new negotiation. It gives up if its call isn't answered either, or once it has started over `max_tries` times in a row. That count is cleared by `connect` or `change`, by the other end's acceptance or refusal, or by its data on an open link. An end's own acceptance or refusal doesn't clear it, since that may be lost.
+- An offer that's never answered may have gone to an end that restarted. So when its tries run out (30 s by default), the sender starts a new negotiation. It gives up if its call isn't answered either, or once it has started over `max_tries` times in a row. That count is cleared by `connect`, `change` or a step down, by the other end's acceptance or refusal, or by its data on an open link. An end's own acceptance or refusal doesn't clear it, since that may be lost.
 - An end that's idle, or that failed for want of an answer or by a looped cable, calls again by itself when it hears the other end's data. One that failed goes on reporting a failure until the other end answers. That call is then its latest, so answers to the one before are stale.
 - A late answer carries on as if it had come in time, except that it doesn't bring back data that rule 8 has stopped. It doesn't count if the end has joined the other's negotiation since it called.
-- An open link sends nothing by itself, so it doesn't notice an unplugged cable, and only notices a loop, or that the other end has restarted, once it sends data.
+- An open end that doesn't watch sends nothing by itself, so it doesn't notice an unplugged cable, and only notices a loop, or that the other end has restarted, once it sends data.
+- Rule 11 counts time that the user sleeps past `time_to_retry()`. A late poll gets fewer tries, and an end that sleeps through all of them reports that the other doesn't answer, and calls.
+- A step that starts over, or whose answer comes late, still asks for the same settings. Once its call has failed, a call that's prompted by data or by the interval is for another reason. A step is dropped if the end joins the other's negotiation.
+- A frame only counts as delivered if `deliver` returns. If it fails, the frame that's cut in two by dropping the rest of the bytes isn't damaged.
+- Other control characters between frames are ignored, as XON and XOFF are. A frame that passes its check is good, even if it's stale or isn't delivered.
 - A newer device may add up to 6 bytes to a message, which are ignored. A longer one doesn't fit the smallest buffer, and an end that has no room for it drops it.
 - If `write` fails partway through a frame, the next frame is preceded by one escape byte, which makes the other end drop the broken one.
 - The buffer grows when a change permits larger frames, and never shrinks.
