@@ -35,8 +35,15 @@ pub type Failure = status.Failure
 pub type Disagreement = status.Disagreement
 pub type Obstacle = status.Obstacle
 
+// How many frames an end has dealt with since it was made.
+pub data Counts {
+  sent: Size = 0,       // Frames of data for which `send` returned.
+  delivered: Size = 0,  // Frames of data for which `deliver` returned.
+  damaged: Size = 0,    // Frames that came malformed, too long for the buffer or with a bad check.
+}
+
 // One end of a link.
-pub type Link { station: Station, framer: Framer, deframer: Deframer }
+pub type Link { station: Station, framer: Framer, deframer: Deframer, counts: Counts = Counts {} }
   // The buffer has room for any frame that the policy permits, with its header and its check.
   claim every permitted in @station.negotiator.policy.permitted {
     permitted.frame_size.bytes + 7 <= @deframer.buffer_size()
@@ -71,6 +78,8 @@ pub fn Link.new(take own_policy: Policy, seed: u32, patience: Patience = Patienc
 pub fn Link.status(self) -> Status { @station.status() }
 
 pub fn Link.policy(self) -> Policy { @station.negotiator.policy }
+
+pub fn Link.counts(self) -> Counts { @counts }
 
 // The size of this end's only buffer: 7 bytes more than the largest frame that it has ever
 // permitted.
@@ -117,6 +126,7 @@ pub fn Link.send<E>(edit self, payload: [u8], write: fn([u8]) fails E) fails Sen
 
   claim if succeeds { write_frame returned _ } except [write]
   claim identical(@station, old @station)
+  claim @counts == Counts { ..old @counts, sent: old @counts.sent + Int(succeeds) }
 
   // A frame that it cuts short is remembered, so that the next call to write abandons it.
   claim if write_frame failed _ { @framer.is_mid_frame } except [write]
@@ -125,6 +135,7 @@ pub fn Link.send<E>(edit self, payload: [u8], write: fn([u8]) fails E) fails Sen
   limit = agreement.settings.frame_size
   if payload.size > limit.bytes { fail SendError.too_large(limit) }
   @framer.write(agreement.outgoing_header(), payload, write)
+  @counts.sent += 1
 }
 
 // Takes bytes from the wire, cut anywhere, and calls `deliver` with the payload of each frame of
@@ -136,13 +147,21 @@ pub fn Link.receive<E>(edit self, bytes: [u8], write: fn([u8]) fails E, deliver:
   claim @buffer_size() == (old self).buffer_size()
 
   var write_error: E? = none
-  @deframer.receive(bytes, (header, payload) => {
+  @deframer.receive(bytes, arrival => {
+    :good(header, payload) = arrival else {
+      @counts.damaged += 1
+      return
+    }
+
     reaction = @station.receive(header, payload)
     write_message(edit @framer, reaction.reply, write) catch error {
       if write_error is none { write_error = error }
     }
 
-    if reaction.delivers { deliver(payload) }
+    if reaction.delivers {
+      deliver(payload)
+      @counts.delivered += 1
+    }
   })
 
   if take write_error is some(error) { fail error }

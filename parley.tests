@@ -166,6 +166,7 @@ test "exactly the data whose send returned is delivered, whichever writes fail" 
   }
 
   expect delivered == sent
+  expect a.counts() == Counts { sent: sent.size } and b.counts() == Counts { delivered: sent.size }
 }
 
 test "a message with a weaker check than messages have is ignored" {
@@ -226,6 +227,32 @@ test "a frame isn't delivered again after its delivery has failed" {
   pair.send_from_a("second")
   pair.settle()
   expect pair.at_b == ["second"]
+}
+
+test "each end counts the data that it sent and delivered, and the damaged frames" {
+  var pair = open_pair()
+  pair.send_from_a("spoiled")
+  pair.to_b = pair.to_b.replace("oil", "ill")
+  pair.send_from_a("one")
+  pair.send_from_b("two")
+  expect pair.send_from_a("x".repeat(65)) fails SendError.too_large(:bytes_64)
+  pair.settle()
+
+  // Neither the messages nor a new negotiation make any difference.
+  pair.a.connect(bytes => pair.to_b.extend(bytes))
+  pair.settle()
+  expect pair.a.counts() == Counts { sent: 2, delivered: 1, damaged: 0 }
+  expect pair.b.counts() == Counts { sent: 1, delivered: 1, damaged: 1 }
+}
+
+test "a delivery that fails isn't counted, and nor is the frame that it cuts in two" {
+  var pair = open_pair()
+  for text in ["first", "second", "third"] { pair.send_from_a(text) }
+  rest = pair.to_b.split_off(pair.to_b.find_bytes("cond") else panic("no second frame"))
+  expect pair.b.receive(pair.to_b, _ => {}, _ => { fail LineBusy {} }) fails LineBusy {}
+  pair.to_b = rest
+  pair.settle()
+  expect pair.at_b == ["third"] and pair.b.counts() == Counts { delivered: 1 }
 }
 
 const small = Settings { frame_size: :bytes_64, check: :crc16, escaping: :xon_xoff }

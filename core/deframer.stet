@@ -1,4 +1,4 @@
-// Finds the frames in a stream of bytes, and drops the damaged ones.
+// Finds the frames in a stream of bytes, and tells the good ones from the damaged.
 
 must only panic explicitly
 
@@ -12,9 +12,14 @@ pub type Deframer {
   buffer: List<u8>,  // Its first `used` bytes are the frame so far, with its escapes undone.
   used: Size = 0,
   state: State = :before_style,
+  ended_in_escape: Bool = false,  // Whether the bytes of the earlier calls did.
+  was_interrupted: Bool = false,  // Whether this frame's start may have been dropped at this end.
 } where used <= buffer.size
 
 type State = before_style | inside(Style) | after_escape(Style) | skipping
+
+// A damaged frame is malformed, is too long for the buffer or has a bad check.
+pub type Arrival = good(Header, [u8]) | damaged
 
 pub fn Deframer.new(largest: FrameSize) -> Deframer {
   Deframer { buffer: List.filled(room_for(largest), u8(0)) }
@@ -29,9 +34,9 @@ fn room_for(size: FrameSize) -> Int { header_size + size.bytes + max_check_size 
 
 pub fn Deframer.buffer_size(self) -> Size { @buffer.size }
 
-// Takes the next bytes of the stream, cut anywhere, and calls `on_frame` with the header and the
-// payload of each good frame that they complete.
-pub fn Deframer.receive<E>(edit self, bytes: [u8], on_frame: fn(Header, [u8]) fails E) fails E {
+// Takes the next bytes of the stream, cut anywhere, and calls `on_frame` for each frame that they
+// complete, unless its sender abandoned it.
+pub fn Deframer.receive<E>(edit self, bytes: [u8], on_frame: fn(Arrival) fails E) fails E {
   claim @buffer_size() == (old self).buffer_size()
 
   var at = 0
@@ -39,10 +44,19 @@ pub fn Deframer.receive<E>(edit self, bytes: [u8], on_frame: fn(Header, [u8]) fa
     decreases bytes.size - at
 
     at += @take_run(bytes[at..])
-    if at == bytes.size { return }
-    if bytes[at] == flag { @finish(on_frame) } else { @take_byte(bytes[at]) }
+    if at == bytes.size { break }
+    if bytes[at] == flag { @finish(bytes[..at], on_frame) } else { @take_byte(bytes[at]) }
     at += 1
   }
+
+  @ended_in_escape = @ends_in_escape(bytes)
+}
+
+// Whether the stream ends in the escape byte once it has had these bytes, apart from XON and XOFF.
+// The state can't say, since it doesn't follow the escapes of a frame that's being skipped.
+fn Deframer.ends_in_escape(self, bytes: [u8]) -> Bool {
+  last = bytes.last_where(byte => byte is not 0x11 | 0x13) else return @ended_in_escape
+  last == escape
 }
 
 // Deals at one go with the leading bytes that don't change the state, and returns how many they
@@ -95,17 +109,26 @@ fn Deframer.store(edit self, byte: u8, style: Style) {
   @state = :inside(style)
 }
 
-fn Deframer.finish<E>(edit self, on_frame: fn(Header, [u8]) fails E) fails E {
+// `before_flag` has the bytes of this call that came before the closing flag.
+fn Deframer.finish<E>(edit self, before_flag: [u8], on_frame: fn(Arrival) fails E) fails E {
   // The state is reset first, so that a frame isn't seen twice if `on_frame` fails.
   state = replace(edit @state, :before_style)
   contents = @buffer[..replace(edit @used, 0)]
-  :inside(style) = state else return
-  if contents.size < header_size + style.check.size { return }
+  was_interrupted = replace(edit @was_interrupted, true)
+  if state is :inside(style) and checked_payload(style, contents) is some(payload) {
+    on_frame(:good(Header { style, channel: contents.load_be16(1) }, payload))
+  } else if state != :before_style and not was_interrupted and not @ends_in_escape(before_flag) {
+    on_frame(:damaged)
+  }
+
+  @was_interrupted = false
+}
+
+fn checked_payload(style: Style, contents: [u8]) -> [u8]? {
+  if contents.size < header_size + style.check.size { return none }
 
   check_at = contents.size - style.check.size
   payload = contents[header_size..check_at]
   expected = checksum(style.check, contents[..header_size], payload)
-  if contents[check_at..] == expected[..style.check.size] {
-    on_frame(Header { style, channel: contents.load_be16(1) }, payload)
-  }
+  if contents[check_at..] == expected[..style.check.size] { payload } else { none }
 }

@@ -1,15 +1,26 @@
 import random
-import ./plain_frames { Frame, decode, encode }
+import ./plain_frames { Frame, count_damaged, decode, encode }
 import ./settings { Check, Escaping }
 
 // Feeds the stream to a deframer for 32-byte payloads, in pieces of the given size.
 fn read(wire: [u8], piece_size: Int = 1000) -> List<Frame> {
   var deframer = Deframer(:bytes_32), frames = List<Frame>()
   for piece in wire.chunks(piece_size) {
-    deframer.receive(piece, (header, payload) => frames.push(Frame { header, payload }))
+    deframer.receive(piece, arrival => {
+      if arrival is :good(header, payload) { frames.push(Frame { header, payload }) }
+    })
   }
 
   frames
+}
+
+fn damage_in(wire: [u8], piece_size: Int = 1000) -> Int {
+  var deframer = Deframer(:bytes_32), count = 0
+  for piece in wire.chunks(piece_size) {
+    deframer.receive(piece, arrival => { count += Int(arrival is :damaged) })
+  }
+
+  count
 }
 
 fn sample(check: Check, escaping: Escaping, size: Size) -> Frame {
@@ -48,8 +59,31 @@ test "a flipped bit loses its own frame, and no other" {
   }
 }
 
+test "a frame is damaged if it's malformed, too long or has a bad check" {
+  good = wire_of(sample(:crc32, :minimal, 3))
+  bad: List<u8> = each(
+    [0x7e, 'n', 'o', 0x7e],
+    good[..5] + [0x7e],
+    wire_of(sample(:crc32, :minimal, 33)),
+    good.replace("a", "b"),
+  )
+
+  expect damage_in(good + bad + good, each(1, 1000)) == 1
+}
+
+test "an abandoned frame isn't, wherever it was cut, and nor are XON and XOFF between frames" {
+  whole = wire_of(sample(:crc16, each(Escaping.all), each(5, 40)))
+  good = wire_of(sample(:crc16, :minimal, 3))
+  flow_control: List<u8> = each([], [0x13, 0x11])
+  for cut in 0..whole.size {
+    wire = concat([flow_control, good, flow_control, whole[..cut], [0x7d], flow_control, good])
+    expect damage_in(wire) == 0 and damage_in(wire, 1) == 0
+  }
+}
+
 test "any bytes are read as the plain version reads them" (wire: List<u8>) {
   expect read(wire) == decode(wire, 39)
+  expect damage_in(wire) == count_damaged(wire, 39)
 }
 
 test "so are damaged frames" (seed: u32) {
@@ -68,4 +102,5 @@ test "so are damaged frames" (seed: u32) {
   }
 
   expect read(wire, rng.between(1, 50)) == decode(wire, 39)
+  expect damage_in(wire, rng.between(1, 50)) == count_damaged(wire, 39)
 }

@@ -58,6 +58,16 @@ pub fn decode(wire: [u8], buffer_size: Int) -> List<Frame> {
   parts[..parts.size - 1].filter_map(part => decode_one(part, buffer_size))
 }
 
+// How many of a whole stream's frames are neither good nor abandoned.
+pub fn count_damaged(wire: [u8], buffer_size: Int) -> Int {
+  parts = wire.split(0x7e).list()
+  parts[..parts.size - 1].count(part => {
+    is_frame = part.any(byte => not is_reserved(byte, :controls))
+    is_abandoned = part.filter(byte => byte != 0x11 and byte != 0x13).ends_with([0x7d])
+    is_frame and not is_abandoned and decode_one(part, buffer_size) is none
+  })
+}
+
 fn decode_one(part: [u8], buffer_size: Int) -> Frame? {
   start = try part.find_where(byte => not is_reserved(byte, :controls))
   check = try Check.all.get((Int(part[start]) - 128) % 4)

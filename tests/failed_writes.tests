@@ -43,7 +43,10 @@ fn receive(edit link: Link, bytes: [u8], chance: F64, wanted: Int, edit rng: Rng
 
 fn frames_in(bytes: [u8]) -> List<List<u8>> {
   var deframer = Deframer(:bytes_32), frames = List<List<u8>>()
-  deframer.receive(bytes, (_, payload) => frames.push(payload))
+  deframer.receive(bytes, arrival => {
+    if arrival is :good(_, payload) { frames.push(payload) }
+  })
+
   frames
 }
 
@@ -53,7 +56,7 @@ fn receive_and_compare(edit link: Link, bytes: [u8], edit queue: List<u8>, edit 
   wanted = rng.below(20)
   smooth = receive(edit twin, bytes, 0.0, wanted, edit rng)
   rough = receive(edit link, bytes, [0.0, 0.02, 1.0][rng.below(3)], wanted, edit rng)
-  expect rough.delivered == smooth.delivered
+  expect rough.delivered == smooth.delivered and link.counts() == twin.counts()
   expect link.status() == twin.status() and link.time_to_retry() == twin.time_to_retry()
 
   // Each reply is tried, and a failed write loses just that one.
