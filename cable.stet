@@ -38,7 +38,16 @@ fn End.step(edit self, arrived: [u8]) {
   @link.receive(arrived, bytes => @unsent.extend(bytes), payload => @received.push(payload))
 }
 
-fn End.is_quiet(self) -> Bool { @unsent.is_empty() and @link.time_to_retry() is none }
+// A watching end always has another poll or call to come, so those aren't waited for.
+fn End.is_busy(self) -> Bool {
+  if @link.is_watching() {
+    @link.status() == :negotiating
+  } else {
+    @link.time_to_retry() is not none
+  }
+}
+
+fn End.is_quiet(self) -> Bool { @unsent.is_empty() and not @is_busy() }
 
 const time_step = 10ms
 const baud_for_a_byte_each_step = 1000

@@ -17,6 +17,7 @@ import ./core/policy
 import ./core/settings
 import ./core/station { Station, fits, message_header }
 import ./core/status
+import ./core/watch
 
 pub type FrameSize = settings.FrameSize
 pub type Check = settings.Check
@@ -29,6 +30,7 @@ pub type Combination = policy.Combination
 pub type NothingPermitted = policy.NothingPermitted
 pub type NotPermitted = policy.NotPermitted
 pub type Patience = negotiator.Patience
+pub type Interval = watch.Interval
 
 pub type Status = status.Status
 pub type Failure = status.Failure
@@ -67,17 +69,26 @@ SendError is Shown {
 
 // The seed has to differ from the other end's, and from any that this end had before a restart. A
 // random number will do. A new Link is idle, and answers if the other end calls.
-pub fn Link.new(take own_policy: Policy, seed: u32, patience: Patience = Patience {}) -> Link {
+//
+// An end that's given a `watch_interval` polls the other that often while the link is open.
+pub fn Link.new(
+  take own_policy: Policy,
+  seed: u32,
+  patience: Patience = Patience {},
+  watch_interval: Interval? = none,
+) -> Link {
   Link {
     framer: Framer(),
     deframer: Deframer(own_policy.largest_frame()),
-    station: Station(own_policy, seed, patience),
+    station: Station(own_policy, seed, patience, watch_interval),
   }
 }
 
 pub fn Link.status(self) -> Status { @station.status() }
 
 pub fn Link.policy(self) -> Policy { @station.negotiator.policy }
+
+pub fn Link.is_watching(self) -> Bool { @station.watch is not none }
 
 pub fn Link.counts(self) -> Counts { @counts }
 
@@ -97,18 +108,17 @@ pub fn Link.change<E>(edit self, take new_policy: Policy, write: fn([u8]) fails 
   write_message(edit @framer, @station.change(new_policy), write)
 }
 
-// Lets time pass, which may send a message again or give up on an answer.
+// Lets time pass, which may poll, send a message again or give up on an answer.
 pub fn Link.tick<E>(edit self, elapsed: Duration, write: fn([u8]) fails E) fails E {
   require elapsed >= 0s
 
   write_message(edit @framer, @station.tick(elapsed), write)
 }
 
-// How long it is until `tick` has something to do, or none if this end isn't waiting for an answer.
-// An end that has failed may be waiting too, since it calls again when it hears data.
-pub fn Link.time_to_retry(self) -> Duration? {
-  if @station.negotiator.is_waiting() { @station.negotiator.time_to_retry } else { none }
-}
+// How long it is until `tick` has something to do, or none if this end isn't waiting for an answer
+// or for its interval. An end that has failed may be waiting too, since it can call again by
+// itself.
+pub fn Link.time_to_retry(self) -> Duration? { @station.time_to_retry() }
 
 // Sends one frame of data. The wire may lose it, and it isn't sent again.
 pub fn Link.send<E>(edit self, payload: [u8], write: fn([u8]) fails E) fails SendError | E {

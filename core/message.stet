@@ -8,8 +8,11 @@ import ./settings { Options }
 // that outlives its negotiation can't be taken for part of another. No end has ticket 0.
 pub type Ticket = u64
 
+// Polls are numbered from here up, which is above every seed's tickets.
+pub const first_poll_number: u64 = 1 << 63
+
 pub table Kind | code: u8 {
-  hello        | 0x41  // Asks the other end for a ticket.
+  hello        | 0x41  // Asks the other end for a ticket, or polls it.
   welcome      | 0x42  // Answers a hello.
   offer        | 0x43  // A proposal on turn 1, and a counteroffer after that.
   accept       | 0x44  // Takes the last offer.
@@ -25,6 +28,9 @@ pub data Message {
   options: Options = Options {},  // What is offered or accepted.
   refused: Options = Options {},  // What the sender doesn't support.
 }
+
+// A call is addressed to nobody. A poll is addressed to the other end's ticket for the open link.
+pub fn Message.is_poll(self) -> Bool { @kind == :hello and @to != 0 }
 
 const message_size = 26
 

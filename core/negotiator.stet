@@ -116,6 +116,9 @@ pub fn Negotiator.call(edit self) -> Message {
   @greet(none)
 }
 
+// Calls though the user hasn't asked, and reports any failure that it's given until it's answered.
+pub fn Negotiator.call_again(edit self, failure: Failure?) -> Message { @greet(failure) }
+
 fn Negotiator.greet(edit self, failure: Failure?) -> Message {
   // A new ticket makes the answers to earlier calls stale.
   @next_ticket += 1
@@ -151,6 +154,14 @@ pub fn Negotiator.notice_data(edit self) -> Message? {
 // this sends a hello, which shows the loop if it comes back, and is harmless if it doesn't.
 pub fn Negotiator.test_for_loop(self) -> Message? {
   if @phase is :open(_) { @hello() } else { none }
+}
+
+pub fn Negotiator.poll(self, number: u64) -> Message {
+  Message { kind: :hello, from: number, to: @session.theirs }
+}
+
+pub fn Negotiator.has_ticket(self, ticket: Ticket) -> Bool {
+  ticket == @next_ticket or ticket == @session.mine
 }
 
 // Lets time pass, and returns a message if one is due to be sent again.
@@ -247,6 +258,7 @@ pub fn Negotiator.receive(edit self, message: Message) -> Message? {
 // Whether a message from the other end is a reply that no longer counts, or else a proposal for a
 // negotiation that has moved on.
 pub spec fn Negotiator.is_stale(self, message: Message) -> Bool {
+  if message.is_poll() { return message.to != @session.theirs }
   if message.from == @next_ticket or message.from == @session.mine { return false }
 
   is_in_session =
@@ -274,6 +286,10 @@ type Meaning =
 
 fn Negotiator.meaning_of(self, message: Message) -> Meaning {
   if message.from == 0 { return :stale }
+  if message.is_poll() {
+    return if message.to == @session.theirs and @phase is not :calling(_) { :echo } else { :call }
+  }
+
   if message.from == @next_ticket { return :echo }
   if message.from == @session.mine and @phase is not :calling(_) { return :echo }
   if message.kind == :hello { return :call }

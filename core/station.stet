@@ -9,6 +9,7 @@ import ./negotiator { Negotiator, Patience }
 import ./policy { Policy }
 import ./settings { Settings }
 import ./status { Status }
+import ./watch { Interval, Watch, is_on_duty }
 
 // Messages always have the strongest check and the most escaping, whatever has been agreed for
 // data. So the ends can still bargain when the agreed settings turn out not to suit the line.
@@ -17,7 +18,11 @@ pub const message_header = Header {
   channel: 0x4c4e,
 }
 
-pub type Station { pub readonly negotiator: Negotiator, pub readonly expected: Expected }
+pub type Station {
+  pub readonly negotiator: Negotiator,
+  pub readonly expected: Expected,
+  pub readonly watch: Watch?,
+}
   claim if @negotiator.phase is :offering(settings) | :open(settings) {
     @expected.latest is some(latest)
       and latest.agreement == Agreement { session: @negotiator.session, settings }
@@ -37,8 +42,17 @@ spec fn may_expect(end: Negotiator, expectation: Expectation?) -> Bool {
 // What an end does about a frame that has arrived.
 pub data Reaction { reply: Message? = none, delivers: Bool = false }
 
-pub fn Station.new(take policy: Policy, seed: u32, patience: Patience = Patience {}) -> Station {
-  Station { negotiator: Negotiator(policy, seed, patience), expected: Expected() }
+pub fn Station.new(
+  take policy: Policy,
+  seed: u32,
+  patience: Patience = Patience {},
+  watch_interval: Interval? = none,
+) -> Station {
+  Station {
+    negotiator: Negotiator(policy, seed, patience),
+    expected: Expected(),
+    watch: watch_interval.map(interval => Watch(interval, seed)),
+  }
 }
 
 pub fn Station.status(self) -> Status { @negotiator.status() }
@@ -47,17 +61,30 @@ pub fn Station.call(edit self) -> Message { @negotiator.call() }
 
 pub fn Station.change(edit self, take policy: Policy) -> Message { @negotiator.change(policy) }
 
+// How long it is until `tick` has something to do, if it ever will.
+pub fn Station.time_to_retry(self) -> Duration? {
+  if @negotiator.is_waiting() { return @negotiator.time_to_retry }
+  if is_on_duty(@negotiator) { @watch?.time_to_act(@negotiator) } else { none }
+}
+
 pub fn Station.tick(edit self, elapsed: Duration) -> Message? {
   require elapsed >= 0s
 
-  // Time alone never opens or closes a link, and never withdraws an explanation.
+  // Time alone never opens a link or withdraws an explanation, and only closes a watched link.
   claim match (old self).status() {
+    :open(_) if old @watch is not none =>
+      identical(@negotiator, old @negotiator) or @status() == :failed(:no_answer)
     :idle | :open(_) => identical(self, old self)
     :negotiating => @status() is :negotiating | :failed(:no_answer)
     :failed(_) => @status() is :failed(_)
   }
 
-  retry = @negotiator.tick(elapsed)
+  retry = if is_on_duty(@negotiator) and edit @watch is some(watch) {
+    watch.tick(edit @negotiator, elapsed)
+  } else {
+    @negotiator.tick(elapsed)
+  }
+
   @expected.expire(@negotiator, elapsed)
   retry
 }
@@ -75,7 +102,7 @@ pub fn Station.receive(edit self, header: Header, payload: [u8]) -> Reaction {
   }
 
   // A stale message changes nothing, not even which data is expected.
-  claim if message_in(header, payload) is some(message) and (old @negotiator).is_stale(message) {
+  claim if message_in(header, payload) is some(message) and (old self).is_stale(message) {
     identical(self, old self)
   }
 
@@ -91,7 +118,8 @@ pub fn Station.receive(edit self, header: Header, payload: [u8]) -> Reaction {
   }
 
   if header == message_header {
-    reply = @negotiator.receive(Message.decode(payload) else return Reaction {})
+    message = Message.decode(payload) else return Reaction {}
+    reply = hear(edit @negotiator, edit @watch, message)
     @expected.follow(@negotiator)
     @expected.expire(@negotiator, 0s)
     return Reaction { reply }
@@ -105,6 +133,24 @@ pub fn Station.receive(edit self, header: Header, payload: [u8]) -> Reaction {
     reply,
     delivers: @negotiator.phase is not :failed(_) and @expected.admits(header, payload.size),
   }
+}
+
+fn hear(edit end: Negotiator, edit watch: Watch?, message: Message) -> Message? {
+  if edit watch is some(it) and it.is_answered_by(end, message) {
+    it.restart()
+    return none
+  }
+
+  before = (end.session, end.phase)
+  reply = end.receive(message)
+  if (end.session, end.phase) != before and edit watch is some(it) { it.restart() }
+  reply
+}
+
+// The Negotiator doesn't know about polls, so it takes any answer to one for stale.
+spec fn Station.is_stale(self, message: Message) -> Bool {
+  answers_poll = @watch is some(watch) and watch.is_answered_by(@negotiator, message)
+  @negotiator.is_stale(message) and not answers_poll
 }
 
 pub spec fn message_in(header: Header, payload: [u8]) -> Message? {

@@ -2,7 +2,7 @@
 // mend the code and not the test. The bytes were worked out from the format by a separate program.
 
 import codec
-import ../parley { Check, Combination, Escaping, FrameSize, Link, Policy }
+import ../parley { Check, Combination, Escaping, FrameSize, Interval, Link, Policy }
 
 const caller_seed: u32 = 0xdead_beef
 const other_seed: u32 = 0x1234_5678
@@ -40,7 +40,7 @@ const data_from_other = "7e85d648007d31417d5d7d5e93097e"
 // It has a byte for each kind of escaping, and one that's never escaped.
 const payload: List<u8> = [0x00, 0x11, 0x41, 0x7d, 0x7e]
 
-fn new_caller() -> Link {
+fn new_caller(watch_interval: Interval? = none) -> Link {
   policy = Policy(
     frame_sizes: [:bytes_1024, :bytes_64],
     checks: [:crc32, :crc16, :sum8],
@@ -48,7 +48,7 @@ fn new_caller() -> Link {
     forbidden: [Combination { check: :sum8 }],
   )
 
-  Link(policy, caller_seed)
+  Link(policy, caller_seed, watch_interval: watch_interval)
 }
 
 fn new_other() -> Link {
@@ -98,6 +98,26 @@ test "the other end's side of it" {
   expect reply(edit link, second_offer) == acceptance
   expect sent_data(edit link) == data_from_other
   expect delivered(edit link, data_from_caller) == [payload]
+}
+
+const poll = "7e8a4c4e41ef56df77807d207d207d217d297d3a2b3c7d207d207d207d21"
+  + "7d207d207d207d207d207d207d207d207d20789765db7e"
+
+const answer_to_poll = "7e8a4c4e427d297d3a2b3c7d207d207d207d22ef56df77807d207d207d21"
+  + "7d207d207d207d207d207d207d207d207d207d36ea8f6d7e"
+
+// The version from before watching gives the same answer.
+test "a poll, and an open end's answer" {
+  var caller = new_caller(watch_interval: 10s), other = new_other()
+  _ = call(edit caller)
+  _ = reply(edit other, reply(edit caller, welcome + counteroffer))
+  _ = reply(edit caller, acceptance)
+
+  var wire = List<u8>()
+  caller.tick(10s, bytes => wire.extend(bytes))
+  expect codec.hex(wire) == poll
+  expect reply(edit other, poll) == answer_to_poll
+  expect reply(edit caller, answer_to_poll) == "" and caller.time_to_retry() == 10s
 }
 
 data LineBusy {}

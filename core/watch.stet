@@ -1,0 +1,72 @@
+// Keeps an eye on an open link.
+//
+// A poll is a hello, since every version answers that with a welcome, and changes nothing. It has a
+// number where a call has its ticket, and the welcome brings that back. Using up a ticket for it
+// would make a proposal that's on its way stale, and so hold up the other end's change.
+
+must only panic explicitly
+
+import ./message { Message, first_poll_number }
+import ./negotiator { Negotiator }
+
+pub type Interval = Duration where it > 0s
+
+pub type Watch {
+  pub readonly interval: Interval,
+  pub readonly poll_number: u64,          // The latest poll's.
+  pub readonly is_polling: Bool = false,  // Whether that poll is still unanswered.
+  pub readonly quiet_for: Duration = 0s,  // The time since the link opened or was last answered.
+  pub readonly due_at: Duration,          // What that time will be when there's something to send.
+}
+  claim @poll_number >= first_poll_number
+
+// The numbers start from the seed, so that an answer from before a restart doesn't count.
+pub fn Watch.new(interval: Interval, seed: u32) -> Watch {
+  Watch { interval, poll_number: first_poll_number + (u64(seed) << 31), due_at: interval }
+}
+
+// Begins a new interval. Call this whenever the end's session or phase has changed.
+pub fn Watch.restart(edit self) {
+  @is_polling = false
+  @quiet_for = 0s
+  @due_at = @interval
+}
+
+// Whether the watch has work ahead of it, as opposed to the Negotiator or nobody.
+pub fn is_on_duty(end: Negotiator) -> Bool { end.phase is :open(_) }
+
+// How long it is until `tick` has something to do.
+pub fn Watch.time_to_act(self, end: Negotiator) -> Duration {
+  min(@due_at, @longest_quiet(end)) - @quiet_for
+}
+
+// The tries are measured by the clock and not counted, so that late ticks can't stretch them.
+fn Watch.longest_quiet(self, end: Negotiator) -> Duration {
+  @interval + end.patience.retry_after * end.patience.max_tries
+}
+
+// Lets time pass while the watch is on duty, and returns a poll or a call if one is due.
+pub fn Watch.tick(edit self, edit end: Negotiator, elapsed: Duration) -> Message? {
+  require elapsed >= 0s
+
+  @quiet_for += elapsed
+  if @quiet_for >= @longest_quiet(end) { return end.call_again(:no_answer) }
+  if @quiet_for < @due_at { return none }
+
+  if not @is_polling {
+    @poll_number = if @poll_number < u64.max_value() { @poll_number + 1 } else { first_poll_number }
+    @is_polling = true
+  }
+
+  @due_at = @quiet_for + end.patience.retry_after
+  end.poll(@poll_number)
+}
+
+// Whether this is the first answer to the latest poll.
+pub fn Watch.is_answered_by(self, end: Negotiator, message: Message) -> Bool {
+  end.phase is :open(_)
+    and @is_polling
+    and message.kind == :welcome
+    and message.to == @poll_number
+    and not end.has_ticket(message.from)
+}

@@ -1,0 +1,124 @@
+import ./agreement { Agreement }
+import ./negotiator { Patience }
+import ./policy { Policy }
+import ./station { Reaction, Station, message_header }
+
+fn device() -> Policy { Policy([:bytes_256, :bytes_64], [:crc32], [:minimal]) }
+
+fn Station.hear(edit self, message: Message) -> Message? {
+  @receive(message_header, message.encode()).reply
+}
+
+fn Station.reply(edit self, message: Message) -> Message {
+  @hear(message) else panic("expected a reply")
+}
+
+// Sleeps for just as long as it may, and returns what it then sends.
+fn Station.wake(edit self) -> Message {
+  @tick(@time_to_retry() else panic("nothing to wait for")) else panic("expected a message")
+}
+
+fn Station.hear_data_from(edit self, other: Station) -> Reaction {
+  agreement = Agreement.held_by(other.negotiator) else panic("not open")
+  @receive(agreement.outgoing_header(), "data")
+}
+
+// Passes messages back and forth until there are none.
+fn converse(edit sender: Station, edit other: Station, first: Message) {
+  var message = first
+  loop {
+    message = sender.hear(other.hear(message) else return) else return
+  }
+}
+
+// The first of them watches.
+fn open_ends() -> (Station, Station) {
+  var a = Station(device(), 1, watch_interval: 10s), b = Station(device(), 2)
+  hello = a.call()
+  converse(edit a, edit b, hello)
+  (a, b)
+}
+
+test "an idle end doesn't poll" {
+  var a = Station(device(), 1, watch_interval: 10s)
+  expect a.time_to_retry() is none and a.tick(24h) is none and a.status() == :idle
+}
+
+test "the end that was called polls an interval after it opens, and after each answer" {
+  var (a, b) = open_ends()
+  expect a.tick(9s) is none
+  hello = b.call()
+  converse(edit b, edit a, hello)
+  for _ in 0..2 {
+    expect a.time_to_retry() == 10s
+    poll = a.wake()
+    expect a.tick(2s) is none and a.time_to_retry() == 1s
+    expect a.hear(b.reply(poll)) is none
+  }
+}
+
+test "a poll is repeated as patience says, and changes nothing at the other end" {
+  var a = Station(device(), 1, Patience { retry_after: 1s, max_tries: 3 }, 10s)
+  var b = Station(device(), 2)
+  hello = a.call()
+  converse(edit a, edit b, hello)
+  (poll, before) = (a.wake(), b)
+  _ = b.reply(poll)
+  expect b == before
+  for _ in 0..2 { expect a.time_to_retry() == 1s and a.wake() == poll }
+  expect a.time_to_retry() == 1s and not a.wake().is_poll() and a.status() == :failed(:no_answer)
+}
+
+test "only the first answer to the latest poll counts" {
+  var (a, b) = open_ends()
+  answer = b.reply(a.wake())
+  _ = a.hear(answer)
+  for elapsed in [5s, 5s] {
+    _ = a.tick(elapsed)
+    before = a
+    expect a.hear(answer) is none and a == before
+  }
+}
+
+test "nor does one count after the link has opened again, or its tries have run out" {
+  var (a, b) = open_ends()
+  answer = b.reply(a.wake())
+  if each(false, true) {
+    hello = b.call()
+    converse(edit b, edit a, hello)
+    _ = a.wake()
+  } else {
+    for _ in 0..10 { _ = a.wake() }
+  }
+
+  before = a
+  expect a.hear(answer) is none and a == before
+}
+
+test "data is no answer, and is still delivered when the tries have run out" {
+  var (a, b) = open_ends()
+  for second in 1..=200 {
+    _ = a.tick(1s)
+    expect a.hear_data_from(b).delivers
+    expect if second < 40 { a.status() is :open(_) } else { a.status() == :failed(:no_answer) }
+  }
+}
+
+test "late ticks don't keep a dead link open for longer" {
+  var (a, _) = open_ends()
+  period = each(700ms, 2s, 7s, 39s, 1h)
+  var time = 0s
+  while a.status() is :open(_) {
+    expect time < 40s
+    _ = a.tick(period)
+    time += period
+  }
+
+  expect time >= 40s
+}
+
+test "the numbers of polls never run into the tickets" {
+  var (a, _) = open_ends()
+  var end = a.negotiator, watch = Watch { ..Watch(10s, 1), poll_number: u64.max_value() }
+  expect watch.tick(edit end, 10s)?.from == first_poll_number
+}

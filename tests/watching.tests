@@ -1,0 +1,48 @@
+// A watching end on a cable.
+
+import ../parley { Counts }
+import ./scenes { Scene, first_choice }
+
+test "a quiet link stays open for an hour, with a poll every interval" {
+  var scene = Scene()
+  while scene.time() < 1h {
+    scene.step()
+    expect scene.is_open_with(first_choice)
+  }
+
+  expect 350 <= scene.a_wrote_at.size <= 360 and scene.a_wrote_at[0] == 10s
+  expect scene.b_wrote_at.size == scene.a_wrote_at.size
+  for at, answered in scene.b_wrote_at { expect 0s < answered - scene.a_wrote_at[at] < 100ms }
+  expect scene.cable.a.link.counts() == Counts {} and scene.cable.b.link.counts() == Counts {}
+}
+
+test "an unplugged end repeats its poll, and then says that there's no answer and calls" {
+  var scene = Scene()
+  scene.run_until(5s)
+  scene.cable.line.plug = :unplugged
+  scene.run_until(39990ms)
+  expect scene.cable.a.link.status() == :open(first_choice)
+  scene.run_until(41s)
+  expect scene.cable.a.link.status() == :failed(:no_answer)
+  expect scene.a_wrote_at == List.filled_by(11, n => 10s + 3s * n)
+
+  scene.cable.line.plug = :connected
+  scene.run_until(44s)
+  expect scene.is_open_with(first_choice)
+}
+
+test "a poll that comes back shows the loop" {
+  var scene = Scene()
+  scene.run_until(5s)
+  scene.cable.line.plug = :looped_back
+  scene.run_until(11s)
+  expect scene.cable.a.link.status() == :failed(:looped_back)
+}
+
+test "an end that doesn't watch never polls" {
+  var scene = Scene(watch_interval: none)
+  scene.cable.line.plug = :unplugged
+  scene.run_until(10m)
+  expect scene.is_open_with(first_choice) and scene.a_wrote_at.is_empty()
+  expect scene.cable.a.link.time_to_retry() is none
+}
