@@ -70,7 +70,8 @@ SendError is Shown {
 // The seed has to differ from the other end's, and from any that this end had before a restart. A
 // random number will do. A new Link is idle, and answers if the other end calls.
 //
-// An end that's given a `watch_interval` polls the other that often while the link is open.
+// An end that's given a `watch_interval` polls the other that often while the link is open, and
+// calls that often once it has lost it.
 pub fn Link.new(
   take own_policy: Policy,
   seed: u32,

@@ -79,14 +79,20 @@ pub fn Station.tick(edit self, elapsed: Duration) -> Message? {
     :failed(_) => @status() is :failed(_)
   }
 
-  retry = if is_on_duty(@negotiator) and edit @watch is some(watch) {
-    watch.tick(edit @negotiator, elapsed)
-  } else {
-    @negotiator.tick(elapsed)
-  }
-
+  retry = pass_time(edit @negotiator, edit @watch, elapsed)
   @expected.expire(@negotiator, elapsed)
   retry
+}
+
+fn pass_time(edit end: Negotiator, edit watch: Watch?, elapsed: Duration) -> Message? {
+  require elapsed >= 0s
+
+  if edit watch is some(it) {
+    if is_on_duty(end) { return it.tick(edit end, elapsed) }
+    it.restart()  // If the end gives up now, its interval begins now.
+  }
+
+  end.tick(elapsed)
 }
 
 // Acts on a frame that has passed its check.

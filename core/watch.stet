@@ -1,4 +1,4 @@
-// Keeps an eye on an open link.
+// Polls the other end while the link is open, and calls again once it has been lost.
 //
 // A poll is a hello, since every version answers that with a welcome, and changes nothing. It has a
 // number where a call has its ticket, and the welcome brings that back. Using up a ticket for it
@@ -15,7 +15,7 @@ pub type Watch {
   pub readonly interval: Interval,
   pub readonly poll_number: u64,          // The latest poll's.
   pub readonly is_polling: Bool = false,  // Whether that poll is still unanswered.
-  pub readonly quiet_for: Duration = 0s,  // The time since the link opened or was last answered.
+  pub readonly quiet_for: Duration = 0s,  // The time since the end opened, failed or was answered.
   pub readonly due_at: Duration,          // What that time will be when there's something to send.
 }
   claim @poll_number >= first_poll_number
@@ -33,7 +33,9 @@ pub fn Watch.restart(edit self) {
 }
 
 // Whether the watch has work ahead of it, as opposed to the Negotiator or nobody.
-pub fn is_on_duty(end: Negotiator) -> Bool { end.phase is :open(_) }
+pub fn is_on_duty(end: Negotiator) -> Bool {
+  end.phase is :open(_) | :overdue | :failed(:no_answer) | :failed(:looped_back)
+}
 
 // How long it is until `tick` has something to do.
 pub fn Watch.time_to_act(self, end: Negotiator) -> Duration {
@@ -50,6 +52,10 @@ pub fn Watch.tick(edit self, edit end: Negotiator, elapsed: Duration) -> Message
   require elapsed >= 0s
 
   @quiet_for += elapsed
+  if end.status() is :failed(failure) {
+    return if @quiet_for < @due_at { none } else { end.call_again(failure) }
+  }
+
   if @quiet_for >= @longest_quiet(end) { return end.call_again(:no_answer) }
   if @quiet_for < @due_at { return none }
 

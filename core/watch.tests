@@ -1,7 +1,9 @@
 import ./agreement { Agreement }
+import ./message { Kind }
 import ./negotiator { Patience }
 import ./policy { Policy }
 import ./station { Reaction, Station, message_header }
+import ./status { Failure }
 
 fn device() -> Policy { Policy([:bytes_256, :bytes_64], [:crc32], [:minimal]) }
 
@@ -115,6 +117,38 @@ test "late ticks don't keep a dead link open for longer" {
   }
 
   expect time >= 40s
+}
+
+test "an end calls one interval after each failed call, or each finding of a loop" {
+  var a = Station(device(), 1, Patience { max_tries: 1 }, 10s), hello = a.call()
+  for _ in 0..3 {
+    failure = each(Failure.no_answer, Failure.looped_back)
+    expect (if failure == :no_answer { a.tick(3s) } else { a.hear(hello) }) is none
+    expect a.status() == :failed(failure) and a.time_to_retry() == 10s
+    expect a.tick(9s) is none
+
+    earlier = replace(edit hello, a.wake())
+    expect hello.kind == :hello and hello.from > earlier.from and a.status() == :failed(failure)
+  }
+}
+
+test "so does one that has given up on an offer" {
+  var a = Station(device(), 1, Patience { max_tries: 1 }, 10s), b = Station(device(), 2)
+  _ = a.reply(b.reply(a.call()))
+  _ = a.reply(b.reply(a.wake()))
+  expect a.tick(3s) is none and a.status() == :failed(:no_answer) and a.time_to_retry() == 10s
+
+  hello = a.wake()
+  converse(edit a, edit b, hello)
+  expect a.status() is :open(_) and b.status() == a.status()
+}
+
+test "it doesn't call again after a disagreement or circling" {
+  var (a, b) = open_ends()
+  proposal = a.reply(b.reply(a.call()))
+  kind = each(Kind.refuse, Kind.circling)
+  _ = a.hear(Message { kind, from: proposal.to, to: proposal.from, turn: 2 })
+  expect a.status() is :failed(_) and a.time_to_retry() is none and a.tick(24h) is none
 }
 
 test "the numbers of polls never run into the tickets" {

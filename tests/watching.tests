@@ -31,12 +31,37 @@ test "an unplugged end repeats its poll, and then says that there's no answer an
   expect scene.is_open_with(first_choice)
 }
 
-test "a poll that comes back shows the loop" {
+test "it goes on calling, and opens the link when it's plugged in again" {
+  var scene = Scene()
+  scene.run_until(5s)
+  scene.cable.line.plug = :unplugged
+  scene.run_until(41s)
+  while scene.time() < 600s {
+    scene.step()
+    expect scene.cable.a.link.status() == :failed(:no_answer)
+  }
+
+  // The first call fails at 70 s.
+  expect scene.a_wrote_at[19..21] == [67s, 80s]
+  scene.cable.line.plug = :connected
+  scene.run_until(615s)
+  expect scene.is_open_with(first_choice)
+}
+
+test "a poll that comes back shows the loop, and the link opens once that's gone" {
   var scene = Scene()
   scene.run_until(5s)
   scene.cable.line.plug = :looped_back
   scene.run_until(11s)
-  expect scene.cable.a.link.status() == :failed(:looped_back)
+  while scene.time() < 60s {
+    expect scene.cable.a.link.status() == :failed(:looped_back)
+    scene.step()
+  }
+
+  expect scene.a_wrote_at.size == 5
+  scene.cable.line.plug = :connected
+  scene.run_until(75s)
+  expect scene.is_open_with(first_choice)
 }
 
 test "an end that doesn't watch never polls" {
