@@ -32,6 +32,9 @@ pub data Message {
 // A call is addressed to nobody. A poll is addressed to the other end's ticket for the open link.
 pub fn Message.is_poll(self) -> Bool { @kind == :hello and @to != 0 }
 
+// The `turn` in an answer to a poll, if its sender isn't open. Older versions always leave it at 0.
+pub const not_open_turn: u8 = 1
+
 const message_size = 26
 
 pub fn Message.encode(self) -> [u8; message_size] {

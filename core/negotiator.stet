@@ -16,7 +16,7 @@
 must only panic explicitly
 
 import ./bargain { Bargain }
-import ./message { Kind, Message, Ticket }
+import ./message { Kind, Message, Ticket, not_open_turn }
 import ./policy { Policy }
 import ./settings { Options, Settings }
 import ./status { Disagreement, Failure, Status }
@@ -228,6 +228,10 @@ pub fn Negotiator.receive(edit self, message: Message) -> Message? {
       none
     }
     :call => Message { kind: :welcome, from: @next_ticket, to: message.from }
+    :poll => {
+      turn = if @phase is :open(_) { 0 } else { not_open_turn }
+      Message { kind: :welcome, from: @next_ticket, to: message.from, turn }
+    }
     :welcome => {
       @start_session(message.from)
       @propose()
@@ -275,6 +279,7 @@ pub spec fn Negotiator.is_stale(self, message: Message) -> Bool {
 type Meaning =
   | echo
   | call
+  | poll
   | welcome
   | proposal
   | crossed_proposal
@@ -287,7 +292,7 @@ type Meaning =
 fn Negotiator.meaning_of(self, message: Message) -> Meaning {
   if message.from == 0 { return :stale }
   if message.is_poll() {
-    return if message.to == @session.theirs and @phase is not :calling(_) { :echo } else { :call }
+    return if message.to == @session.theirs and @phase is not :calling(_) { :echo } else { :poll }
   }
 
   if message.from == @next_ticket { return :echo }

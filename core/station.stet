@@ -143,8 +143,7 @@ pub fn Station.receive(edit self, header: Header, payload: [u8]) -> Reaction {
 
 fn hear(edit end: Negotiator, edit watch: Watch?, message: Message) -> Message? {
   if edit watch is some(it) and it.is_answered_by(end, message) {
-    it.restart()
-    return none
+    return it.take_answer(edit end, message)
   }
 
   before = (end.session, end.phase)

@@ -6,7 +6,7 @@
 
 must only panic explicitly
 
-import ./message { Message, first_poll_number }
+import ./message { Message, Ticket, first_poll_number, not_open_turn }
 import ./negotiator { Negotiator }
 
 pub type Interval = Duration where it > 0s
@@ -17,6 +17,7 @@ pub type Watch {
   pub readonly is_polling: Bool = false,  // Whether that poll is still unanswered.
   pub readonly quiet_for: Duration = 0s,  // The time since the end opened, failed or was answered.
   pub readonly due_at: Duration,          // What that time will be when there's something to send.
+  pub readonly doubt: Ticket? = none,     // Who gave the last answer, if they weren't open.
 }
   claim @poll_number >= first_poll_number
 
@@ -30,6 +31,7 @@ pub fn Watch.restart(edit self) {
   @is_polling = false
   @quiet_for = 0s
   @due_at = @interval
+  @doubt = none
 }
 
 // Whether the watch has work ahead of it, as opposed to the Negotiator or nobody.
@@ -75,4 +77,32 @@ pub fn Watch.is_answered_by(self, end: Negotiator, message: Message) -> Bool {
     and message.kind == :welcome
     and message.to == @poll_number
     and not end.has_ticket(message.from)
+}
+
+// Acts on that answer, and returns a call if it's the second to show that the other end isn't open.
+//
+// The first may only mean that the other end is making a change, which a call could overrule. Its
+// hello came ahead of that answer, so its proposal will come ahead of the next. If it has called
+// afresh in between, the same goes for the second answer.
+pub fn Watch.take_answer(edit self, edit end: Negotiator, answer: Message) -> Message? {
+  doubt = @doubt
+  @restart()
+  if shows_open(answer, end.session.theirs) { return none }
+  if doubt is some(earlier) and not is_later_ticket(answer.from, earlier) {
+    return end.call_again(none)
+  }
+
+  @doubt = answer.from
+  none
+}
+
+// An open end's next ticket is the one after its session's. So the ticket shows a restart or a
+// call, even from a version that doesn't say when it isn't open.
+fn shows_open(answer: Message, theirs: Ticket) -> Bool {
+  answer.turn != not_open_turn and answer.from == theirs +% 1
+}
+
+// A ticket's seed begins at bit 31, and an end that has restarted has another seed.
+fn is_later_ticket(ticket: Ticket, earlier: Ticket) -> Bool {
+  ticket > earlier and (ticket >> 31) == (earlier >> 31)
 }

@@ -2,6 +2,7 @@ import ./agreement { Agreement }
 import ./message { Kind }
 import ./negotiator { Patience }
 import ./policy { Policy }
+import ./settings { Settings }
 import ./station { Reaction, Station, message_header }
 import ./status { Failure }
 
@@ -149,6 +150,68 @@ test "it doesn't call again after a disagreement or circling" {
   kind = each(Kind.refuse, Kind.circling)
   _ = a.hear(Message { kind, from: proposal.to, to: proposal.from, turn: 2 })
   expect a.status() is :failed(_) and a.time_to_retry() is none and a.tick(24h) is none
+}
+
+// The ways in which the other end can stop being open, without this end's hearing of it.
+type Lapse = restart | restart_before_each_poll | lost_call | loop_found
+
+test "an end calls on the second answer from one that's no longer open" {
+  var (a, b) = open_ends()
+  (lapse, is_older) = (each(Lapse.all), each(false, true))
+  match lapse {
+    :restart | :restart_before_each_poll => b = Station(device(), 3)
+    :lost_call => _ = b.call()
+    :loop_found => _ = b.hear(b.negotiator.test_for_loop() else panic("not open"))
+  }
+
+  // The version from before watching takes a poll for any other hello.
+  var reply: Message? = none
+  for _ in 0..2 {
+    expect reply is none and a.status() is :open(_)
+    poll = a.wake()
+    reply = a.hear(b.reply(if is_older { Message { ..poll, to: 0 } } else { poll }))
+    if lapse == :restart_before_each_poll { b = Station(device(), 4) }
+  }
+
+  if is_older and lapse == :loop_found {
+    expect reply is none and a.status() is :open(_)
+  } else {
+    expect a.status() == :negotiating
+    converse(edit a, edit b, reply else panic("expected a call"))
+    expect a.status() is :open(_) and b.status() == a.status()
+  }
+}
+
+test "but not while that end keeps changing, each time before it has heard its welcome" {
+  // A's proposal would stand if they crossed.
+  var a = Station(device(), 9, watch_interval: 1ms), b = Station(device(), 2)
+  hello = a.call()
+  converse(edit a, edit b, hello)
+
+  small = Settings { frame_size: :bytes_64, check: :crc32, escaping: :minimal }
+  var welcome: Message? = none
+  for _ in 0..5 {
+    poll = a.wake()
+    change = b.change(device().preferring(small))
+    if welcome is some(stale) { expect b.hear(stale) is none }
+    welcome = a.reply(change)
+    expect a.hear(b.reply(poll)) is none
+  }
+
+  converse(edit a, edit b, welcome else panic("no welcome"))
+  expect a.status() == :open(small) and b.status() == :open(small)
+}
+
+test "an answer from an end whose acceptance was lost is forgotten once it's open" {
+  var (a, b) = open_ends()
+  proposal = b.reply(a.reply(b.call()))
+  acceptance = a.reply(proposal)
+  expect a.hear(b.reply(a.wake())) is none
+  _ = b.hear(acceptance)
+  expect a.hear(b.reply(a.wake())) is none
+
+  b = Station(device(), 3)
+  expect a.hear(b.reply(a.wake())) is none
 }
 
 test "the numbers of polls never run into the tickets" {

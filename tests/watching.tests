@@ -1,7 +1,7 @@
 // A watching end on a cable.
 
-import ../parley { Counts }
-import ./scenes { Scene, first_choice }
+import ../parley { Counts, Link, Policy }
+import ./scenes { Scene, crc32_with, device, first_choice }
 
 test "a quiet link stays open for an hour, with a poll every interval" {
   var scene = Scene()
@@ -62,6 +62,38 @@ test "a poll that comes back shows the loop, and the link opens once that's gone
   scene.cable.line.plug = :connected
   scene.run_until(75s)
   expect scene.is_open_with(first_choice)
+}
+
+test "an end that restarts is called again" {
+  var scene = Scene()
+  scene.run_until(5s)
+  scene.cable.b.link = Link(device(), 3)
+  scene.run_until(25s)
+  expect scene.is_open_with(first_choice)
+}
+
+test "a change that crosses a poll goes through, and a disagreement is left alone" {
+  var scene = Scene()
+  scene.run_until(10020ms)
+  expect scene.a_wrote_at == [10s] and scene.b_wrote_at.is_empty()
+  wanted = crc32_with(:bytes_256, :minimal)
+  scene.cable.b.change(device().preferring(wanted))
+  scene.run_until(12s)
+  while scene.time() < 100s {
+    expect scene.is_open_with(wanted)
+    scene.step()
+  }
+
+  scene.cable.b.change(
+    Policy([:bytes_1024, :bytes_256, :bytes_64], [:crc16], [:minimal, :xon_xoff])
+  )
+  scene.run_until(101s)
+  scene.a_wrote_at.clear()
+  scene.run_until(101s + 1h)
+  expect scene.a_wrote_at.is_empty()
+  for status in [scene.cable.a.link.status(), scene.cable.b.link.status()] {
+    expect status is :failed(:disagreement(why)) and why.obstacle() == :check
+  }
 }
 
 test "an end that doesn't watch never polls" {

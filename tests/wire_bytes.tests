@@ -106,8 +106,11 @@ const poll = "7e8a4c4e41ef56df77807d207d207d217d297d3a2b3c7d207d207d207d21"
 const answer_to_poll = "7e8a4c4e427d297d3a2b3c7d207d207d207d22ef56df77807d207d207d21"
   + "7d207d207d207d207d207d207d207d207d207d36ea8f6d7e"
 
-// The version from before watching gives the same answer.
-test "a poll, and an open end's answer" {
+const answer_if_not_open = "7e8a4c4e427d297d3a2b3c7d207d207d207d22ef56df77807d207d207d21"
+  + "7d217d207d207d207d207d207d207d207d2055fef47a7e"
+
+// The version from before watching gives the first answer whether it's open or not.
+test "a poll, and its answers" {
   var caller = new_caller(watch_interval: 10s), other = new_other()
   _ = call(edit caller)
   _ = reply(edit other, reply(edit caller, welcome + counteroffer))
@@ -118,6 +121,9 @@ test "a poll, and an open end's answer" {
   expect codec.hex(wire) == poll
   expect reply(edit other, poll) == answer_to_poll
   expect reply(edit caller, answer_to_poll) == "" and caller.time_to_retry() == 10s
+
+  _ = reply(edit other, acceptance)  // It's looped back.
+  expect reply(edit other, poll) == answer_if_not_open
 }
 
 data LineBusy {}
