@@ -84,9 +84,39 @@ pub fn Cable.step(edit self) {
   @elapsed += time_step
 }
 
+// On a line that's too slow for their patience, watching ends may fail and negotiate without end.
+const most_negotiations_awaited = 100
+
 // Runs until neither end is waiting for an answer, and nothing is left on the wire.
+//
+// A watching end is only waited for while it's negotiating. Its polls and calls may never leave the
+// wire empty, so then it's enough that whatever else was queued has had time to play out.
 pub fn Cable.settle(edit self) {
-  while not (@a.is_quiet() and @b.is_quiet()) { @step() }
+  is_watched = @a.link.is_watching() or @b.link.is_watching()
+  var deadline = @elapsed + @time_to_play_out(), negotiations = 0
+  while not (@a.is_quiet() and @b.is_quiet()) {
+    if is_watched and @elapsed > deadline { return }
+
+    were_busy = @busy_watchers()
+    @step()
+    if @busy_watchers() > were_busy { negotiations += 1 }
+    if (@a.is_busy() or @b.is_busy()) and negotiations <= most_negotiations_awaited {
+      deadline = @elapsed + @time_to_play_out()
+    }
+  }
+}
+
+fn Cable.busy_watchers(self) -> Int {
+  Int(@a.link.is_watching() and @a.is_busy()) + Int(@b.link.is_watching() and @b.is_busy())
+}
+
+// A poll and an answer to one, which may be ahead of anything that's sent.
+const watching_bytes = 140
+
+// What's queued may prompt a call, whose answer starts a negotiation. That's three crossings.
+fn Cable.time_to_play_out(self) -> Duration {
+  bytes = max(@a.unsent.size, @b.unsent.size) + watching_bytes
+  (10s * bytes / @line.baud + time_step) * 3
 }
 
 // Takes up to `count` bytes from the sender, and returns what the line makes of them.

@@ -1,4 +1,4 @@
-import ./parley { Settings }
+import ./parley { Escaping, Interval, Patience, Settings }
 
 fn device() -> Policy { Policy([:bytes_256], [:crc16], [:minimal, :xon_xoff]) }
 
@@ -62,4 +62,59 @@ test "settling waits for an end that has failed and is calling again" {
   cable.a.unsent.clear()
   cable.settle()
   expect cable.a.link.status() is :open(_) and cable.b.link.status() is :open(_)
+}
+
+// It asks first for what the other end will decline, so that both ends have to wait for answers.
+fn impatient_link(first: Escaping, seed: u32, edit rng: random.Rng) -> Link {
+  policy = Policy([:bytes_256], [:crc16], [first, :controls])
+  patience = Patience { retry_after: 10ms * rng.between(5, 30), max_tries: rng.between(1, 4) }
+  interval: Interval? = [none, 1us, 30ms, 1s][rng.below(4)]
+  Link(policy, seed, patience, interval)
+}
+
+test "settling ends whatever is watched, even if the line is faulty or too slow" (seed: u32) {
+  var rng = random.new(seed)
+  a = impatient_link(:minimal, 1, edit rng)
+  var cable = Cable(a, impatient_link(:xon_xoff, 2, edit rng), Line { baud: 115_200 }, seed)
+  cable.a.connect()
+  cable.settle()
+
+  cable.line = Line {
+    baud: u32([2400, 4800, 9600, 115_200][rng.below(4)]),
+    byte_damage: if rng.chance(0.3) { 0.01 } else { 0.0 },
+    plug: if rng.chance(0.6) { :connected } else { Plug.all[rng.below(3)] },
+  }
+
+  for _ in 0..rng.below(200) { cable.step() }
+  if rng.chance(0.3) { cable.b.connect() }
+  cable.settle()
+}
+
+fn watchers(interval: Interval, line: Line) -> Cable {
+  Cable(Link(device(), 1, Patience {}, interval), Link(device(), 2, Patience {}, interval), line)
+}
+
+test "settling waits for the calls and the data of ends that never stop polling" {
+  var cable = watchers(each(1us, 50ms, 10s), Line {})
+  cable.a.connect()
+  cable.settle()
+  for _ in 0..each(0..20) { cable.step() }
+  for _ in 0..20 { cable.b.send("x".repeat(256)) }
+  cable.settle()
+  expect cable.a.received.size == 20
+
+  wanted = Settings { frame_size: :bytes_256, check: :crc16, escaping: :xon_xoff }
+  cable.b.change(device().preferring(wanted))
+  cable.settle()
+  expect cable.a.link.status() == :open(wanted) and cable.b.link.status() == :open(wanted)
+}
+
+test "settling an unplugged cable ends, though one end or the other is always calling" {
+  var cable = watchers(10s, Line { plug: :unplugged, baud: each(100, 9600) })
+  cable.a.connect()
+  while cable.elapsed < 20s { cable.step() }
+  cable.b.connect()
+  cable.settle()
+  expect cable.a.link.status() == :failed(:no_answer)
+  expect cable.b.link.status() == :failed(:no_answer)
 }
