@@ -18,8 +18,9 @@ must only panic explicitly
 import ./bargain { Bargain }
 import ./message { Kind, Message, Ticket, not_open_turn }
 import ./policy { Policy }
-import ./settings { Options, Settings }
+import ./settings { Options, Settings, SettingsSet }
 import ./status { Disagreement, Failure, Status }
+import ./step_down { next_step }
 
 // One negotiation, and the link that it opens.
 pub data Session { mine: Ticket = 0, theirs: Ticket = 0 }
@@ -63,11 +64,18 @@ pub type Negotiator {
   // How many times this end has started over since `call`, or since the other end showed that it
   // had finished a session. This end's own last word shows nothing, since it may be lost.
   pub readonly false_starts: Size = 0,
+
+  // If this negotiation is a step down, this is proposed in place of the policy's first choice.
+  pub readonly step: Settings? = none,
+
+  // What the other end has declined in steps down, since this end last called for another reason.
+  pub readonly declined_steps: SettingsSet,
 }
   claim @session.mine < @next_ticket
   claim if @phase is :offering(_) | :open(_) or @has_last_word { @session.has_two_ends() }
   claim if @phase is :open(settings) { @policy.permits(settings) }
   claim if @phase is :offering(settings) { @policy.permits(settings) }
+  claim if @step is some(settings) { @policy.permits(settings) }
 
   // Only a proposal can be refused while it stands, and only at the end that doesn't give way.
   claim if @phase is :offering(settings) and @turn > 1 {
@@ -90,7 +98,13 @@ pub fn Negotiator.new(
   seed: u32,
   patience: Patience = Patience {},
 ) -> Negotiator {
-  Negotiator { policy, patience, next_ticket: (u64(seed) << 31) + 1, bargain: Bargain.new() }
+  Negotiator {
+    policy,
+    patience,
+    next_ticket: (u64(seed) << 31) + 1,
+    bargain: Bargain.new(),
+    declined_steps: SettingsSet.new(),
+  }
 }
 
 pub fn Negotiator.status(self) -> Status {
@@ -119,7 +133,20 @@ pub fn Negotiator.call(edit self) -> Message {
 // Calls though the user hasn't asked, and reports any failure that it's given until it's answered.
 pub fn Negotiator.call_again(edit self, failure: Failure?) -> Message { @greet(failure) }
 
-fn Negotiator.greet(edit self, failure: Failure?) -> Message {
+// Asks for settings that may suit a bad line better, if the link is open and any are left.
+pub fn Negotiator.step_down(edit self) -> Message? {
+  :open(in_use) = @phase else return none
+  step = try next_step(in_use, @policy, @bargain.refused, @declined_steps)
+  @false_starts = 0
+  @greet(none, step)
+}
+
+fn Negotiator.greet(edit self, failure: Failure?, step: Settings? = none) -> Message {
+  proved require if step is some(settings) { @policy.permits(settings) }
+
+  @step = step
+  if step is none { @declined_steps = SettingsSet.new() }
+
   // A new ticket makes the answers to earlier calls stale.
   @next_ticket += 1
   @phase = :calling(failure)
@@ -131,6 +158,7 @@ fn Negotiator.greet(edit self, failure: Failure?) -> Message {
 // Calls the other end under a new policy.
 pub fn Negotiator.change(edit self, take policy: Policy) -> Message {
   @phase = :calling(none)
+  @step = none
   @policy = policy
   @call()
 }
@@ -201,7 +229,7 @@ pub fn Negotiator.tick(edit self, elapsed: Duration) -> Message? {
 
   if @phase is :offering(_) and @false_starts < @patience.max_tries {
     @false_starts += 1
-    return @greet(none)
+    return @greet(none, @step)
   }
 
   if @phase is :calling(_) { @phase = :overdue } else { @give_up(:no_answer) }
@@ -237,10 +265,12 @@ pub fn Negotiator.receive(edit self, message: Message) -> Message? {
       @propose()
     }
     :proposal => {
+      @step = none
       @start_session(message.from)
       @answer(message)
     }
     :crossed_proposal => {
+      @step = none
       @clear_bargain()
       @answer(message)
     }
@@ -248,8 +278,12 @@ pub fn Negotiator.receive(edit self, message: Message) -> Message? {
       @bargain.note_refusals(message.refused)
       none
     }
-    :counteroffer => @answer(message)
+    :counteroffer => {
+      if @step is not none and @phase is :offering(offered) { @declined_steps.add(offered) }
+      @answer(message)
+    }
     :ending(phase) => {
+      @bargain.note_refusals(message.refused)
       @phase = phase
       @false_starts = 0
       none
@@ -344,7 +378,7 @@ fn Negotiator.clear_bargain(edit self) {
 fn Negotiator.propose(edit self) -> Message? {
   proved require @session.has_two_ends()
 
-  favorite = @policy.permitted[0]
+  favorite = @step else @policy.permitted[0]
   @bargain = Bargain.opening_with(favorite)
   @turn = 1
   @phase = :offering(favorite)

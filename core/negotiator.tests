@@ -1,5 +1,5 @@
 import ./policy { Combination }
-import ./settings { Check }
+import ./settings { Check, FrameSize }
 
 fn settings_with(check: Check) -> Settings {
   Settings { frame_size: :bytes_64, check, escaping: :minimal }
@@ -290,4 +290,90 @@ test "the echo of an earlier call doesn't stop a new one" {
   _ = a.call()
   _ = a.receive(earlier)
   expect a.status() == :negotiating
+}
+
+fn sized(frame_size: FrameSize) -> Settings { Settings { ..settings_with(:crc32), frame_size } }
+
+const three_sizes: List<FrameSize> = [:bytes_256, :bytes_128, :bytes_64]
+
+// An end that only has a choice of frame sizes, and may support one that it forbids.
+fn end_sized(sizes: [FrameSize], seed: u32, forbidden: FrameSize = :bytes_2048) -> Negotiator {
+  only = Combination { min_frame_size: forbidden, max_frame_size: forbidden }
+  Negotiator(Policy(sizes, [:crc32], [:minimal], [only]), seed)
+}
+
+// Passes messages back and forth until there are none, and returns what the caller proposed.
+fn follow_call(edit caller: Negotiator, edit other: Negotiator, hello: Message?) -> Settings? {
+  proposal = caller.reply(other.reply(try hello))
+  var message = proposal
+  while other.receive(message) is some(reply) and caller.receive(reply) is some(next) {
+    message = next
+  }
+
+  proposal.options.settings()
+}
+
+fn take_step(edit stepper: Negotiator, edit other: Negotiator) -> Settings? {
+  hello = stepper.step_down()
+  follow_call(edit stepper, edit other, hello)
+}
+
+test "a step skips what the other end doesn't support, whichever of them had the last word" {
+  var a = end_sized(three_sizes, 1), b = end_sized([:bytes_256, :bytes_64], 2)
+  expect a.step_down() is none
+  _ = if each(false, true) { negotiate(edit a, edit b) } else { negotiate(edit b, edit a) }
+  expect take_step(edit a, edit b) == sized(:bytes_64) and a.status() == :open(sized(:bytes_64))
+
+  before = a
+  expect a.step_down() is none and a == before
+}
+
+test "a step that was declined is skipped, until this end calls for another reason" {
+  var a = end_sized(three_sizes, 1), b = end_sized(three_sizes, 2, forbidden: :bytes_128)
+  _ = negotiate(edit a, edit b)
+  for _ in 0..2 {
+    expect take_step(edit a, edit b) == sized(:bytes_128) and a.status() == :open(sized(:bytes_256))
+
+    // The other end's call makes no difference.
+    _ = negotiate(edit b, edit a)
+    expect take_step(edit a, edit b) == sized(:bytes_64)
+
+    hello = match each(0..3) {
+      0 => a.call()
+      1 => a.change(a.policy)
+      else => a.call_again(:no_answer)
+    }
+
+    expect follow_call(edit a, edit b, hello) == sized(:bytes_256)
+  }
+}
+
+test "so is a counteroffer that was declined in a step, but not one in another negotiation" {
+  sizes: List<FrameSize> = [:bytes_256, :bytes_128, :bytes_64, :bytes_32]
+  var a = end_sized([:bytes_64, :bytes_256, :bytes_128, :bytes_32], 1, forbidden: :bytes_32)
+  middle = Combination { min_frame_size: :bytes_64, max_frame_size: :bytes_128 }
+  var b = Negotiator(Policy(sizes.reversed(), [:crc32], [:minimal], [middle]), 2)
+  _ = negotiate(edit a, edit b)
+
+  // B counters 128 with 32, and A counters that with 64.
+  expect take_step(edit a, edit b) == sized(:bytes_128) and a.status() == :open(sized(:bytes_256))
+  expect a.step_down() is none
+}
+
+test "a step that starts over, or is answered late, asks for the same settings" {
+  var a = end_sized(three_sizes, 1), b = end_sized(three_sizes, 2)
+  _ = negotiate(edit a, edit b)
+  _ = a.reply(b.reply(a.step_down() else panic("no step")))
+  hello = ignore_offer(edit a)
+  for _ in 0..each(0, 10) { _ = a.tick(3s) }
+  expect follow_call(edit a, edit b, hello) == sized(:bytes_128)
+}
+
+test "but once it has failed, a call that data prompts begins from the first choice" {
+  var a = end_sized(three_sizes, 1), b = end_sized(three_sizes, 2)
+  _ = negotiate(edit a, edit b)
+  _ = a.step_down()
+  for _ in 0..10 { _ = a.tick(3s) }
+  hello = a.notice_data()
+  expect follow_call(edit a, edit b, hello) == sized(:bytes_256)
 }
