@@ -15,8 +15,9 @@ import ./core/message { Message }
 import ./core/negotiator
 import ./core/policy
 import ./core/settings
-import ./core/station { Station, fits, message_header }
+import ./core/station { Reaction, Station, fits, message_header }
 import ./core/status
+import ./core/step_down { RecentFrames }
 import ./core/watch
 
 pub type FrameSize = settings.FrameSize
@@ -45,7 +46,13 @@ pub data Counts {
 }
 
 // One end of a link.
-pub type Link { station: Station, framer: Framer, deframer: Deframer, counts: Counts = Counts {} }
+pub type Link {
+  station: Station,
+  framer: Framer,
+  deframer: Deframer,
+  recent: RecentFrames,
+  counts: Counts = Counts {},
+}
   // The buffer has room for any frame that the policy permits, with its header and its check.
   claim every permitted in @station.negotiator.policy.permitted {
     permitted.frame_size.bytes + 7 <= @deframer.buffer_size()
@@ -71,7 +78,7 @@ SendError is Shown {
 // random number will do. A new Link is idle, and answers if the other end calls.
 //
 // An end that's given a `watch_interval` polls the other that often while the link is open, and
-// calls that often once it has lost it.
+// calls that often once it has lost it. It also steps down if many frames arrive damaged.
 pub fn Link.new(
   take own_policy: Policy,
   seed: u32,
@@ -81,6 +88,7 @@ pub fn Link.new(
   Link {
     framer: Framer(),
     deframer: Deframer(own_policy.largest_frame()),
+    recent: RecentFrames(),
     station: Station(own_policy, seed, patience, watch_interval),
   }
 }
@@ -159,17 +167,23 @@ pub fn Link.receive<E>(edit self, bytes: [u8], write: fn([u8]) fails E, deliver:
 
   var write_error: E? = none
   @deframer.receive(bytes, arrival => {
-    :good(header, payload) = arrival else {
-      @counts.damaged += 1
-      return
+    reaction = match arrival {
+      :good(header, payload) => {
+        @recent.note_good()
+        @station.receive(header, payload)
+      }
+      :damaged => {
+        @counts.damaged += 1
+        is_bad = @station.status() is :open(_) and @recent.note_damaged(@station.negotiator.session)
+        Reaction { reply: if is_bad { @station.step_down() } else { none } }
+      }
     }
 
-    reaction = @station.receive(header, payload)
     write_message(edit @framer, reaction.reply, write) catch error {
       if write_error is none { write_error = error }
     }
 
-    if reaction.delivers {
+    if reaction.delivers and arrival is :good(_, payload) {
       deliver(payload)
       @counts.delivered += 1
     }

@@ -61,6 +61,11 @@ pub fn Station.call(edit self) -> Message { @negotiator.call() }
 
 pub fn Station.change(edit self, take policy: Policy) -> Message { @negotiator.change(policy) }
 
+// Acts on a line that has been found bad.
+pub fn Station.step_down(edit self) -> Message? {
+  if @watch is none { none } else { @negotiator.step_down() }
+}
+
 // How long it is until `tick` has something to do, if it ever will.
 pub fn Station.time_to_retry(self) -> Duration? {
   if @negotiator.is_waiting() { return @negotiator.time_to_retry }

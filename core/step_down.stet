@@ -1,9 +1,29 @@
-// Which settings a watching end asks for on a bad line.
+// When a watching end finds its line bad, and which settings it then asks for.
 
 must only panic explicitly
 
+import ./negotiator { Session }
 import ./policy { Policy }
 import ./settings { FrameSize, Options, Settings, SettingsSet }
+
+const frames_judged = 20
+const damaged_on_a_bad_line = 5
+
+// Which of the latest frames were damaged, with the very latest in the lowest bit.
+pub type RecentFrames { session: Session = Session {}, damaged: u32 = 0 }
+
+pub fn RecentFrames.new() -> RecentFrames { RecentFrames {} }
+
+pub fn RecentFrames.note_good(edit self) { @damaged = @damaged <<% 1 }
+
+// Notes a frame that came damaged while the link was open, and returns whether the line is bad. A
+// session only opens once, so a new one means that the link has opened since the last such frame.
+pub fn RecentFrames.note_damaged(edit self, session: Session) -> Bool {
+  earlier = if session == @session { @damaged <<% 1 } else { 0 }
+  @session = session
+  @damaged = (earlier | 1) & ((1 << frames_judged) - 1)
+  @damaged.count_ones() >= damaged_on_a_bad_line
+}
 
 // Returns the first step down from the settings in use that's worth asking for. `refused` has the
 // options that the other end doesn't support, and `declined` has the steps that it has turned down.

@@ -1,0 +1,144 @@
+// A watching end on a bad line.
+
+import ../cable { Line, give, queued_at }
+import ../parley { Counts, Link, Settings }
+import ./devices { only }
+import ./scenes { Scene, crc32_with, device, first_choice }
+
+test "an end asks for more escaping on a line that swallows XON, but only if it watches" {
+  watches = each(true, false)
+  var scene = Scene(Line { swallows_xon_xoff: true }, if watches { 10s } else { none })
+  for n in 0..20 {
+    is_mended = watches and n >= 5
+    expect scene.is_open_with(crc32_with(:bytes_1024, if is_mended { :xon_xoff } else { :minimal }))
+    scene.cable.b.send(concat(["x".repeat(1023), [0x11]]))
+    scene.run_until(2s * (n + 1))
+  }
+
+  expect scene.cable.b.link.counts() == Counts { sent: 20 }
+  if watches {
+    expect scene.cable.a.link.counts() == Counts { damaged: 5, delivered: 15 }
+  } else {
+    expect scene.cable.a.link.counts() == Counts { damaged: 20 } and scene.a_wrote_at.is_empty()
+  }
+}
+
+fn Scene.frame_from_b(edit self) -> List<u8> {
+  var wire = List<u8>()
+  @cable.b.link.send("some data", bytes => wire.extend(bytes))
+  wire
+}
+
+fn Scene.give_good(edit self, count: Size) {
+  for _ in 0..count {
+    frame = @frame_from_b()
+    give(edit @cable.a, frame)
+  }
+}
+
+fn Scene.give_damaged(edit self, count: Size) {
+  frame = @frame_from_b().replace("some", "same")
+  for _ in 0..count { give(edit @cable.a, frame) }
+}
+
+fn Scene.a_is_undisturbed(self, settings: Settings = first_choice) -> Bool {
+  @is_open_with(settings) and queued_at(@cable.a).is_empty()
+}
+
+test "it steps down as soon as 5 of the last 20 frames are damaged" {
+  var scene = Scene()
+  (good, steps_down) = each((16, false), (15, true), (0, true))
+  scene.give_damaged(4)
+  scene.give_good(good)
+  expect scene.a_is_undisturbed()
+  scene.give_damaged(1)
+  expect scene.cable.a.link.counts() == Counts { damaged: 5, delivered: good }
+  expect scene.a_is_undisturbed() != steps_down
+  scene.cable.settle()
+  expect scene.is_open_with(crc32_with(:bytes_1024, if steps_down { :xon_xoff } else { :minimal }))
+}
+
+test "messages count among those 20" {
+  var scene = Scene()
+  (polls, steps_down) = each((16, false), (15, true))
+  scene.give_damaged(4)
+  scene.run_until(10130ms * polls + 5s)
+  expect scene.b_wrote_at.size == polls
+  scene.give_damaged(1)
+  expect scene.a_is_undisturbed() != steps_down
+}
+
+test "frames from before the link last opened don't count" {
+  var scene = Scene()
+  scene.give_damaged(4)
+  if each(false, true) { scene.cable.b.connect() } else { scene.cable.a.connect() }
+  while scene.cable.b.link.status() is not :open(_) { scene.step() }
+  if scene.cable.a.link.status() == :negotiating { scene.give_damaged(5) }
+  scene.cable.settle()
+  scene.give_damaged(4)
+  expect scene.a_is_undisturbed()
+}
+
+data NoRoom {}
+
+test "nor do frames that were abandoned" {
+  var scene = Scene(), wire = List<u8>()
+  for _ in 0..5 {
+    limit = wire.size + 10
+    expect scene.cable.b.link.send("some data", bytes => {
+      if wire.size + bytes.size > limit { fail NoRoom {} }
+      wire.extend(bytes)
+    }) fails NoRoom {}
+  }
+
+  give(edit scene.cable.a, wire)
+  scene.give_good(1)
+  expect scene.cable.a.link.counts() == Counts { delivered: 1 } and scene.a_is_undisturbed()
+  expect scene.cable.b.link.counts() == Counts { sent: 1 }
+}
+
+// Gives A 5 damaged frames each time that the link opens, and returns the frame size each time.
+fn Scene.step_all_the_way_down(edit self) -> List<Int> {
+  var sizes = List<Int>()
+  loop {
+    @give_damaged(5)
+    if queued_at(@cable.a).is_empty() { return sizes }
+    @cable.settle()
+    :open(settings) = @cable.a.link.status() else panic("the link isn't open")
+    expect @is_open_with(crc32_with(settings.frame_size, :xon_xoff))
+    sizes.push(settings.frame_size.bytes)
+  }
+}
+
+test "it goes on until no step is left, and only goes back up when its user calls" {
+  var scene = Scene()
+  expect scene.step_all_the_way_down() == [1024, 256, 64]
+  expect scene.a_is_undisturbed(crc32_with(:bytes_64, :xon_xoff))
+  expect scene.cable.a.link.policy().permitted == device().permitted
+
+  scene.run_until(10m)
+  expect scene.is_open_with(crc32_with(:bytes_64, :xon_xoff))
+  scene.cable.a.connect()
+  scene.cable.settle()
+  expect scene.is_open_with(first_choice)
+}
+
+test "a step that the other end counters isn't asked for again" {
+  var scene = Scene(b: Link(device([only(crc32_with(:bytes_256, :xon_xoff))]), 2))
+  expect scene.step_all_the_way_down() == [1024, 1024, 64]
+}
+
+test "a step whose call can't be written fails the call at its end, and is tried again" {
+  var scene = Scene()
+  scene.give_damaged(4)
+  good = scene.frame_from_b()
+  var delivered = 0
+  expect scene.cable.a.link.receive(
+    good.replace("some", "same") + good,
+    _ => { fail NoRoom {} },
+    _ => { delivered += 1 },
+  ) fails NoRoom {}
+
+  scene.cable.settle()
+  expect delivered == 1 and scene.is_open_with(crc32_with(:bytes_1024, :xon_xoff))
+}
