@@ -6,23 +6,25 @@ part proofs/clean_wire, proofs/deadlines, proofs/delivery, proofs/two_ends
 
 import ./core/agreement { Agreement, Expectation, is_data }
 import ./core/frame { Header }
-import ./core/message { Message, Ticket }
+import ./core/message { Message, Ticket, first_poll_number }
 import ./core/negotiator { Negotiator, Patience, Session }
 import ./core/policy { Policy }
 import ./core/settings { Options, Settings }
 import ./core/station { Reaction, Station, fits, is_permitted, message_header }
+import ./core/watch { Interval }
 import ./parley { Link }
 
 pub type Elapsed = Duration where it >= 0s
 
 // Everything that a Link does to its Station. A frame may be any at all that has passed its check.
-pub type Input = call | change(Policy) | tick(Elapsed) | frame(Header, List<u8>)
+pub type Input = call | change(Policy) | tick(Elapsed) | step_down | frame(Header, List<u8>)
 
 fn act(edit end: Station, input: Input) -> Reaction {
   match input {
     :call => Reaction { reply: end.call() }
     :change(policy) => Reaction { reply: end.change(policy) }
     :tick(elapsed) => Reaction { reply: end.tick(elapsed) }
+    :step_down => Reaction { reply: end.step_down() }
     :frame(header, payload) => end.receive(header, payload)
   }
 }
@@ -105,12 +107,18 @@ spec fn treats_answer_rightly(
   is_own =
     heard.from == before.negotiator.next_ticket or heard.from == before.negotiator.session.mine
   if heard.kind != :welcome or heard.from == 0 or is_own { return true }
+  if is_watching_an_open_link(before) and heard.to >= first_poll_number { return true }
   if heard.to != call { return reply is none and identical(after, before) }
 
   after.status() == :negotiating
     and reply is some(sent)
     and (sent.kind == :offer and sent.turn == 1 and sent.from == heard.to and sent.to == heard.from)
-    and sent.options == before.negotiator.policy.permitted[0].options()
+    and sent.options
+      == (before.negotiator.step else before.negotiator.policy.permitted[0]).options()
+}
+
+spec fn is_watching_an_open_link(end: Station) -> Bool {
+  end.watch is not none and end.status() is :open(_)
 }
 
 spec fn remembers_call(end: Negotiator, call: Ticket?) -> Bool {
@@ -129,7 +137,7 @@ fn act_and_note_calls(edit end: Station, edit call: Ticket?, input: Input) -> Me
     call = none
   }
 
-  // An open end's hello is only a test for a loop.
+  // An open end's hello is only a poll, or a test for a loop.
   if reply is some(sent) and sent.kind == :hello and end.status() is not :open(_) {
     call = sent.from
   }
@@ -246,28 +254,37 @@ spec fn longest_negotiation(patience: Patience) -> Int {
 }
 
 // Each proposal starts the other end's clock again, so those have to run out too. Until its user
-// calls, or the other end shows that it has finished a negotiation, an end only makes so many.
+// calls, or the other end shows that it has finished a negotiation, an end only makes so many, and
+// one more for each call that it makes because it's watching.
 pub fn proposals_run_out(take end: Station, inputs: [Input]) -> ProofOnly<Bool> {
   proved require every input in inputs { leaves_it_unsettled(input) }
   claim result
 
-  spec limit = end.negotiator.patience.max_tries + 1
+  spec var limit = end.negotiator.patience.max_tries + 1
   spec var proposals = 0
   for input in inputs {
     invariant proposals + proposals_left(end.negotiator) <= limit
 
-    session = end.negotiator.session
+    spec before = end
     reply = act_while_unsettled(edit end, input)
-    spec proposals += Int(is_new_proposal(reply, session))
+    spec proposals += Int(is_new_proposal(reply, before.negotiator.session))
+    spec limit += Int(is_call_by_watch(before, end))
   }
 
   proof_only(proposals <= limit)
 }
 
-// That leaves out the user's calls, and the other end's data and its last word in a negotiation.
+spec fn is_call_by_watch(before: Station, after: Station) -> Bool {
+  before.watch is not none
+    and not before.negotiator.is_waiting()
+    and after.negotiator.phase is :calling(_)
+}
+
+// That leaves out the user's calls, steps down, and the other end's data and its last word in a
+// negotiation.
 spec fn leaves_it_unsettled(input: Input) -> Bool {
   if input.message() is some(heard) { return heard.kind is :hello | :welcome | :offer }
-  if input is :frame(header, _) { not is_data(header) } else { not input.is_users_call() }
+  if input is :frame(header, _) { not is_data(header) } else { input is :tick(_) }
 }
 
 spec fn is_new_proposal(reply: Message?, before: Session) -> Bool {
@@ -335,13 +352,7 @@ pub fn finds_a_loop_by_a_message(take end: Station, input: Input) -> Bool {
   claim result
 
   sent = act(edit end, input).reply else return true
-
-  // The message has one of the end's own tickets.
-  prove sent.from == end.negotiator.next_ticket
-    or (sent.from != 0
-      and sent.from == end.negotiator.session.mine
-      and end.negotiator.phase is not :calling(_))
-
+  prove end.negotiator.has_signed(sent)
   hear(edit end, sent) is none and end.status() == :failed(:looped_back)
 }
 
@@ -388,9 +399,14 @@ data NoRoom {}
 
 fn use_up(edit room: Size, bytes: [u8]) { room = Size.of(room - bytes.size) else fail NoRoom {} }
 
-pub data Start { policy: Policy, seed: u32, patience: Patience = Patience {} }
+pub data Start {
+  policy: Policy,
+  seed: u32,
+  patience: Patience = Patience {},
+  watch_interval: Interval? = none,
+}
 
-fn Start.end(self) -> Station { Station(@policy, @seed, @patience) }
+fn Start.end(self) -> Station { Station(@policy, @seed, @patience, @watch_interval) }
 
 // What can happen to one of two ends. A message is picked by its place among all that were ever
 // sent, so it may come late, out of order, many times or never. An input can be any frame
@@ -400,8 +416,8 @@ pub type Event = input(Input) | restart(Start) | hear_other(Size) | hear_self(Si
 pub type Step = at_a(Event) | at_b(Event)
 
 // When both ends are open, they hold the same settings, and both permit them. So that no ticket is
-// used twice, a restart only counts if its seed is higher than before, and A's tickets stay below
-// B's.
+// used twice, a restart only counts if its seed is higher than before, A's tickets stay below B's,
+// and B's stay below the numbers of polls.
 pub fn run_two_ends(a_start: Start, b_start: Start, steps: [Step]) -> (Station, Station) {
   require a_start.seed < b_start.seed
 
@@ -425,7 +441,7 @@ pub fn run_two_ends(a_start: Start, b_start: Start, steps: [Step]) -> (Station, 
   b_end = b_start.end()
   (a_first, b_first) = (a_end.negotiator.next_ticket, b_end.negotiator.next_ticket)
   var a = Side { station: a_end, first_ticket: a_first, last_ticket: b_first - 1 }
-  var b = Side { station: b_end, first_ticket: b_first, last_ticket: u64.max_value() }
+  var b = Side { station: b_end, first_ticket: b_first, last_ticket: first_poll_number - 1 }
   for at, step in steps {
     // proofs/two_ends.stet defines this, and shows that each event preserves it.
     invariant are_consistent(a, b)

@@ -115,8 +115,8 @@ fn Deframer.finish<E>(edit self, before_flag: [u8], on_frame: fn(Arrival) fails 
   state = replace(edit @state, :before_style)
   contents = @buffer[..replace(edit @used, 0)]
   was_interrupted = replace(edit @was_interrupted, true)
-  if state is :inside(style) and checked_payload(style, contents) is some(payload) {
-    on_frame(:good(Header { style, channel: contents.load_be16(1) }, payload))
+  if state is :inside(style) and good_frame(style, contents) is some(frame) {
+    on_frame(frame)
   } else if state != :before_style and not was_interrupted and not @ends_in_escape(before_flag) {
     on_frame(:damaged)
   }
@@ -124,11 +124,12 @@ fn Deframer.finish<E>(edit self, before_flag: [u8], on_frame: fn(Arrival) fails 
   @was_interrupted = false
 }
 
-fn checked_payload(style: Style, contents: [u8]) -> [u8]? {
+fn good_frame(style: Style, contents: [u8]) -> Arrival? {
   if contents.size < header_size + style.check.size { return none }
 
   check_at = contents.size - style.check.size
   payload = contents[header_size..check_at]
   expected = checksum(style.check, contents[..header_size], payload)
-  if contents[check_at..] == expected[..style.check.size] { payload } else { none }
+  if contents[check_at..] != expected[..style.check.size] { return none }
+  :good(Header { style, channel: contents.load_be16(1) }, payload)
 }

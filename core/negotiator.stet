@@ -239,6 +239,7 @@ pub fn Negotiator.tick(edit self, elapsed: Duration) -> Message? {
 // Acts on a message from the wire, and returns the reply, if there is one.
 pub fn Negotiator.receive(edit self, message: Message) -> Message? {
   claim if (old self).is_stale(message) { identical(self, old self) }
+  claim if result is some(reply) { @has_signed(reply) }
 
   // Within a negotiation, no message can put off the end unless it uses up a turn.
   claim if @session == old @session and @is_waiting() {
@@ -291,6 +292,13 @@ pub fn Negotiator.receive(edit self, message: Message) -> Message? {
     :repeated_offer => @standing_message()
     :stale => none
   }
+}
+
+// Whether a message has one of this end's tickets, or else is its poll of the open link.
+pub spec fn Negotiator.has_signed(self, sent: Message) -> Bool {
+  if sent.from == 0 { return false }
+  if sent.is_poll() { return sent.to == @session.theirs and @phase is :open(_) }
+  sent.from == @next_ticket or (sent.from == @session.mine and @phase is not :calling(_))
 }
 
 // Whether a message from the other end is a reply that no longer counts, or else a proposal for a

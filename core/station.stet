@@ -30,6 +30,7 @@ pub type Station {
   }
 
   claim if @negotiator.phase is :open(_) { @expected.earlier is none }
+  claim if @watch is none { @negotiator.step is none }
   claim may_expect(@negotiator, @expected.latest) and may_expect(@negotiator, @expected.earlier)
 
 // Forbidden settings are only expected during a negotiation, and while they have some grace left.
@@ -84,6 +85,8 @@ pub fn Station.tick(edit self, elapsed: Duration) -> Message? {
     :failed(_) => @status() is :failed(_)
   }
 
+  claim if result is some(sent) { @negotiator.has_signed(sent) }
+
   retry = pass_time(edit @negotiator, edit @watch, elapsed)
   @expected.expire(@negotiator, elapsed)
   retry
@@ -94,7 +97,7 @@ fn pass_time(edit end: Negotiator, edit watch: Watch?, elapsed: Duration) -> Mes
 
   if edit watch is some(it) {
     if is_on_duty(end) { return it.tick(edit end, elapsed) }
-    it.restart()  // If the end gives up now, its interval begins now.
+    if end.is_waiting() { it.restart() }  // If it gives up now, the interval begins now.
   }
 
   end.tick(elapsed)
@@ -127,6 +130,8 @@ pub fn Station.receive(edit self, header: Header, payload: [u8]) -> Reaction {
     identical(@negotiator.without_false_starts(), (old @negotiator).without_false_starts())
       and @expected == old @expected
   }
+
+  claim if result.reply is some(sent) { @negotiator.has_signed(sent) }
 
   if header == message_header {
     message = Message.decode(payload) else return Reaction {}

@@ -53,13 +53,11 @@ fn Watch.longest_quiet(self, end: Negotiator) -> Duration {
 pub fn Watch.tick(edit self, edit end: Negotiator, elapsed: Duration) -> Message? {
   require elapsed >= 0s
 
+  is_due = elapsed >= @time_to_act(end)
   @quiet_for += elapsed
-  if end.status() is :failed(failure) {
-    return if @quiet_for < @due_at { none } else { end.call_again(failure) }
-  }
-
+  if not is_due { return none }
+  if end.status() is :failed(failure) { return end.call_again(failure) }
   if @quiet_for >= @longest_quiet(end) { return end.call_again(:no_answer) }
-  if @quiet_for < @due_at { return none }
 
   if not @is_polling {
     @poll_number = if @poll_number < u64.max_value() { @poll_number + 1 } else { first_poll_number }
@@ -76,6 +74,7 @@ pub fn Watch.is_answered_by(self, end: Negotiator, message: Message) -> Bool {
     and @is_polling
     and message.kind == :welcome
     and message.to == @poll_number
+    and message.from != 0
     and not end.has_ticket(message.from)
 }
 

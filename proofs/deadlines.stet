@@ -21,10 +21,10 @@ spec fn time_left(end: Negotiator) -> Int {
 // If no message arrives, there's only the hello that follows an unanswered offer.
 spec fn time_left_in_silence(end: Negotiator) -> Int {
   match end.phase {
-    :idle => time_per_message(end.patience)
+    :idle | :open(_) => time_per_message(end.patience)
     :calling(none) => time_left_on_message(end)
     :offering(_) => time_left_on_message(end) + time_per_message(end.patience)
-    :calling(some(_)) | :overdue | :open(_) | :failed(_) => 0
+    :calling(some(_)) | :overdue | :failed(_) => 0
   }
 }
 
@@ -63,7 +63,7 @@ spec fn proposals_left(end: Negotiator) -> Int {
 fn act_while_unsettled(edit end: Station, input: Input) -> Message? {
   proved require leaves_it_unsettled(input)
   claim proposals_left(end.negotiator) + Int(is_new_proposal(result, old end.negotiator.session))
-    <= proposals_left(old end.negotiator)
+    <= proposals_left(old end.negotiator) + Int(is_call_by_watch(old end, end))
 
   reply = act(edit end, input).reply
 
@@ -75,7 +75,7 @@ fn act_while_unsettled(edit end: Station, input: Input) -> Message? {
 
   prove if end.negotiator.phase is :calling(_) | :overdue
       and before.phase is not :calling(_) | :overdue {
-    end.negotiator.false_starts > before.false_starts
+    end.negotiator.false_starts > before.false_starts or is_call_by_watch(old end, end)
   }
 
   reply

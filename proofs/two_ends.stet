@@ -101,7 +101,7 @@ spec fn Side.has_reached(self, ticket: Ticket) -> Bool {
 
 spec fn has_sound_tickets(x: Side, y: Side) -> Bool {
   is_in_session = x.end().phase is :offering(_) | :open(_) or x.end().has_last_word
-  0 < x.first_ticket <= x.end().next_ticket <= x.last_ticket
+  0 < x.first_ticket <= x.end().next_ticket <= x.last_ticket < first_poll_number
     and x.latest.mine < x.end().next_ticket
     and (x.latest == Session {} or x.has_reached(x.latest.mine) and y.has_reached(x.latest.theirs))
     and (x.end().session == x.latest or x.end().session == Session {})
@@ -124,13 +124,19 @@ spec fn is_rightly_open(x: Side, y: Side) -> Bool {
 }
 
 spec fn could_have_sent(x: Side, y: Side, message: Message) -> Bool {
+  if message.is_poll() {
+    return message.from >= first_poll_number and y.has_reached(message.to)
+  }
+
   x.has_reached(message.from)
     and (if message.to == y.end().next_ticket { message.from >= y.latest.theirs })
     and (if message.from == x.latest.mine { fits_session(x, message) })
     and match message.kind {
       :hello => message.to == 0
       // A looped cable can make an end welcome an old hello of its own.
-      :welcome => y.has_reached(message.to) or x.first_ticket <= message.to < x.end().next_ticket
+      :welcome => y.has_reached(message.to)
+        or x.first_ticket <= message.to < x.end().next_ticket
+        or message.to >= first_poll_number
       :offer | :accept | :refuse | :circling => y.has_reached(message.to)
         and message.from <= x.latest.mine
         and message.to <= x.latest.theirs
