@@ -2,15 +2,16 @@
 // module" line, so the package's users can't import it. The laws are here, and the steps that lead
 // to them are in proofs/.
 
-part proofs/clean_wire, proofs/deadlines, proofs/delivery, proofs/two_ends
+part proofs/clean_wire, proofs/deadlines, proofs/delivery, proofs/two_ends, proofs/watching
 
 import ./core/agreement { Agreement, Expectation, is_data }
 import ./core/frame { Header }
 import ./core/message { Message, Ticket, first_poll_number }
 import ./core/negotiator { Negotiator, Patience, Session }
 import ./core/policy { Policy }
-import ./core/settings { Options, Settings }
+import ./core/settings { Options, Settings, settings_count }
 import ./core/station { Reaction, Station, fits, is_permitted, message_header }
+import ./core/step_down { height }
 import ./core/watch { Interval }
 import ./parley { Link }
 
@@ -153,15 +154,20 @@ pub fn negotiate_on_a_clean_wire(edit caller: Station, edit other: Station) {
   claim have_right_outcome(caller, other)
   claim keeps_policy(caller, old caller) and keeps_policy(other, old other)
 
-  var offer = take_first_turn(edit caller, edit other) else return
-  loop {
-    // proofs/clean_wire.stet defines this, and shows that each turn preserves it.
-    invariant is_in_step(other.negotiator, caller.negotiator, offer)
-    decreases 255 - Int(offer.turn)
+  hello = caller.call()
+  follow_call(edit caller, edit other, hello)
+}
 
-    offer = take_turn(edit other, edit caller, offer) else return
-    offer = take_turn(edit caller, edit other, offer) else return
-  }
+// So a step down never causes a disagreement, since both ends permit the settings in use.
+pub fn step_down_on_a_clean_wire(edit stepper: Station, edit other: Station) {
+  proved require have_distinct_tickets(stepper.negotiator, other.negotiator)
+  proved require stepper.status() is :open(_) and other.status() == stepper.status()
+  claim terminates
+  claim stepper.status() is :open(_) and other.status() == stepper.status()
+  claim keeps_policy(stepper, old stepper) and keeps_policy(other, old other)
+
+  hello = stepper.step_down() else return
+  follow_call(edit stepper, edit other, hello)
 }
 
 spec fn have_right_outcome(x: Station, y: Station) -> Bool {
@@ -289,6 +295,72 @@ spec fn leaves_it_unsettled(input: Input) -> Bool {
 
 spec fn is_new_proposal(reply: Message?, before: Session) -> Bool {
   reply is some(sent) and sent.kind == :offer and sent.turn == 1 and sent.from != before.mine
+}
+
+// A watching end is never open for as long as one interval and its tries since it opened or its
+// latest poll was answered, however it's ticked. This keeps its own record of that poll and time.
+pub fn is_only_open_while_answered(start: Start, inputs: [Input]) -> ProofOnly<Bool> {
+  claim result
+
+  interval = start.watch_interval else return proof_only(true)
+  var end = start.end()
+  spec var vigil = Vigil {}
+  for input in inputs {
+    invariant is_kept_by(vigil, end, interval, start.patience)
+
+    spec before = end
+    reply = act_while_watching(edit end, input)
+    spec vigil = vigil.after(before, input, end, reply)
+  }
+
+  spec limit = interval.micros() + time_per_message(start.patience)
+  proof_only(end.status() is not :open(_) or vigil.quiet < limit)
+}
+
+// However often its line is found bad, and whatever the other end answers, an end only takes so
+// many steps down before it calls for another reason, or the other end proposes a negotiation.
+pub fn steps_run_out(start: Start, inputs: [Input]) -> ProofOnly<Bool> {
+  claim result
+
+  var end = start.end()
+  spec var steps = 0
+  for input in inputs {
+    invariant is_true_to_its_step(end.negotiator)
+    invariant steps + steps_left(end.negotiator) <= most_steps
+
+    spec before = end
+    reply = act_and_step(edit end, input)
+    spec steps += Int(input is :step_down and reply is not none)
+    spec steps = if begins_afresh(before, input, end) { 0 } else { steps }
+  }
+
+  proof_only(steps <= most_steps)
+}
+
+// That's 8 steps from top to bottom, and 9 more for each of the settings that may be declined.
+const most_steps = 8 + 9 * settings_count
+
+spec fn begins_afresh(before: Station, input: Input, after: Station) -> Bool {
+  if input.message() is some(heard) and heard.kind == :offer and heard.turn == 1 {
+    return after.negotiator.session != before.negotiator.session
+      or after.negotiator.turn != before.negotiator.turn
+  }
+
+  has_called = not before.negotiator.is_waiting() and after.negotiator.phase is :calling(_)
+  input.is_users_call() or (has_called and input is not :step_down)
+}
+
+// A call for any other reason forgets the steps down, and so begins from the policy's first choice.
+pub fn other_calls_forget_the_steps(edit end: Station, input: Input) {
+  claim if input is not :step_down {
+    end.negotiator.step is none or end.negotiator.step == old end.negotiator.step
+  }
+
+  claim if begins_afresh(old end, input, end) and end.negotiator.phase is :calling(_) {
+    end.negotiator.step is none and end.negotiator.declined_steps.size() == 0
+  }
+
+  _ = act(edit end, input)
 }
 
 // An end only delivers a frame that keeps to an offer or an acceptance that it has sent. This keeps

@@ -36,3 +36,13 @@ test "ends with different seeds can be run on a clean wire, again and again" {
     expect (a.status() is :open(_)) == opens and (b.status() is :open(_)) == opens
   }
 }
+
+test "two ends that are open can step down on a clean wire, again and again" {
+  policy = Policy([:bytes_256, :bytes_64], [:crc16], [:minimal, :xon_xoff])
+  var a = Start { policy, seed: 1, watch_interval: 10s }.end(), b = Start { policy, seed: 2 }.end()
+  negotiate_on_a_clean_wire(edit a, edit b)
+  for size in [256, 64, 64] {
+    step_down_on_a_clean_wire(edit a, edit b)
+    expect b.status() is :open(it) and it.frame_size.bytes == size and it.escaping == :xon_xoff
+  }
+}

@@ -64,11 +64,19 @@ pub fn Station.change(edit self, take policy: Policy) -> Message { @negotiator.c
 
 // Acts on a line that has been found bad.
 pub fn Station.step_down(edit self) -> Message? {
+  claim if old @watch is none or (old self).status() is not :open(_) { result is none }
+  claim if result is none { identical(self, old self) }
+
   if @watch is none { none } else { @negotiator.step_down() }
 }
 
 // How long it is until `tick` has something to do, if it ever will.
 pub fn Station.time_to_retry(self) -> Duration? {
+  // A watching end only rests while it's idle, or after a disagreement or circling.
+  claim (result is not none)
+    == (@negotiator.is_waiting()
+      or @watch is not none and @status() is :open(_) | :failed(:no_answer) | :failed(:looped_back))
+
   if @negotiator.is_waiting() { return @negotiator.time_to_retry }
   if is_on_duty(@negotiator) { @watch?.time_to_act(@negotiator) } else { none }
 }
@@ -84,6 +92,10 @@ pub fn Station.tick(edit self, elapsed: Duration) -> Message? {
     :negotiating => @status() is :negotiating | :failed(:no_answer)
     :failed(_) => @status() is :failed(_)
   }
+
+  // It sends something or gives up exactly when `time_to_retry` said that it would.
+  claim (result is not none or @negotiator.phase != old @negotiator.phase)
+    == ((old self).time_to_retry() is some(time) and elapsed >= time)
 
   claim if result is some(sent) { @negotiator.has_signed(sent) }
 

@@ -33,9 +33,55 @@ pub fn next_step(
   refused: Options,
   declined: SettingsSet,
 ) -> Settings? {
+  claim if result is some(step) {
+    is_possible(step, policy, refused, declined) and place(step, in_use) is not none
+  }
+
+  // Nothing that's possible comes before it.
+  claim every other: Settings {
+    if is_possible(other, policy, refused, declined) and place(other, in_use) is some(later) {
+      result is some(step) and place(step, in_use) is some(first) and first <= later
+    }
+  }
+
+  // A step never gives up any protection, and always gains some.
+  claim if result is some(step) {
+    step.check == in_use.check
+      and step.frame_size.bytes <= in_use.frame_size.bytes
+      and Int(step.escaping) >= Int(in_use.escaping)
+      and height(step) < height(in_use)
+  }
+
   first_step_where(in_use, step => {
     policy.permits(step) and not step.options().overlaps(refused) and not declined.has(step)
   })
+}
+
+spec fn is_possible(
+  step: Settings,
+  policy: Policy,
+  refused: Options,
+  declined: SettingsSet,
+) -> Bool {
+  policy.permits(step) and not step.options().overlaps(refused) and not declined.has(step)
+}
+
+// Where a step comes in the order, lowest first, or none if it isn't a step from these settings.
+spec fn place(step: Settings, in_use: Settings) -> Int? {
+  if step.check != in_use.check { return none }
+  shrinkage = in_use.frame_size.bytes - step.frame_size.bytes
+  match (in_use.escaping, step.escaping) {
+    (:minimal, :xon_xoff) if shrinkage == 0 => -2
+    (:minimal, :controls) if shrinkage == 0 => -1
+    (:xon_xoff, :controls) if shrinkage == 0 => 2048
+    (before, after) if before == after and shrinkage > 0 => shrinkage
+    else => none
+  }
+}
+
+// This goes from 8, for the largest frames with the least escaping, down to 0.
+pub spec fn height(settings: Settings) -> Int {
+  Int(settings.frame_size) + 2 - Int(settings.escaping)
 }
 
 fn first_step_where(in_use: Settings, is_wanted: fn(Settings) -> Bool) -> Settings? {

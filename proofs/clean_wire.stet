@@ -6,9 +6,26 @@
 
 part of proved
 
+// Goes from the call to the end.
+fn follow_call(edit caller: Station, edit other: Station, hello: Message) {
+  proved require has_called(caller.negotiator, other.negotiator, hello)
+  claim terminates
+  claim have_right_outcome(caller, other)
+  claim keeps_policy(caller, old caller) and keeps_policy(other, old other)
+
+  var offer = take_first_turn(edit caller, edit other, hello) else return
+  loop {
+    invariant is_in_step(other.negotiator, caller.negotiator, offer)
+    decreases 255 - Int(offer.turn)
+
+    offer = take_turn(edit other, edit caller, offer) else return
+    offer = take_turn(edit caller, edit other, offer) else return
+  }
+}
+
 // Goes from the call to the first counteroffer, or else to the end.
-fn take_first_turn(edit caller: Station, edit other: Station) -> Message? {
-  proved require have_distinct_tickets(caller.negotiator, other.negotiator)
+fn take_first_turn(edit caller: Station, edit other: Station, hello: Message) -> Message? {
+  proved require has_called(caller.negotiator, other.negotiator, hello)
   claim keeps_policy(caller, old caller) and keeps_policy(other, old other)
   claim if result is some(next) {
     is_in_step(other.negotiator, caller.negotiator, next)
@@ -16,7 +33,7 @@ fn take_first_turn(edit caller: Station, edit other: Station) -> Message? {
     have_right_outcome(caller, other)
   }
 
-  proposal = try greet(edit caller, edit other)
+  proposal = try greet(edit caller, edit other, hello)
   answer = try answer_proposal(caller.negotiator, edit other, proposal)
   if answer.kind == :offer { return answer }
   hear_last_word(edit caller, other, answer)
@@ -39,13 +56,32 @@ fn take_turn(edit sender: Station, edit receiver: Station, offer: Message) -> Me
   none
 }
 
-fn greet(edit caller: Station, edit other: Station) -> Message? {
-  proved require have_distinct_tickets(caller.negotiator, other.negotiator)
+fn greet(edit caller: Station, edit other: Station, hello: Message) -> Message? {
+  proved require has_called(caller.negotiator, other.negotiator, hello)
   claim keeps_policy(caller, old caller) and keeps_policy(other, old other)
   claim result is some(proposal) and has_proposed(caller.negotiator, other.negotiator, proposal)
 
-  welcome = try hear(edit other, caller.call())
-  hear(edit caller, welcome)
+  welcome = try answer_call(caller.negotiator, edit other, hello)
+  propose(edit caller, other.negotiator, hello, welcome)
+}
+
+fn propose(edit caller: Station, other: Negotiator, hello: Message, welcome: Message) -> Message? {
+  proved require has_called(caller.negotiator, other, hello)
+  proved require welcome == Message { kind: :welcome, from: other.next_ticket, to: hello.from }
+  claim keeps_policy(caller, old caller)
+  claim result is some(proposal) and has_proposed(caller.negotiator, other, proposal)
+
+  bytes = welcome.encode()
+  prove Message.decode(bytes) == welcome
+  caller.receive(message_header, bytes).reply
+}
+
+fn answer_call(caller: Negotiator, edit other: Station, hello: Message) -> Message? {
+  proved require has_called(caller, other.negotiator, hello)
+  claim identical(other, old other)
+  claim result == Message { kind: :welcome, from: other.negotiator.next_ticket, to: hello.from }
+
+  hear(edit other, hello)
 }
 
 fn answer_proposal(sender: Negotiator, edit receiver: Station, offer: Message) -> Message? {
@@ -95,6 +131,13 @@ spec fn keeps_policy(now: Station, before: Station) -> Bool {
 }
 
 // In these, x has just sent the message, and y hasn't heard it yet.
+
+spec fn has_called(x: Negotiator, y: Negotiator, hello: Message) -> Bool {
+  x.phase is :calling(_)
+    and hello == Message { kind: :hello, from: x.next_ticket }
+    and (x.next_ticket + 1 < y.next_ticket or y.next_ticket + 3 < x.next_ticket)
+    and y.session.mine != x.next_ticket
+}
 
 spec fn has_proposed(x: Negotiator, y: Negotiator, offer: Message) -> Bool {
   :offering(standing) = x.phase else return false
