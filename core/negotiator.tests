@@ -377,3 +377,25 @@ test "but once it has failed, a call that data prompts begins from the first cho
   hello = a.notice_data()
   expect follow_call(edit a, edit b, hello) == sized(:bytes_256)
 }
+
+test "when two steps cross, the end that gives way hasn't had its own declined" {
+  var a = end_sized(three_sizes, 1), b = end_sized(three_sizes, 2, forbidden: :bytes_128)
+  _ = negotiate(edit a, edit b)
+  (hello_a, hello_b) = (a.step_down() else panic("no step"), b.step_down() else panic("no step"))
+  (welcome_a, welcome_b) = (a.reply(hello_b), b.reply(hello_a))
+  (offer_a, offer_b) = (a.reply(welcome_b), b.reply(welcome_a))
+  expect b.receive(offer_a) is none and b.receive(a.reply(offer_b)) is none
+  expect a.status() == :open(sized(:bytes_64)) and b.status() == a.status()
+
+  _ = negotiate(edit b, edit a)
+  expect take_step(edit a, edit b) == sized(:bytes_128)
+}
+
+test "an end that joins the other's negotiation drops its step" {
+  var a = end_sized(three_sizes, 1), b = end_sized([:bytes_32, :bytes_256, :bytes_128], 2)
+  _ = negotiate(edit a, edit b)
+  _ = a.step_down()
+  expect a.reply(greet(edit b, edit a)).kind == :offer
+  hello = ignore_offer(edit a)
+  expect follow_call(edit a, edit b, hello) == sized(:bytes_256)
+}
