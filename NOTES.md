@@ -49,6 +49,7 @@ The rest are this package's own choices:
 - An open end that doesn't watch sends nothing by itself, so it doesn't notice an unplugged cable, and only notices a loop, or that the other end has restarted, once it sends data.
 - Rule 11 counts time that the user sleeps past `time_to_retry()`. A late poll gets fewer tries, and an end that sleeps through all of them reports that the other doesn't answer, and calls.
 - A step that starts over, or whose answer comes late, still asks for the same settings. Once its call has failed, a call that's prompted by data or by the interval is for another reason. A step is dropped if the end joins the other's negotiation.
+- `Cable.settle` waits for a watching end while it's negotiating, but for no more than 100 negotiations, since a line that's too slow can cause them without end.
 - A frame only counts as delivered if `deliver` returns. If it fails, the frame that's cut in two by dropping the rest of the bytes isn't damaged.
 - Other control characters between frames are ignored, as XON and XOFF are. A frame that passes its check is good, even if it's stale or isn't delivered.
 - A newer device may add up to 6 bytes to a message, which are ignored. A longer one doesn't fit the smallest buffer, and an end that has no room for it drops it.

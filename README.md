@@ -1,5 +1,5 @@
 # parley
-Lets the two ends of a serial link bargain over frame size, checks and escaping, and change those settings later without losing each other. Each end says what it supports, prefers and forbids. The link then opens, or each end can say why it didn't: the ends disagree, the bargaining went in circles, the cable is looped back, or nobody answers.
+Lets the two ends of a serial link bargain over frame size, checks and escaping, and change those settings later without losing each other. Each end says what it supports, prefers and forbids. The link then opens, or each end can say why it didn't: the ends disagree, the bargaining went in circles, the cable is looped back, or nobody answers. An end can also watch its link, to notice when the other has gone, and to step down to safer settings on a bad line.
 
 Add it with `stet add DIR me/parley`. This program runs two ends over the simulated cable that comes with it:
 
@@ -36,17 +36,18 @@ A Link does no input or output, and reads no clock. A call that may send takes a
 
 | Call | What it does |
 |-|-|
-| `Link(policy, seed)` | Makes an idle end, which answers if it's called. A third argument, `Patience`, changes the default of 10 tries, 3 s apart. |
+| `Link(policy, seed)` | Makes an idle end, which answers if it's called. A third argument, `Patience`, changes the default of 10 tries, 3 s apart. With `watch_interval: 10s`, it watches the link. |
 | `connect(write)` | Starts a negotiation, from any state. |
 | `change(policy, write)` | Negotiates again under a new policy. |
 | `receive(bytes, write, deliver)` | Takes bytes from the wire, and passes each frame of data to `deliver`. |
-| `tick(elapsed, write)` | Lets time pass. `time_to_retry()` says how long you may sleep. On waking, call it before `receive`. |
+| `tick(elapsed, write)` | Lets time pass. `time_to_retry()` says how long you may sleep, allowing for polls. On waking, call it before `receive`. |
 | `send(payload, write)` | Sends one frame of data. It fails if the link isn't open, or the payload is too large. |
 | `status()` | Returns `:idle`, `:negotiating`, `:open(settings)` or `:failed(why)`, which print as words. An end that has failed may call again by itself, or get a late answer, so keep calling `tick` and `receive`. |
+| `counts()` | Returns how many frames of data it has `sent` and `delivered`, and how many frames came `damaged`, since it was made. A frame that its sender abandoned isn't damaged. |
 
 **An end's seed must differ from the other end's, and from its own before each restart.** That's how it tells old messages and its own echo from the other end's. On a real device, use a random number.
 
-**Its `Patience` has to suit the line.** A message of about 60 bytes has to go out within `retry_after`, and the tries have to leave time for it and its answer. The default suits 200 baud or more.
+**Its `Patience` has to suit the line.** A message of about 60 bytes has to go out within `retry_after`, and the tries have to leave time for it and its answer. The default suits 200 baud or more. If both ends watch, two messages have to go out in that time, which takes 400 baud. Below that, their polls and calls can fill the line for good.
 
 **On a slow line, set `Patience` above your longest queue,** so that `retry_after` times `max_tries` is more than the time that the queue takes to empty. That's 30 s by default. A change that waits longer reports that the other end doesn't answer, and then carries on when the answer comes. But an end that keeps refilling its queue beyond the other's `Patience` can hold a change up for as long as it does so. And if the change forbids the settings in use, data that arrives under them after that report is lost.
 
@@ -58,29 +59,54 @@ A Link does no input or output, and reads no clock. A call that may send takes a
 
 An end has one buffer, 7 bytes larger than the largest frame that it permits. Data that the wire loses isn't sent again. On random data it sends and receives 250 MB/s or more, and about 65 MB/s if every byte needs escaping.
 
-core/negotiator.stet describes the protocol, and core/frame.stet and core/message.stet have its bytes.
+## Watching a link
+An end that doesn't watch sends nothing by itself while it's open, so it says "open" however long the cable is out. `Link(policy, seed, watch_interval: 10s)` makes one that does watch. The other end needn't.
+
+**It polls** one interval after it opens, and one interval after each answer, and repeats a poll as its `Patience` says. You can go on sending meanwhile. If the tries run out, it reports that the other end doesn't answer, and calls. If two answers show that the other end isn't open, as after a restart, it calls too. After a failed call, or finding the cable looped back, it calls again one interval later, for as long as it takes. It doesn't call again after a disagreement or circling.
+
+**Polls wait in the queues like anything else,** so set `Patience` above both ends' queues together, and don't sleep past `time_to_retry()`, since that uses up the tries. Otherwise a good link may close and open again. No data is lost, but `send` fails meanwhile, and the call begins from this end's first choice, which can undo the other end's change.
+
+**It steps down** as soon as 5 of the last 20 frames that it has received since it opened are damaged. Keeping the same check, it asks for the first of these:
+1. If the escaping is `minimal`, the same frame size with `xon_xoff`, and then with `controls`.
+2. Each smaller frame size, largest first, with the same escaping.
+3. If the escaping is `xon_xoff`, the same frame size with `controls`.
+
+It skips settings that it doesn't permit, that the other end doesn't support, or that the other end declined in an earlier step. If none is left, it stays as it is. The other end may counter a step, as it may any change. An end never steps back up by itself, but its policy is unchanged, so a call for any other reason begins from its first choice, and forgets what was declined. That includes the call after an unanswered poll.
+
+- **An end only judges what it receives.** If the line is only bad one way, the end that receives that way has to watch.
+- **Frames may shrink under a sender,** even one that doesn't watch. Take the size from `status()` before each `send`, or be ready for it to fail with `too_large`.
+- **The other end may run the version from before watching.** It answers polls and follows steps, and its restarts and calls are noticed. But it doesn't say whether it's open, so it isn't noticed if it has stopped being open without calling, which happens when it finds a loop. Nor is it noticed if it never opened, because each copy of this end's acceptance was lost, until it starts over. If it has given up, the two meet again when the watching end sends data, or either calls.
+
+A watching end always has more to do, so `Cable.settle` doesn't wait for its polls, or for the calls that it makes after a failure. Use `step` to let that time pass.
+
+core/negotiator.stet and core/watch.stet describe the protocol, and core/frame.stet and core/message.stet have its bytes.
 
 ## What's proved
 Apart from the last three, these are proved of an end that's given whole frames (core/station.stet). The proofs stop there: turning bytes into frames and back, and the few lines of Link that pass them on, are only tested. The laws are in proved.stet. Times are for the default `Patience`.
 
 Of two ends:
-- **When both are open, they hold the same settings, both permit them, and each delivers the frames that the other sends.** That holds however messages are lost, repeated, delayed, reordered or looped back, whatever data arrives, and through changes of policy and restarts. The proof assumes that a damaged message fails its CRC-32, that each restart has a higher seed, and that all of one end's seeds are below the other's.
+- **When both are open, they hold the same settings, both permit them, and each delivers the frames that the other sends.** That holds however messages are lost, repeated, delayed, reordered or looped back, whatever data arrives, and through changes of policy and restarts. The proof assumes that a damaged message fails its CRC-32, that each restart has a higher seed, that all of one end's seeds are below the other's, and that the highest seed isn't used for two billion negotiations.
 - **An end only reports a looped cable if it has heard a message of its own,** on the same assumptions.
 - **If one end calls, the link opens whenever some settings suit both.** Otherwise both report a disagreement, with what each supports. That holds from any state, if their seeds differ, each message arrives, and nothing else happens meanwhile. Seeds keep two ends apart for about a billion negotiations.
+- **A step down leaves both ends open,** with the same settings, on those same conditions.
 
 Of one end, whatever the other sends:
 - **It never offers an option that it has refused, or that has been refused in that negotiation.** That counts the refusals in every offer that isn't stale, including a proposal that crossed its own.
-- **It takes up the first answer to its latest call, however late that comes,** by going back to "negotiating" and proposing its first choice, unless it has since found a loop or joined the other end's negotiation. Any other answer to a call changes nothing.
-- **It doesn't stay "negotiating".** If no message arrives, it spends at most 60 s that way, however much data arrives. Whatever arrives, it stops within 6 hours, which allows for every message of the longest bargain taking all of its tries, in each of 11 starts. A late answer to a call that it made while "negotiating" carries on with the same 6 hours. Both limits begin again if you call `connect` or `change`, or the other end proposes a new negotiation, and neither counts time that you sleep past `time_to_retry()`.
-- **It doesn't keep proposing new negotiations.** It makes at most 11 proposals until you call `connect` or `change`, or it hears data or the other end's last word in a negotiation.
+- **It takes up the first answer to its latest call, however late that comes,** by going back to "negotiating" and proposing its first choice, or its step if it's stepping down, unless it has since found a loop or joined the other end's negotiation. Any other answer to a call changes nothing.
+- **It doesn't stay "negotiating".** If no message arrives, it spends at most 60 s that way, however much data arrives. Whatever arrives, it stops within 6 hours, which allows for every message of the longest bargain taking all of its tries, in each of 11 starts. A late answer to a call that it made while "negotiating" carries on with the same 6 hours. Both limits begin again if you call `connect` or `change`, or the other end proposes a new negotiation. The 6 hours also do with each call that it makes because it's watching. Neither counts time that you sleep past `time_to_retry()`.
+- **It doesn't keep proposing new negotiations.** It makes at most 11 proposals until you call `connect` or `change`, or it hears data or the other end's last word in a negotiation. A watching end may make one more for each call that it makes by itself, and a step down begins the count again.
 - **It goes on reporting a failure** until you call `connect` or `change`, or the other end answers its latest call or makes one.
-- **A reply to an offer that it isn't waiting on changes nothing,** and nor does any greeting from the other end, or a proposal for a negotiation that this end has left behind. But until this end calls or joins another, it takes up a new proposal however late that comes, even if its sender has given up on it.
+- **A reply to an offer that it isn't waiting on changes nothing,** and nor does any greeting or poll from the other end, or a proposal for a negotiation that this end has left behind. But until this end calls or joins another, it takes up a new proposal however late that comes, even if its sender has given up on it.
 - **It only delivers frames that match an offer or an acceptance that it sent,** in size, check, escaping and channel. While it's open, it delivers exactly those that match its agreement.
 - **It only delivers what its policy forbids while it's "negotiating",** and for at most 60 s after the change that forbade it, however often you call again.
 - **It reports a looped cable** if a message that it has just sent comes back. If it's open and its own data comes back, it doesn't deliver that, and sends such a message.
+- **If it watches, it's never open for as long as one interval plus 30 s** after it opened, or after the first answer to its latest poll. That counts all the time that you pass to `tick`. If it doesn't watch, time alone never makes an open end send or close, and it never steps down.
+- **`tick` sends something or gives up exactly when `time_to_retry()` says.** A watching end always has such a time, unless it's idle, or has found a disagreement or circling.
+- **A step is the first in the order above** that its policy permits, and that isn't among the refusals and declined steps that it has noted. Noting those, and finding that 5 of 20 frames are damaged, are only tested. A call for any other reason forgets the steps.
+- **It takes at most 575 steps down,** until it calls for another reason or takes up a proposal from the other end. That allows for all 63 settings being declined.
 
 Of a Link:
-- `send` writes a frame whenever the link is open and the payload fits, and only then, unless `write` fails. It gives the frame the agreed check, escaping and channel.
+- `send` writes a frame whenever the link is open and the payload fits, and only then, unless `write` fails. It gives the frame the agreed check, escaping and channel. It counts the frame as sent exactly when it returns.
 - If `send` cuts a frame short, the Link remembers that, and no call forgets it unless it abandons the frame on the wire. That this comes before the next frame, and makes the other end drop the broken one, is only tested.
 - Its buffer has room for any frame that its policy permits. `connect`, `receive`, `tick` and `send` return, and allocate nothing, if the functions that you pass do the same. No bytes from the wire can put an index out of range.
 
@@ -89,13 +115,18 @@ These are only tested:
 - Open ends agree when their seeds are random. Between two of these ends, no offer goes against a refusal that was heard in a stale message either.
 - The link opens when messages are lost, and when both ends call at once.
 - Two ends that are left alone stop bargaining, whichever messages are lost.
-- If the end that was called restarts on a clean wire, the ends find each other by themselves. That takes 30 s if they were bargaining, and if the other end is open, it waits until that sends data. A caller that restarts should call again, since its greeting alone leaves the other end idle. After a fault, they meet again once one of them calls or hears the other's data.
+- If the end that was called restarts on a clean wire, the ends find each other by themselves. That takes 30 s if they were bargaining, and if the other end is open, it waits until that sends data or polls. A caller that restarts should call again, since its greeting alone leaves the other end idle. After a fault, they meet again once one of them calls or hears the other's data.
 - On a clean wire, one change to settings that both ends permit leaves both open with them, however much either had queued, if no more data is sent.
 - On a clean wire, no data is lost while settings change. NOTES.md has the limit on that for a change that forbids the settings in use. If messages are lost, data that arrives under settings that were never forbidden is still delivered.
 - A `write` that fails during `receive` only loses that reply, and makes no difference to what the call delivers.
 - Data is delivered if its `send` returned, and not if `write` failed partway through it, whichever call writes next.
 - Data from an earlier negotiation is kept out by its channel. That has 14 bits for the negotiation, so about one in 16,000 has the same one.
+- Polls, and the calls of a watching end, come at the times given above. After faults and restarts, the ends meet again without being told to.
+- On a clean wire, watching loses no data. If `Patience` outlasts both queues, it never closes the link, changes its settings or defeats a change.
+- Stepping down ends without a disagreement when both ends do it at once.
+- The counts of delivered and damaged frames. Damaged ones are counted as a slow, plain version counts them.
+- Settling the cable ends, whatever is watched and however bad the line.
 - Bargaining that goes in circles is reported, and an explanation has the right words.
 - A `Combination` forbids the settings that it describes, and preferences are followed.
 
-A negative `elapsed`, a `Patience` with no time or no tries, and overflow of the 64-bit count of negotiations are checked at run time, and panic.
+A negative `elapsed`, a `Patience` with no time or no tries, a `watch_interval` that isn't above zero, and overflow of the 64-bit count of negotiations are checked at run time, and panic.
