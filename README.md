@@ -75,7 +75,7 @@ It skips settings that it doesn't permit, that the other end doesn't support, or
 
 - **An end only judges what it receives.** If the line is only bad one way, the end that receives that way has to watch.
 - **Frames may shrink under a sender,** even one that doesn't watch. Take the size from `status()` before each `send`, or be ready for it to fail with `too_large`.
-- **The other end may run the version from before watching.** It answers polls and follows steps, and its restarts and calls are noticed. But it doesn't say whether it's open, so it isn't noticed if it has stopped being open without calling, which happens when it finds a loop. Nor is it noticed if it never opened, because each copy of this end's acceptance was lost, until it starts over. If it has given up, the two meet again when the watching end sends data, or either calls.
+- **The other end may run the version from before watching.** It answers polls and follows steps, and its restarts and calls are noticed. But it doesn't say whether it's open, so two things can't be noticed: that it has closed on finding a loop, and that it never opened because this end's acceptance kept being lost. The watching end then says "open" until the other calls, which it does when it hears data.
 
 A watching end always has more to do, so `Cable.settle` doesn't wait for its polls, or for the calls that it makes after a failure. Use `step` to let that time pass.
 
@@ -121,7 +121,7 @@ These are only tested:
 - A `write` that fails during `receive` only loses that reply, and makes no difference to what the call delivers.
 - Data is delivered if its `send` returned, and not if `write` failed partway through it, whichever call writes next.
 - Data from an earlier negotiation is kept out by its channel. That has 14 bits for the negotiation, so about one in 16,000 has the same one.
-- Polls, and the calls of a watching end, come at the times given above. After faults and restarts, the ends meet again without being told to.
+- Polls, and the calls of a watching end, come at the times given above, and an answer to an earlier poll isn't taken for one to the latest. After faults and restarts, the ends meet again without being told to.
 - On a clean wire, watching loses no data. If `Patience` outlasts both queues, it never closes the link, changes its settings or defeats a change.
 - Stepping down ends without a disagreement when both ends do it at once.
 - The counts of delivered and damaged frames. Damaged ones are counted as a slow, plain version counts them.

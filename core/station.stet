@@ -9,6 +9,7 @@ import ./negotiator { Negotiator, Patience }
 import ./policy { Policy }
 import ./settings { Settings }
 import ./status { Status }
+import ./step_down { next_step }
 import ./watch { Interval, Watch, is_on_duty }
 
 // Messages always have the strongest check and the most escaping, whatever has been agreed for
@@ -64,7 +65,14 @@ pub fn Station.change(edit self, take policy: Policy) -> Message { @negotiator.c
 
 // Acts on a line that has been found bad.
 pub fn Station.step_down(edit self) -> Message? {
-  claim if old @watch is none or (old self).status() is not :open(_) { result is none }
+  spec end = old @negotiator
+  claim if old @watch is not none and end.status() is :open(in_use) {
+    step = next_step(in_use, end.policy, end.bargain.refused, end.declined_steps)
+    if step is none { result is none } else { result?.kind == :hello and @negotiator.step == step }
+  } else {
+    result is none
+  }
+
   claim if result is none { identical(self, old self) }
 
   if @watch is none { none } else { @negotiator.step_down() }
@@ -176,7 +184,11 @@ fn hear(edit end: Negotiator, edit watch: Watch?, message: Message) -> Message? 
 
 // The Negotiator doesn't know about polls, so it takes any answer to one for stale.
 spec fn Station.is_stale(self, message: Message) -> Bool {
-  answers_poll = @watch is some(watch) and watch.is_answered_by(@negotiator, message)
+  answers_poll = @watch is some(watch)
+    and @status() is :open(_)
+    and watch.is_polling
+    and message.kind == :welcome
+    and message.to == watch.poll_number
   @negotiator.is_stale(message) and not answers_poll
 }
 
