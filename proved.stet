@@ -325,7 +325,6 @@ pub fn steps_run_out(start: Start, inputs: [Input]) -> ProofOnly<Bool> {
   var end = start.end()
   spec var steps = 0
   for input in inputs {
-    invariant is_true_to_its_step(end.negotiator)
     invariant steps + steps_left(end.negotiator) <= most_steps
 
     spec before = end

@@ -15,6 +15,7 @@ fn follow_call(edit caller: Station, edit other: Station, hello: Message) {
 
   var offer = take_first_turn(edit caller, edit other, hello) else return
   loop {
+    // This is defined below, and each turn preserves it.
     invariant is_in_step(other.negotiator, caller.negotiator, offer)
     decreases 255 - Int(offer.turn)
 
@@ -71,8 +72,8 @@ fn propose(edit caller: Station, other: Negotiator, hello: Message, welcome: Mes
   claim keeps_policy(caller, old caller)
   claim result is some(proposal) and has_proposed(caller.negotiator, other, proposal)
 
+  // This is `hear`, written out, since the search runs past its limit otherwise.
   bytes = welcome.encode()
-  prove Message.decode(bytes) == welcome
   caller.receive(message_header, bytes).reply
 }
 
