@@ -93,7 +93,8 @@ const most_negotiations_awaited = 100
 // wire empty, so then it's enough that whatever else was queued has had time to play out.
 pub fn Cable.settle(edit self) {
   is_watched = @a.link.is_watching() or @b.link.is_watching()
-  var deadline = @elapsed + @time_to_play_out(), negotiations = 0
+  allowance = @time_to_play_out()  // A queue that a watching end floods mustn't lengthen this.
+  var deadline = @elapsed + allowance, negotiations = 0
   while not (@a.is_quiet() and @b.is_quiet()) {
     if is_watched and @elapsed > deadline { return }
 
@@ -101,7 +102,7 @@ pub fn Cable.settle(edit self) {
     @step()
     if @busy_watchers() > were_busy { negotiations += 1 }
     if (@a.is_busy() or @b.is_busy()) and negotiations <= most_negotiations_awaited {
-      deadline = @elapsed + @time_to_play_out()
+      deadline = @elapsed + allowance
     }
   }
 }

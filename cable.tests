@@ -72,7 +72,7 @@ fn impatient_link(first: Escaping, seed: u32, edit rng: random.Rng) -> Link {
   Link(policy, seed, patience, interval)
 }
 
-test "settling ends whatever is watched, even if the line is faulty or too slow" (seed: u32) {
+fn settle_a_random_cable(seed: u32) {
   var rng = random.new(seed)
   a = impatient_link(:minimal, 1, edit rng)
   var cable = Cable(a, impatient_link(:xon_xoff, 2, edit rng), Line { baud: 115_200 }, seed)
@@ -88,6 +88,14 @@ test "settling ends whatever is watched, even if the line is faulty or too slow"
   for _ in 0..rng.below(200) { cable.step() }
   if rng.chance(0.3) { cable.b.connect() }
   cable.settle()
+}
+
+test "settling ends whatever is watched, even if the line is faulty or too slow" (seed: u32) {
+  settle_a_random_cable(seed)
+}
+
+test "it ends though a watching end floods the line, so that each answer is later than the last" {
+  settle_a_random_cable(1737353763)
 }
 
 fn watchers(interval: Interval, line: Line) -> Cable {
