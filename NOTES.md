@@ -1,8 +1,6 @@
 # Notes
 ## Open questions
-1. **Should a change survive a watching end's call, however long the queues are?** Rule 10 had no limit on queues, but the ticket only promises that watching won't defeat a change if patience outlasts them. Past that, the watching end has to give up and call from its own first choice, which can overrule what the other end prefers. The ticket is taken to limit rule 10 in that one way.
-2. **Should a watching end always call on the second answer from an end that isn't open?** If that end's user has changed again between the two answers, a call would cross the change and could defeat it. Rule 12 is taken to come first, so such an answer counts as a first one again.
-3. **Should a line that's bad enough to lose every try of a poll undo the steps down?** The call that follows begins from the first choice, as the ticket says, so the end steps down all over again. Rule 13 is taken to be about the steps between such calls.
+None.
 
 ## Rules that must always hold
 1. When both ends say that the link is open, they hold the same settings, and each of them permits those settings. This depends on a fresh seed at each restart, which is the caller's duty.
@@ -17,7 +15,7 @@
 10. On a clean wire, where `write` succeeds and `Patience` suits the line's speed, one change to settings that both ends permit leaves both open with them, however much either end had queued, if no more data is sent. If the other end watches, and the queues outlast its patience, they may open with other settings that both permit.
 11. A watching end never reports an open link for longer than one interval plus its tries (30 s by default) after it opened or was last answered.
 12. On a clean wire, watching never loses data. If patience outlasts both ends' queues together, it also never closes the link, changes its settings or defeats a change.
-13. Stepping down comes to an end, however bad the line, and never causes a disagreement.
+13. Stepping down comes to an end, however bad the line, and never causes a disagreement. It may begin again after a call for another reason.
 
 ## Other rules
 The owner has decided these:
@@ -33,6 +31,9 @@ The owner has decided these:
 - Every end counts the frames of data that it has sent and delivered, and the frames that arrive malformed, too long for its buffer or with a bad check. A frame that its sender abandoned isn't damaged, and nor are XON and XOFF between frames.
 - An open, watching end steps down as soon as 5 of the last 20 good or damaged frames since it opened are damaged. Keeping the check, it asks for the first of: xon_xoff and then controls, if the escaping is minimal; each smaller frame size, largest first; and controls, if the escaping is xon_xoff.
 - A step skips settings that this end doesn't permit, that have an option which the other doesn't support, or that the other has declined in a step since this end last called for another reason. If none is left, the link stays as it is. A step doesn't alter the policy, so any other call begins from the first choice.
+- If the queues outlast a watching end's patience, it gives up and calls from its own first choice, even if that overrules the other end's change.
+- If the other end's user has changed again between two answers that show it isn't open, the second counts as a first one, since a call could defeat the change.
+- A line that's bad enough to lose every try of a poll undoes the steps down. The call that follows begins from the first choice, and the end steps down all over again.
 
 The rest are this package's own choices:
 - When an end can't have all of its first choices, it gives way on escaping first, then the check, then frame size.
