@@ -1,21 +1,24 @@
 # Notes
 ## Open questions
-None.
+1. **What should happen when a goodbye crosses a call?** The ticket says both that the end which hears a goodbye is closed, and that a call opens the link again. It's taken that a call or a change by the user stands, as rules 4, 5 and 10 need, so the goodbye is ignored. A call that the end made by itself, to step down or because its poll went unanswered, is given up. Otherwise a long queue ahead of the goodbye would open the link again, though neither user asked.
+2. **Should a closed end report a looped cable?** It's taken not to, since a watching end would then call by itself. It finds the loop when its user calls.
 
 ## Rules that must always hold
 1. When both ends say that the link is open, they hold the same settings, and each of them permits those settings. This depends on a fresh seed at each restart, which is the caller's duty.
 2. Once an option has been refused, it's never proposed again in that negotiation.
-3. Bargaining ends, within a bounded number of rounds, in an open link or an explanation.
-4. A stale reply changes nothing. The first answer to an end's latest call isn't stale, however late it comes. These are stale: an answer to an earlier call, a second answer to the same call, an answer to an offer that was given up, an answer to a call that failed for another reason, such as a looped cable, and any answer to a poll but the first to the latest one.
-5. If there are settings that both ends permit, and their messages get through, the link opens.
+3. Bargaining ends, within a bounded number of rounds, in an open link or an explanation, unless an end is closed first.
+4. A stale reply changes nothing. The first answer to an end's latest call isn't stale, however late it comes. These are stale: an answer to an earlier call, a second answer to the same call, an answer to an offer that was given up, an answer to a call that failed for another reason, such as a looped cable, an answer to a call that was given up by closing, and any answer to a poll but the first to the latest one. So is a goodbye, if the end that hears it has since begun another negotiation.
+5. If there are settings that both ends permit, and their messages get through, the link opens, unless an end is closed after the call.
 6. Changing settings doesn't lose the other end: it can always be called again, and on a clean wire no data is lost. Rule 8 outranks this, so a change that forbids the settings in use can lose data that's queued for longer than rule 8 allows.
 7. Nothing that arrives on the wire can crash an end, or make it use more than its one buffer.
 8. An end only delivers data under settings that it offered or accepted. If a change forbids those, it stops when its status is no longer "negotiating", or after twice the time that it gives one message (60 s by default), whichever is first.
 9. Whether `write` fails during a call of `receive` makes no difference to what that call delivers.
-10. On a clean wire, where `write` succeeds and `Patience` suits the line's speed, one change to settings that both ends permit leaves both open with them, however much either end had queued, if no more data is sent. If the other end watches, and the queues outlast its patience, they may open with other settings that both permit.
+10. On a clean wire, where `write` succeeds and `Patience` suits the line's speed, one change to settings that both ends permit leaves both open with them, however much either end had queued, if no more data is sent and neither end is closed after the change begins. If the other end watches, and the queues outlast its patience, they may open with other settings that both permit.
 11. A watching end never reports an open link for longer than one interval plus its tries (30 s by default) after it opened or was last answered.
 12. On a clean wire, watching never loses data. If patience outlasts both ends' queues together, it also never closes the link, changes its settings or defeats a change.
 13. Stepping down comes to an end, however bad the line, and never causes a disagreement. It may begin again after a call for another reason.
+14. If one end closes an open link on a clean wire, and neither user calls, both end up closed and then write nothing more. All the data that the closing end had sent is delivered first.
+15. Two ends that are never closed behave as they did before there was closing, with the same bytes on the wire.
 
 ## Other rules
 The owner has decided these:
@@ -34,6 +37,11 @@ The owner has decided these:
 - If the queues outlast a watching end's patience, it gives up and calls from its own first choice, even if that overrules the other end's change.
 - If the other end's user has changed again between two answers that show it isn't open, the second counts as a first one, since a call could defeat the change.
 - A line that's bad enough to lose every try of a poll undoes the steps down. The call that follows begins from the first choice, and the end steps down all over again.
+- The user may close an end in any state. It says "closed by this end" at once, even if writing fails, and gives up whatever it was doing. It writes one goodbye if it was open, protected as bargaining is, and otherwise nothing.
+- An end that hears a goodbye says "closed by the other end", and doesn't answer. If both close at once, each says "closed by this end". Neither report is a failure.
+- An end that wrote a goodbye writes it again in answer to each poll, and at no other time.
+- A closed end sends and delivers no data, has no time to wake at, and doesn't poll, step down or call by itself, even when it hears data. It keeps its policy, its counts and its interval.
+- Either user may open a closed link by calling or by a change, which begins from the caller's first choice. A closed end answers calls as an idle one does.
 
 The rest are this package's own choices:
 - When an end can't have all of its first choices, it gives way on escaping first, then the check, then frame size.
@@ -44,12 +52,15 @@ The rest are this package's own choices:
 - Bargaining always uses CRC-32 and escapes every control character, whatever has been agreed for data.
 - From the start of a change until the link opens again, `send` fails, but the other end's data is still delivered, within rule 8. If the old settings are still permitted, that goes on even after the change has failed for want of an answer.
 - A change to a policy that the other end can't meet closes the link at both ends. It doesn't fall back on settings that the new policy forbids.
-- An offer that's never answered may have gone to an end that restarted. So when its tries run out (30 s by default), the sender starts a new negotiation. It gives up if its call isn't answered either, or once it has started over `max_tries` times in a row. That count is cleared by `connect`, `change` or a step down, by the other end's acceptance or refusal, or by its data on an open link. An end's own acceptance or refusal doesn't clear it, since that may be lost.
+- An offer that's never answered may have gone to an end that restarted. So when its tries run out (30 s by default), the sender starts a new negotiation. It gives up if its call isn't answered either, or once it has started over `max_tries` times in a row. That count is cleared by `connect`, `change`, `close` or a step down, by the other end's acceptance, refusal or goodbye, or by its data on an open link. An end's own acceptance or refusal doesn't clear it, since that may be lost.
 - An end that's idle, or that failed for want of an answer or by a looped cable, calls again by itself when it hears the other end's data. One that failed goes on reporting a failure until the other end answers. That call is then its latest, so answers to the one before are stale.
-- A late answer carries on as if it had come in time, except that it doesn't bring back data that rule 8 has stopped. It doesn't count if the end has joined the other's negotiation since it called.
+- A late answer carries on as if it had come in time, except that it doesn't bring back data that rule 8 has stopped. It doesn't count if the end has been closed, or has joined the other's negotiation, since it called.
 - An open end that doesn't watch sends nothing by itself, so it doesn't notice an unplugged cable, and only notices a loop, or that the other end has restarted, once it sends data.
 - Rule 11 counts time that the user sleeps past `time_to_retry()`. A late poll gets fewer tries, and an end that sleeps through all of them reports that the other doesn't answer, and calls.
 - A step that starts over, or whose answer comes late, still asks for the same settings. Once its call has failed, a call that's prompted by data or by the interval is for another reason. A step is dropped if the end joins the other's negotiation.
+- A goodbye also closes an end that has missed the acceptance, or has failed since the link opened. It's ignored by an end that has restarted, and by one whose user has called, until that call is answered or finds a loop.
+- An end repeats its goodbye for as long as it stays closed, even if it's closed again. Any other closed end answers a poll as an idle one does.
+- Data that was sent before the link was closed isn't delivered afterward, even once the end is calling again.
 - `Cable.settle` waits for a watching end while it's negotiating, but for no more than 100 negotiations, since a line that's too slow can cause them without end.
 - A frame only counts as delivered if `deliver` returns. If it fails, the frame that's cut in two by dropping the rest of the bytes isn't damaged.
 - Other control characters between frames are ignored, as XON and XOFF are. A frame that passes its check is good, even if it's stale or isn't delivered.
