@@ -29,6 +29,8 @@ pub fn End.change(edit self, take policy: Policy) {
   @link.change(policy, bytes => @unsent.extend(bytes))
 }
 
+pub fn End.close(edit self) { @link.close() }
+
 pub fn End.send(edit self, payload: [u8]) fails SendError {
   @link.send(payload, bytes => @unsent.extend(bytes))
 }

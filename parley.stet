@@ -34,6 +34,7 @@ pub type Patience = negotiator.Patience
 pub type Interval = watch.Interval
 
 pub type Status = status.Status
+pub type Closer = status.Closer
 pub type Failure = status.Failure
 pub type Disagreement = status.Disagreement
 pub type Obstacle = status.Obstacle
@@ -116,6 +117,9 @@ pub fn Link.change<E>(edit self, take new_policy: Policy, write: fn([u8]) fails 
   @deframer.make_room_for(new_policy.largest_frame())
   write_message(edit @framer, @station.change(new_policy), write)
 }
+
+// Closes this end, in any state, until either user calls `connect` or `change`.
+pub fn Link.close(edit self) { @station.close() }
 
 // Lets time pass, which may poll, send a message again or give up on an answer.
 pub fn Link.tick<E>(edit self, elapsed: Duration, write: fn([u8]) fails E) fails E {

@@ -58,7 +58,7 @@ pub fn Expected.new() -> Expected { Expected {} }
 pub fn Expected.follow(edit self, end: Negotiator) {
   settings = match end.phase {
     :offering(settings) | :open(settings) => settings
-    :idle | :calling(_) | :overdue | :failed(_) => return
+    :idle | :calling(_) | :overdue | :closed(_) | :failed(_) => return
   }
 
   // The other end uses up its ticket when it joins a session. If it still has the same one, it
@@ -78,6 +78,7 @@ pub fn full_grace(patience: Patience) -> Duration { patience.retry_after * patie
 
 // Forgets the settings that the end's policy forbids, once it has stopped negotiating or their
 // grace has run out. The other end may never hear of the change, so it can't be relied on to stop.
+// An end that's closed forgets them all.
 pub fn Expected.expire(edit self, end: Negotiator, elapsed: Duration) {
   @latest = aged(@latest, end, elapsed)
   @earlier = aged(@earlier, end, elapsed)
@@ -85,6 +86,7 @@ pub fn Expected.expire(edit self, end: Negotiator, elapsed: Duration) {
 
 fn aged(expectation: Expectation?, end: Negotiator, elapsed: Duration) -> Expectation? {
   it = try expectation
+  if end.phase is :closed(_) { return none }
   if end.policy.permits(it.agreement.settings) { return it }
   if end.status() != :negotiating or elapsed >= it.grace { return none }
   Expectation { ..it, grace: it.grace - elapsed }

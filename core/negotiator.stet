@@ -19,7 +19,7 @@ import ./bargain { Bargain }
 import ./message { Kind, Message, Ticket, not_open_turn }
 import ./policy { Policy }
 import ./settings { Options, Settings, SettingsSet }
-import ./status { Disagreement, Failure, Status }
+import ./status { Closer, Disagreement, Failure, Status }
 import ./step_down { next_step }
 
 // One negotiation, and the link that it opens.
@@ -38,6 +38,7 @@ pub type Phase =
   | overdue
   | offering(Settings)
   | open(Settings)
+  | closed(Closer)
   | failed(Failure)
 
 // How long an end waits for each answer, and how many times it sends a message. `max_tries` is also
@@ -112,6 +113,7 @@ pub fn Negotiator.status(self) -> Status {
     :idle => :idle
     :calling(none) | :offering(_) => :negotiating
     :open(settings) => :open(settings)
+    :closed(closer) => :closed(closer)
     :overdue => :failed(:no_answer)
     :failed(failure) | :calling(some(failure)) => :failed(failure)
   }
@@ -163,6 +165,13 @@ pub fn Negotiator.change(edit self, take policy: Policy) -> Message {
   @call()
 }
 
+// Gives up whatever this end was doing.
+pub fn Negotiator.close(edit self) {
+  @phase = :closed(:this_end)
+  @has_last_word = false
+  @false_starts = 0
+}
+
 // Data has come, so the other end believes that the link is open. If this end lost track of it, by
 // a restart or a fault in the cable, it calls again.
 pub fn Negotiator.notice_data(edit self) -> Message? {
@@ -174,7 +183,7 @@ pub fn Negotiator.notice_data(edit self) -> Message? {
       @false_starts = 0
       none
     }
-    :calling(_) | :offering(_) | :failed(_) => none
+    :calling(_) | :offering(_) | :closed(_) | :failed(_) => none
   }
 }
 
@@ -253,7 +262,8 @@ pub fn Negotiator.receive(edit self, message: Message) -> Message? {
 
   match @meaning_of(message) {
     :echo => {
-      @give_up(:looped_back)
+      // A closed end stays closed, since one that had failed might call by itself.
+      if @phase is not :closed(_) { @give_up(:looped_back) }
       none
     }
     :call => Message { kind: :welcome, from: @next_ticket, to: message.from }
@@ -436,7 +446,7 @@ fn Negotiator.standing_message(self) -> Message? {
     :open(settings) if @has_last_word => @turn_message(:accept, settings.options())
     :failed(:disagreement(_)) if @has_last_word => @turn_message(:refuse, Options {})
     :failed(:circling) if @has_last_word => @turn_message(:circling, Options {})
-    :idle | :overdue | :open(_) | :failed(_) => none
+    :idle | :overdue | :open(_) | :closed(_) | :failed(_) => none
   }
 }
 

@@ -31,6 +31,9 @@ pub type Station {
   }
 
   claim if @negotiator.phase is :open(_) { @expected.earlier is none }
+  claim if @negotiator.phase is :closed(_) {
+    @expected.latest is none and @expected.earlier is none
+  }
   claim if @watch is none { @negotiator.step is none }
   claim may_expect(@negotiator, @expected.latest) and may_expect(@negotiator, @expected.earlier)
 
@@ -63,6 +66,11 @@ pub fn Station.call(edit self) -> Message { @negotiator.call() }
 
 pub fn Station.change(edit self, take policy: Policy) -> Message { @negotiator.change(policy) }
 
+pub fn Station.close(edit self) {
+  @negotiator.close()
+  @expected.expire(@negotiator, 0s)
+}
+
 // Acts on a line that has been found bad.
 pub fn Station.step_down(edit self) -> Message? {
   spec end = old @negotiator
@@ -80,7 +88,7 @@ pub fn Station.step_down(edit self) -> Message? {
 
 // How long it is until `tick` has something to do, if it ever will.
 pub fn Station.time_to_retry(self) -> Duration? {
-  // A watching end only rests while it's idle, or after a disagreement or circling.
+  // A watching end only rests while it's idle or closed, or after a disagreement or circling.
   claim (result is not none)
     == (@negotiator.is_waiting()
       or @watch is not none and @status() is :open(_) | :failed(:no_answer) | :failed(:looped_back))
@@ -96,7 +104,7 @@ pub fn Station.tick(edit self, elapsed: Duration) -> Message? {
   claim match (old self).status() {
     :open(_) if old @watch is not none =>
       identical(@negotiator, old @negotiator) or @status() == :failed(:no_answer)
-    :idle | :open(_) => identical(self, old self)
+    :idle | :open(_) | :closed(_) => identical(self, old self)
     :negotiating => @status() is :negotiating | :failed(:no_answer)
     :failed(_) => @status() is :failed(_)
   }

@@ -4,7 +4,10 @@ must only panic explicitly
 
 import ./settings { Options, Settings }
 
-pub type Status = idle | negotiating | open(Settings) | failed(Failure)
+pub type Status = idle | negotiating | open(Settings) | closed(Closer) | failed(Failure)
+
+// Whose user closed the link.
+pub type Closer = this_end | other_end
 
 pub type Failure = no_answer | looped_back | circling | disagreement(Disagreement)
 
@@ -29,6 +32,8 @@ Status is Shown {
       :idle => "idle"
       :negotiating => "negotiating"
       :open(settings) => "open with {settings}"
+      :closed(:this_end) => "closed by this end"
+      :closed(:other_end) => "closed by the other end"
       :failed(failure) => "failed: {failure}"
     }
   }

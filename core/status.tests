@@ -21,6 +21,8 @@ test "if every kind of option is shared, the combinations are to blame" {
 
 test "a status is shown in words" {
   expect "{Status.idle}, {Status.negotiating}" == "idle, negotiating"
+  expect "{Status.closed(:this_end)}" == "closed by this end"
+  expect "{Status.closed(:other_end)}" == "closed by the other end"
   expect "{Status.failed(:no_answer)}" == "failed: the other end doesn't answer"
   expect "{Status.failed(:circling)}" == "failed: the bargaining went in circles"
 }

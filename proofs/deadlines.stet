@@ -24,7 +24,7 @@ spec fn time_left_in_silence(end: Negotiator) -> Int {
     :idle | :open(_) => time_per_message(end.patience)
     :calling(none) => time_left_on_message(end)
     :offering(_) => time_left_on_message(end) + time_per_message(end.patience)
-    :calling(some(_)) | :overdue | :failed(_) => 0
+    :calling(some(_)) | :overdue | :closed(_) | :failed(_) => 0
   }
 }
 

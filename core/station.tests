@@ -1,0 +1,62 @@
+fn device() -> Policy { Policy([:bytes_256, :bytes_64], [:crc32], [:minimal]) }
+
+fn Station.hear(edit self, message: Message) -> Message? {
+  @receive(message_header, message.encode()).reply
+}
+
+fn Station.reply(edit self, message: Message) -> Message {
+  @hear(message) else panic("expected a reply")
+}
+
+// Passes messages back and forth until there are none.
+fn converse(edit sender: Station, edit other: Station, first: Message) {
+  var message = first
+  loop {
+    message = sender.hear(other.hear(message) else return) else return
+  }
+}
+
+// The first of them watches.
+fn open_ends() -> (Station, Station) {
+  var a = Station(device(), 1, watch_interval: 10s), b = Station(device(), 2)
+  hello = a.call()
+  converse(edit a, edit b, hello)
+  (a, b)
+}
+
+fn Station.data_header(self) -> Header {
+  (Agreement.held_by(@negotiator) else panic("not open")).outgoing_header()
+}
+
+test "closing gives up a call or an offer, so that its answer changes nothing" {
+  var (a, b) = open_ends()
+  var answer = b.reply(a.call())
+  if each(false, true) { answer = b.reply(a.reply(answer)) }
+  a.close()
+  before = a
+  expect a.hear(answer) is none and a.tick(24h) is none and a == before
+}
+
+test "a closed end that hears itself stays closed" {
+  var (a, _) = open_ends()
+  hello = a.call()
+  a.close()
+  before = a
+  expect a.hear(hello) is none and a == before
+}
+
+test "a closed end answers a call, and is closed until the proposal comes" {
+  var (a, b) = open_ends()
+  b.close()
+  welcome = b.reply(a.call())
+  expect b.status() == :closed(:this_end)
+  converse(edit b, edit a, welcome)
+  expect a.status() is :open(_) and b.status() == a.status()
+}
+
+test "data from before the close isn't delivered once the end is calling again" {
+  var (a, b) = open_ends()
+  b.close()
+  _ = b.call()
+  expect not b.receive(a.data_header(), "data").delivers
+}
