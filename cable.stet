@@ -29,7 +29,7 @@ pub fn End.change(edit self, take policy: Policy) {
   @link.change(policy, bytes => @unsent.extend(bytes))
 }
 
-pub fn End.close(edit self) { @link.close() }
+pub fn End.close(edit self) { @link.close(bytes => @unsent.extend(bytes)) }
 
 pub fn End.send(edit self, payload: [u8]) fails SendError {
   @link.send(payload, bytes => @unsent.extend(bytes))

@@ -118,8 +118,11 @@ pub fn Link.change<E>(edit self, take new_policy: Policy, write: fn([u8]) fails 
   write_message(edit @framer, @station.change(new_policy), write)
 }
 
-// Closes this end, in any state, until either user calls `connect` or `change`.
-pub fn Link.close(edit self) { @station.close() }
+// Closes this end, in any state, until either user calls `connect` or `change`. It writes a
+// goodbye if the link was open, and is closed even if that fails.
+pub fn Link.close<E>(edit self, write: fn([u8]) fails E) fails E {
+  write_message(edit @framer, @station.close(), write)
+}
 
 // Lets time pass, which may poll, send a message again or give up on an answer.
 pub fn Link.tick<E>(edit self, elapsed: Duration, write: fn([u8]) fails E) fails E {

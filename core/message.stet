@@ -18,6 +18,7 @@ pub table Kind | code: u8 {
   accept       | 0x44  // Takes the last offer.
   refuse       | 0x45  // Declines the last offer, with nothing left to offer in its place.
   circling     | 0x46  // Stops, because the last offer had been declined already.
+  goodbye      | 0x47  // Closes an open link. It isn't answered.
 }
 
 pub data Message {

@@ -19,6 +19,6 @@ test "extra bytes are ignored, but short messages and unknown kinds are dropped"
   expect Message.decode(bytes[..25]) is none
   bytes.push(9)
   expect Message.decode(bytes) == sample
-  bytes[0] = 0x47
+  bytes[0] = 0x48
   expect Message.decode(bytes) is none
 }

@@ -12,6 +12,8 @@
 //
 // So an end that restarts in the middle of a session ignores the rest of it. The other end can't
 // tell that from a dead wire, so when an offer goes unanswered, it starts over with a hello.
+//
+// A goodbye names the session that it closes, so an old one is harmless too.
 
 must only panic explicitly
 
@@ -165,9 +167,15 @@ pub fn Negotiator.change(edit self, take policy: Policy) -> Message {
   @call()
 }
 
-// Gives up whatever this end was doing.
-pub fn Negotiator.close(edit self) {
-  @phase = :closed(:this_end)
+// Gives up whatever this end was doing, and returns a goodbye if the link was open.
+pub fn Negotiator.close(edit self) -> Message? {
+  was_open = @phase is :open(_)
+  @close_for(:this_end)
+  if was_open { @goodbye() } else { none }
+}
+
+fn Negotiator.close_for(edit self, closer: Closer) {
+  @phase = :closed(closer)
   @has_last_word = false
   @false_starts = 0
 }
@@ -299,6 +307,10 @@ pub fn Negotiator.receive(edit self, message: Message) -> Message? {
       @false_starts = 0
       none
     }
+    :goodbye => {
+      @close_for(:other_end)
+      none
+    }
     :repeated_offer => @standing_message()
     :stale => none
   }
@@ -324,6 +336,8 @@ pub spec fn Negotiator.is_stale(self, message: Message) -> Bool {
     :welcome => @phase is not :calling(_) | :overdue or message.to != @next_ticket
     :offer if message.turn == 1 => message.to != @next_ticket and not (is_in_session and @turn == 1)
     :offer | :accept | :refuse | :circling => not (is_in_session and message.turn == @turn + 1)
+    :goodbye =>
+      Session { mine: message.to, theirs: message.from } != @session or @phase is :closed(_)
   }
 }
 
@@ -338,6 +352,7 @@ type Meaning =
   | overruled_proposal
   | counteroffer
   | ending(Phase)
+  | goodbye
   | repeated_offer
   | stale
 
@@ -359,6 +374,9 @@ fn Negotiator.meaning_of(self, message: Message) -> Meaning {
   }
 
   if message.to != @session.mine or message.from != @session.theirs { return :stale }
+  if message.kind == :goodbye {
+    return if @phase is :closed(_) { :stale } else { :goodbye }
+  }
 
   :offering(offered) = @phase else {
     is_repeat = message.kind == :offer and @has_last_word and Int(message.turn) + 1 == @turn
@@ -377,7 +395,7 @@ fn Negotiator.meaning_of(self, message: Message) -> Meaning {
     :accept => if message.options == offered.options() { :ending(:open(offered)) } else { :stale }
     :refuse => :ending(disagreement(@policy, @bargain.refused.union(message.refused)))
     :circling => :ending(:failed(:circling))
-    :hello | :welcome => :stale
+    :hello | :welcome | :goodbye => :stale
   }
 }
 
@@ -451,6 +469,10 @@ fn Negotiator.standing_message(self) -> Message? {
 }
 
 fn Negotiator.hello(self) -> Message { Message { kind: :hello, from: @next_ticket } }
+
+fn Negotiator.goodbye(self) -> Message {
+  Message { kind: :goodbye, from: @session.mine, to: @session.theirs }
+}
 
 // Every turn lists all that this end refuses, so that no round is spent on finding that out.
 fn Negotiator.turn_message(self, kind: Kind, options: Options) -> Message {

@@ -66,9 +66,10 @@ pub fn Station.call(edit self) -> Message { @negotiator.call() }
 
 pub fn Station.change(edit self, take policy: Policy) -> Message { @negotiator.change(policy) }
 
-pub fn Station.close(edit self) {
-  @negotiator.close()
+pub fn Station.close(edit self) -> Message? {
+  goodbye = @negotiator.close()
   @expected.expire(@negotiator, 0s)
+  goodbye
 }
 
 // Acts on a line that has been found bad.

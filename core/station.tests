@@ -24,6 +24,8 @@ fn open_ends() -> (Station, Station) {
   (a, b)
 }
 
+fn Station.say_goodbye(edit self) -> Message { @close() else panic("expected a goodbye") }
+
 fn Station.data_header(self) -> Header {
   (Agreement.held_by(@negotiator) else panic("not open")).outgoing_header()
 }
@@ -32,22 +34,22 @@ test "closing gives up a call or an offer, so that its answer changes nothing" {
   var (a, b) = open_ends()
   var answer = b.reply(a.call())
   if each(false, true) { answer = b.reply(a.reply(answer)) }
-  a.close()
+  _ = a.close()
   before = a
   expect a.hear(answer) is none and a.tick(24h) is none and a == before
 }
 
 test "a closed end that hears itself stays closed" {
   var (a, _) = open_ends()
-  hello = a.call()
-  a.close()
+  sent = if each(false, true) { a.call() } else { a.say_goodbye() }
+  _ = a.close()
   before = a
-  expect a.hear(hello) is none and a == before
+  expect a.hear(sent) is none and a == before
 }
 
 test "a closed end answers a call, and is closed until the proposal comes" {
   var (a, b) = open_ends()
-  b.close()
+  _ = b.close()
   welcome = b.reply(a.call())
   expect b.status() == :closed(:this_end)
   converse(edit b, edit a, welcome)
@@ -56,7 +58,34 @@ test "a closed end answers a call, and is closed until the proposal comes" {
 
 test "data from before the close isn't delivered once the end is calling again" {
   var (a, b) = open_ends()
-  b.close()
+  _ = b.close()
   _ = b.call()
   expect not b.receive(a.data_header(), "data").delivers
+}
+
+test "a goodbye changes nothing the second time, or once the link has opened again" {
+  var (a, b) = open_ends()
+  goodbye = b.say_goodbye()
+  expect a.hear(goodbye) is none and a.status() == :closed(:other_end)
+  if each(false, true) {
+    hello = b.call()
+    converse(edit b, edit a, hello)
+  }
+
+  before = a
+  expect a.hear(goodbye) is none and a == before
+}
+
+test "a goodbye closes an end that missed the acceptance, even once it has started over" {
+  var a = Station(device(), 1), b = Station(device(), 2)
+  _ = b.reply(a.reply(b.reply(a.call())))
+  for _ in 0..each(0, 10) { _ = a.tick(3s) }
+  expect a.hear(b.say_goodbye()) is none
+  expect a.status() == :closed(:other_end) and a.time_to_retry() is none
+}
+
+test "an end that has restarted ignores a goodbye" {
+  var (_, b) = open_ends()
+  var a = Station(device(), 3)
+  expect a.hear(b.say_goodbye()) is none and a.status() == :idle
 }

@@ -137,7 +137,7 @@ spec fn could_have_sent(x: Side, y: Side, message: Message) -> Bool {
       :welcome => y.has_reached(message.to)
         or x.first_ticket <= message.to < x.end().next_ticket
         or message.to >= first_poll_number
-      :offer | :accept | :refuse | :circling => y.has_reached(message.to)
+      :offer | :accept | :refuse | :circling | :goodbye => y.has_reached(message.to)
         and message.from <= x.latest.mine
         and message.to <= x.latest.theirs
     }

@@ -15,6 +15,91 @@ fn Scene.expect_silence_for(edit self, time: Duration) {
   }
 }
 
+// Whether B's user has closed the link, and both ends know it.
+fn Scene.is_closed_by_b(self) -> Bool {
+  @cable.a.link.status() == :closed(:other_end) and @cable.b.link.status() == :closed(:this_end)
+}
+
+test "an end says goodbye, and then both are closed and silent" {
+  var scene = Scene()
+  scene.run_until(5s)
+  scene.cable.b.close()
+  expect scene.cable.b.link.status() == :closed(:this_end)
+  scene.run_until(6s)
+  expect scene.is_closed_by_b()
+  expect scene.cable.a.send("data") fails SendError.not_open
+  expect scene.cable.b.send("data") fails SendError.not_open
+  scene.expect_silence_for(1h)
+  for link in [scene.cable.a.link, scene.cable.b.link] {
+    expect link.time_to_retry() is none and link.counts() == Counts {}
+  }
+
+  scene.cable.b.close()
+  scene.expect_silence_for(1s)
+  expect scene.is_closed_by_b() and scene.a_wrote_at.is_empty()
+}
+
+test "the data that was sent before the goodbye is delivered first" {
+  var scene = Scene()
+  scene.run_until(5s)
+  for _ in 0..3 { scene.cable.b.send(letters()) }
+  scene.cable.b.close()
+  scene.run_until(9s)
+  expect scene.is_closed_by_b()
+  expect scene.cable.a.received == List.filled(3, copy letters().bytes)
+  expect scene.cable.a.link.counts() == Counts { delivered: 3 }
+  expect scene.cable.b.link.counts() == Counts { sent: 3 }
+}
+
+test "data that crosses the goodbye isn't delivered or answered" {
+  var scene = Scene()
+  scene.run_until(5s)
+  scene.cable.a.send(letters())
+  scene.cable.b.close()
+  expect queued_at(scene.cable.b).count(byte => byte == '~') == 2
+  scene.run_until(100s)
+  expect scene.is_closed_by_b() and scene.cable.b.received.is_empty()
+  expect scene.b_wrote_at.is_empty()
+}
+
+test "if both close at once, each says that it did, and so does one that closes afterward" {
+  var scene = Scene()
+  scene.run_until(5s)
+  scene.cable.b.close()
+  is_at_once = each(true, false)
+  if not is_at_once { scene.run_until(6s) }
+  scene.cable.a.close()
+  expect queued_at(scene.cable.a).is_empty() != is_at_once
+  scene.run_until(100s)
+  expect scene.cable.a.link.status() == :closed(:this_end)
+  expect scene.cable.b.link.status() == :closed(:this_end)
+  expect scene.a_wrote_at.is_empty() and scene.b_wrote_at.is_empty()
+}
+
+test "either user can open the link again, from the first choice" {
+  var scene = Scene()
+  scene.run_until(1s)
+  give(edit scene.cable.a, "~junk~".repeat(5))
+  scene.run_until(5s)
+  expect scene.is_open_with(crc32_with(:bytes_1024, :xon_xoff))
+  scene.cable.a.close()
+  scene.run_until(6s)
+  expect scene.cable.b.link.status() == :closed(:other_end)
+
+  scene.run_until(60s)
+  edit caller = if each(false, true) { scene.cable.a } else { scene.cable.b }
+  if each(false, true) { caller.change(device()) } else { caller.connect() }
+  while scene.cable.a.link.status() is not :open(_) and scene.time() < 61s { scene.step() }
+  opened_at = scene.time()
+  scene.run_until(61s)
+  expect scene.is_open_with(first_choice)
+
+  scene.a_wrote_at.clear()
+  scene.run_until(75s)
+  expect scene.a_wrote_at == [opened_at + 10s]
+  expect scene.cable.a.link.counts() == Counts { damaged: 5 }
+}
+
 test "an end that has failed stops calling when it's closed" {
   var scene = Scene()
   scene.run_until(5s)

@@ -126,6 +126,20 @@ test "a poll, and its answers" {
   expect reply(edit other, poll) == answer_if_not_open
 }
 
+const goodbye = "7e8a4c4e477d297d3a2b3c7d207d207d207d216f56df77807d207d207d22"
+  + "7d207d207d207d207d207d207d207d207d20d6773b7d3b7e"
+
+test "a goodbye" {
+  var caller = new_caller(), other = new_other(), wire = List<u8>()
+  _ = call(edit caller)
+  _ = reply(edit other, reply(edit caller, welcome + counteroffer))
+  _ = reply(edit caller, acceptance)
+
+  other.close(bytes => wire.extend(bytes))
+  expect codec.hex(wire) == goodbye
+  expect reply(edit caller, goodbye) == "" and caller.status() == :closed(:other_end)
+}
+
 data LineBusy {}
 
 test "an escape byte abandons a frame that was cut short" {
