@@ -124,6 +124,9 @@ pub fn Negotiator.status(self) -> Status {
 // Whether this end has sent a message, and is waiting for the answer.
 pub fn Negotiator.is_waiting(self) -> Bool { @phase is :calling(_) | :offering(_) }
 
+// A goodbye is a last word, which is repeated in answer to polls for as long as the end is closed.
+pub fn Negotiator.has_said_goodbye(self) -> Bool { @phase is :closed(_) and @has_last_word }
+
 pub spec fn Negotiator.without_false_starts(self) -> Negotiator {
   Negotiator { ..self, false_starts: 0 }
 }
@@ -170,7 +173,9 @@ pub fn Negotiator.change(edit self, take policy: Policy) -> Message {
 // Gives up whatever this end was doing, and returns a goodbye if the link was open.
 pub fn Negotiator.close(edit self) -> Message? {
   was_open = @phase is :open(_)
+  has_said_goodbye = was_open or @has_said_goodbye()
   @close_for(:this_end)
+  @has_last_word = has_said_goodbye
   if was_open { @goodbye() } else { none }
 }
 
@@ -275,6 +280,7 @@ pub fn Negotiator.receive(edit self, message: Message) -> Message? {
       none
     }
     :call => Message { kind: :welcome, from: @next_ticket, to: message.from }
+    :poll if @has_said_goodbye() => @goodbye()
     :poll => {
       turn = if @phase is :open(_) { 0 } else { not_open_turn }
       Message { kind: :welcome, from: @next_ticket, to: message.from, turn }

@@ -1,3 +1,5 @@
+import ./message { not_open_turn }
+
 fn device() -> Policy { Policy([:bytes_256, :bytes_64], [:crc32], [:minimal]) }
 
 fn Station.hear(edit self, message: Message) -> Message? {
@@ -88,4 +90,31 @@ test "an end that has restarted ignores a goodbye" {
   var (_, b) = open_ends()
   var a = Station(device(), 3)
   expect a.hear(b.say_goodbye()) is none and a.status() == :idle
+}
+
+test "an end repeats its goodbye for each poll, even if it's closed again, until it calls" {
+  var (a, b) = open_ends()
+  poll = a.tick(10s) else panic("expected a poll")
+  goodbye = b.say_goodbye()
+  expect b.reply(poll) == goodbye and b.reply(poll) == goodbye
+  expect b.close() is none and b.reply(poll) == goodbye
+  _ = b.call()
+  expect b.reply(poll).kind == :welcome
+}
+
+test "it doesn't repeat it for a call, or for the offer that it had accepted" {
+  var a = Station(device(), 1), b = Station(device(), 2)
+  proposal = a.reply(b.reply(a.call()))
+  _ = b.reply(proposal)
+  _ = b.say_goodbye()
+  expect b.hear(proposal) is none and b.reply(a.call()).kind == :welcome
+}
+
+test "a closed end that wrote no goodbye answers a poll as an idle one does" {
+  var (a, b) = open_ends()
+  poll = a.tick(10s) else panic("expected a poll")
+  if each(false, true) { _ = b.hear(a.say_goodbye()) } else { _ = b.call() }
+  if b.status() == :negotiating or each(false, true) { expect b.close() is none }
+  answer = b.reply(poll)
+  expect answer.kind == :welcome and answer.turn == not_open_turn
 }

@@ -62,6 +62,49 @@ test "data that crosses the goodbye isn't delivered or answered" {
   expect scene.b_wrote_at.is_empty()
 }
 
+test "a goodbye that's lost is written again in answer to a poll" {
+  var scene = Scene()
+  scene.run_until(4s)
+  scene.cable.line.plug = :unplugged
+  scene.run_until(5s)
+  scene.cable.b.close()
+  scene.run_until(6s)
+  scene.cable.line.plug = :connected
+  scene.run_until(9s)
+  expect scene.cable.a.link.status() == :open(first_choice)
+  scene.run_until(11s)
+  expect scene.is_closed_by_b() and scene.a_wrote_at == [10s]
+  scene.expect_silence_for(1h)
+}
+
+test "an end that misses it and doesn't watch goes on saying that it's open" {
+  var scene = Scene(watch_interval: none)
+  scene.cable.b.link.close(_ => {})
+  scene.cable.a.send("data")
+  scene.run_until(10m)
+  expect scene.cable.a.link.status() == :open(first_choice) and scene.b_wrote_at.is_empty()
+}
+
+data PortFull {}
+
+test "an end is closed though its goodbye is cut short, and the next one gets through" {
+  var scene = Scene(), port = List<u8>(), spare = copy scene.cable.b
+  spare.close()
+  room = each(0..queued_at(spare).size)
+  scene.run_until(5s)
+  expect scene.cable.b.link.close(bytes => {
+    for byte in bytes {
+      if port.size == room { fail PortFull {} }
+      port.push(byte)
+    }
+  }) fails PortFull {}
+
+  give(edit scene.cable.a, port)
+  expect scene.cable.b.link.status() == :closed(:this_end)
+  scene.run_until(11s)
+  expect scene.is_closed_by_b() and scene.cable.a.link.counts() == Counts {}
+}
+
 test "if both close at once, each says that it did, and so does one that closes afterward" {
   var scene = Scene()
   scene.run_until(5s)

@@ -136,7 +136,7 @@ test "a goodbye" {
   _ = reply(edit caller, acceptance)
 
   other.close(bytes => wire.extend(bytes))
-  expect codec.hex(wire) == goodbye
+  expect codec.hex(wire) == goodbye and reply(edit other, poll) == goodbye
   expect reply(edit caller, goodbye) == "" and caller.status() == :closed(:other_end)
 }
 
