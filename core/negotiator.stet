@@ -68,6 +68,10 @@ pub type Negotiator {
   // had finished a session. This end's own last word shows nothing, since it may be lost.
   pub readonly false_starts: Size = 0,
 
+  // Whether the user has called since the session began, and that call hasn't been given up. It
+  // lasts through the calls that this end then makes by itself.
+  pub readonly has_users_call: Bool = false,
+
   // If this negotiation is a step down, this is proposed in place of the policy's first choice.
   pub readonly step: Settings? = none,
 
@@ -79,6 +83,7 @@ pub type Negotiator {
   claim if @phase is :open(settings) { @policy.permits(settings) }
   claim if @phase is :offering(settings) { @policy.permits(settings) }
   claim if @step is some(settings) { @policy.permits(settings) }
+  claim if @has_users_call { @phase is :calling(_) | :overdue }
 
   // Only a proposal can be refused while it stands, and only at the end that doesn't give way.
   claim if @phase is :offering(settings) and @turn > 1 {
@@ -134,7 +139,9 @@ pub spec fn Negotiator.without_false_starts(self) -> Negotiator {
 // Starts a negotiation, giving up any that's under way, and returns the message to send.
 pub fn Negotiator.call(edit self) -> Message {
   @false_starts = 0
-  @greet(none)
+  hello = @greet(none)
+  @has_users_call = true
+  hello
 }
 
 // Calls though the user hasn't asked, and reports any failure that it's given until it's answered.
@@ -181,6 +188,7 @@ pub fn Negotiator.close(edit self) -> Message? {
 
 fn Negotiator.close_for(edit self, closer: Closer) {
   @phase = :closed(closer)
+  @has_users_call = false
   @has_last_word = false
   @false_starts = 0
 }
@@ -342,8 +350,9 @@ pub spec fn Negotiator.is_stale(self, message: Message) -> Bool {
     :welcome => @phase is not :calling(_) | :overdue or message.to != @next_ticket
     :offer if message.turn == 1 => message.to != @next_ticket and not (is_in_session and @turn == 1)
     :offer | :accept | :refuse | :circling => not (is_in_session and message.turn == @turn + 1)
-    :goodbye =>
-      Session { mine: message.to, theirs: message.from } != @session or @phase is :closed(_)
+    :goodbye => Session { mine: message.to, theirs: message.from } != @session
+      or @phase is :closed(_)
+      or @has_users_call
   }
 }
 
@@ -380,8 +389,10 @@ fn Negotiator.meaning_of(self, message: Message) -> Meaning {
   }
 
   if message.to != @session.mine or message.from != @session.theirs { return :stale }
+
+  // The user's call stands if it crosses a goodbye. One that this end made by itself gives way.
   if message.kind == :goodbye {
-    return if @phase is :closed(_) { :stale } else { :goodbye }
+    return if @phase is :closed(_) or @has_users_call { :stale } else { :goodbye }
   }
 
   :offering(offered) = @phase else {
@@ -413,6 +424,7 @@ fn Negotiator.start_session(edit self, theirs: Ticket) {
 
 fn Negotiator.clear_bargain(edit self) {
   @phase = :idle
+  @has_users_call = false
   @has_last_word = false
   @bargain = Bargain.new()
 }
@@ -453,6 +465,7 @@ fn Negotiator.start_waiting(edit self) {
 
 fn Negotiator.give_up(edit self, failure: Failure) {
   @phase = :failed(failure)
+  @has_users_call = false
   @has_last_word = false
 }
 

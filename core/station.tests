@@ -118,3 +118,20 @@ test "a closed end that wrote no goodbye answers a poll as an idle one does" {
   answer = b.reply(poll)
   expect answer.kind == :welcome and answer.turn == not_open_turn
 }
+
+test "a goodbye closes an end that has found a loop, which ends its user's call" {
+  var (a, b) = open_ends()
+  _ = a.hear(a.call())
+  expect a.status() == :failed(:looped_back)
+  expect a.hear(b.say_goodbye()) is none and a.status() == :closed(:other_end)
+}
+
+test "a goodbye that was repeated doesn't undo the call that opens the link again" {
+  var (a, b) = open_ends()
+  goodbye = b.say_goodbye()
+  _ = a.hear(goodbye)
+  hello = a.call()
+  expect a.hear(goodbye) is none and a.status() == :negotiating
+  converse(edit a, edit b, hello)
+  expect a.status() is :open(_) and b.status() == a.status()
+}

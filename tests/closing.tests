@@ -168,3 +168,35 @@ test "a closed end sends and delivers no data, and neither data nor damage makes
   expect scene.cable.a.link.time_to_retry() is none
   expect scene.cable.a.link.counts() == Counts { damaged: 5 }
 }
+
+test "a change that crosses the goodbye opens the link again, however long the queue is" {
+  var scene = Scene(watch_interval: each(none, 10s))
+  for _ in 0..each(0, 100) { scene.cable.b.send(letters()) }
+  scene.cable.b.close()
+  wanted = crc32_with(:bytes_64, :minimal)
+  scene.cable.a.change(device().preferring(wanted))
+  scene.run_until(120s)
+  expect scene.is_open_with(wanted)
+}
+
+test "a step down that crosses it doesn't" {
+  var scene = Scene()
+  scene.run_until(5s)
+  scene.cable.b.close()
+  give(edit scene.cable.a, "~junk~".repeat(5))
+  expect scene.cable.a.link.status() == :negotiating
+  scene.run_until(6s)
+  scene.expect_silence_for(1m)
+  expect scene.is_closed_by_b()
+}
+
+test "nor do the calls of an end whose polls have waited too long behind the data" {
+  var scene = Scene()
+  for _ in 0..100 { scene.cable.b.send(letters()) }
+  scene.cable.b.close()
+  scene.run_until(100s)
+  expect scene.cable.a.link.status() == :failed(:no_answer)
+  scene.run_until(120s)
+  scene.expect_silence_for(1m)
+  expect scene.is_closed_by_b() and scene.cable.a.received.size == 100
+}
