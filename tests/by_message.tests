@@ -70,6 +70,7 @@ test "open ends agree, and a second copy of a message changes nothing" (seed: u3
       2 | 3 => end.call()
       4 => end.receive(pick(sent[side], edit rng))
       5..=14 => end.tick(3s)
+      15 => end.close()
       else => {
         message = pick(sent[1 - side], edit rng)
         reply = end.receive(message)

@@ -100,7 +100,7 @@ test "a write that fails during receive only loses its reply, and fails the call
 }
 
 // Every way in which a Link comes to write.
-type Call = connect | change | tick | receive | send
+type Call = connect | change | close | tick | receive | send
 
 // Makes the call through a queue that only has room for this many more bytes, and returns the data
 // that it sent, if any. `receive` is given a hello, so that it has something to answer.
@@ -110,6 +110,7 @@ fn attempt(edit link: Link, call: Call, hello: [u8], edit queue: List<u8>, room:
     match call {
       :connect => link.connect(piece => add(edit queue, piece, limit))
       :change => link.change(link.policy(), piece => add(edit queue, piece, limit))
+      :close => link.close(piece => add(edit queue, piece, limit))
       :tick => link.tick(3s, piece => add(edit queue, piece, limit))
       :receive => link.receive(hello, piece => add(edit queue, piece, limit), _ => {})
       :send => if link.status() is :open(_) {

@@ -188,3 +188,66 @@ test "on a line that spoils most large frames, it ends up with ones that get thr
   // Without watching, about 25 would.
   expect cable.is_open() and cable.a.received.size > 120
 }
+
+// The queues often outlast the tries, so the end that's left may be calling when the goodbye comes.
+test "a close on a clean wire delivers its data, and leaves both closed and silent" (seed: u32) {
+  var rng = random.new(seed), from_a = List<List<u8>>(), from_b = List<List<u8>>()
+  (a, b) = compatible_devices(edit rng)
+  patience = Patience { retry_after: 50ms, max_tries: rng.between(1, 10) }
+  var cable = open_cable(a, b, patience, fast, edit rng)
+  loop {
+    maybe_fill(edit cable.a, 8000, edit from_a, edit rng)
+    maybe_fill(edit cable.b, 8000, edit from_b, edit rng)
+    if cable.is_open() and rng.chance(0.05) { break }
+    cable.step()
+  }
+
+  if rng.chance(0.5) {
+    swap(edit cable.a, edit cable.b)
+    swap(edit from_a, edit from_b)
+  }
+
+  cable.a.close()
+  delivered_by_a = cable.a.received.size
+  for _ in 0..300 {
+    maybe_fill(edit cable.b, 8000, edit from_b, edit rng)
+    cable.step()
+    expect cable.a.link.status() == :closed(:this_end)
+    if cable.b.link.status() is :closed(_) { expect cable.b.received.size == from_a.size }
+  }
+
+  expect cable.b.received == from_a and cable.a.received.size == delivered_by_a
+  for _ in 0..200 {
+    expect cable.b.link.status() == :closed(:other_end)
+    expect queued_at(cable.a).is_empty() and queued_at(cable.b).is_empty()
+    cable.step()
+  }
+}
+
+fn maybe_use(edit end: End, edit rng: Rng) {
+  if rng.chance(0.02) { end.close() }
+  if rng.chance(0.03) { end.connect() }
+  if rng.chance(0.05) and end.link.status() is :open(_) { end.send("data") }
+}
+
+test "after any closes, calls and faults, one more call opens the link" (seed: u32) {
+  var rng = random.new(seed)
+  (a, b) = compatible_devices(edit rng)
+  patience = Patience { retry_after: 50ms, max_tries: rng.between(1, 4) }
+  var cable = open_cable(a, b, patience, fast, edit rng)
+  cable.line.byte_damage = rng.float() / 100.0
+  for _ in 0..300 {
+    maybe_use(edit cable.a, edit rng)
+    maybe_use(edit cable.b, edit rng)
+    if rng.chance(0.03) { cable.line.plug = Plug.all[rng.below(3)] }
+    cable.step()
+    if cable.a.link.status() is :open(_) and cable.b.link.status() is :open(_) {
+      expect cable.is_open()
+    }
+  }
+
+  cable.line = fast
+  if rng.chance(0.5) { cable.a.connect() } else { cable.b.connect() }
+  cable.run_for(4s)
+  expect cable.is_open()
+}
