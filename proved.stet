@@ -18,12 +18,13 @@ import ./parley { Link }
 pub type Elapsed = Duration where it >= 0s
 
 // Everything that a Link does to its Station. A frame may be any at all that has passed its check.
-pub type Input = call | change(Policy) | tick(Elapsed) | step_down | frame(Header, List<u8>)
+pub type Input = call | change(Policy) | close | tick(Elapsed) | step_down | frame(Header, List<u8>)
 
 fn act(edit end: Station, input: Input) -> Reaction {
   match input {
     :call => Reaction { reply: end.call() }
     :change(policy) => Reaction { reply: end.change(policy) }
+    :close => Reaction { reply: end.close() }
     :tick(elapsed) => Reaction { reply: end.tick(elapsed) }
     :step_down => Reaction { reply: end.step_down() }
     :frame(header, payload) => end.receive(header, payload)
@@ -126,7 +127,8 @@ spec fn remembers_call(end: Negotiator, call: Ticket?) -> Bool {
   if end.phase is :calling(_) | :overdue { call == end.next_ticket } else { call is none }
 }
 
-// A call is over when the end joins a negotiation or finds a loop, and not when it gives up.
+// A call is over when the end joins a negotiation, finds a loop or is closed, and not when its
+// tries run out.
 fn act_and_note_calls(edit end: Station, edit call: Ticket?, input: Input) -> Message? {
   proved require remembers_call(end.negotiator, call)
   claim remembers_call(end.negotiator, call)
@@ -134,7 +136,8 @@ fn act_and_note_calls(edit end: Station, edit call: Ticket?, input: Input) -> Me
 
   session = end.negotiator.session
   reply = act(edit end, input).reply
-  if end.negotiator.session != session or end.negotiator.phase == :failed(:looped_back) {
+  if end.negotiator.session != session
+      or end.negotiator.phase is :failed(:looped_back) | :closed(_) {
     call = none
   }
 
@@ -286,8 +289,8 @@ spec fn is_call_by_watch(before: Station, after: Station) -> Bool {
     and after.negotiator.phase is :calling(_)
 }
 
-// That leaves out the user's calls, steps down, and the other end's data and its last word in a
-// negotiation.
+// That leaves out the user's calls and closes, steps down, and the other end's data, its goodbye
+// and its last word in a negotiation.
 spec fn leaves_it_unsettled(input: Input) -> Bool {
   if input.message() is some(heard) { return heard.kind is :hello | :welcome | :offer }
   if input is :frame(header, _) { not is_data(header) } else { input is :tick(_) }
@@ -419,12 +422,15 @@ pub fn delivers_forbidden_data(
 }
 
 // Whatever message an end has just sent, it reports a loop if that's the next thing that it hears.
+// But a closed end stays as it is.
 pub fn finds_a_loop_by_a_message(take end: Station, input: Input) -> Bool {
   claim result
 
   sent = act(edit end, input).reply else return true
   prove end.negotiator.has_signed(sent)
-  hear(edit end, sent) is none and end.status() == :failed(:looped_back)
+  before = end.status()
+  hear(edit end, sent) is none
+    and end.status() == if before is :closed(_) { before } else { :failed(:looped_back) }
 }
 
 // An open end doesn't deliver its own data. It sends a message, and so finds the loop.
@@ -445,7 +451,8 @@ pub fn runs_in_its_buffer(edit link: Link, bytes: [u8], elapsed: Elapsed) {
   link.connect(_ => {})
   link.receive(bytes, _ => {}, _ => {})
   link.tick(elapsed, _ => {})
-  link.send(bytes, _ => {})
+  link.send(bytes, _ => {}) catch _ {}
+  link.close(_ => {})
 }
 
 // Nor do they if `write` or `deliver` fails. Link's own claims are only proved for the functions
@@ -458,6 +465,7 @@ pub fn runs_out_of_room(edit link: Link, bytes: [u8], elapsed: Elapsed, edit roo
   link.send(bytes, piece => use_up(edit room, piece)) catch _ {}
   link.tick(elapsed, piece => use_up(edit room, piece)) catch _ {}
   link.receive(bytes, piece => use_up(edit room, piece), it => use_up(edit unread, it)) catch _ {}
+  link.close(piece => use_up(edit room, piece)) catch _ {}
   link.connect(piece => use_up(edit room, piece)) catch _ {}
 }
 

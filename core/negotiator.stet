@@ -430,7 +430,7 @@ fn Negotiator.clear_bargain(edit self) {
 }
 
 fn Negotiator.propose(edit self) -> Message? {
-  proved require @session.has_two_ends()
+  proved require @session.has_two_ends() and not @has_users_call
 
   favorite = @step else @policy.permitted[0]
   @bargain = Bargain.opening_with(favorite)
@@ -441,7 +441,7 @@ fn Negotiator.propose(edit self) -> Message? {
 }
 
 fn Negotiator.answer(edit self, offer: Message) -> Message? {
-  proved require @session.has_two_ends()
+  proved require @session.has_two_ends() and not @has_users_call
   proved require 1 <= offer.turn <= 2 * @bargain.offered.size() + 1
 
   answer = @bargain.answer(@policy, offer.options, offer.refused)

@@ -149,9 +149,10 @@ pub fn Station.receive(edit self, header: Header, payload: [u8]) -> Reaction {
     identical(self, old self)
   }
 
-  // An explanation stands until the other end answers the latest call, or makes one.
+  // An explanation stands until the other end answers the latest call, makes one or says goodbye.
   claim if (old self).status() is :failed(_) and @status() is not :failed(_) {
     message_in(header, payload)?.to == old @negotiator.next_ticket
+      or (message_in(header, payload)?.kind == :goodbye and @status() == :closed(:other_end))
   }
 
   // Nothing but a message can change an open end, except that data clears its false starts.

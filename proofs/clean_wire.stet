@@ -90,7 +90,23 @@ fn answer_proposal(sender: Negotiator, edit receiver: Station, offer: Message) -
   claim keeps_policy(receiver, old receiver)
   claim result is some(answer) and is_right_answer(receiver.negotiator, sender, answer)
 
-  hear(edit receiver, offer)
+  // Working on a bare Negotiator first keeps each search well inside its limit.
+  var bare = copy receiver.negotiator
+  bare_reply = answer_proposal_alone(sender, edit bare, offer)
+  reply = hear(edit receiver, offer)
+  prove identical(receiver.negotiator, bare) and reply == bare_reply
+  reply
+}
+
+fn answer_proposal_alone(
+  sender: Negotiator,
+  edit receiver: Negotiator,
+  offer: Message,
+) -> Message? {
+  proved require has_proposed(sender, receiver, offer)
+  claim result is some(answer) and is_right_answer(receiver, sender, answer)
+
+  receiver.receive(offer)
 }
 
 fn answer_counteroffer(sender: Negotiator, edit receiver: Station, offer: Message) -> Message? {

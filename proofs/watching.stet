@@ -46,7 +46,7 @@ fn act_while_watching(edit end: Station, input: Input) -> Message? {
 spec fn steps_left(end: Negotiator) -> Int {
   undeclined = settings_count - end.declined_steps.size()
   if end.phase is :open(in_use) { return undeclined * 9 + height(in_use) }
-  if end.phase is :idle | :failed(_) { return 0 }
+  if end.phase is :idle | :closed(_) | :failed(_) { return 0 }
   step = end.step else return most_steps
   undeclined * 9 + (if end.declined_steps.has(step) { 8 } else { height(step) })
 }
