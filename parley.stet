@@ -121,6 +121,11 @@ pub fn Link.change<E>(edit self, take new_policy: Policy, write: fn([u8]) fails 
 // Closes this end, in any state, until either user calls `connect` or `change`. It writes a
 // goodbye if the link was open, and is closed even if that fails.
 pub fn Link.close<E>(edit self, write: fn([u8]) fails E) fails E {
+  claim @status() == :closed(:this_end)
+  claim @policy() == (old self).policy() and @counts == old @counts
+  claim @station.watch == old @station.watch
+  claim Framer.write.calls.size == Int((old self).status() is :open(_)) except [write]
+
   write_message(edit @framer, @station.close(), write)
 }
 

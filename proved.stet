@@ -2,7 +2,12 @@
 // module" line, so the package's users can't import it. The laws are here, and the steps that lead
 // to them are in proofs/.
 
-part proofs/clean_wire, proofs/deadlines, proofs/delivery, proofs/two_ends, proofs/watching
+part proofs/clean_wire
+part proofs/closing
+part proofs/deadlines
+part proofs/delivery
+part proofs/two_ends
+part proofs/watching
 
 import ./core/agreement { Agreement, Expectation, is_data }
 import ./core/frame { Header }
@@ -241,11 +246,14 @@ spec fn is_on_the_clock(end: Station) -> Bool {
 
 // It starts when the end begins negotiating, and again if its user or the other end begins anew.
 spec fn starts_the_clock(end: Station, input: Input) -> Bool {
-  hears_a_proposal = input.message() is some(heard)
+  not is_on_the_clock(end) or input.is_users_call() or is_proposal_to(end, input)
+}
+
+spec fn is_proposal_to(end: Station, input: Input) -> Bool {
+  input.message() is some(heard)
     and heard.kind == :offer
     and heard.turn == 1
     and heard.to == end.negotiator.next_ticket
-  not is_on_the_clock(end) or input.is_users_call() or hears_a_proposal
 }
 
 // The microseconds of negotiating that an input takes. Sleeping past `time_to_retry` isn't counted.
@@ -360,6 +368,109 @@ pub fn other_calls_forget_the_steps(edit end: Station, input: Input) {
 
   claim if begins_afresh(old end, input, end) and end.negotiator.phase is :calling(_) {
     end.negotiator.step is none and end.negotiator.declined_steps.size() == 0
+  }
+
+  _ = act(edit end, input)
+}
+
+// If one of two open ends closes, the other delivers all the data that comes ahead of the goodbye,
+// and is then closed too, and doesn't answer. That's so however long the goodbye takes, and
+// whatever that end has begun by itself meanwhile.
+pub fn close_on_a_clean_wire(
+  edit closer: Station,
+  edit other: Station,
+  meanwhile: [Input],
+) -> Bool {
+  proved require are_open_together(closer.negotiator, other.negotiator)
+  proved require stays_clear_of(closer.negotiator.session.mine, other.negotiator, meanwhile.size)
+  proved require every input in meanwhile { is_unprompted(input) }
+  claim result
+  claim closer.status() == :closed(:this_end) and other.status() == :closed(:other_end)
+
+  agreement = Agreement.held_by(other.negotiator) else return false
+  goodbye = closer.close() else return false
+  for at, input in meanwhile {
+    invariant awaits_goodbye(other, agreement)
+    invariant stays_clear_of(goodbye.from, other.negotiator, meanwhile.size - at)
+
+    delivers = act_before_goodbye(edit other, agreement, input)
+    if input is :frame(header, payload)
+        and agreement.admits(header, payload.size)
+        and not delivers {
+      return false
+    }
+  }
+
+  hear_goodbye(edit other, agreement, goodbye) is none
+}
+
+spec fn are_open_together(x: Negotiator, y: Negotiator) -> Bool {
+  x.phase is :open(_)
+    and y.phase == x.phase
+    and y.session == Session { mine: x.session.theirs, theirs: x.session.mine }
+}
+
+// The end can make this many calls without coming to that ticket. Different seeds see to that.
+spec fn stays_clear_of(ticket: Ticket, end: Negotiator, calls: Int) -> Bool {
+  ticket < end.next_ticket or end.next_ticket + calls < ticket
+}
+
+// Time, damage and data, as opposed to the user's calls and closes, and the other end's messages.
+spec fn is_unprompted(input: Input) -> Bool {
+  input is :tick(_) | :step_down | :frame(_, _) and input.message() is none
+}
+
+// A closed end delivers nothing. Until its user calls or the other end proposes a negotiation, it
+// stays closed, has no time to wake at, and only speaks to answer a call or a poll.
+pub fn rests_while_closed(edit end: Station, input: Input) -> Reaction {
+  proved require end.status() is :closed(_)
+  claim not result.delivers
+  claim if not input.is_users_call() and not is_proposal_to(old end, input) {
+    end.status() == (if input is :close { :closed(:this_end) } else { (old end).status() })
+      and end.time_to_retry() is none
+      and (if result.reply is some(sent) {
+        input.message()?.kind == :hello and sent.kind is :welcome | :goodbye
+      })
+  }
+
+  act(edit end, input)
+}
+
+// An end says goodbye when it's closed while open, and then to each poll while it stays closed, and
+// at no other time. This keeps its own record of whether it has said it.
+pub fn says_goodbye_only_when_due(start: Start, inputs: [Input]) -> ProofOnly<Bool> {
+  claim result
+
+  var end = start.end(), has_said_it = false
+  spec var is_kept = true
+  for input in inputs {
+    invariant has_said_it == end.negotiator.has_said_goodbye()
+
+    spec is_due = is_goodbye_due(end, has_said_it, input)
+    reply = act_and_note_goodbye(edit end, edit has_said_it, input)
+    spec is_kept = is_kept and (reply?.kind == :goodbye) == is_due
+  }
+
+  proof_only(is_kept)
+}
+
+spec fn is_goodbye_due(end: Station, has_said_it: Bool, input: Input) -> Bool {
+  if input is :close { return end.status() is :open(_) }
+  heard = input.message() else return false
+  is_own = heard.to == end.negotiator.session.theirs
+  has_said_it and heard.kind == :hello and heard.to != 0 and heard.from != 0 and not is_own
+}
+
+// Nothing closes an end but its user, or a goodbye for its latest negotiation.
+pub fn is_only_closed_by_a_user(edit end: Station, input: Input) {
+  spec session = old end.negotiator.session
+  claim if end.status() is :closed(closer) and end.status() != (old end).status() {
+    match closer {
+      :this_end => input is :close
+      :other_end => input.message() is some(heard)
+        and heard.kind == :goodbye
+        and Session { mine: heard.to, theirs: heard.from } == session
+    }
   }
 
   _ = act(edit end, input)

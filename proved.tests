@@ -46,3 +46,12 @@ test "two ends that are open can step down on a clean wire, again and again" {
     expect b.status() is :open(it) and it.frame_size.bytes == size and it.escaping == :xon_xoff
   }
 }
+
+test "an open end can be closed on a clean wire, while the other end calls by itself" {
+  var a = start([:crc16], 1).end(), b = Start { ..start([:crc16], 2), watch_interval: 10s }.end()
+  negotiate_on_a_clean_wire(edit a, edit b)
+  header = (Agreement.held_by(a.negotiator) else panic("not open")).outgoing_header()
+  meanwhile: List<Input> = [:frame(header, [1]), :tick(1h), :frame(header, [2])]
+  expect close_on_a_clean_wire(edit a, edit b, meanwhile)
+  expect b.status() == :closed(:other_end)
+}
