@@ -1,5 +1,5 @@
 # parley
-Lets the two ends of a serial link bargain over frame size, checks and escaping, and change those settings later without losing each other. Each end says what it supports, prefers and forbids. The link then opens, or each end can say why it didn't: the ends disagree, the bargaining went in circles, the cable is looped back, or nobody answers. An end can also watch its link, to notice when the other has gone, and to step down to safer settings on a bad line.
+Lets the two ends of a serial link bargain over frame size, checks and escaping, and change those settings later without losing each other. Each end says what it supports, prefers and forbids. The link then opens, or each end can say why it didn't: the ends disagree, the bargaining went in circles, the cable is looped back, or nobody answers. An end can also watch its link, to notice when the other has gone, and to step down to safer settings on a bad line. Either end can close the link, and say goodbye.
 
 Add it with `stet add DIR me/parley`. This program runs two ends over the simulated cable that comes with it:
 
@@ -39,10 +39,11 @@ A Link does no input or output, and reads no clock. A call that may send takes a
 | `Link(policy, seed)` | Makes an idle end, which answers if it's called. A third argument, `Patience`, changes the default of 10 tries, 3 s apart. With `watch_interval: 10s`, it watches the link. |
 | `connect(write)` | Starts a negotiation, from any state. |
 | `change(policy, write)` | Negotiates again under a new policy. |
+| `close(write)` | Closes this end, from any state, and says goodbye if the link was open. It's closed even if `write` fails. |
 | `receive(bytes, write, deliver)` | Takes bytes from the wire, and passes each frame of data to `deliver`. |
 | `tick(elapsed, write)` | Lets time pass. `time_to_retry()` says how long you may sleep, allowing for polls. On waking, call it before `receive`. |
 | `send(payload, write)` | Sends one frame of data. It fails if the link isn't open, or the payload is too large. |
-| `status()` | Returns `:idle`, `:negotiating`, `:open(settings)` or `:failed(why)`, which print as words. An end that has failed may call again by itself, or get a late answer, so keep calling `tick` and `receive`. |
+| `status()` | Returns `:idle`, `:negotiating`, `:open(settings)`, `:closed(:this_end)`, `:closed(:other_end)` or `:failed(why)`, which print as words. An end that has failed may call again by itself, or get a late answer, so keep calling `tick` and `receive`. |
 | `counts()` | Returns how many frames of data it has `sent` and `delivered`, and how many frames came `damaged`, since it was made. A frame that its sender abandoned isn't damaged. |
 
 **An end's seed must differ from the other end's, and from its own before each restart.** That's how it tells old messages and its own echo from the other end's. On a real device, use a random number.
@@ -77,38 +78,54 @@ It skips settings that it doesn't permit, that the other end doesn't support, or
 - **Frames may shrink under a sender,** even one that doesn't watch. Take the size from `status()` before each `send`, or be ready for it to fail with `too_large`.
 - **The other end may run the version from before watching.** It answers polls and follows steps, and its restarts and calls are noticed. But it doesn't say whether it's open, so two things can't be noticed: that it has closed on finding a loop, and that it never opened because this end's acceptance kept being lost. The watching end then says "open" until the other calls, which it does when it hears data.
 
-A watching end always has more to do, so `Cable.settle` doesn't wait for its polls, or for the calls that it makes after a failure. Use `step` to let that time pass.
+Until it's closed, a watching end always has more to do, so `Cable.settle` doesn't wait for its polls, or for the calls that it makes after a failure. Use `step` to let that time pass.
+
+## Closing a link
+After `close`, an end says "closed by this end", and gives up whatever it was doing. If it was open, it writes one goodbye, behind any data that it has sent, so let your port's queue empty before you switch off. The other end then says "closed by the other end", and doesn't answer. If both close at once, each says "closed by this end". Neither is a failure.
+
+A closed end sends and delivers no data, so any that was on its way to the end that closed is lost. It has no time to wake at, and never polls, steps down or calls by itself. It keeps its policy, its counts and its interval. Either user can open the link again with `connect` or `change`, which begins from that end's first choice. A closed end answers calls as an idle one does.
+
+- **A goodbye may be lost.** The end that wrote it writes it again in answer to each poll, and at no other time, so keep calling `receive` for as long as you're switched on. An end that misses it and doesn't watch goes on saying "open". One that watches, and misses it for every try of a poll, reports that the other end doesn't answer, and calls.
+- **Earlier versions ignore a goodbye.** They go on saying "open". If one watches, its polls seem to go unanswered, so it calls, and that opens the link again.
+- **An end that wasn't open says no goodbye,** even in the middle of a change. If the other end is watching or negotiating, it may call, and that opens the link again too.
+- **A user's call stands if it crosses a goodbye,** so the link opens again. A call that an end made by itself is given up, unless it has already been answered.
+- **A closed end doesn't report a looped cable** until you call.
 
 core/negotiator.stet and core/watch.stet describe the protocol, and core/frame.stet and core/message.stet have its bytes.
 
 ## What's proved
-Apart from the last three, these are proved of an end that's given whole frames (core/station.stet). The proofs stop there: turning bytes into frames and back, and the few lines of Link that pass them on, are only tested. The laws are in proved.stet. Times are for the default `Patience`.
+Apart from the last four, these are proved of an end that's given whole frames (core/station.stet). The proofs stop there: turning bytes into frames and back, and the few lines of Link that pass them on, are only tested. The laws are in proved.stet. Times are for the default `Patience`.
 
 Of two ends:
-- **When both are open, they hold the same settings, both permit them, and each delivers the frames that the other sends.** That holds however messages are lost, repeated, delayed, reordered or looped back, whatever data arrives, and through changes of policy and restarts. The proof assumes that a damaged message fails its CRC-32, that each restart has a higher seed, that all of one end's seeds are below the other's, and that the highest seed isn't used for two billion negotiations.
+- **When both are open, they hold the same settings, both permit them, and each delivers the frames that the other sends.** That holds however messages are lost, repeated, delayed, reordered or looped back, whatever data arrives, and through changes of policy, closes and restarts. The proof assumes that a damaged message fails its CRC-32, that each restart has a higher seed, that all of one end's seeds are below the other's, and that the highest seed isn't used for two billion negotiations.
 - **An end only reports a looped cable if it has heard a message of its own,** on the same assumptions.
 - **If one end calls, the link opens whenever some settings suit both.** Otherwise both report a disagreement, with what each supports. That holds from any state, if their seeds differ, each message arrives, and nothing else happens meanwhile. Seeds keep two ends apart for about a billion negotiations.
 - **A step down leaves both ends open,** with the same settings, on those same conditions.
+- **If one of two open ends closes, both are closed once the goodbye arrives,** and it isn't answered. The other end delivers all the data that comes ahead of it. That holds however long it takes, even if that end has called by itself meanwhile, so long as their seeds differ, its user doesn't call or close, and no other message comes first.
 
 Of one end, whatever the other sends:
 - **It never offers an option that it has refused, or that has been refused in that negotiation.** That counts the refusals in every offer that isn't stale, including a proposal that crossed its own.
-- **It takes up the first answer to its latest call, however late that comes,** by going back to "negotiating" and proposing its first choice, or its step if it's stepping down, unless it has since found a loop or joined the other end's negotiation. Any other answer to a call changes nothing.
+- **It takes up the first answer to its latest call, however late that comes,** by going back to "negotiating" and proposing its first choice, or its step if it's stepping down, unless it has since been closed, found a loop or joined the other end's negotiation. Any other answer to a call changes nothing.
 - **It doesn't stay "negotiating".** If no message arrives, it spends at most 60 s that way, however much data arrives. Whatever arrives, it stops within 6 hours, which allows for every message of the longest bargain taking all of its tries, in each of 11 starts. A late answer to a call that it made while "negotiating" carries on with the same 6 hours. Both limits begin again if you call `connect` or `change`, or the other end proposes a new negotiation. The 6 hours also do with each call that it makes because it's watching. Neither counts time that you sleep past `time_to_retry()`.
-- **It doesn't keep proposing new negotiations.** It makes at most 11 proposals until you call `connect` or `change`, or it hears data or the other end's last word in a negotiation. A watching end may make one more for each call that it makes by itself, and a step down begins the count again.
-- **It goes on reporting a failure** until you call `connect` or `change`, or the other end answers its latest call or makes one.
-- **A reply to an offer that it isn't waiting on changes nothing,** and nor does any greeting or poll from the other end, or a proposal for a negotiation that this end has left behind. But until this end calls or joins another, it takes up a new proposal however late that comes, even if its sender has given up on it.
+- **It doesn't keep proposing new negotiations.** It makes at most 11 proposals until you call `connect`, `change` or `close`, or it hears data, a goodbye or the other end's last word in a negotiation. A watching end may make one more for each call that it makes by itself, and a step down begins the count again.
+- **It goes on reporting a failure** until you call `connect`, `change` or `close`, or the other end answers its latest call, makes one or says goodbye.
+- **A reply to an offer that it isn't waiting on changes nothing,** and nor does any greeting or poll from the other end, or a proposal or a goodbye for a negotiation that this end has left behind. But until this end calls or joins another, it takes up a new proposal however late that comes, even if its sender has given up on it.
 - **It only delivers frames that match an offer or an acceptance that it sent,** in size, check, escaping and channel. While it's open, it delivers exactly those that match its agreement.
 - **It only delivers what its policy forbids while it's "negotiating",** and for at most 60 s after the change that forbade it, however often you call again.
-- **It reports a looped cable** if a message that it has just sent comes back. If it's open and its own data comes back, it doesn't deliver that, and sends such a message.
+- **It reports a looped cable** if a message that it has just sent comes back, unless it's closed. If it's open and its own data comes back, it doesn't deliver that, and sends such a message.
 - **If it watches, it's never open for as long as one interval plus 30 s** after it opened, or after the first answer to its latest poll. That counts all the time that you pass to `tick`. If it doesn't watch, time alone never makes an open end send or close, and it never steps down.
-- **`tick` sends something or gives up exactly when `time_to_retry()` says.** A watching end always has such a time, unless it's idle, or has found a disagreement or circling.
+- **`tick` sends something or gives up exactly when `time_to_retry()` says.** A watching end always has such a time, unless it's idle or closed, or has found a disagreement or circling.
 - **A step is the first in the order above** that its policy permits, and that isn't among the refusals and declined steps that it has noted. Noting those, and finding that 5 of 20 frames are damaged, are only tested. A call for any other reason forgets the steps.
 - **It takes at most 575 steps down,** until it calls for another reason or takes up a proposal from the other end. That allows for all 63 settings being declined.
+- **It's only closed by `close`, or by a goodbye for its latest negotiation.**
+- **While it's closed, it delivers nothing, has no time to wake at, and only speaks to answer a call or a poll.** It stays closed until you call `connect` or `change`, or the other end proposes a negotiation.
+- **It says goodbye exactly when it's closed while open, and then in answer to each poll while it stays closed.**
 
 Of a Link:
 - `send` writes a frame whenever the link is open and the payload fits, and only then, unless `write` fails. It gives the frame the agreed check, escaping and channel. It counts the frame as sent exactly when it returns.
+- `close` leaves it "closed by this end" whether or not `write` fails, and keeps its policy, counts and interval. It begins one frame if the link was open, and otherwise none.
 - If `send` cuts a frame short, the Link remembers that, and no call forgets it unless it abandons the frame on the wire. That this comes before the next frame, and makes the other end drop the broken one, is only tested.
-- Its buffer has room for any frame that its policy permits. `connect`, `receive`, `tick` and `send` return, and allocate nothing, if the functions that you pass do the same. No bytes from the wire can put an index out of range.
+- Its buffer has room for any frame that its policy permits. `connect`, `close`, `receive`, `tick` and `send` return, and allocate nothing, if the functions that you pass do the same. No bytes from the wire can put an index out of range.
 
 These are only tested:
 - The exact bytes of each message and each style of data frame, which tests/wire_bytes.tests pins. Frames are written and read as a slow, plain version does it, damaged ones included.
@@ -124,6 +141,9 @@ These are only tested:
 - Polls, and the calls of a watching end, come at the times given above, and an answer to an earlier poll isn't taken for one to the latest. After faults and restarts, the ends meet again without being told to.
 - On a clean wire, watching loses no data. If `Patience` outlasts both queues, it never closes the link, changes its settings or defeats a change.
 - Stepping down ends without a disagreement when both ends do it at once.
+- A close on a clean wire leaves both ends closed and silent, with all of the closing end's data delivered, when there are polls and calls in the queues too. A goodbye that's lost or cut short gets through after a poll.
+- A user's call that crosses a goodbye opens the link. After any closes and faults, one more call does too.
+- Two ends that are never closed write the same bytes, and report the same, as the version from before closing did on six recorded runs.
 - The counts of delivered and damaged frames. Damaged ones are counted as a slow, plain version counts them.
 - Settling the cable ends, whatever is watched and however bad the line.
 - Bargaining that goes in circles is reported, and an explanation has the right words.
