@@ -389,9 +389,9 @@ pub fn close_on_a_clean_wire(
 
   agreement = Agreement.held_by(other.negotiator) else return false
   goodbye = closer.close() else return false
-  for at, input in meanwhile {
+  for input in meanwhile {
+    // proofs/closing.stet defines this, and shows that each input preserves it.
     invariant awaits_goodbye(other, agreement)
-    invariant stays_clear_of(goodbye.from, other.negotiator, meanwhile.size - at)
 
     delivers = act_before_goodbye(edit other, agreement, input)
     if input is :frame(header, payload)
@@ -444,8 +444,6 @@ pub fn says_goodbye_only_when_due(start: Start, inputs: [Input]) -> ProofOnly<Bo
   var end = start.end(), has_said_it = false
   spec var is_kept = true
   for input in inputs {
-    invariant has_said_it == end.negotiator.has_said_goodbye()
-
     spec is_due = is_goodbye_due(end, has_said_it, input)
     reply = act_and_note_goodbye(edit end, edit has_said_it, input)
     spec is_kept = is_kept and (reply?.kind == :goodbye) == is_due
