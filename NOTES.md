@@ -7,7 +7,7 @@
 1. When both ends say that the link is open, they hold the same settings, and each of them permits those settings. This depends on a fresh seed at each restart, which is the caller's duty.
 2. Once an option has been refused, it's never proposed again in that negotiation.
 3. Bargaining ends, within a bounded number of rounds, in an open link or an explanation, unless an end is closed first.
-4. A stale reply changes nothing. The first answer to an end's latest call isn't stale, however late it comes. These are stale: an answer to an earlier call, a second answer to the same call, an answer to an offer that was given up, an answer to a call that failed for another reason, such as a looped cable, an answer to a call that was given up by closing, and any answer to a poll but the first to the latest one. So is a goodbye, if the end that hears it has since begun another negotiation.
+4. A stale reply changes nothing. The first answer to an end's latest call isn't stale, however late it comes. These are stale: an answer to an earlier call, a second answer to the same call, an answer to an offer that was given up, an answer to a call that failed for another reason, such as a looped cable, an answer to a call that was given up by closing, and any answer to a poll but the first to the latest one. So is a goodbye, if the end that hears it has since made or taken up a new proposal.
 5. If there are settings that both ends permit, and their messages get through, the link opens, unless an end is closed after the call.
 6. Changing settings doesn't lose the other end: it can always be called again, and on a clean wire no data is lost. Rule 8 outranks this, so a change that forbids the settings in use can lose data that's queued for longer than rule 8 allows.
 7. Nothing that arrives on the wire can crash an end, or make it use more than its one buffer.
@@ -60,7 +60,7 @@ The rest are this package's own choices:
 - A step that starts over, or whose answer comes late, still asks for the same settings. Once its call has failed, a call that's prompted by data or by the interval is for another reason. A step is dropped if the end joins the other's negotiation.
 - A goodbye also closes an end that has missed the acceptance, or has failed since the link opened. It's ignored by an end that has restarted, and by one whose user has called, until that call is answered or finds a loop.
 - An end repeats its goodbye for as long as it stays closed, even if it's closed again. Any other closed end answers a poll as an idle one does.
-- Data that was sent before the link was closed isn't delivered afterward, even once the end is calling again.
+- Once an end is closed, it delivers no more of that link's data, even when it's calling again.
 - `Cable.settle` waits for a watching end while it's negotiating, but for no more than 100 negotiations, since a line that's too slow can cause them without end.
 - A frame only counts as delivered if `deliver` returns. If it fails, the frame that's cut in two by dropping the rest of the bytes isn't damaged.
 - Other control characters between frames are ignored, as XON and XOFF are. A frame that passes its check is good, even if it's stale or isn't delivered.

@@ -101,7 +101,7 @@ Of two ends:
 - **An end only reports a looped cable if it has heard a message of its own,** on the same assumptions.
 - **If one end calls, the link opens whenever some settings suit both.** Otherwise both report a disagreement, with what each supports. That holds from any state, if their seeds differ, each message arrives, and nothing else happens meanwhile. Seeds keep two ends apart for about a billion negotiations.
 - **A step down leaves both ends open,** with the same settings, on those same conditions.
-- **If one of two open ends closes, both are closed once the goodbye arrives,** and it isn't answered. The other end delivers all the data that comes ahead of it. That holds however long it takes, even if that end has called by itself meanwhile, so long as their seeds differ, its user doesn't call or close, and no other message comes first.
+- **If two ends have opened together and one closes, both are closed once the goodbye arrives,** and it isn't answered. The other end delivers all the data that comes ahead of it. That holds however long it takes, even if that end has called by itself meanwhile, so long as their seeds differ, its user doesn't call or close, and no other message comes first.
 
 Of one end, whatever the other sends:
 - **It never offers an option that it has refused, or that has been refused in that negotiation.** That counts the refusals in every offer that isn't stale, including a proposal that crossed its own.
@@ -119,7 +119,7 @@ Of one end, whatever the other sends:
 - **It takes at most 575 steps down,** until it calls for another reason or takes up a proposal from the other end. That allows for all 63 settings being declined.
 - **It's only closed by `close`, or by a goodbye for its latest negotiation.**
 - **While it's closed, it delivers nothing, has no time to wake at, and only speaks to answer a call or a poll.** It stays closed until you call `connect` or `change`, or the other end proposes a negotiation.
-- **It says goodbye exactly when it's closed while open, and then in answer to each poll while it stays closed.**
+- **It says goodbye exactly when it's closed while open, and then in answer to each of the other end's polls while it stays closed.**
 
 Of a Link:
 - `send` writes a frame whenever the link is open and the payload fits, and only then, unless `write` fails. It gives the frame the agreed check, escaping and channel. It counts the frame as sent exactly when it returns.
