@@ -94,22 +94,24 @@ A closed end sends and delivers no data, so any that was on its way to the end t
 core/negotiator.stet and core/watch.stet describe the protocol, and core/frame.stet and core/message.stet have its bytes.
 
 ## What's proved
-Apart from the last four, these are proved of an end that's given whole frames (core/station.stet). The proofs stop there: turning bytes into frames and back, and the few lines of Link that pass them on, are only tested. The laws are in proved.stet. Times are for the default `Patience`.
+The rules of two ends and of one end are proved of an end that's given whole frames (core/station.stet). Turning bytes into frames and back, and the few lines of Link that pass them on, are only tested. The laws are in proved.stet. Times are for the default `Patience`.
+
+A negotiation goes like this. One end *calls*, and the other answers. The caller then makes the first offer, which is its *proposal*. The ends trade offers until one of them accepts or gives up, which is the *last word*. These are all *messages*, as are polls and goodbyes. Data carries a *channel*, a number that ties it to its negotiation.
 
 Of two ends:
 - **When both are open, they hold the same settings, both permit them, and each delivers the frames that the other sends.** That holds however messages are lost, repeated, delayed, reordered or looped back, whatever data arrives, and through changes of policy, closes and restarts. The proof assumes that a damaged message fails its CRC-32, that each restart has a higher seed, that all of one end's seeds are below the other's, and that the highest seed isn't used for two billion negotiations.
 - **An end only reports a looped cable if it has heard a message of its own,** on the same assumptions.
-- **If one end calls, the link opens whenever some settings suit both.** Otherwise both report a disagreement, with what each supports. That holds from any state, if their seeds differ, each message arrives, and nothing else happens meanwhile. Seeds keep two ends apart for about a billion negotiations.
-- **A step down leaves both ends open,** with the same settings, on those same conditions.
-- **If two ends have opened together and one closes, both are closed once the goodbye arrives,** and it isn't answered. The other end delivers all the data that comes ahead of it. That holds however long it takes, even if that end has called by itself meanwhile, so long as their seeds differ, its user doesn't call or close, and no other message comes first.
+- **If one end calls, the link opens whenever some settings suit both.** Otherwise both report a disagreement, with what each supports. That holds from any state, if their seeds differ, each message arrives before it's due to be repeated, and nothing else happens meanwhile. Seeds keep two ends apart for about a billion negotiations.
+- **A step down leaves both ends open and agreed,** on those same conditions. The new settings needn't be safer, since the other end may counter with any that both permit, even a weaker check.
+- **If both ends are open and one closes, both are closed once the goodbye arrives,** however long that takes. The other end delivers all the data that comes ahead of it, and doesn't answer. This is only proved if the goodbye is the next message that the other end hears, its user doesn't call or close, and their seeds differ. If that end had called by itself before the close, and the answer is ahead of the goodbye, the link may open again (REVIEWS.md, bug 2).
 
 Of one end, whatever the other sends:
 - **It never offers an option that it has refused, or that has been refused in that negotiation.** That counts the refusals in every offer that isn't stale, including a proposal that crossed its own.
 - **It takes up the first answer to its latest call, however late that comes,** by going back to "negotiating" and proposing its first choice, or its step if it's stepping down, unless it has since been closed, found a loop or joined the other end's negotiation. Any other answer to a call changes nothing.
-- **It doesn't stay "negotiating".** If no message arrives, it spends at most 60 s that way, however much data arrives. Whatever arrives, it stops within 6 hours, which allows for every message of the longest bargain taking all of its tries, in each of 11 starts. A late answer to a call that it made while "negotiating" carries on with the same 6 hours. Both limits begin again if you call `connect` or `change`, or the other end proposes a new negotiation. The 6 hours also do with each call that it makes because it's watching. Neither counts time that you sleep past `time_to_retry()`.
+- **It doesn't stay "negotiating".** If no message arrives, it spends at most 60 s that way, however much data arrives. Whatever arrives, it stops within 6 hours, which allows for the longest bargain, with every try and 11 starts. A late answer doesn't add to that time. Both limits begin again if you call `connect` or `change`, or the other end proposes a new negotiation. The 6 hours also begin again when it calls because it's watching or has heard data. Neither counts time that you sleep past `time_to_retry()`.
 - **It doesn't keep proposing new negotiations.** It makes at most 11 proposals until you call `connect`, `change` or `close`, or it hears data, a goodbye or the other end's last word in a negotiation. A watching end may make one more for each call that it makes by itself, and a step down begins the count again.
 - **It goes on reporting a failure** until you call `connect`, `change` or `close`, or the other end answers its latest call, makes one or says goodbye.
-- **A reply to an offer that it isn't waiting on changes nothing,** and nor does any greeting or poll from the other end, or a proposal or a goodbye for a negotiation that this end has left behind. But until this end calls or joins another, it takes up a new proposal however late that comes, even if its sender has given up on it.
+- **A reply to an offer that it isn't waiting on changes nothing,** and nor does any call or poll from the other end, or a proposal or a goodbye for a negotiation that this end has left behind. But until this end calls or joins another, it takes up a new proposal however late that comes, even if its sender has given up on it.
 - **It only delivers frames that match an offer or an acceptance that it sent,** in size, check, escaping and channel. While it's open, it delivers exactly those that match its agreement.
 - **It only delivers what its policy forbids while it's "negotiating",** and for at most 60 s after the change that forbade it, however often you call again.
 - **It reports a looped cable** if a message that it has just sent comes back, unless it's closed. If it's open and its own data comes back, it doesn't deliver that, and sends such a message.
@@ -118,8 +120,8 @@ Of one end, whatever the other sends:
 - **A step is the first in the order above** that its policy permits, and that isn't among the refusals and declined steps that it has noted. Noting those, and finding that 5 of 20 frames are damaged, are only tested. A call for any other reason forgets the steps.
 - **It takes at most 575 steps down,** until it calls for another reason or takes up a proposal from the other end. That allows for all 63 settings being declined.
 - **It's only closed by `close`, or by a goodbye for its latest negotiation.**
-- **While it's closed, it delivers nothing, has no time to wake at, and only speaks to answer a call or a poll.** It stays closed until you call `connect` or `change`, or the other end proposes a negotiation.
-- **It says goodbye exactly when it's closed while open, and then in answer to each of the other end's polls while it stays closed.**
+- **While it's closed, it delivers nothing, has no time to wake at, and only speaks to answer a call or a poll.** It stays closed until you call `connect` or `change`, or a proposal arrives. That proposal may be from before you closed, or from an end that called by itself, so a closed end can open though neither user has called since (REVIEWS.md, bugs 2 and 3).
+- **It says goodbye if you close it while it's open,** then in answer to each poll while it stays closed, and at no other time.
 
 Of a Link:
 - `send` writes a frame whenever the link is open and the payload fits, and only then, unless `write` fails. It gives the frame the agreed check, escaping and channel. It counts the frame as sent exactly when it returns.
@@ -132,7 +134,7 @@ These are only tested:
 - Open ends agree when their seeds are random. Between two of these ends, no offer goes against a refusal that was heard in a stale message either.
 - The link opens when messages are lost, and when both ends call at once.
 - Two ends that are left alone stop bargaining, whichever messages are lost.
-- If the end that was called restarts on a clean wire, the ends find each other by themselves. That takes 30 s if they were bargaining, and if the other end is open, it waits until that sends data or polls. A caller that restarts should call again, since its greeting alone leaves the other end idle. After a fault, they meet again once one of them calls or hears the other's data.
+- If the end that was called restarts with the same policy, on a clean wire, the ends find each other by themselves. That takes 30 s if they were bargaining, and if the other end is open, it waits until that sends data or polls. A caller that restarts should call again, since a call with no proposal after it leaves the other end idle. After a fault, they meet again once one of them calls or hears the other's data. An end doesn't hear data that's too large for its buffer (REVIEWS.md, bug 1).
 - On a clean wire, one change to settings that both ends permit leaves both open with them, however much either had queued, if no more data is sent.
 - On a clean wire, no data is lost while settings change. NOTES.md has the limit on that for a change that forbids the settings in use. If messages are lost, data that arrives under settings that were never forbidden is still delivered.
 - A `write` that fails during `receive` only loses that reply, and makes no difference to what the call delivers.
@@ -141,7 +143,7 @@ These are only tested:
 - Polls, and the calls of a watching end, come at the times given above, and an answer to an earlier poll isn't taken for one to the latest. After faults and restarts, the ends meet again without being told to.
 - On a clean wire, watching loses no data. If `Patience` outlasts both queues, it never closes the link, changes its settings or defeats a change.
 - Stepping down ends without a disagreement when both ends do it at once.
-- A close on a clean wire leaves both ends closed and silent, with all of the closing end's data delivered, when there are polls and calls in the queues too. A goodbye that's lost or cut short gets through after a poll.
+- A close on a clean wire, while both ends are open, leaves both closed and silent, with all of the closing end's data delivered, when there are polls and calls in the queues too. A goodbye that's lost or cut short gets through after a poll.
 - A user's call that crosses a goodbye opens the link. After any closes and faults, one more call does too.
 - Two ends that are never closed write the same bytes, and report the same, as the version from before closing did on six recorded runs.
 - The counts of delivered and damaged frames. Damaged ones are counted as a slow, plain version counts them.
