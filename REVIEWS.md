@@ -39,3 +39,40 @@ README.md or NOTES.md names each of these. Each was tried, and could hurt a user
 - 20,000 random runs on a clean wire, in which both ends send bursts, call and change, with unequal patience, with and without watching, and with payloads full of flags and escapes. No data was lost, reordered or counted as damaged, and both ends always ended up open with the same settings.
 - 2000 random pairs of devices at README.md's lowest speeds, 200 and 400 baud. All opened.
 - The lowest and highest seeds, and the smallest and largest patience, interval and `elapsed`. Nothing panicked.
+
+## 2027-01-07, a second review, of 30cc21a
+Three more bugs were seen, all on slow lines that README.md says the default patience suits. The code is the same as above, and those four bugs weren't tried again.
+
+Each input has README.md's example on a clean `Cable`: A is the controller, with seed 1, and B is the meter, with seed 2. They have the default patience, and neither watches, unless it says so. A has called, and both are open with 256-byte frames, crc16 and xon_xoff.
+
+### Bugs, worst first
+**5. One change behind a short queue takes a working link down, and it stays down.**
+- Input: 200 baud. B sends two frames of 250 letters, which is 26 s of queue and so within its patience. It then calls `change` with the policy that it has, and `cable.settle()` runs.
+- Right answer: both open again. That's rule 10 of NOTES.md ("however much either end had queued") and rule 5, and README.md says that the default patience "suits 200 baud or more". With one frame, they do open.
+- What it did: they bargained for 1076 s. Then each said "failed: the other end doesn't answer", with no time to wake at, though no byte was lost. It takes another call by a user to open the link. 4 or 20 frames do the same, and so does 1200 baud with `retry_after: 500ms`.
+
+**6. If both users call at once behind a short queue, the link doesn't open.**
+- Input: 300 baud. A sends three frames of 250 letters, which is 26 s of queue. Both call `connect`, and `cable.settle()` runs.
+- Right answer: both open, by rule 5. `Link.connect` says that it "can be called in any state, and by both ends at once". With no queue, that takes 23 s.
+- What it did: after 685 s, each said "failed: the other end doesn't answer". At 200 or 220 baud, one frame queued at B is enough. With random devices, seeds and queues, 137 of 479 such runs failed at 200 baud, and 4 of 479 at 300. It's rare with more margin, but did happen once with `retry_after` at twice a message's time, two tries and a long queue.
+
+**7. If one end watches, a change with no data queued can take the link down for two hours.**
+- Input: 200 baud, and A watches every 2 s. 3 s after both are open, B calls `change` with the policy that it has. At 10 s it's the same.
+- Right answer: both open again within a minute or so, as they do if A watches every 10 s. That's rule 10. README.md only asks for 400 baud "if both ends watch", and sets no least interval.
+- What it did: both said that the other end doesn't answer, and they weren't both open again for 6877 s. With TICKET.md's devices and 10 s interval, at the same speed, the link was down for over an hour if A had five frames of 1000 letters queued when B changed.
+
+### For the owner to decide
+README.md or NOTES.md names each of these. Each was tried, with TICKET.md's devices unless it says otherwise, and could hurt a user.
+- **An end that restarts is never found while the sender's queue stays long.** At 1200 baud, A doesn't watch, and keeps a port buffer of 8 KB full of 1000-letter frames. An hour after B restarted with the same policy, B had delivered none, while A said "open" and every send succeeded. With 4 KB they met again. README.md says that such a queue can hold up a change, but not that it can lose all the data.
+- **With a short interval, one lost message undoes a change.** A watches every 1 s. B changes to prefer 64-byte frames, and A's acceptance is lost. A takes B's next two answers to mean that it isn't open, and calls, so both end up with 1024-byte frames and no error. With an interval of 2 s, the change stands. A cable that's out for a minute undoes it too, at 10 s.
+- **sum8 delivers wrong data far more often than one time in 256, if the data is mostly zeros.** With 64-byte frames, minimal escaping and `byte_loss: 0.002`, 239 of 2000 such frames were delivered with wrong contents, and only 25 were counted as damaged.
+- **A watching end doesn't find a device that has been mended.** After a disagreement, B restarted with a policy that suits A, and waited to be called. Both watch, and an hour later A still reported the old disagreement.
+- **Two ends with the same seed open, and only go wrong later.** With seed 7 at both, and neither watching, A's close made B report a looped cable. So the mistake may not show in a user's first test.
+- **On a line that's too slow for two watching ends, each `settle` takes longer than the last.** With README.md's devices at 110 baud, the sixth in a row took 111 s of real time. Mending bug 4 may cure that.
+
+### Tried, with nothing found
+All of this went through a separate program that added the package with `stet add`. README.md's example prints what it says, and the demo and the benchmark run.
+- 400,000 random runs with changes, bursts of data, latency, noise, lost frames, a wire that's dead one way and failed writes, some also with loops, restarts and closes. The driver slept until `time_to_retry()`. Open ends never differed, no circling was reported, two ends that could agree never both ended in a disagreement, and nothing panicked. Once the wire was clean, no watching end was left failed or open by itself, apart from a disagreement and a patience too tight for the line.
+- Rule 15: 20,000 of those runs, without closes, wrote the same bytes at the same times as db1ca6d.
+- Calls, changes, queues and outages with two watching ends, at 400, 600, 1200 and 9600 baud, about 3400 runs of each. All ended up open, with no data lost.
+- Every payload size from 0 to 2048, under each check and escaping, read in pieces. The checks of 45 frames match an independent program's. Every single flipped bit in those frames was caught by crc16 and crc32.
