@@ -53,7 +53,7 @@ The rest are this package's own choices:
 - From the start of a change until the link opens again, `send` fails, but the other end's data is still delivered, within rule 8. If the old settings are still permitted, that goes on even after the change has failed for want of an answer.
 - A change to a policy that the other end can't meet closes the link at both ends. It doesn't fall back on settings that the new policy forbids.
 - An offer that's never answered may have gone to an end that restarted. So when its tries run out (30 s by default), the sender starts a new negotiation. It gives up if its call isn't answered either, or once it has started over `max_tries` times in a row. That count is cleared by `connect`, `change`, `close` or a step down, by the other end's acceptance, refusal or goodbye, or by its data on an open link. An end's own acceptance or refusal doesn't clear it, since that may be lost.
-- An end that's idle, or that failed for want of an answer or by a looped cable, calls again by itself when it hears the other end's data. One that failed goes on reporting a failure until the other end answers. That call is then its latest, so answers to the one before are stale.
+- An end that's idle, or that failed for want of an answer or by a looped cable, calls again by itself when it hears the other end's data. A frame that's too long for its buffer does too, if it passes its check, though it counts as damaged. One that failed goes on reporting a failure until the other end answers. That call is then its latest, so answers to the one before are stale.
 - A late answer carries on as if it had come in time, except that it doesn't bring back data that rule 8 has stopped. It doesn't count if the end has been closed, or has joined the other's negotiation, since it called.
 - An open end that doesn't watch sends nothing by itself, so it doesn't notice an unplugged cable, and only notices a loop, or that the other end has restarted, once it sends data.
 - Rule 11 counts time that the user sleeps past `time_to_retry()`. A late poll gets fewer tries, and an end that sleeps through all of them reports that the other doesn't answer, and calls.

@@ -134,7 +134,7 @@ These are only tested:
 - Open ends agree when their seeds are random. Between two of these ends, no offer goes against a refusal that was heard in a stale message either.
 - The link opens when messages are lost, and when both ends call at once.
 - Two ends that are left alone stop bargaining, whichever messages are lost.
-- If the end that was called restarts with the same policy, on a clean wire, the ends find each other by themselves. That takes 30 s if they were bargaining, and if the other end is open, it waits until that sends data or polls. A caller that restarts should call again, since a call with no proposal after it leaves the other end idle. After a fault, they meet again once one of them calls or hears the other's data. An end doesn't hear data that's too large for its buffer (REVIEWS.md, bug 1).
+- If the end that was called restarts with the same policy, on a clean wire, the ends find each other by themselves. That takes 30 s if they were bargaining, and if the other end is open, it waits until that sends data or polls. A caller that restarts should call again, since a call with no proposal after it leaves the other end idle. After a fault, they meet again once one of them calls or hears the other's data, even data that's too long for its buffer.
 - On a clean wire, one change to settings that both ends permit leaves both open with them, however much either had queued, if no more data is sent.
 - On a clean wire, no data is lost while settings change. NOTES.md has the limit on that for a change that forbids the settings in use. If messages are lost, data that arrives under settings that were never forbidden is still delivered.
 - A `write` that fails during `receive` only loses that reply, and makes no difference to what the call delivers.

@@ -8,7 +8,7 @@ pub module
 
 must only panic explicitly
 
-import ./core/agreement { Agreement }
+import ./core/agreement { Agreement, is_data }
 import ./core/deframer { Deframer }
 import ./core/frame { Framer, write_frame }
 import ./core/message { Message }
@@ -184,7 +184,12 @@ pub fn Link.receive<E>(edit self, bytes: [u8], write: fn([u8]) fails E, deliver:
         @recent.note_good()
         @station.receive(header, payload)
       }
-      :damaged => {
+      // It can't be delivered, but like any data, it shows that the other end believes it's open.
+      :too_long(header) if is_data(header) and @station.status() is not :open(_) => {
+        @counts.damaged += 1
+        Reaction { reply: @station.receive(header, []).reply }
+      }
+      :too_long(_) | :damaged => {
         @counts.damaged += 1
         is_bad = @station.status() is :open(_) and @recent.note_damaged(@station.negotiator.session)
         Reaction { reply: if is_bad { @station.step_down() } else { none } }

@@ -2,24 +2,27 @@
 
 must only panic explicitly
 
+import hint
 import ./frame {
-  Header, Style, checksum, escape, flag, flipped_bit, header_size, is_reserved, max_check_size,
-  plain_run,
+  Header, Style, escape, flag, flipped_bit, header_size, is_reserved, max_check_size, plain_run,
+  running_sum,
 }
-import ./settings { FrameSize }
+import ./settings { Check, FrameSize }
 
 pub type Deframer {
   buffer: List<u8>,  // Its first `used` bytes are the frame so far, with its escapes undone.
   used: Size = 0,
+  spilled: u32? = none,  // If the frame is too long, the checksum up to what the buffer still has.
   state: State = :before_style,
   ended_in_escape: Bool = false,  // Whether the bytes of the earlier calls did.
   was_interrupted: Bool = false,  // Whether this frame's start may have been dropped at this end.
-} where used <= buffer.size
+} where used <= buffer.size and buffer.size > header_size + max_check_size
 
 type State = before_style | inside(Style) | after_escape(Style) | skipping
 
-// A damaged frame is malformed, is too long for the buffer or has a bad check.
-pub type Arrival = good(Header, [u8]) | damaged
+// A frame that's too long for the buffer has lost its payload, but has passed its check. A damaged
+// one is malformed or has a bad check.
+pub type Arrival = good(Header, [u8]) | too_long(Header) | damaged
 
 pub fn Deframer.new(largest: FrameSize) -> Deframer {
   Deframer { buffer: List.filled(room_for(largest), u8(0)) }
@@ -68,7 +71,7 @@ fn Deframer.take_run(edit self, bytes: [u8]) -> Size {
     :inside(style) => {
       run = plain_run(bytes, style.escaping)
       if run > @buffer.size - @used {
-        @state = :skipping
+        for byte in bytes[..run] { @store(byte, style) }
       } else {
         @buffer[@used..@used + run].copy_from(bytes[..run])
         @used += run
@@ -99,14 +102,28 @@ fn Deframer.take_byte(edit self, byte: u8) {
 }
 
 fn Deframer.store(edit self, byte: u8, style: Style) {
-  if @used == @buffer.size {
-    @state = :skipping
-    return
-  }
-
+  if @used == @buffer.size { @spill(style.check) }
   @buffer[@used] = byte
   @used += 1
   @state = :inside(style)
+}
+
+// Makes room in a full buffer. It keeps the header, and the last bytes, which may be the check. The
+// rest only go into the checksum, which is what tells a long frame from noise.
+fn Deframer.spill(edit self, check: Check) {
+  hint.no_inline()  // It's rare, and would slow the loop over the bytes.
+  kept_at = @buffer.size - max_check_size
+  @spilled = checksum_so_far(check, @buffer[..kept_at], @spilled)
+  for at in 0..max_check_size { @buffer[header_size + at] = @buffer[kept_at + at] }
+  @used = header_size + max_check_size
+}
+
+// Once any bytes have been spilled, their checksum includes the header.
+fn checksum_so_far(check: Check, contents: [u8], spilled: u32?) -> u32 {
+  require contents.size >= header_size
+
+  before = spilled else return running_sum(check, contents)
+  running_sum(check, contents[header_size..], before)
 }
 
 // `before_flag` has the bytes of this call that came before the closing flag.
@@ -114,8 +131,9 @@ fn Deframer.finish<E>(edit self, before_flag: [u8], on_frame: fn(Arrival) fails 
   // The state is reset first, so that a frame isn't seen twice if `on_frame` fails.
   state = replace(edit @state, :before_style)
   contents = @buffer[..replace(edit @used, 0)]
+  spilled = @spilled.take()
   was_interrupted = replace(edit @was_interrupted, true)
-  if state is :inside(style) and good_frame(style, contents) is some(frame) {
+  if state is :inside(style) and checked_frame(style, contents, spilled) is some(frame) {
     on_frame(frame)
   } else if state != :before_style and not was_interrupted and not @ends_in_escape(before_flag) {
     on_frame(:damaged)
@@ -124,12 +142,12 @@ fn Deframer.finish<E>(edit self, before_flag: [u8], on_frame: fn(Arrival) fails 
   @was_interrupted = false
 }
 
-fn good_frame(style: Style, contents: [u8]) -> Arrival? {
+fn checked_frame(style: Style, contents: [u8], spilled: u32?) -> Arrival? {
   if contents.size < header_size + style.check.size { return none }
 
   check_at = contents.size - style.check.size
-  payload = contents[header_size..check_at]
-  expected = checksum(style.check, contents[..header_size], payload)
+  expected = checksum_so_far(style.check, contents[..check_at], spilled).le_bytes()
   if contents[check_at..] != expected[..style.check.size] { return none }
-  :good(Header { style, channel: contents.load_be16(1) }, payload)
+  header = Header { style, channel: contents.load_be16(1) }
+  if spilled is none { :good(header, contents[header_size..check_at]) } else { :too_long(header) }
 }

@@ -59,15 +59,18 @@ pub inline fn plain_run(bytes: [u8], escaping: Escaping) -> Size {
 
 const x25 = crc.Crc.of(0x8408)
 
-// The CRCs are those of HDLC and PPP. A frame has the low `check.size` bytes, lowest first.
-pub fn checksum(check: Check, header: [u8], payload: [u8]) -> [u8; max_check_size] {
-  sum: u32 = match check {
-    :sum8 => byte_sum(header) +% byte_sum(payload)
-    :crc16 => ~x25.update_raw(x25.update_raw(0xffff, header), payload)
-    :crc32 => crc.crc32(crc.crc32(0, header), payload)
-  }
+// A frame has the low `check.size` bytes, lowest first.
+fn checksum(check: Check, header: [u8], payload: [u8]) -> [u8; max_check_size] {
+  running_sum(check, payload, before: running_sum(check, header)).le_bytes()
+}
 
-  sum.le_bytes()
+// Carries a checksum on from the bytes that came before these. The CRCs are those of HDLC and PPP.
+pub fn running_sum(check: Check, bytes: [u8], before: u32 = 0) -> u32 {
+  match check {
+    :sum8 => u8.wrap(before) +% byte_sum(bytes)
+    :crc16 => x25.update_raw(before ^ 0xffff, bytes) ^ 0xffff
+    :crc32 => crc.crc32(before, bytes)
+  }
 }
 
 fn byte_sum(bytes: [u8]) -> u8 {
