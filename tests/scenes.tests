@@ -26,10 +26,15 @@ pub fn Scene.new(
   watch_interval: Interval? = 10s,
   take b: Link = Link(device(), 2),
 ) -> Scene {
-  var cable = Cable(Link(device(), 1, watch_interval: watch_interval), b, line)
+  scene = Scene.between(Link(device(), 1, watch_interval: watch_interval), b, line)
+  expect scene.cable.a.link.status() == :open(first_choice)
+  scene
+}
+
+pub fn Scene.between(take a: Link, take b: Link, line: Line = Line {}) -> Scene {
+  var cable = Cable(a, b, line)
   cable.a.connect()
   while cable.a.link.status() is not :open(_) { cable.step() }
-  expect cable.a.link.status() == :open(first_choice)
   Scene { opened_at: cable.elapsed, cable }
 }
 

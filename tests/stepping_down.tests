@@ -1,7 +1,7 @@
 // A watching end on a bad line.
 
 import ../cable { Line, give, queued_at }
-import ../parley { Counts, Link, Settings }
+import ../parley { Check, Combination, Counts, Link, Policy, Settings }
 import ./devices { only }
 import ./scenes { Scene, crc32_with, device, first_choice }
 
@@ -141,4 +141,57 @@ test "a step whose call can't be written fails the call at its end, and is tried
 
   scene.cable.settle()
   expect delivered == 1 and scene.is_open_with(crc32_with(:bytes_1024, :xon_xoff))
+}
+
+fn policy_with(checks: [Check], forbidden: [Combination] = []) -> Policy {
+  Policy([:bytes_256], checks, [:minimal, :xon_xoff], forbidden)
+}
+
+fn minimal_with(check: Check) -> Settings {
+  Settings { frame_size: :bytes_256, check, escaping: :minimal }
+}
+
+// B answers A's only step, to xon_xoff, by offering sum8.
+fn scene_with_a_liking_for_sum8() -> Scene {
+  a = Link(policy_with([:crc32, :sum8]), 1, watch_interval: 10s)
+  b = Link(policy_with([:sum8, :crc32], [Combination { check: :crc32, escaping: :xon_xoff }]), 2)
+  scene = Scene.between(a, b)
+  expect scene.is_open_with(minimal_with(:crc32))
+  scene
+}
+
+fn Scene.spoil_at(edit self, time: Duration) {
+  @run_until(time)
+  give(edit @cable.a, "~junk~".repeat(5))
+}
+
+test "a step keeps the settings in use sooner than weaken the check, but a user may weaken it" {
+  var scene = scene_with_a_liking_for_sum8()
+  scene.spoil_at(1s)
+  scene.run_until(3s)
+  expect scene.is_open_with(minimal_with(:crc32))
+
+  scene.spoil_at(4s)
+  expect scene.a_is_undisturbed(minimal_with(:crc32))
+  scene.run_until(5s)
+  scene.cable.b.change(scene.cable.b.link.policy())
+  scene.run_until(6s)
+  expect scene.is_open_with(minimal_with(:sum8))
+}
+
+test "a step takes a weaker check if the other end has restarted with no other" {
+  var scene = scene_with_a_liking_for_sum8()
+  only_sum8 = each(
+    policy_with([:sum8]),
+    policy_with([:sum8, :crc32], [Combination { check: :crc32 }, only(minimal_with(:sum8))]),
+  )
+
+  scene.cable.b.link = Link(only_sum8, 3)
+  scene.spoil_at(1s)
+  while scene.time() < 3s {
+    scene.step()
+    expect scene.cable.b.link.status() is not :failed(_)
+  }
+
+  expect scene.cable.a.link.status() is :open(it) and it.check == :sum8 and scene.is_open_with(it)
 }
