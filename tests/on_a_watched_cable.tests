@@ -172,6 +172,34 @@ test "stepping down ends without a disagreement, though both ends do it at once"
   expect not spoil(edit cable.a) and not spoil(edit cable.b)
 }
 
+// B may restart before a step, as any device that can agree with A.
+test "a step only weakens the check if both ends permit nothing else" (seed: u32) {
+  var rng = random.new(seed)
+  var (a, b) = compatible_devices(edit rng)
+  a_link = Link(a.policy, u32(rng.below(1 << 32)), watch_interval: 1h)
+  var cable = Cable(a_link, Link(b.policy, u32(rng.below(1 << 32))), very_fast)
+  for _ in 0..20 {
+    if rng.chance(0.3) or not cable.is_open() { cable.a.connect() }
+    cable.settle()
+    :open(before) = cable.a.link.status() else panic("the link isn't open")
+    if not spoil(edit cable.a) { continue }
+
+    if rng.chance(0.3) {
+      b = random_device(edit rng)
+      while not a.can_agree_with(b) { b = random_device(edit rng) }
+      cable.b.link = Link(b.policy, u32(rng.below(1 << 32)))
+    }
+
+    while not cable.is_open() {
+      cable.step()
+      expect cable.a.link.status() is not :failed(_) and cable.b.link.status() is not :failed(_)
+    }
+
+    as_strong = a.permitted.filter(it => b.permitted.has(it) and it.check.size >= before.check.size)
+    expect cable.a.link.status() is :open(after) and (as_strong.is_empty() or as_strong.has(after))
+  }
+}
+
 test "on a line that spoils most large frames, it ends up with ones that get through" (seed: u32) {
   var rng = random.new(seed)
   policy = Policy([:bytes_1024, :bytes_256, :bytes_64], [:crc32], [:minimal, :xon_xoff])
