@@ -18,7 +18,8 @@
 12. On a clean wire, watching never loses data. If patience outlasts both ends' queues together, it also never closes the link, changes its settings or defeats a change.
 13. Stepping down comes to an end, however bad the line, and never causes a disagreement. It may begin again after a call for another reason.
 14. If one end closes an open link on a clean wire, and neither user calls, both end up closed and then write nothing more. All the data that the closing end had sent is delivered first.
-15. Two ends that are never closed behave as they did before there was closing, with the same bytes on the wire.
+15. A step down never weakens the check, if any settings that both ends permit avoid that. From weakest, the order is sum8, crc16, crc32.
+16. Two ends that are never closed behave as they did before there was closing, with the same bytes on the wire.
 
 ## Other rules
 The owner has decided these:
@@ -34,6 +35,7 @@ The owner has decided these:
 - Every end counts the frames of data that it has sent and delivered, and the frames that arrive malformed, too long for its buffer or with a bad check. A frame that its sender abandoned isn't damaged, and nor are XON and XOFF between frames.
 - An open, watching end steps down as soon as 5 of the last 20 good or damaged frames since it opened are damaged. Keeping the check, it asks for the first of: xon_xoff and then controls, if the escaping is minimal; each smaller frame size, largest first; and controls, if the escaping is xon_xoff.
 - A step skips settings that this end doesn't permit, that have an option which the other doesn't support, or that the other has declined in a step since this end last called for another reason. If none is left, the link stays as it is. A step doesn't alter the policy, so any other call begins from the first choice.
+- A step may end in the settings that were already in use, to keep its check. A user's call or change may choose any check that both ends permit.
 - If the queues outlast a watching end's patience, it gives up and calls from its own first choice, even if that overrules the other end's change.
 - If the other end's user has changed again between two answers that show it isn't open, the second counts as a first one, since a call could defeat the change.
 - A line that's bad enough to lose every try of a poll undoes the steps down. The call that follows begins from the first choice, and the end steps down all over again.
@@ -45,7 +47,7 @@ The owner has decided these:
 
 The rest are this package's own choices:
 - When an end can't have all of its first choices, it gives way on escaping first, then the check, then frame size.
-- An end accepts any offer that it permits. Its counteroffer keeps as much of the declined offer as it can, and its preferences break ties.
+- An end accepts any offer that it permits, unless that would weaken the check in its own step down. It then proposes the closest settings that keep the check, and only takes a weaker one once the other end has refused or declined all of those. Its counteroffer keeps as much of the declined offer as it can, and its preferences break ties.
 - Every offer also refuses all the options that its sender doesn't support, including any that only newer devices know.
 - Bargaining is circling if the other end repeats an offer that was declined, or offers an option that it has been refused. Two ends that both use this package never do either.
 - If both ends propose at once, the proposal from the end with the higher seed stands. If it has to be sent again, it leaves out what the other proposal refused.

@@ -72,7 +72,7 @@ An end that doesn't watch sends nothing by itself while it's open, so it says "o
 2. Each smaller frame size, largest first, with the same escaping.
 3. If the escaping is `xon_xoff`, the same frame size with `controls`.
 
-It skips settings that it doesn't permit, that the other end doesn't support, or that the other end declined in an earlier step. If none is left, it stays as it is. The other end may counter a step, as it may any change. An end never steps back up by itself, but its policy is unchanged, so a call for any other reason begins from its first choice, and forgets what was declined. That includes the call after an unanswered poll.
+It skips settings that it doesn't permit, that the other end doesn't support, or that the other end declined in an earlier step. If none is left, it stays as it is. The other end may counter a step, as it may any change, but the step only ends in a weaker check if both ends permit nothing else. So it may end in the settings that were already in use. An end never steps back up by itself, but its policy is unchanged, so a call for any other reason begins from its first choice, and forgets what was declined. That includes the call after an unanswered poll.
 
 - **An end only judges what it receives.** If the line is only bad one way, the end that receives that way has to watch.
 - **Frames may shrink under a sender,** even one that doesn't watch. Take the size from `status()` before each `send`, or be ready for it to fail with `too_large`.

@@ -3,7 +3,7 @@
 must only panic explicitly
 
 import ./policy { Policy }
-import ./settings { Options, Settings, SettingsSet }
+import ./settings { Check, Options, Settings, SettingsSet }
 
 pub type Bargain {
   pub readonly offered: SettingsSet,   // What this end has offered.
@@ -11,7 +11,12 @@ pub type Bargain {
   pub readonly refused: Options,       // What the other end has said that it can't do.
 }
 
-pub type Answer = accept(Settings) | counter(Settings) | nothing_left | circling
+// To insist is to turn down an offer that this end permits, and ask for a stronger check.
+pub type Answer = accept(Settings) | counter(Settings) | insist(Settings) | nothing_left | circling
+
+pub spec fn Answer.offer(self) -> Settings? {
+  if self is :counter(settings) | :insist(settings) { settings } else { none }
+}
 
 pub fn Bargain.new() -> Bargain {
   Bargain { offered: SettingsSet.new(), declined: SettingsSet.new(), refused: Options {} }
@@ -30,15 +35,33 @@ pub fn Bargain.opening_with(first: Settings) -> Bargain {
 
 pub fn Bargain.note_refusals(edit self, refused: Options) { @refused = @refused.union(refused) }
 
-// Answers an offer, which came with the options that the other end refuses.
-pub fn Bargain.answer(edit self, policy: Policy, offer: Options, refused: Options) -> Answer {
+// Answers an offer, which came with the options that the other end refuses. It only accepts or
+// offers a check that's weaker than `floor` once it has nothing else left to offer.
+pub fn Bargain.answer(
+  edit self,
+  policy: Policy,
+  offer: Options,
+  refused: Options,
+  floor: Check = :sum8,
+) -> Answer {
   claim @refused == (old @refused).union(refused)
   claim if result is :accept(settings) { policy.permits(settings) and settings.options() == offer }
   claim if offer.settings() is some(settings) and policy.permits(settings) {
-    result == :accept(settings)
+    result == :accept(settings) or (result is :insist(_) and settings.check.is_weaker_than(floor))
   }
 
-  claim if result is :counter(settings) {
+  claim if result is :insist(_) {
+    offer.settings() is some(settings) and policy.permits(settings)
+  }
+
+  claim if result is :insist(settings) { not settings.check.is_weaker_than(floor) }
+  claim if result is :accept(weak) | :counter(weak) and weak.check.is_weaker_than(floor) {
+    every settings in policy.permitted {
+      if @can_offer(settings) { settings.check.is_weaker_than(floor) }
+    }
+  }
+
+  claim if result.offer() is some(settings) {
     policy.permits(settings)
       and not settings.options().overlaps(@refused)
       and not (old @offered).has(settings)
@@ -49,16 +72,18 @@ pub fn Bargain.answer(edit self, policy: Policy, offer: Options, refused: Option
   }
 
   claim every other: Settings {
-    @offered.has(other) == ((old @offered).has(other) or result == :counter(other))
+    @offered.has(other) == ((old @offered).has(other) or result.offer() == other)
   }
 
   claim every other: Settings {
-    if @declined.has(other) { (old @declined).has(other) or other.options() == offer }
+    if @declined.has(other) {
+      result is not :insist(_) and ((old @declined).has(other) or other.options() == offer)
+    }
   }
 
   // It's circling to repeat an offer that was declined, or to offer what has been refused.
   claim (result == :circling)
-    == (result is not :accept(_)
+    == (result is not :accept(_) | :insist(_)
       and ((offer.settings() is some(settings) and (old @declined).has(settings))
         or ((old @offered).size() > 0 and not offer.is_within(policy.supported))))
 
@@ -68,7 +93,16 @@ pub fn Bargain.answer(edit self, policy: Policy, offer: Options, refused: Option
 
   @note_refusals(refused)
   if offer.settings() is some(settings) {
-    if policy.permits(settings) { return :accept(settings) }
+    if policy.permits(settings) {
+      if not settings.check.is_weaker_than(floor) { return :accept(settings) }
+      stronger = @closest_to(offer, policy, floor) else return :accept(settings)
+      @offered.add(stronger)
+
+      // It's asked in a new session, where the other end begins again.
+      @declined = SettingsSet.new()
+      return :insist(stronger)
+    }
+
     if @declined.has(settings) { return :circling }
     @declined.add(settings)
   }
@@ -76,7 +110,8 @@ pub fn Bargain.answer(edit self, policy: Policy, offer: Options, refused: Option
   // Each of our offers lists what we refuse, so after the first, the other end knows better.
   if @offered.size() > 0 and not offer.is_within(policy.supported) { return :circling }
 
-  counter = @closest_to(offer, policy) else return :nothing_left
+  closest = @closest_to(offer, policy, floor) else @closest_to(offer, policy, :sum8)
+  counter = closest else return :nothing_left
   @offered.add(counter)
   :counter(counter)
 }
@@ -86,14 +121,20 @@ pub fn Bargain.can_offer(self, settings: Settings) -> Bool {
 }
 
 // A counteroffer keeps as much of the offer as it can. The policy's preferences break ties.
-fn Bargain.closest_to(self, offer: Options, policy: Policy) -> Settings? {
-  claim if result is some(settings) { policy.permits(settings) and @can_offer(settings) }
+fn Bargain.closest_to(self, offer: Options, policy: Policy, floor: Check) -> Settings? {
+  claim if result is some(settings) {
+    policy.permits(settings) and @can_offer(settings) and not settings.check.is_weaker_than(floor)
+  }
+
   claim if result is none {
-    every settings in policy.permitted { not @can_offer(settings) }
+    every settings in policy.permitted {
+      if @can_offer(settings) { settings.check.is_weaker_than(floor) }
+    }
   }
 
   var best: Settings? = none, most_shared = 0
   for settings in policy.permitted {
+    if settings.check.is_weaker_than(floor) { continue }
     shared_count = settings.options().intersection(offer).size()
     if @can_offer(settings) and (best is none or shared_count > most_shared) {
       (best, most_shared) = (settings, shared_count)

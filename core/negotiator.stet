@@ -13,6 +13,10 @@
 // So an end that restarts in the middle of a session ignores the rest of it. The other end can't
 // tell that from a dead wire, so when an offer goes unanswered, it starts over with a hello.
 //
+// An end that's stepping down may turn down a counteroffer that it permits, to keep its check. The
+// other end could then run out of offers, and report a disagreement that isn't true. So the next
+// offer is made as a new proposal, to the ticket that the other end will use next.
+//
 // A goodbye names the session that it closes, so an old one is harmless too.
 
 must only panic explicitly
@@ -20,7 +24,7 @@ must only panic explicitly
 import ./bargain { Bargain }
 import ./message { Kind, Message, Ticket, not_open_turn }
 import ./policy { Policy }
-import ./settings { Options, Settings, SettingsSet }
+import ./settings { Check, Options, Settings, SettingsSet }
 import ./status { Closer, Disagreement, Failure, Status }
 import ./step_down { next_step }
 
@@ -79,6 +83,7 @@ pub type Negotiator {
   pub readonly declined_steps: SettingsSet,
 }
   claim @session.mine < @next_ticket
+  claim if @phase is :offering(_) { @next_ticket == @session.mine + 1 }
   claim if @phase is :offering(_) | :open(_) or @has_last_word { @session.has_two_ends() }
   claim if @phase is :open(settings) { @policy.permits(settings) }
   claim if @phase is :offering(settings) { @policy.permits(settings) }
@@ -90,7 +95,7 @@ pub type Negotiator {
     not settings.options().overlaps(@bargain.refused)
   }
 
-  claim if @phase is :offering(_) and @turn == 1 and @session.mine < @session.theirs {
+  claim if @phase is :offering(_) and @turn == 1 and @would_give_way() {
     @bargain.refused.bits == 0
   }
 
@@ -278,7 +283,8 @@ pub fn Negotiator.receive(edit self, message: Message) -> Message? {
   }
 
   claim if @session != old @session {
-    @session.mine == old @next_ticket and message.to == @session.mine
+    @session.mine == old @next_ticket
+      and (message.to == @session.mine or (@step is not none and message.to == old @session.mine))
   }
 
   match @meaning_of(message) {
@@ -294,11 +300,13 @@ pub fn Negotiator.receive(edit self, message: Message) -> Message? {
       Message { kind: :welcome, from: @next_ticket, to: message.from, turn }
     }
     :welcome => {
+      @clear_bargain()
       @start_session(message.from)
       @propose()
     }
     :proposal => {
       @step = none
+      @clear_bargain()
       @start_session(message.from)
       @answer(message)
     }
@@ -400,9 +408,8 @@ fn Negotiator.meaning_of(self, message: Message) -> Meaning {
     return if is_repeat { :repeated_offer } else { :stale }
   }
 
-  // If both ends propose at once, the one with the lower ticket gives way.
   if is_proposal and @turn == 1 {
-    return if @session.mine < @session.theirs { :crossed_proposal } else { :overruled_proposal }
+    return if @would_give_way() { :crossed_proposal } else { :overruled_proposal }
   }
 
   if message.turn != Int(@turn) + 1 { return :stale }
@@ -416,8 +423,13 @@ fn Negotiator.meaning_of(self, message: Message) -> Meaning {
   }
 }
 
+// If both ends propose at once, the one with the lower ticket gives way. A proposal that insists on
+// a check never does, since it's in the middle of a bargain.
+pub fn Negotiator.would_give_way(self) -> Bool {
+  @session.mine < @session.theirs and @bargain.offered.size() == 1
+}
+
 fn Negotiator.start_session(edit self, theirs: Ticket) {
-  @clear_bargain()
   @session = Session { mine: @next_ticket, theirs }
   @next_ticket += 1
 }
@@ -444,18 +456,25 @@ fn Negotiator.answer(edit self, offer: Message) -> Message? {
   proved require @session.has_two_ends() and not @has_users_call
   proved require 1 <= offer.turn <= 2 * @bargain.offered.size() + 1
 
-  answer = @bargain.answer(@policy, offer.options, offer.refused)
-  @turn = offer.turn + 1
-  @has_last_word = answer is not :counter(_)
+  answer = @bargain.answer(@policy, offer.options, offer.refused, @floor())
+  @turn = if answer is :insist(_) { 1 } else { offer.turn + 1 }
+  @has_last_word = answer is not :counter(_) | :insist(_)
   @phase = match answer {
-    :counter(settings) => :offering(settings)
+    :counter(settings) | :insist(settings) => :offering(settings)
     :accept(settings) => :open(settings)
     :nothing_left => disagreement(@policy, @bargain.refused)
     :circling => :failed(:circling)
   }
 
+  if answer is :insist(_) { @start_session(@session.theirs + 1) }
   @start_waiting()
   @standing_message()
+}
+
+// A step keeps its check if it can. Insisting on that needs a ticket after the other end's, which
+// every real end has.
+fn Negotiator.floor(self) -> Check {
+  if @step is some(step) and @session.theirs < u64.max_value() { step.check } else { :sum8 }
 }
 
 fn Negotiator.start_waiting(edit self) {

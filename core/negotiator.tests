@@ -399,3 +399,18 @@ test "an end that joins the other's negotiation drops its step" {
   hello = ignore_offer(edit a)
   expect follow_call(edit a, edit b, hello) == sized(:bytes_256)
 }
+
+test "a step that's countered with a weaker check is followed by a proposal, until that's answered" {
+  sizes: List<FrameSize> = [:bytes_256, :bytes_128]
+  forbidden = [Combination { max_frame_size: :bytes_128, check: :crc32 }]
+  var a = Negotiator(Policy(sizes, [:crc32, :sum8], [:minimal]), 1)
+  var b = Negotiator(Policy(sizes.reversed(), [:sum8, :crc32], [:minimal], forbidden), 2)
+  _ = negotiate(edit a, edit b)
+  counteroffer = b.reply(a.reply(b.reply(a.step_down() else panic("no step"))))
+  proposal = a.reply(counteroffer)
+  expect proposal.turn == 1 and proposal.to == b.next_ticket
+
+  expect a.receive(counteroffer) is none and a.tick(3s) == proposal
+  expect a.receive(b.reply(proposal)) is none
+  expect a.status() == :open(sized(:bytes_256)) and b.status() == a.status()
+}

@@ -21,6 +21,9 @@ pub table Check | size: Int | bit: u32 {
   crc32         | 4         | 0x0400
 }
 
+// From weakest, the order is sum8, crc16, crc32.
+pub fn Check.is_weaker_than(self, other: Check) -> Bool { @size < other.size }
+
 // Which bytes are kept off the wire, besides the two that framing needs: no others, XON and XOFF,
 // or all 32 ASCII control characters.
 pub table Escaping | bit: u32 {
