@@ -20,6 +20,10 @@ fn Scene.is_closed_by_b(self) -> Bool {
   @cable.a.link.status() == :closed(:other_end) and @cable.b.link.status() == :closed(:this_end)
 }
 
+fn Scene.is_closed_by_both(self) -> Bool {
+  @cable.a.link.status() == :closed(:this_end) and @cable.b.link.status() == :closed(:this_end)
+}
+
 test "an end says goodbye, and then both are closed and silent" {
   var scene = Scene()
   scene.run_until(5s)
@@ -199,4 +203,65 @@ test "nor do the calls of an end whose polls have waited too long behind the dat
   scene.run_until(120s)
   scene.expect_silence_for(1m)
   expect scene.is_closed_by_b() and scene.cable.a.received.size == 100
+}
+
+// A's polls wait behind B's data, so it calls at 40 s. B answers that, and then closes.
+fn scene_with_a_long_queue() -> Scene {
+  var scene = Scene()
+  for _ in 0..50 { scene.cable.b.send(letters()) }
+  scene
+}
+
+fn Scene.close_b_for_good(edit self, at: Duration, until: Duration) {
+  @run_until(at)
+  expect @cable.b.link.status() is :open(_)
+  @cable.b.close()
+  while @time() < until {
+    @step()
+    expect @cable.b.link.status() == :closed(:this_end)
+  }
+
+  expect @is_closed_by_b()
+  @run_until(60s)
+  @expect_silence_for(1h)
+  expect @is_closed_by_b()
+}
+
+test "nor does such a call if it was answered before the close" {
+  var scene = scene_with_a_long_queue()
+  scene.close_b_for_good(at: 45s, until: 55s)
+  expect scene.cable.a.received.size == 50
+}
+
+test "nor does a step down that was" {
+  var scene = Scene()
+  scene.run_until(1s)
+  give(edit scene.cable.a, "~junk~".repeat(5))
+  scene.close_b_for_good(at: 1120ms, until: 55s)
+}
+
+test "a user's call that was answered before the close opens the link again" {
+  var scene = scene_with_a_long_queue()
+  scene.run_until(44s)
+  scene.cable.a.connect()
+  scene.run_until(45s)
+  scene.cable.b.close()
+  scene.run_until(100s)
+  expect scene.is_open_with(first_choice) and scene.cable.a.received.size == 50
+}
+
+test "if both close during a change, both stay closed" {
+  var scene = Scene(watch_interval: each(10s, none))
+  scene.run_until(5s)
+  if each(true, false) { scene.cable.b.change(device()) } else { scene.cable.a.change(device()) }
+  scene.run_until(5150ms)
+  scene.cable.a.close()
+  scene.cable.b.close()
+  while scene.time() < 6s {
+    scene.step()
+    expect scene.is_closed_by_both()
+  }
+
+  scene.expect_silence_for(1h)
+  expect scene.is_closed_by_both()
 }
