@@ -1,13 +1,12 @@
 # Notes
 ## Open questions
-1. **What should happen when a goodbye crosses a call?** The ticket says both that the end which hears a goodbye is closed, and that a call opens the link again. It's taken that a call or a change by the user stands, as rules 4, 5 and 10 need, so the goodbye is ignored. A call that the end made by itself, to step down or because its poll went unanswered, is given up. Otherwise a long queue ahead of the goodbye would open the link again, though neither user asked.
-2. **Should a closed end report a looped cable?** It's taken not to, since a watching end would then call by itself. It finds the loop when its user calls.
+None.
 
 ## Rules that must always hold
 1. When both ends say that the link is open, they hold the same settings, and each of them permits those settings. This depends on a fresh seed at each restart, which is the caller's duty.
 2. Once an option has been refused, it's never proposed again in that negotiation.
 3. Bargaining ends, within a bounded number of rounds, in an open link or an explanation, unless an end is closed first.
-4. A stale reply changes nothing. The first answer to an end's latest call isn't stale, however late it comes. These are stale: an answer to an earlier call, a second answer to the same call, an answer to an offer that was given up, an answer to a call that failed for another reason, such as a looped cable, an answer to a call that was given up by closing, and any answer to a poll but the first to the latest one. So is a goodbye, if the end that hears it has since made or taken up a new proposal.
+4. A stale reply changes nothing. The first answer to an end's latest call isn't stale, however late it comes. These are stale: an answer to an earlier call, a second answer to the same call, an answer to an offer that was given up, an answer to a call that failed for another reason, such as a looped cable, an answer to a call that was given up by closing, a proposal that follows an answer which this end gave before it was closed, and any answer to a poll but the first to the latest one. So is a goodbye, once the end that hears it has taken up a new proposal, or has had an answer to one of its own.
 5. If there are settings that both ends permit, and their messages get through, the link opens, unless an end is closed after the call.
 6. Changing settings doesn't lose the other end: it can always be called again, and on a clean wire no data is lost. Rule 8 outranks this, so a change that forbids the settings in use can lose data that's queued for longer than rule 8 allows.
 7. Nothing that arrives on the wire can crash an end, or make it use more than its one buffer.
@@ -17,7 +16,7 @@
 11. A watching end never reports an open link for longer than one interval plus its tries (30 s by default) after it opened or was last answered.
 12. On a clean wire, watching never loses data. If patience outlasts both ends' queues together, it also never closes the link, changes its settings or defeats a change.
 13. Stepping down comes to an end, however bad the line, and never causes a disagreement. It may begin again after a call for another reason.
-14. If one end closes an open link on a clean wire, and neither user calls, both end up closed and then write nothing more. All the data that the closing end had sent is delivered first.
+14. If one end closes an open link on a clean wire, and neither user calls, both end up closed and then write nothing more, whatever the other end had begun by itself. All the data that the closing end had sent is delivered first. If both users close at the same moment, both stay closed, whatever was under way.
 15. A step down never weakens the check, if any settings that both ends permit avoid that. From weakest, the order is sum8, crc16, crc32.
 16. Two ends that are never closed behave as they did before there was closing, with the same bytes on the wire.
 
@@ -41,6 +40,8 @@ The owner has decided these:
 - A line that's bad enough to lose every try of a poll undoes the steps down. The call that follows begins from the first choice, and the end steps down all over again.
 - The user may close an end in any state. It says "closed by this end" at once, even if writing fails, and gives up whatever it was doing. It writes one goodbye if it was open, protected as bargaining is, and otherwise nothing.
 - An end that hears a goodbye says "closed by the other end", and doesn't answer. If both close at once, each says "closed by this end". Neither report is a failure.
+- A call that an end made by itself gives way to a goodbye, whether or not it has been answered. A user's call or change that crosses a goodbye stands, unless that user has closed too.
+- A closed end doesn't report a looped cable. It finds the loop when its user calls.
 - An end that wrote a goodbye writes it again in answer to each poll, and at no other time.
 - A closed end sends and delivers no data, has no time to wake at, and doesn't poll, step down or call by itself, even when it hears data. It keeps its policy, its counts and its interval.
 - Either user may open a closed link by calling or by a change, which begins from the caller's first choice. A closed end answers calls as an idle one does.
@@ -60,7 +61,9 @@ The rest are this package's own choices:
 - An open end that doesn't watch sends nothing by itself, so it doesn't notice an unplugged cable, and only notices a loop, or that the other end has restarted, once it sends data.
 - Rule 11 counts time that the user sleeps past `time_to_retry()`. A late poll gets fewer tries, and an end that sleeps through all of them reports that the other doesn't answer, and calls.
 - A step that starts over, or whose answer comes late, still asks for the same settings. Once its call has failed, a call that's prompted by data or by the interval is for another reason. A step is dropped if the end joins the other's negotiation.
-- A goodbye also closes an end that has missed the acceptance, or has failed since the link opened. It's ignored by an end that has restarted, and by one whose user has called, until that call is answered or finds a loop.
+- A goodbye also closes an end that has missed the acceptance, or has failed since the link opened. It's ignored by an end that has restarted, until a call of its own has been answered. It doesn't close one whose user has called since that link was proposed, unless the call has found a loop or run out of starts.
+- If a user's call was answered just before the other end closed, it starts over as soon as it hears the goodbye. If there's none, it starts over when its proposal's tries run out.
+- An earlier version may still take up a proposal that was given up for its goodbye. Its acceptance or counteroffer is answered with a goodbye, so that it isn't left open by itself.
 - An end repeats its goodbye for as long as it stays closed, even if it's closed again. Any other closed end answers a poll as an idle one does.
 - Once an end is closed, it delivers no more of that link's data, even when it's calling again.
 - `Cable.settle` waits for a watching end while it's negotiating, but for no more than 100 negotiations, since a line that's too slow can cause them without end.

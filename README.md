@@ -81,14 +81,14 @@ It skips settings that it doesn't permit, that the other end doesn't support, or
 Until it's closed, a watching end always has more to do, so `Cable.settle` doesn't wait for its polls, or for the calls that it makes after a failure. Use `step` to let that time pass.
 
 ## Closing a link
-After `close`, an end says "closed by this end", and gives up whatever it was doing. If it was open, it writes one goodbye, behind any data that it has sent, so let your port's queue empty before you switch off. The other end then says "closed by the other end", and doesn't answer. If both close at once, each says "closed by this end". Neither is a failure.
+After `close`, an end says "closed by this end", and gives up whatever it was doing. If it was open, it writes one goodbye, behind any data that it has sent, so let your port's queue empty before you switch off. The other end then says "closed by the other end", and doesn't answer. If both close at once, each goes on saying "closed by this end", whatever was under way. Neither is a failure.
 
 A closed end sends and delivers no data, so any that was on its way to the end that closed is lost. It has no time to wake at, and never polls, steps down or calls by itself. It keeps its policy, its counts and its interval. Either user can open the link again with `connect` or `change`, which begins from that end's first choice. A closed end answers calls as an idle one does.
 
 - **A goodbye may be lost.** The end that wrote it writes it again in answer to each poll, and at no other time, so keep calling `receive` for as long as you're switched on. An end that misses it and doesn't watch goes on saying "open". One that watches, and misses it for every try of a poll, reports that the other end doesn't answer, and calls.
 - **Earlier versions ignore a goodbye.** They go on saying "open". If one watches, its polls seem to go unanswered, so it calls, and that opens the link again.
 - **An end that wasn't open says no goodbye,** even in the middle of a change. If the other end is watching or negotiating, it may call, and that opens the link again too.
-- **A user's call stands if it crosses a goodbye,** so the link opens again. A call that an end made by itself is given up, unless it has already been answered.
+- **A user's call stands if it crosses a goodbye,** so the link opens again. A call that an end made by itself is given up, whether or not it has been answered. The version that first had closing only gives up one that hasn't, and otherwise opens the link again 30 s later.
 - **A closed end doesn't report a looped cable** until you call.
 
 core/negotiator.stet and core/watch.stet describe the protocol, and core/frame.stet and core/message.stet have its bytes.

@@ -17,7 +17,9 @@
 // other end could then run out of offers, and report a disagreement that isn't true. So the next
 // offer is made as a new proposal, to the ticket that the other end will use next.
 //
-// A goodbye names the session that it closes, so an old one is harmless too.
+// A goodbye names the session that it closes, so an old one is harmless too. Closing also uses up
+// the next ticket, so that a welcome from before the close can't lead to a new session. An end that
+// has already proposed one to that ticket gives it up when it hears the goodbye.
 
 must only panic explicitly
 
@@ -72,9 +74,12 @@ pub type Negotiator {
   // had finished a session. This end's own last word shows nothing, since it may be lost.
   pub readonly false_starts: Size = 0,
 
-  // Whether the user has called since the session began, and that call hasn't been given up. It
-  // lasts through the calls that this end then makes by itself.
-  pub readonly has_users_call: Bool = false,
+  // Whether this end proposed the session, and the other end hasn't taken a turn in it.
+  pub readonly is_unanswered: Bool = false,
+
+  // The ticket of the user's latest call, unless that was given up. It lasts through the calls that
+  // this end then makes by itself.
+  pub readonly users_call: Ticket? = none,
 
   // If this negotiation is a step down, this is proposed in place of the policy's first choice.
   pub readonly step: Settings? = none,
@@ -88,7 +93,10 @@ pub type Negotiator {
   claim if @phase is :open(settings) { @policy.permits(settings) }
   claim if @phase is :offering(settings) { @policy.permits(settings) }
   claim if @step is some(settings) { @policy.permits(settings) }
-  claim if @has_users_call { @phase is :calling(_) | :overdue }
+  claim if @is_unanswered { @phase is not :open(_) and @session.has_two_ends() }
+  claim if @users_call is some(ticket) {
+    ticket <= @session.mine or (ticket <= @next_ticket and @phase is :calling(_) | :overdue)
+  }
 
   // Only a proposal can be refused while it stands, and only at the end that doesn't give way.
   claim if @phase is :offering(settings) and @turn > 1 {
@@ -145,7 +153,7 @@ pub spec fn Negotiator.without_false_starts(self) -> Negotiator {
 pub fn Negotiator.call(edit self) -> Message {
   @false_starts = 0
   hello = @greet(none)
-  @has_users_call = true
+  @users_call = hello.from
   hello
 }
 
@@ -188,12 +196,13 @@ pub fn Negotiator.close(edit self) -> Message? {
   has_said_goodbye = was_open or @has_said_goodbye()
   @close_for(:this_end)
   @has_last_word = has_said_goodbye
+  @next_ticket += 1
   if was_open { @goodbye() } else { none }
 }
 
 fn Negotiator.close_for(edit self, closer: Closer) {
   @phase = :closed(closer)
-  @has_users_call = false
+  @users_call = none
   @has_last_word = false
   @false_starts = 0
 }
@@ -262,13 +271,20 @@ pub fn Negotiator.tick(edit self, elapsed: Duration) -> Message? {
     return @standing_message()
   }
 
-  if @phase is :offering(_) and @false_starts < @patience.max_tries {
-    @false_starts += 1
-    return @greet(none, @step)
-  }
-
+  if @can_start_over() { return @start_over() }
   if @phase is :calling(_) { @phase = :overdue } else { @give_up(:no_answer) }
   none
+}
+
+fn Negotiator.can_start_over(self) -> Bool {
+  @phase is :offering(_) and @false_starts < @patience.max_tries
+}
+
+fn Negotiator.start_over(edit self) -> Message {
+  proved require @can_start_over()
+
+  @false_starts += 1
+  @greet(none, @step)
 }
 
 // Acts on a message from the wire, and returns the reply, if there is one.
@@ -276,10 +292,10 @@ pub fn Negotiator.receive(edit self, message: Message) -> Message? {
   claim if (old self).is_stale(message) { identical(self, old self) }
   claim if result is some(reply) { @has_signed(reply) }
 
-  // Within a negotiation, no message can put off the end unless it uses up a turn.
+  // Within a negotiation, no message can put off the end unless it uses up a turn or a start.
   claim if @session == old @session and @is_waiting() {
     identical(self, Negotiator { ..old self, bargain: @bargain })
-      or (old @phase is :offering(_) and @turn > old @turn)
+      or (old @phase is :offering(_) and (@turn > old @turn or @false_starts > old @false_starts))
   }
 
   claim if @session != old @session {
@@ -325,6 +341,7 @@ pub fn Negotiator.receive(edit self, message: Message) -> Message? {
     }
     :ending(phase) => {
       @bargain.note_refusals(message.refused)
+      @is_unanswered = false
       @phase = phase
       @false_starts = 0
       none
@@ -333,6 +350,8 @@ pub fn Negotiator.receive(edit self, message: Message) -> Message? {
       @close_for(:other_end)
       none
     }
+    :goodbye_ahead_of_users_call => if @can_start_over() { @start_over() } else { none }
+    :answer_after_goodbye => @goodbye()
     :repeated_offer => @standing_message()
     :stale => none
   }
@@ -358,9 +377,13 @@ pub spec fn Negotiator.is_stale(self, message: Message) -> Bool {
     :welcome => @phase is not :calling(_) | :overdue or message.to != @next_ticket
     :offer if message.turn == 1 => message.to != @next_ticket and not (is_in_session and @turn == 1)
     :offer | :accept | :refuse | :circling => not (is_in_session and message.turn == @turn + 1)
-    :goodbye => Session { mine: message.to, theirs: message.from } != @session
-      or @phase is :closed(_)
-      or @has_users_call
+    :goodbye => {
+      is_for_session = Session { mine: message.to, theirs: message.from } == @session
+      is_for_link_before = @is_unanswered and message.from + 1 == @session.theirs
+      has_user_called_since = @users_call is some(ticket) and ticket > @session.mine
+      @phase is :closed(_)
+        or not (is_for_link_before or is_for_session and not has_user_called_since)
+    }
   }
 }
 
@@ -376,6 +399,8 @@ type Meaning =
   | counteroffer
   | ending(Phase)
   | goodbye
+  | goodbye_ahead_of_users_call
+  | answer_after_goodbye
   | repeated_offer
   | stale
 
@@ -387,6 +412,7 @@ fn Negotiator.meaning_of(self, message: Message) -> Meaning {
 
   if message.from == @next_ticket { return :echo }
   if message.from == @session.mine and @phase is not :calling(_) { return :echo }
+  if @phase is :closed(_) and message.from == @next_ticket - 1 { return :echo }
   if message.kind == :hello { return :call }
 
   is_proposal = message.kind == :offer and message.turn == 1
@@ -396,11 +422,13 @@ fn Negotiator.meaning_of(self, message: Message) -> Meaning {
     return if is_answer { :welcome } else { :stale }
   }
 
+  if message.kind == :goodbye { return @meaning_of_goodbye(message) }
   if message.to != @session.mine or message.from != @session.theirs { return :stale }
 
-  // The user's call stands if it crosses a goodbye. One that this end made by itself gives way.
-  if message.kind == :goodbye {
-    return if @phase is :closed(_) or @has_users_call { :stale } else { :goodbye }
+  // Earlier versions keep their ticket when they close, so they take up the proposal that this end
+  // gave up for their goodbye. They'd be left open by themselves.
+  if @phase == :closed(:other_end) and @is_unanswered and message.kind is :offer | :accept {
+    return :answer_after_goodbye
   }
 
   :offering(offered) = @phase else {
@@ -423,6 +451,23 @@ fn Negotiator.meaning_of(self, message: Message) -> Meaning {
   }
 }
 
+fn Negotiator.meaning_of_goodbye(self, goodbye: Message) -> Meaning {
+  if @phase is :closed(_) { return :stale }
+
+  // An open end's welcome has the ticket after its link's, so this end had called that very link.
+  is_ahead_of_proposal = @is_unanswered and goodbye.from == @session.theirs - 1
+  is_for_session = goodbye.to == @session.mine and goodbye.from == @session.theirs
+  if not (is_for_session or is_ahead_of_proposal) { return :stale }
+
+  // The user's call stands, unless the link that has been closed came of that call or a later one.
+  // One that this end made by itself gives way.
+  if @users_call is some(ticket) and not (ticket <= goodbye.to <= @session.mine) {
+    return if is_ahead_of_proposal { :goodbye_ahead_of_users_call } else { :stale }
+  }
+
+  :goodbye
+}
+
 // If both ends propose at once, the one with the lower ticket gives way. A proposal that insists on
 // a check never does, since it's in the middle of a bargain.
 pub fn Negotiator.would_give_way(self) -> Bool {
@@ -436,28 +481,30 @@ fn Negotiator.start_session(edit self, theirs: Ticket) {
 
 fn Negotiator.clear_bargain(edit self) {
   @phase = :idle
-  @has_users_call = false
+  @is_unanswered = false
   @has_last_word = false
   @bargain = Bargain.new()
 }
 
 fn Negotiator.propose(edit self) -> Message? {
-  proved require @session.has_two_ends() and not @has_users_call
+  proved require @session.has_two_ends() and @next_ticket == @session.mine + 1
 
   favorite = @step else @policy.permitted[0]
   @bargain = Bargain.opening_with(favorite)
   @turn = 1
+  @is_unanswered = true
   @phase = :offering(favorite)
   @start_waiting()
   @standing_message()
 }
 
 fn Negotiator.answer(edit self, offer: Message) -> Message? {
-  proved require @session.has_two_ends() and not @has_users_call
+  proved require @session.has_two_ends() and @next_ticket == @session.mine + 1
   proved require 1 <= offer.turn <= 2 * @bargain.offered.size() + 1
 
   answer = @bargain.answer(@policy, offer.options, offer.refused, @floor())
   @turn = if answer is :insist(_) { 1 } else { offer.turn + 1 }
+  @is_unanswered = false
   @has_last_word = answer is not :counter(_) | :insist(_)
   @phase = match answer {
     :counter(settings) | :insist(settings) => :offering(settings)
@@ -484,7 +531,7 @@ fn Negotiator.start_waiting(edit self) {
 
 fn Negotiator.give_up(edit self, failure: Failure) {
   @phase = :failed(failure)
-  @has_users_call = false
+  @users_call = none
   @has_last_word = false
 }
 

@@ -135,3 +135,48 @@ test "a goodbye that was repeated doesn't undo the call that opens the link agai
   converse(edit a, edit b, hello)
   expect a.status() is :open(_) and b.status() == a.status()
 }
+
+// A has begun a step down, which B has welcomed. This returns A's proposal.
+fn propose_a_step(edit a: Station, edit b: Station) -> Message {
+  a.reply(b.reply(a.step_down() else panic("expected a step")))
+}
+
+test "an earlier version, which takes up a proposal from before its close, is closed again" {
+  var (a, b) = open_ends()
+  proposal = propose_a_step(edit a, edit b)
+  var earlier_version = copy b
+  expect a.hear(b.say_goodbye()) is none and b.hear(proposal) is none
+
+  expect earlier_version.hear(a.reply(earlier_version.reply(proposal))) is none
+  expect a.status() == :closed(:other_end) and earlier_version.status() == :closed(:other_end)
+}
+
+test "its goodbye changes nothing once that proposal has been answered" {
+  var (a, b) = open_ends()
+  proposal = propose_a_step(edit a, edit b)
+  var closed = copy b
+  goodbye = closed.say_goodbye()
+  converse(edit a, edit b, proposal)
+  if each(false, true) { _ = a.tick(1h) }
+  before = a
+  expect a.hear(goodbye) is none and a == before
+}
+
+test "a user's call gives way to the goodbye for a link that came of it, though it missed that" {
+  var (a, b) = open_ends()
+  _ = b.reply(a.reply(b.reply(a.call())))
+  var hello: Message? = none
+  for _ in 0..10 { hello = a.tick(3s) }
+  proposal = a.reply(b.reply(hello else panic("expected to start over")))
+  expect a.hear(b.say_goodbye()) is none and b.hear(proposal) is none
+  expect a.status() == :closed(:other_end) and b.status() == :closed(:this_end)
+}
+
+test "a user's call stands after a restart, whichever seed the goodbye is addressed to" {
+  var (_, b) = open_ends()
+  var a = Station(device(), each(0, 3))
+  _ = a.reply(b.reply(a.call()))
+  hello = a.reply(b.say_goodbye())
+  converse(edit a, edit b, hello)
+  expect a.status() is :open(_) and b.status() == a.status()
+}

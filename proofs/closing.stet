@@ -7,7 +7,7 @@ spec fn awaits_goodbye(end: Station, agreement: Agreement) -> Bool {
   end.negotiator.session == agreement.session
     and agreement.session.has_two_ends()
     and end.negotiator.phase is :open(_) | :calling(_) | :overdue
-    and not end.negotiator.has_users_call
+    and (if end.negotiator.users_call is some(ticket) { ticket <= agreement.session.mine })
     and end.negotiator.policy.permits(agreement.settings)
     and end.expected.latest?.agreement == agreement
     and end.expected.earlier is none
