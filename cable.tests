@@ -126,3 +126,14 @@ test "settling an unplugged cable ends, though one end or the other is always ca
   expect cable.a.link.status() == :failed(:no_answer)
   expect cable.b.link.status() == :failed(:no_answer)
 }
+
+test "a long queue takes no longer than its data would in short ones" {
+  policy = Policy([:bytes_1024], [:crc32], [:minimal])
+  var cable = Cable(Link(policy, 1), Link(policy, 2))
+  cable.a.connect()
+  cable.settle()
+  frames = List.filled_by(8000, n => List.filled(1000, u8('a' + n % 26)))
+  for frame in frames { cable.a.send(frame) }
+  cable.settle()
+  expect cable.b.received == frames
+}
