@@ -1,3 +1,4 @@
+import crc
 import ./parley { Escaping, Interval, Patience, Settings }
 
 fn device() -> Policy { Policy([:bytes_256], [:crc16], [:minimal, :xon_xoff]) }
@@ -136,4 +137,18 @@ test "a long queue takes no longer than its data would in short ones" {
   for frame in frames { cable.a.send(frame) }
   cable.settle()
   expect cable.b.received == frames
+}
+
+// This was recorded before the queue was rewritten for speed.
+test "a seed gives the faults that it always has, however long the queue" {
+  var cable = cable_with(Line { byte_loss: 0.001, byte_damage: 0.001 }, 7), digest: u32 = 0
+  for n in 0..400 {
+    cable.a.send("{n}".repeat(60))
+    if n % 3 == 0 { cable.b.send("{n}".repeat(80)) }
+    for _ in 0..n % 7 { cable.step() }
+  }
+
+  cable.settle()
+  for frame in cable.a.received + cable.b.received { digest = crc.crc32(digest, frame) }
+  expect digest == 2_971_052_737
 }
