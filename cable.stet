@@ -20,8 +20,23 @@ pub data Line {
   plug: Plug = :connected,          // When it's looped back, each end hears only itself.
 } where baud > 0
 
+// The bytes that have been written to a port, and haven't left yet.
+type Queue { written: List<u8> = [], gone: Size = 0 } where gone <= written.size
+
+fn Queue.bytes(self) -> [u8] { @written[@gone..] }
+
+fn Queue.extend(edit self, bytes: [u8]) { @written.extend(bytes) }
+
+// What's left is only moved up once as much has gone, so the time grows in step with the data.
+fn Queue.drop_first(edit self, count: Size) {
+  require count <= @written.size - @gone
+
+  @gone += count
+  if @gone >= @written.size - @gone { @written.remove_range(0, replace(edit @gone, 0)) }
+}
+
 // A Link, and the buffers that stand for its serial port and its application.
-pub type End { pub link: Link, pub received: List<List<u8>> = [], unsent: List<u8> = [] }
+pub type End { pub link: Link, pub received: List<List<u8>> = [], unsent: Queue = Queue {} }
 
 pub fn End.connect(edit self) { @link.connect(bytes => @unsent.extend(bytes)) }
 
@@ -49,7 +64,7 @@ fn End.is_busy(self) -> Bool {
   }
 }
 
-fn End.is_quiet(self) -> Bool { @unsent.is_empty() and not @is_busy() }
+fn End.is_quiet(self) -> Bool { @unsent.bytes().is_empty() and not @is_busy() }
 
 const time_step = 10ms
 const baud_for_a_byte_each_step = 1000
@@ -118,20 +133,20 @@ const watching_bytes = 140
 
 // What's queued may prompt a call, whose answer starts a negotiation. That's three crossings.
 fn Cable.time_to_play_out(self) -> Duration {
-  bytes = max(@a.unsent.size, @b.unsent.size) + watching_bytes
+  bytes = max(@a.unsent.bytes().size, @b.unsent.bytes().size) + watching_bytes
   (10s * bytes / @line.baud + time_step) * 3
 }
 
 // Takes up to `count` bytes from the sender, and returns what the line makes of them.
-fn carry(edit unsent: List<u8>, count: Size, line: Line, edit rng: random.Rng) -> List<u8> {
-  sent_count = min(count, unsent.size)
+fn carry(edit unsent: Queue, count: Size, line: Line, edit rng: random.Rng) -> List<u8> {
+  sent_count = min(count, unsent.bytes().size)
   var arrived = List<u8>()
-  for byte in unsent[..sent_count] {
+  for byte in unsent.bytes()[..sent_count] {
     if rng.chance(line.byte_loss) { continue }
     heard = if rng.chance(line.byte_damage) { byte ^ (u8(1) << rng.below(8)) } else { byte }
     if not (line.swallows_xon_xoff and heard is 0x11 | 0x13) { arrived.push(heard) }
   }
 
-  unsent.remove_range(0, sent_count)
+  unsent.drop_first(sent_count)
   arrived
 }

@@ -60,7 +60,7 @@ test "settling waits for an end that has failed and is calling again" {
   cable.line.plug = :connected
   cable.b.send("data")
   while cable.a.received.is_empty() { cable.step() }
-  cable.a.unsent.clear()
+  cable.a.unsent = Queue {}
   cable.settle()
   expect cable.a.link.status() is :open(_) and cable.b.link.status() is :open(_)
 }

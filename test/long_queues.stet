@@ -28,7 +28,7 @@ fn main() -> u8 {
   ]) {
     for is_from_a in [true, false] {
       time = time_to_settle(line, is_from_a)
-      Console.print("a {name} line took {time}")
+      Console.print("{name}: {time}")
       if time > limit { return 1 }
     }
   }
