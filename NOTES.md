@@ -18,7 +18,8 @@ None.
 13. Stepping down comes to an end, however bad the line, and never causes a disagreement. It may begin again after a call for another reason.
 14. If one end closes an open link on a clean wire, and neither user calls, both end up closed and then write nothing more, whatever the other end had begun by itself. All the data that the closing end had sent is delivered first. If both users close at the same moment, both stay closed, whatever was under way.
 15. A step down never weakens the check, if any settings that both ends permit avoid that. From weakest, the order is sum8, crc16, crc32.
-16. Two ends that are never closed behave as they did before there was closing, with the same bytes on the wire.
+16. On a clean line that README.md says the patience suits, ends that can agree open after a change or a call, however much was queued, if neither closes or sends more.
+17. Earlier versions work at the other end. Two ends that are never closed write the same bytes as those did, except to call on data that's too long, to keep the check in a step, and to space out their tries when they're held up.
 
 ## Other rules
 The owner has decided these:
@@ -56,6 +57,7 @@ The rest are this package's own choices:
 - From the start of a change until the link opens again, `send` fails, but the other end's data is still delivered, within rule 8. If the old settings are still permitted, that goes on even after the change has failed for want of an answer.
 - A change to a policy that the other end can't meet closes the link at both ends. It doesn't fall back on settings that the new policy forbids.
 - An offer that's never answered may have gone to an end that restarted. So when its tries run out (30 s by default), the sender starts a new negotiation. It gives up if its call isn't answered either, or once it has started over `max_tries` times in a row. That count is cleared by `connect`, `change`, `close` or a step down, by the other end's acceptance, refusal or goodbye, or by its data on an open link. An end's own acceptance or refusal doesn't clear it, since that may be lost.
+- An end is held up if its last answer took `retry_after` or longer, or it has since heard data while calling. If it then starts over, or calls while it reports a failure, it only makes every third try (at 0, 9, 18 and 27 s by default), and gives up at the same time as ever. A line that loses messages can look the same, and so gets fewer tries too.
 - An end that's idle, or that failed for want of an answer or by a looped cable, calls again by itself when it hears the other end's data. A frame that's too long for its buffer does too, if it passes its check, though it counts as damaged. One that failed goes on reporting a failure until the other end answers. That call is then its latest, so answers to the one before are stale.
 - A late answer carries on as if it had come in time, except that it doesn't bring back data that rule 8 has stopped. It doesn't count if the end has been closed, or has joined the other's negotiation, since it called.
 - An open end that doesn't watch sends nothing by itself, so it doesn't notice an unplugged cable, and only notices a loop, or that the other end has restarted, once it sends data.

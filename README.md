@@ -48,7 +48,7 @@ A Link does no input or output, and reads no clock. A call that may send takes a
 
 **An end's seed must differ from the other end's, and from its own before each restart.** That's how it tells old messages and its own echo from the other end's. On a real device, use a random number.
 
-**Its `Patience` has to suit the line.** A message of about 60 bytes has to go out within `retry_after`, and the tries have to leave time for it and its answer. The default suits 200 baud or more. If both ends watch, two messages have to go out in that time, which takes 400 baud. Below that, their polls and calls can fill the line for good.
+**Its `Patience` has to suit the line.** A message of about 60 bytes has to go out within `retry_after`, and the tries have to leave time to spare for it and its answer. The default suits 200 baud or more. If either end watches, two messages have to go out within `retry_after`, and six within the tries, so the default takes 400 baud. Below that, polls and calls can fill the line for good. An end whose answers are slow only makes every third try when it starts over or calls again, so that the queues can drain. Earlier versions don't, and may need a faster line.
 
 **On a slow line, set `Patience` above your longest queue,** so that `retry_after` times `max_tries` is more than the time that the queue takes to empty. That's 30 s by default. A change that waits longer reports that the other end doesn't answer, and then carries on when the answer comes. But an end that keeps refilling its queue beyond the other's `Patience` can hold a change up for as long as it does so. And if the change forbids the settings in use, data that arrives under them after that report is lost.
 

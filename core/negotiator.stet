@@ -54,6 +54,11 @@ pub type Phase =
 pub data Patience { retry_after: Duration = 3s, max_tries: Int = 10 }
   where retry_after > 0s and max_tries >= 1
 
+// On a line that's only just fast enough, repeats and their answers fill it, so a queue never
+// drains, and every offer times out behind the repeats of the one before. An end that's starting
+// over or calling again after being held up waits this many times as long between its tries.
+const held_up_spacing = 3
+
 pub type Negotiator {
   pub readonly policy: Policy,
   pub readonly patience: Patience,
@@ -66,9 +71,14 @@ pub type Negotiator {
   // Whether this end's message ended the session, so that it may have to repeat it.
   pub readonly has_last_word: Bool = false,
 
-  // These are about the message that this end is waiting to have answered.
+  // These are about the message that this end is waiting to have answered. A longer wait uses up
+  // more than one retry, so a message gets the same time however often it's sent.
   pub readonly retries_left: Int = 0,
   pub readonly time_to_retry: Duration = 0s,
+
+  // Whether the last answer took `retry_after` or longer, or this end has since heard data while
+  // it was calling.
+  pub readonly is_held_up: Bool = false,
 
   // How many times this end has started over since `call`, or since the other end showed that it
   // had finished a session. This end's own last word shows nothing, since it may be lost.
@@ -110,7 +120,9 @@ pub type Negotiator {
   // No settings are offered twice, so the turns run out.
   claim if @phase is :offering(_) { 1 <= @turn <= 2 * @bargain.offered.size() }
   claim if @phase is :offering(_) { @turn <= 126 }
-  claim 0 <= @retries_left < @patience.max_tries and 0s <= @time_to_retry <= @patience.retry_after
+  claim 0 <= @retries_left < @patience.max_tries and 0s <= @time_to_retry
+  claim @time_to_retry.micros()
+    <= (@patience.max_tries - @retries_left) * @patience.retry_after.micros()
   claim @false_starts <= @patience.max_tries
 
 // Each seed has a range of 2^31 tickets to itself.
@@ -210,6 +222,7 @@ fn Negotiator.close_for(edit self, closer: Closer) {
 // Data has come, so the other end believes that the link is open. If this end lost track of it, by
 // a restart or a fault in the cable, it calls again.
 pub fn Negotiator.notice_data(edit self) -> Message? {
+  if @phase is :calling(_) { @is_held_up = true }
   match @phase {
     :idle => @greet(none)
     :overdue => @greet(:no_answer)
@@ -247,7 +260,7 @@ pub fn Negotiator.tick(edit self, elapsed: Duration) -> Message? {
     identical(self, Negotiator { ..old self, time_to_retry: old @time_to_retry - elapsed })
       and result is none
   } else if old @retries_left > 0 {
-    @retries_left == old @retries_left - 1
+    @retries_left < old @retries_left
       and @phase == old @phase
       and @turn == old @turn
       and result is not none
@@ -266,8 +279,7 @@ pub fn Negotiator.tick(edit self, elapsed: Duration) -> Message? {
   }
 
   if @retries_left > 0 {
-    @retries_left -= 1
-    @time_to_retry = @patience.retry_after
+    @wait(@retries_left)
     return @standing_message()
   }
 
@@ -316,6 +328,7 @@ pub fn Negotiator.receive(edit self, message: Message) -> Message? {
       Message { kind: :welcome, from: @next_ticket, to: message.from, turn }
     }
     :welcome => {
+      @note_answer()
       @clear_bargain()
       @start_session(message.from)
       @propose()
@@ -336,10 +349,12 @@ pub fn Negotiator.receive(edit self, message: Message) -> Message? {
       none
     }
     :counteroffer => {
+      @note_answer()
       if @step is not none and @phase is :offering(offered) { @declined_steps.add(offered) }
       @answer(message)
     }
     :ending(phase) => {
+      @note_answer()
       @bargain.note_refusals(message.refused)
       @is_unanswered = false
       @phase = phase
@@ -524,9 +539,21 @@ fn Negotiator.floor(self) -> Check {
   if @step is some(step) and @session.theirs < u64.max_value() { step.check } else { :sum8 }
 }
 
-fn Negotiator.start_waiting(edit self) {
-  @retries_left = @patience.max_tries - 1
-  @time_to_retry = @patience.retry_after
+fn Negotiator.start_waiting(edit self) { @wait(@patience.max_tries) }
+
+// Waits for the answer to a message that has just been sent, with this many tries left in all.
+fn Negotiator.wait(edit self, tries: Int) {
+  proved require 1 <= tries <= @patience.max_tries
+
+  is_trying_again = @false_starts > 0 or @phase is :calling(some(_))
+  spacing = if @is_held_up and is_trying_again { min(held_up_spacing, tries) } else { 1 }
+  @retries_left = tries - spacing
+  @time_to_retry = @patience.retry_after * spacing
+}
+
+fn Negotiator.note_answer(edit self) {
+  waited = @patience.retry_after * (@patience.max_tries - @retries_left) - @time_to_retry
+  @is_held_up = @phase == :overdue or waited >= @patience.retry_after
 }
 
 fn Negotiator.give_up(edit self, failure: Failure) {

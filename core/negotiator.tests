@@ -152,15 +152,19 @@ test "a call is sent as many times as patience allows, and then given up" {
   expect a.tick(1ms) is none and a.status() == :failed(:no_answer)
 }
 
-test "each new message gets all of its tries" {
+test "each new message gets all of its time, with fewer tries in a start that follows a slow answer" {
   var a = end_with([:crc32], 1), b = end_with([:crc32], 2)
   hello = a.call()
-  for _ in 0..9 { expect a.tick(3s) == hello }
+  (repeats, spacing) = each((0, 1), (1, 3), (9, 3))
+  for _ in 0..repeats { expect a.tick(3s) == hello }
   proposal = a.reply(b.reply(hello))
   for _ in 0..9 { expect a.tick(3s) == proposal }
   second_hello = a.tick(3s) else panic("expected to start over")
   expect second_hello.kind == :hello and second_hello != hello
-  for _ in 0..9 { expect a.tick(3s) == second_hello }
+  for n in 1..=9 {
+    expect a.tick(3s) == if n % spacing == 0 { second_hello } else { none }
+  }
+
   expect a.tick(3s) is none and a.status() == :failed(:no_answer)
 
   // It's too late for an answer now.
@@ -168,8 +172,11 @@ test "each new message gets all of its tries" {
 }
 
 // Lets the caller run out of tries on its offer, and returns what it sends next.
-fn ignore_offer(edit caller: Negotiator) -> Message? {
-  for _ in 0..9 { expect caller.tick(3s)?.kind == :offer }
+fn ignore_offer(edit caller: Negotiator, spacing: Int = 1) -> Message? {
+  for n in 1..=9 {
+    expect caller.tick(3s)?.kind == if n % spacing == 0 { :offer } else { none }
+  }
+
   caller.tick(3s)
 }
 
@@ -220,7 +227,7 @@ test "answers that all come late don't give an end any more starts" {
     for _ in 0..10 { _ = a.tick(3s) }
     expect a.status() == :failed(:no_answer) and not a.is_waiting()
     proposals.push(a.reply(b.reply(sent)))
-    hello = ignore_offer(edit a)
+    hello = ignore_offer(edit a, spacing: if proposals.size == 1 { 1 } else { 3 })
   }
 
   expect proposals.size == 11 and a.status() == :failed(:no_answer)

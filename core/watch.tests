@@ -107,6 +107,19 @@ test "data is no answer, and is still delivered when the tries have run out" {
   }
 }
 
+test "a call that has failed is repeated less often once data shows that it's held up" {
+  var (a, b) = open_ends()
+  while a.status() is :open(_) { _ = a.wake() }
+  (hears_data, wait) = each((false, 3s), (true, 9s))
+  if hears_data { _ = a.hear_data_from(b) }
+  hello = a.wake()
+  expect a.time_to_retry() == wait
+
+  converse(edit a, edit b, hello)
+  while a.status() is :open(_) { _ = a.wake() }
+  expect a.time_to_retry() == 3s
+}
+
 test "late ticks don't keep a dead link open for longer" {
   var (a, _) = open_ends()
   period = each(700ms, 2s, 7s, 39s, 1h)

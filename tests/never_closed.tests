@@ -1,5 +1,6 @@
-// Two ends that are never closed behave as they did before there was closing. The digests were
-// recorded by running this file against that version.
+// Two ends that are never closed go on writing the same bytes. The runs with one try have no
+// repeats, and their digests were recorded against the version from before closing. The others also
+// pin when an end that's held up repeats its messages.
 
 import crc
 import random { Rng }
@@ -7,15 +8,15 @@ import ../cable { Cable, End, Line, Plug, queued_at }
 import ../parley { Interval, Link, Patience }
 import ./devices { random_device }
 
-fn random_link(edit rng: Rng) -> Link {
-  patience = Patience { retry_after: 50ms, max_tries: rng.between(1, 4) }
+fn random_link(most_tries: Int, edit rng: Rng) -> Link {
+  patience = Patience { retry_after: 50ms, max_tries: rng.between(1, most_tries) }
   interval: Interval? = [none, 30ms, 200ms][rng.below(3)]
   Link(random_device(edit rng).policy, u32(rng.below(1 << 32)), patience, interval)
 }
 
-fn act_at_random(edit end: End, edit rng: Rng) {
+fn act_at_random(edit end: End, most_tries: Int, edit rng: Rng) {
   match rng.below(500) {
-    0 => end.link = random_link(edit rng)
+    0 => end.link = random_link(most_tries, edit rng)
     1 => end.change(random_device(edit rng).policy)
     2 | 3 => end.connect()
     4..=200 => if end.link.status() is :open(_) { end.send(rng.bytes(32)) }
@@ -31,13 +32,14 @@ fn note(edit digest: u32, end: End) {
 
 // A digest of all that both ends write and report in a minute of calls, restarts and faults. The
 // line is so fast that each queue is noted just once.
-fn digest_of_run(seed: Int, byte_damage: F64) -> u32 {
+fn digest_of_run(seed: Int, byte_damage: F64, most_tries: Int) -> u32 {
   var rng = random.new(seed), digest: u32 = 0
-  a = random_link(edit rng)
-  var cable = Cable(a, random_link(edit rng), Line { baud: 1_000_000, byte_damage }, seed)
+  a = random_link(most_tries, edit rng)
+  var cable =
+    Cable(a, random_link(most_tries, edit rng), Line { baud: 1_000_000, byte_damage }, seed)
   for _ in 0..6000 {
-    act_at_random(edit cable.a, edit rng)
-    act_at_random(edit cable.b, edit rng)
+    act_at_random(edit cable.a, most_tries, edit rng)
+    act_at_random(edit cable.b, most_tries, edit rng)
     if rng.chance(0.01) {
       cable.line.plug = [Plug.unplugged, :looped_back][rng.below(2)]
     }
@@ -52,10 +54,16 @@ fn digest_of_run(seed: Int, byte_damage: F64) -> u32 {
 }
 
 test digest_of_run {
-  1, 0.0   => 0x22f5_1c52
-  2, 0.0   => 0x6726_6654
-  3, 0.001 => 0x1b90_f23f
-  4, 0.001 => 0x3f55_06fa
-  5, 0.01  => 0x6bce_0387
-  6, 0.01  => 0x497e_7a5e
+  1, 0.0, 1   => 0x9286_5ee7
+  2, 0.0, 1   => 0xd77d_7e81
+  3, 0.001, 1 => 0xb680_9725
+  4, 0.001, 1 => 0x6117_207e
+  5, 0.01, 1  => 0xd60c_8a04
+  6, 0.01, 1  => 0xef40_63ff
+  1, 0.0, 4   => 0xcb77_bd5b
+  2, 0.0, 4   => 0x6726_6654
+  3, 0.001, 4 => 0x64fa_5ab5
+  4, 0.001, 4 => 0x90f6_d7f7
+  5, 0.01, 4  => 0x238f_9f43
+  6, 0.01, 4  => 0x7f2f_07c6
 }
