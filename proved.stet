@@ -14,7 +14,7 @@ import ./core/frame { Header }
 import ./core/message { Message, Ticket, first_poll_number }
 import ./core/negotiator { Negotiator, Patience, Session }
 import ./core/policy { Policy }
-import ./core/settings { Options, Settings, settings_count }
+import ./core/settings { Check, Options, Settings, settings_count }
 import ./core/station { Reaction, Station, fits, is_permitted, message_header }
 import ./core/step_down { height }
 import ./core/watch { Interval }
@@ -77,7 +77,9 @@ fn act_and_note_refusals(edit end: Station, edit refused: Options, input: Input)
   (session, turn) = (end.negotiator.session, end.negotiator.turn)
   reply = act(edit end, input).reply
   is_new = end.negotiator.session != session
-  if is_new { refused = Options {} }
+
+  // A step that insists on its check keeps to the refusals of the session before.
+  if is_new and input.message()?.to != session.mine { refused = Options {} }
   if input.message() is some(heard) and heard.kind == :offer {
     is_in_turn = Session { mine: heard.to, theirs: heard.from } == session
       and (heard.turn == Int(turn) + 1 or (heard.turn == 1 and turn == 1))
@@ -166,16 +168,43 @@ pub fn negotiate_on_a_clean_wire(edit caller: Station, edit other: Station) {
   follow_call(edit caller, edit other, hello)
 }
 
-// So a step down never causes a disagreement, since both ends permit the settings in use.
+// So a step down never causes a disagreement, since both ends permit the settings in use. It only
+// weakens the check if both permit nothing else. The other end may be in any state, as after a
+// restart.
 pub fn step_down_on_a_clean_wire(edit stepper: Station, edit other: Station) {
   proved require have_distinct_tickets(stepper.negotiator, other.negotiator)
-  proved require stepper.status() is :open(_) and other.status() == stepper.status()
   claim terminates
-  claim stepper.status() is :open(_) and other.status() == stepper.status()
+  claim if (old stepper).status() is :open(_) and (old other).status() == (old stepper).status() {
+    stepper.status() is :open(_) and other.status() == stepper.status()
+  }
+
+  claim have_right_outcome(stepper, other)
+    or (identical(stepper, old stepper) and identical(other, old other))
+
+  claim if (old stepper).status() is :open(before) and stepper.status() is :open(after) {
+    keeps_check(before.check, after, stepper.negotiator.policy, other.negotiator.policy)
+  }
+
   claim keeps_policy(stepper, old stepper) and keeps_policy(other, old other)
 
   hello = stepper.step_down() else return
   follow_call(edit stepper, edit other, hello)
+}
+
+spec fn keeps_check(before: Check, after: Settings, x: Policy, y: Policy) -> Bool {
+  if strength(after.check) < strength(before) {
+    every settings: Settings {
+      if x.permits(settings) and y.permits(settings) { strength(settings.check) < strength(before) }
+    }
+  }
+}
+
+spec fn strength(check: Check) -> Int {
+  match check {
+    :sum8 => 1
+    :crc16 => 2
+    :crc32 => 3
+  }
 }
 
 spec fn have_right_outcome(x: Station, y: Station) -> Bool {
@@ -272,7 +301,7 @@ spec fn longest_negotiation(patience: Patience) -> Int {
 
 // Each proposal starts the other end's clock again, so those have to run out too. Until its user
 // calls, or the other end shows that it has finished a negotiation, an end only makes so many, and
-// one more for each call that it makes because it's watching.
+// one more for each call that it makes because it's watching, or each time that a step insists.
 pub fn proposals_run_out(take end: Station, inputs: [Input]) -> ProofOnly<Bool> {
   proved require every input in inputs { leaves_it_unsettled(input) }
   claim result
@@ -285,10 +314,22 @@ pub fn proposals_run_out(take end: Station, inputs: [Input]) -> ProofOnly<Bool> 
     spec before = end
     reply = act_while_unsettled(edit end, input)
     spec proposals += Int(is_new_proposal(reply, before.negotiator.session))
-    spec limit += Int(is_call_by_watch(before, end))
+    spec limit += Int(is_prompted_by_watch(before, end))
   }
 
   proof_only(proposals <= limit)
+}
+
+spec fn is_prompted_by_watch(before: Station, after: Station) -> Bool {
+  is_call_by_watch(before, after) or insists(before.negotiator, after.negotiator)
+}
+
+// A step goes on to a new session with no call, and offers settings that it hasn't since the call.
+spec fn insists(was: Negotiator, now: Negotiator) -> Bool {
+  was.phase is :offering(_)
+    and now.step is not none
+    and now.session != was.session
+    and now.bargain.offered.size() == was.bargain.offered.size() + 1
 }
 
 spec fn is_call_by_watch(before: Station, after: Station) -> Bool {
@@ -374,8 +415,9 @@ pub fn other_calls_forget_the_steps(edit end: Station, input: Input) {
 }
 
 // If one of two open ends closes, the other delivers all the data that comes ahead of the goodbye,
-// and is then closed too, and doesn't answer. That's so however long the goodbye takes, and
-// whatever that end has begun by itself meanwhile.
+// and is then closed too, and doesn't answer. That's so however long the goodbye takes, whatever
+// that end has begun by itself meanwhile, and whichever of its polls and calls were answered before
+// the close. Any proposal that it has made is stale by the time that it arrives.
 pub fn close_on_a_clean_wire(
   edit closer: Station,
   edit other: Station,
@@ -383,22 +425,27 @@ pub fn close_on_a_clean_wire(
 ) -> Bool {
   proved require are_open_together(closer.negotiator, other.negotiator)
   proved require stays_clear_of(closer.negotiator.session.mine, other.negotiator, meanwhile.size)
-  proved require every input in meanwhile { is_unprompted(input) }
+  proved require every input in meanwhile { can_precede_goodbye(input, closer.negotiator) }
   claim result
   claim closer.status() == :closed(:this_end) and other.status() == :closed(:other_end)
 
   agreement = Agreement.held_by(other.negotiator) else return false
   goodbye = closer.close() else return false
-  for input in meanwhile {
+  for at, input in meanwhile {
     // proofs/closing.stet defines this, and shows that each input preserves it.
     invariant awaits_goodbye(other, agreement)
+    invariant is_clear_of(agreement, other.negotiator, meanwhile.size - at)
+    invariant closer.status() == :closed(:this_end)
+    invariant closer.negotiator.next_ticket == agreement.session.theirs + 2
 
-    delivers = act_before_goodbye(edit other, agreement, input)
+    reaction = act_before_goodbye(edit other, agreement, input)
     if input is :frame(header, payload)
         and agreement.admits(header, payload.size)
-        and not delivers {
+        and not reaction.delivers {
       return false
     }
+
+    if reaction.reply is some(message) { hear_while_closed(edit closer, message) }
   }
 
   hear_goodbye(edit other, agreement, goodbye) is none
@@ -410,18 +457,40 @@ spec fn are_open_together(x: Negotiator, y: Negotiator) -> Bool {
     and y.session == Session { mine: x.session.theirs, theirs: x.session.mine }
 }
 
-// The end can make this many calls without coming to that ticket. Different seeds see to that.
+// The end can make this many calls without coming to that ticket or the next. Different seeds see
+// to that.
 spec fn stays_clear_of(ticket: Ticket, end: Negotiator, calls: Int) -> Bool {
-  ticket < end.next_ticket or end.next_ticket + calls < ticket
+  ticket + 1 < end.session.mine or end.next_ticket + calls < ticket
 }
 
-// Time, damage and data, as opposed to the user's calls and closes, and the other end's messages.
-spec fn is_unprompted(input: Input) -> Bool {
-  input is :tick(_) | :step_down | :frame(_, _) and input.message() is none
+// Time, damage, data and the open end's answers to polls and calls, but not the user's calls and
+// closes.
+spec fn can_precede_goodbye(input: Input, closer: Negotiator) -> Bool {
+  if input.message() is some(heard) { return is_answer_from(closer.next_ticket, heard) }
+  input is :tick(_) | :step_down | :frame(_, _)
+}
+
+spec fn is_answer_from(ticket: Int, message: Message) -> Bool {
+  message.kind == :welcome and message.from == ticket
+}
+
+// Once an end has closed, no message to a ticket that it had by then opens it again. Those are all
+// that can be on their way if the other end has closed too.
+pub fn stays_closed(edit end: Station, messages: [Message]) {
+  proved require every message in messages { message.to <= end.negotiator.next_ticket }
+  claim end.status() == :closed(:this_end) and end.time_to_retry() is none
+
+  _ = end.close()
+  for message in messages {
+    invariant end.status() == :closed(:this_end)
+    invariant end.negotiator.next_ticket == old end.negotiator.next_ticket + 1
+
+    hear_while_closed(edit end, message)
+  }
 }
 
 // A closed end delivers nothing. Until its user calls or the other end proposes a negotiation, it
-// stays closed, has no time to wake at, and only speaks to answer a call or a poll.
+// stays closed, has no time to wake at, and only speaks to answer a call, a poll or a late answer.
 pub fn rests_while_closed(edit end: Station, input: Input) -> Reaction {
   proved require end.status() is :closed(_)
   claim not result.delivers
@@ -429,15 +498,27 @@ pub fn rests_while_closed(edit end: Station, input: Input) -> Reaction {
     end.status() == (if input is :close { :closed(:this_end) } else { (old end).status() })
       and end.time_to_retry() is none
       and (if result.reply is some(sent) {
-        input.message()?.kind == :hello and sent.kind is :welcome | :goodbye
+        (input.message()?.kind == :hello and sent.kind is :welcome | :goodbye)
+          or (answers_abandoned_proposal(old end, input) and sent.kind == :goodbye)
       })
   }
 
   act(edit end, input)
 }
 
-// An end says goodbye when it's closed while open, and then to each poll while it stays closed, and
-// at no other time. This keeps its own record of whether it has said it.
+// An earlier version has taken up the proposal that this end gave up when it heard a goodbye.
+spec fn answers_abandoned_proposal(end: Station, input: Input) -> Bool {
+  end.status() == :closed(:other_end)
+    and end.negotiator.is_unanswered
+    and input.message() is some(heard)
+    and heard.kind is :offer | :accept
+    and Session { mine: heard.to, theirs: heard.from } == end.negotiator.session
+    and heard.from != end.negotiator.next_ticket
+    and heard.from != end.negotiator.next_ticket - 1
+}
+
+// An end says goodbye when it's closed while open, then to each poll while it stays closed, and to
+// that late answer, and at no other time. This keeps its own record of whether it has said it.
 pub fn says_goodbye_only_when_due(start: Start, inputs: [Input]) -> ProofOnly<Bool> {
   claim result
 
@@ -454,12 +535,14 @@ pub fn says_goodbye_only_when_due(start: Start, inputs: [Input]) -> ProofOnly<Bo
 
 spec fn is_goodbye_due(end: Station, has_said_it: Bool, input: Input) -> Bool {
   if input is :close { return end.status() is :open(_) }
+  if answers_abandoned_proposal(end, input) { return true }
   heard = input.message() else return false
   is_own = heard.to == end.negotiator.session.theirs
   has_said_it and heard.kind == :hello and heard.to != 0 and heard.from != 0 and not is_own
 }
 
-// Nothing closes an end but its user, or a goodbye for its latest negotiation.
+// Nothing closes an end but its user, or a goodbye for its latest negotiation or for the link that
+// its unanswered proposal would have replaced.
 pub fn is_only_closed_by_a_user(edit end: Station, input: Input) {
   spec session = old end.negotiator.session
   claim if end.status() is :closed(closer) and end.status() != (old end).status() {
@@ -467,7 +550,8 @@ pub fn is_only_closed_by_a_user(edit end: Station, input: Input) {
       :this_end => input is :close
       :other_end => input.message() is some(heard)
         and heard.kind == :goodbye
-        and Session { mine: heard.to, theirs: heard.from } == session
+        and (Session { mine: heard.to, theirs: heard.from } == session
+          or (old end.negotiator.is_unanswered and heard.from + 1 == session.theirs))
     }
   }
 

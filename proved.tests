@@ -55,3 +55,25 @@ test "an open end can be closed on a clean wire, while the other end calls by it
   expect close_on_a_clean_wire(edit a, edit b, meanwhile)
   expect b.status() == :closed(:other_end)
 }
+
+test "or while it proposes a step that was answered before the close" {
+  policy = Policy([:bytes_256, :bytes_64], [:crc16], [:minimal])
+  var a = Start { policy, seed: 1 }.end(), b = Start { policy, seed: 2, watch_interval: 10s }.end()
+  negotiate_on_a_clean_wire(edit a, edit b)
+  welcome = Message {
+    kind: :welcome,
+    from: a.negotiator.next_ticket,
+    to: b.negotiator.next_ticket + 1,
+  }
+
+  meanwhile: List<Input> = [:step_down, :frame(message_header, copy welcome.encode()[..])]
+  expect close_on_a_clean_wire(edit a, edit b, meanwhile)
+  expect b.negotiator.is_unanswered and b.status() == :closed(:other_end)
+}
+
+test "an end stays closed though a proposal was on its way" {
+  var a = start([:crc16], 1).end(), b = start([:crc16], 2).end()
+  welcome = hear(edit b, a.call()) else panic("no welcome")
+  stays_closed(edit b, [hear(edit a, welcome) else panic("no proposal")])
+  expect b.status() == :closed(:this_end)
+}

@@ -98,15 +98,14 @@ pub type Negotiator {
   pub readonly declined_steps: SettingsSet,
 }
   claim @session.mine < @next_ticket
-  claim if @phase is :offering(_) { @next_ticket == @session.mine + 1 }
+  claim if @users_call is some(ticket) { ticket <= @next_ticket }
+  claim if @phase is :offering(_) | :open(_) { @has_not_called_since() }
   claim if @phase is :offering(_) | :open(_) or @has_last_word { @session.has_two_ends() }
   claim if @phase is :open(settings) { @policy.permits(settings) }
   claim if @phase is :offering(settings) { @policy.permits(settings) }
   claim if @step is some(settings) { @policy.permits(settings) }
+  claim if @phase == :closed(:other_end) { not @has_last_word }
   claim if @is_unanswered { @phase is not :open(_) and @session.has_two_ends() }
-  claim if @users_call is some(ticket) {
-    ticket <= @session.mine or (ticket <= @next_ticket and @phase is :calling(_) | :overdue)
-  }
 
   // Only a proposal can be refused while it stands, and only at the end that doesn't give way.
   claim if @phase is :offering(settings) and @turn > 1 {
@@ -124,6 +123,11 @@ pub type Negotiator {
   claim @time_to_retry.micros()
     <= (@patience.max_tries - @retries_left) * @patience.retry_after.micros()
   claim @false_starts <= @patience.max_tries
+
+// Whether this end has made no call since its session began.
+pub spec fn Negotiator.has_not_called_since(self) -> Bool {
+  @next_ticket == @session.mine + 1 and (if @users_call is some(ticket) { ticket <= @session.mine })
+}
 
 // Each seed has a range of 2^31 tickets to itself.
 pub fn Negotiator.new(
@@ -310,9 +314,11 @@ pub fn Negotiator.receive(edit self, message: Message) -> Message? {
       or (old @phase is :offering(_) and (@turn > old @turn or @false_starts > old @false_starts))
   }
 
-  claim if @session != old @session {
-    @session.mine == old @next_ticket
-      and (message.to == @session.mine or (@step is not none and message.to == old @session.mine))
+  claim if @session != old @session { @session.mine == old @next_ticket }
+
+  // Only a step begins a session unasked, and each time it uses up one of the 63 settings.
+  claim if @session != old @session and message.to != @session.mine {
+    @step is not none and @bargain.offered.size() == (old @bargain).offered.size() + 1
   }
 
   match @meaning_of(message) {
@@ -329,13 +335,11 @@ pub fn Negotiator.receive(edit self, message: Message) -> Message? {
     }
     :welcome => {
       @note_answer()
-      @clear_bargain()
       @start_session(message.from)
       @propose()
     }
     :proposal => {
       @step = none
-      @clear_bargain()
       @start_session(message.from)
       @answer(message)
     }
@@ -490,6 +494,7 @@ pub fn Negotiator.would_give_way(self) -> Bool {
 }
 
 fn Negotiator.start_session(edit self, theirs: Ticket) {
+  @clear_bargain()
   @session = Session { mine: @next_ticket, theirs }
   @next_ticket += 1
 }
@@ -502,7 +507,7 @@ fn Negotiator.clear_bargain(edit self) {
 }
 
 fn Negotiator.propose(edit self) -> Message? {
-  proved require @session.has_two_ends() and @next_ticket == @session.mine + 1
+  proved require @session.has_two_ends() and @has_not_called_since()
 
   favorite = @step else @policy.permitted[0]
   @bargain = Bargain.opening_with(favorite)
@@ -514,8 +519,9 @@ fn Negotiator.propose(edit self) -> Message? {
 }
 
 fn Negotiator.answer(edit self, offer: Message) -> Message? {
-  proved require @session.has_two_ends() and @next_ticket == @session.mine + 1
+  proved require @session.has_two_ends() and @has_not_called_since()
   proved require 1 <= offer.turn <= 2 * @bargain.offered.size() + 1
+  proved require if @step is not none { @bargain.offered.size() > 0 }
 
   answer = @bargain.answer(@policy, offer.options, offer.refused, @floor())
   @turn = if answer is :insist(_) { 1 } else { offer.turn + 1 }
@@ -528,7 +534,11 @@ fn Negotiator.answer(edit self, offer: Message) -> Message? {
     :circling => :failed(:circling)
   }
 
-  if answer is :insist(_) { @start_session(@session.theirs + 1) }
+  if answer is :insist(_) {
+    @session = Session { mine: @next_ticket, theirs: @session.theirs + 1 }
+    @next_ticket += 1
+  }
+
   @start_waiting()
   @standing_message()
 }

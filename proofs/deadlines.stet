@@ -8,9 +8,11 @@ spec fn time_left_on_message(end: Negotiator) -> Int {
   end.retries_left * end.patience.retry_after.micros() + end.time_to_retry.micros()
 }
 
-// How many more messages it may wait on after that. A start has a hello and up to 64 offers.
+// How many more messages it may wait on after that. A start has a hello and up to 64 offers, of
+// which one may be a proposal that's withdrawn, since no settings are offered twice otherwise.
 spec fn messages_left(end: Negotiator) -> Int {
-  in_this_start = if end.phase is :offering(_) { (127 - Int(end.turn)) / 2 } else { 64 }
+  offers_left = 63 - end.bargain.offered.size() + Int(end.turn == 1 and end.would_give_way())
+  in_this_start = if end.phase is :offering(_) { offers_left } else { 64 }
   (end.patience.max_tries - end.false_starts) * 65 + in_this_start
 }
 
@@ -52,7 +54,60 @@ fn act_against_the_clock(edit end: Station, input: Input) {
   }
 
   proof times_are_bounded(end.negotiator)
-  _ = act(edit end, input)
+  act_and_count_down(edit end, input)
+  proof times_are_bounded(end.negotiator)
+}
+
+fn act_and_count_down(edit end: Station, input: Input) {
+  claim end.negotiator.patience == old end.negotiator.patience
+  claim if is_on_the_clock(end) and not starts_the_clock(old end, input) {
+    counts_down(old end.negotiator, end.negotiator, time_spent(old end, input))
+  }
+
+  if input.message() is some(heard) {
+    // Working on a bare Negotiator first keeps each search well inside its limit.
+    var bare = copy end.negotiator
+    bare_reply = hear_and_count_down(edit bare, heard)
+    reply = act(edit end, input).reply
+    prove follows_negotiator(old end, end, reply, bare, bare_reply)
+  } else {
+    _ = act(edit end, input)
+  }
+}
+
+fn hear_and_count_down(edit end: Negotiator, heard: Message) -> Message? {
+  spec is_proposal = heard.kind == :offer and heard.turn == 1 and heard.to == old end.next_ticket
+  claim end.patience == old end.patience
+  claim if is_timed(old end) and is_timed(end) and not is_proposal { counts_down(old end, end, 0) }
+
+  end.receive(heard)
+}
+
+spec fn is_timed(end: Negotiator) -> Bool { end.is_waiting() or end.phase == :overdue }
+
+// The end has used up some of the time for its message, or else has gone on to another.
+spec fn counts_down(before: Negotiator, after: Negotiator, spent: Int) -> Bool {
+  spent <= time_left_on_message(before)
+    and (messages_left(after) < messages_left(before)
+      or (messages_left(after) == messages_left(before)
+        and time_left_on_message(after) + spent <= time_left_on_message(before)))
+}
+
+// A Station does with a message what its Negotiator would, unless it's the answer to a poll.
+spec fn follows_negotiator(
+  before: Station,
+  after: Station,
+  reply: Message?,
+  bare: Negotiator,
+  bare_reply: Message?,
+) -> Bool {
+  (identical(after.negotiator, bare) and reply == bare_reply)
+    or (is_watching_an_open_link(before)
+      and (identical(after.negotiator, before.negotiator) and reply is none
+        or (after.negotiator.phase is :calling(_)
+          and after.negotiator.false_starts == before.negotiator.false_starts
+          and after.negotiator.patience == before.negotiator.patience
+          and reply?.kind == :hello)))
 }
 
 // It makes one for the call that's unanswered, and one each time that it starts over.
@@ -63,20 +118,24 @@ spec fn proposals_left(end: Negotiator) -> Int {
 fn act_while_unsettled(edit end: Station, input: Input) -> Message? {
   proved require leaves_it_unsettled(input)
   claim proposals_left(end.negotiator) + Int(is_new_proposal(result, old end.negotiator.session))
-    <= proposals_left(old end.negotiator) + Int(is_call_by_watch(old end, end))
+    <= proposals_left(old end.negotiator) + Int(is_prompted_by_watch(old end, end))
 
-  reply = act(edit end, input).reply
-
-  // Taking the parts one at a time keeps each search well inside its limit.
-  spec before = old end.negotiator
-  prove if is_new_proposal(reply, before.session) {
-    before.phase is :calling(_) | :overdue and end.negotiator.phase is :offering(_)
+  if input.message() is some(heard) {
+    // Working on a bare Negotiator first keeps each search well inside its limit.
+    var bare = copy end.negotiator
+    bare_reply = hear_while_unsettled(edit bare, heard)
+    reply = act(edit end, input).reply
+    prove follows_negotiator(old end, end, reply, bare, bare_reply)
+    return reply
   }
 
-  prove if end.negotiator.phase is :calling(_) | :overdue
-      and before.phase is not :calling(_) | :overdue {
-    end.negotiator.false_starts > before.false_starts or is_call_by_watch(old end, end)
-  }
+  act(edit end, input).reply
+}
 
-  reply
+fn hear_while_unsettled(edit end: Negotiator, heard: Message) -> Message? {
+  proved require heard.kind is :hello | :welcome | :offer
+  claim proposals_left(end) + Int(is_new_proposal(result, old end.session))
+    <= proposals_left(old end) + Int(insists(old end, end))
+
+  end.receive(heard)
 }

@@ -19,9 +19,48 @@ fn act_and_record(edit end: Station, edit sent: List<Message>, input: Input) -> 
     was_agreed(header, payload.size, sent)
   }
 
-  reaction = act(edit end, input)
+  reaction = act_and_expect(edit end, input)
   if reaction.reply is some(message) { sent.push(message) }
   reaction
+}
+
+// An end only comes to expect what it has just offered or accepted.
+fn act_and_expect(edit end: Station, input: Input) -> Reaction {
+  claim is_accounted_for(end.expected.latest, old end, result.reply)
+  claim is_accounted_for(end.expected.earlier, old end, result.reply)
+  claim if input is :frame(header, payload) and result.delivers {
+    end.expected.admits(header, payload.size)
+  }
+
+  if input.message() is some(heard) {
+    // Working on a bare Negotiator first keeps each search well inside its limit.
+    var bare = copy end.negotiator
+    bare_reply = hear_and_agree(edit bare, heard)
+    reaction = act(edit end, input)
+    prove follows_negotiator(old end, end, reaction.reply, bare, bare_reply)
+    return reaction
+  }
+
+  act(edit end, input)
+}
+
+fn hear_and_agree(edit end: Negotiator, heard: Message) -> Message? {
+  claim if end.phase is :offering(settings) | :open(settings) {
+    (end.session == old end.session
+        and old end.phase is :offering(was) | :open(was)
+        and was == settings)
+      or (result is some(sent)
+        and agreement_in(sent) == Agreement { session: end.session, settings })
+  }
+
+  end.receive(heard)
+}
+
+spec fn is_accounted_for(expectation: Expectation?, before: Station, reply: Message?) -> Bool {
+  it = expectation else return true
+  before.expected.latest?.agreement == it.agreement
+    or before.expected.earlier?.agreement == it.agreement
+    or (reply is some(sent) and agreement_in(sent) == it.agreement)
 }
 
 // Any agreement that would let this frame in has no more than this much grace left.
