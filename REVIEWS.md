@@ -1,4 +1,6 @@
 # Reviews
+Bugs 1 to 6 below have been mended, and so has the step down that ended in a weaker check. For bug 7, README.md now asks for 400 baud if either end watches. The owner has decided that the other gaps stay as limits.
+
 ## 2027-01-07, of 962d6de
 Four bugs were seen. Unless it says otherwise, each input starts as TICKET.md's cases do: both ends list 1024, 256 and 64 bytes, crc32, and minimal and xon_xoff, on a clean 9600-baud `Cable`, with the default patience. A has seed 1 and watches every 10 s, and B has seed 2 and doesn't. A has called, and times are from when it opened.
 
