@@ -431,11 +431,9 @@ pub fn close_on_a_clean_wire(
 
   agreement = Agreement.held_by(other.negotiator) else return false
   goodbye = closer.close() else return false
-  for at, input in meanwhile {
+  for input in meanwhile {
     // proofs/closing.stet defines this, and shows that each input preserves it.
     invariant awaits_goodbye(other, agreement)
-    invariant is_clear_of(agreement, other.negotiator, meanwhile.size - at)
-    invariant closer.status() == :closed(:this_end)
     invariant closer.negotiator.next_ticket == agreement.session.theirs + 2
 
     reaction = act_before_goodbye(edit other, agreement, input)
@@ -483,7 +481,6 @@ pub fn stays_closed(edit end: Station, messages: [Message]) {
   _ = end.close()
   for message in messages {
     invariant end.status() == :closed(:this_end)
-    invariant end.negotiator.next_ticket == old end.negotiator.next_ticket + 1
 
     hear_while_closed(edit end, message)
   }

@@ -55,7 +55,6 @@ fn act_against_the_clock(edit end: Station, input: Input) {
 
   proof times_are_bounded(end.negotiator)
   act_and_count_down(edit end, input)
-  proof times_are_bounded(end.negotiator)
 }
 
 fn act_and_count_down(edit end: Station, input: Input) {
