@@ -2,7 +2,6 @@
 
 must only panic explicitly
 
-import hint
 import ./frame {
   Header, Style, escape, flag, flipped_bit, header_size, is_reserved, max_check_size, plain_run,
   running_sum,
@@ -86,7 +85,9 @@ fn Deframer.take_run(edit self, bytes: [u8]) -> Size {
 
 // A sender never puts a reserved byte on the wire, apart from the flag and the escape byte. So any
 // other was added by the line, as XON and XOFF are, and is ignored.
-fn Deframer.take_byte(edit self, byte: u8) {
+//
+// It's inline because the call to `spill` would make each call of it cost more.
+inline fn Deframer.take_byte(edit self, byte: u8) {
   match @state {
     :before_style => if Style.from_byte(byte) is some(style) {
       @store(byte, style)
@@ -111,10 +112,9 @@ fn Deframer.store(edit self, byte: u8, style: Style) {
 // Makes room in a full buffer. It keeps the header, and the last bytes, which may be the check. The
 // rest only go into the checksum, which is what tells a long frame from noise.
 fn Deframer.spill(edit self, check: Check) {
-  hint.no_inline()  // It's rare, and would slow the loop over the bytes.
   kept_at = @buffer.size - max_check_size
   @spilled = checksum_so_far(check, @buffer[..kept_at], @spilled)
-  for at in 0..max_check_size { @buffer[header_size + at] = @buffer[kept_at + at] }
+  @buffer.store_be32(header_size, @buffer.load_be32(kept_at))
   @used = header_size + max_check_size
 }
 
