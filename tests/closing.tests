@@ -265,3 +265,17 @@ test "if both close during a change, both stay closed" {
   scene.expect_silence_for(1h)
   expect scene.is_closed_by_both()
 }
+
+test "a close during a change says no goodbye, so a watching end opens the link again" {
+  var scene = Scene()
+  scene.run_until(5s)
+  scene.cable.b.change(device())
+  hello = copy queued_at(scene.cable.b)
+  scene.cable.b.close()
+  expect queued_at(scene.cable.b) == hello
+  scene.run_until(19s)
+  expect scene.cable.a.link.status() == :open(first_choice)
+  expect scene.cable.b.link.status() == :closed(:this_end)
+  scene.run_until(21s)
+  expect scene.is_open_with(first_choice)
+}

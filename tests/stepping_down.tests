@@ -1,7 +1,7 @@
 // A watching end on a bad line.
 
 import ../cable { Line, give, queued_at }
-import ../parley { Check, Combination, Counts, Link, Policy, Settings }
+import ../parley { Check, Combination, Counts, Link, Policy, SendError, Settings }
 import ./devices { only }
 import ./scenes { Scene, crc32_with, device, first_choice }
 
@@ -194,4 +194,63 @@ test "a step takes a weaker check if the other end has restarted with no other" 
   }
 
   expect scene.cable.a.link.status() is :open(it) and it.check == :sum8 and scene.is_open_with(it)
+}
+
+test "a step takes a stronger check if the other end counters with one" {
+  forbidden = [Combination { check: :crc16, escaping: :xon_xoff }]
+  a = Link(policy_with([:crc16, :crc32]), 1, watch_interval: 10s)
+  var scene = Scene.between(a, Link(policy_with([:crc32, :crc16], forbidden), 2))
+  expect scene.is_open_with(minimal_with(:crc16))
+  scene.spoil_at(1s)
+  scene.run_until(2s)
+  expect scene.is_open_with(crc32_with(:bytes_256, :xon_xoff))
+}
+
+test "another link's data counts toward a step down if it's too long for the buffer" {
+  var elsewhere = Scene(b: Link(device(), 3)), long_frame = List<u8>()
+  elsewhere.cable.b.link.send("x".repeat(1000), bytes => long_frame.extend(bytes))
+  policy = Policy([:bytes_256, :bytes_64], [:crc32], [:minimal, :xon_xoff])
+  var scene = Scene.between(Link(policy, 1, watch_interval: 10s), Link(policy, 2))
+  scene.run_until(1s)
+  for _ in 0..4 { give(edit scene.cable.a, long_frame) }
+  expect scene.a_is_undisturbed(crc32_with(:bytes_256, :minimal))
+
+  give(edit scene.cable.a, long_frame)
+  expect scene.cable.a.link.status() == :negotiating
+  scene.run_until(2s)
+  expect scene.is_open_with(crc32_with(:bytes_256, :xon_xoff))
+  expect scene.cable.a.link.counts() == Counts { damaged: 5 }
+  expect scene.cable.a.link.buffer_size() == 263
+}
+
+test "frames shrink under a sender that doesn't watch" {
+  var scene = Scene()
+  scene.spoil_at(1s)
+  scene.spoil_at(2s)
+  scene.run_until(3s)
+  expect scene.is_open_with(crc32_with(:bytes_256, :xon_xoff))
+  expect scene.cable.b.send("x".repeat(257)) fails SendError.too_large(:bytes_256)
+  expect "{SendError.too_large(:bytes_256)}" == "the link's frames carry at most 256 bytes"
+  expect queued_at(scene.cable.b).is_empty()
+
+  scene.cable.b.send("x".repeat(256))
+  scene.run_until(4s)
+  expect scene.cable.b.link.counts() == Counts { sent: 1 }
+  expect scene.cable.a.link.counts() == Counts { delivered: 1, damaged: 10 }
+}
+
+test "the call that follows an unanswered poll undoes a step down" {
+  var scene = Scene()
+  stepped_down = crc32_with(:bytes_1024, :xon_xoff)
+  scene.spoil_at(1s)
+  scene.run_until(5s)
+  expect scene.is_open_with(stepped_down)
+  scene.cable.line.plug = :unplugged
+  scene.run_until(45s)
+  expect scene.cable.a.link.status() == :failed(:no_answer)
+  expect scene.cable.b.link.status() == :open(stepped_down)
+
+  scene.cable.line.plug = :connected
+  scene.run_until(50s)
+  expect scene.is_open_with(first_choice)
 }

@@ -103,3 +103,12 @@ test "an end that doesn't watch never polls" {
   expect scene.is_open_with(first_choice) and scene.a_wrote_at.is_empty()
   expect scene.cable.a.link.time_to_retry() is none
 }
+
+test "a watching end follows a change to smaller frames, and neither buffer shrinks" {
+  var scene = Scene()
+  scene.run_until(1s)
+  scene.cable.b.change(Policy([:bytes_64], [:crc32], [:minimal]))
+  scene.run_until(2s)
+  expect scene.is_open_with(crc32_with(:bytes_64, :minimal))
+  expect scene.cable.a.link.buffer_size() == 1031 and scene.cable.b.link.buffer_size() == 1031
+}
