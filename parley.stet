@@ -12,8 +12,8 @@ import ./core/agreement { Agreement, is_data }
 import ./core/deframer { Deframer }
 import ./core/frame { Framer, write_frame }
 import ./core/message { Message }
-import ./core/negotiator
 import ./core/policy
+import ./core/retry_timer
 import ./core/settings
 import ./core/station { Reaction, Station, fits, message_header }
 import ./core/status
@@ -30,7 +30,7 @@ pub type Policy = policy.Policy
 pub type Combination = policy.Combination
 pub type NothingPermitted = policy.NothingPermitted
 pub type NotPermitted = policy.NotPermitted
-pub type Patience = negotiator.Patience
+pub type Patience = retry_timer.Patience
 pub type Interval = watch.Interval
 
 pub type Status = status.Status

@@ -12,8 +12,9 @@ part proofs/watching
 import ./core/agreement { Agreement, Expectation, is_data }
 import ./core/frame { Header }
 import ./core/message { Message, Ticket, first_poll_number }
-import ./core/negotiator { Negotiator, Patience, Session }
+import ./core/negotiator { Negotiator, Session }
 import ./core/policy { Policy }
+import ./core/retry_timer { Patience }
 import ./core/settings { Check, Options, Settings, settings_count }
 import ./core/station { Reaction, Station, fits, is_permitted, message_header }
 import ./core/step_down { height }
@@ -238,7 +239,7 @@ pub fn gives_up_on_silence(take end: Station, inputs: [Input]) -> ProofOnly<Bool
   proved require every input in inputs { not input.is_users_call() and input.message() is none }
   claim result
 
-  spec limit = 2 * time_per_message(end.negotiator.patience)
+  spec limit = 2 * time_per_message(end.negotiator.patience())
   spec var spent = 0
   for input in inputs {
     invariant spent + time_left_in_silence(end.negotiator) <= limit
@@ -254,7 +255,7 @@ pub fn gives_up_on_silence(take end: Station, inputs: [Input]) -> ProofOnly<Bool
 pub fn bargaining_ends(take end: Station, inputs: [Input]) -> ProofOnly<Bool> {
   claim result
 
-  spec patience = end.negotiator.patience
+  spec patience = end.negotiator.patience()
   spec var spent = 0
   for input in inputs {
     invariant if is_on_the_clock(end) {
@@ -288,7 +289,11 @@ spec fn is_proposal_to(end: Station, input: Input) -> Bool {
 // The microseconds of negotiating that an input takes. Sleeping past `time_to_retry` isn't counted.
 spec fn time_spent(end: Station, input: Input) -> Int {
   :tick(elapsed) = input else return 0
-  if end.status() == :negotiating { min(elapsed, end.negotiator.time_to_retry).micros() } else { 0 }
+  if end.status() == :negotiating {
+    min(elapsed, end.negotiator.timer.time_to_retry).micros()
+  } else {
+    0
+  }
 }
 
 spec fn time_per_message(patience: Patience) -> Int {
@@ -306,7 +311,7 @@ pub fn proposals_run_out(take end: Station, inputs: [Input]) -> ProofOnly<Bool> 
   proved require every input in inputs { leaves_it_unsettled(input) }
   claim result
 
-  spec var limit = end.negotiator.patience.max_tries + 1
+  spec var limit = end.negotiator.patience().max_tries + 1
   spec var proposals = 0
   for input in inputs {
     invariant proposals + proposals_left(end.negotiator) <= limit
@@ -602,7 +607,7 @@ pub fn delivers_forbidden_data(
 
   claim not result
 
-  patience = end.negotiator.patience
+  patience = end.negotiator.patience()
   var time_left = patience.retry_after * patience.max_tries * 2
   for input in inputs {
     act_while_forbidden(edit end, edit time_left, input, header, payload.size)

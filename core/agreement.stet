@@ -4,7 +4,8 @@ must only panic explicitly
 
 import ./frame { Header, Style }
 import ./message { Ticket }
-import ./negotiator { Negotiator, Patience, Session }
+import ./negotiator { Negotiator, Session }
+import ./retry_timer { Patience }
 import ./settings { Settings }
 
 const data_bit: u16 = 0x8000
@@ -69,12 +70,12 @@ pub fn Expected.follow(edit self, end: Negotiator) {
 
   if end.phase is :open(_) { @earlier = none }
   agreement = Agreement { session: end.session, settings }
-  @latest = Expectation { agreement, grace: full_grace(end.patience) }
+  @latest = Expectation { agreement, grace: full_grace(end.patience()) }
 }
 
 // The other end stops sending when it has heard a hello and a proposal, and each may take all of
 // its tries.
-pub fn full_grace(patience: Patience) -> Duration { patience.retry_after * patience.max_tries * 2 }
+pub fn full_grace(patience: Patience) -> Duration { patience.time_for_all_tries() * 2 }
 
 // Forgets the settings that the end's policy forbids, once it has stopped negotiating or their
 // grace has run out. The other end may never hear of the change, so it can't be relied on to stop.

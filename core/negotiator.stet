@@ -26,6 +26,7 @@ must only panic explicitly
 import ./bargain { Bargain }
 import ./message { Kind, Message, Ticket, not_open_turn }
 import ./policy { Policy }
+import ./retry_timer { Patience, RetryTimer }
 import ./settings { Check, Options, Settings, SettingsSet }
 import ./status { Closer, Disagreement, Failure, Status }
 import ./step_down { next_step }
@@ -49,19 +50,9 @@ pub type Phase =
   | closed(Closer)
   | failed(Failure)
 
-// How long an end waits for each answer, and how many times it sends a message. `max_tries` is also
-// how many times in a row it starts over when an offer goes unanswered.
-pub data Patience { retry_after: Duration = 3s, max_tries: Int = 10 }
-  where retry_after > 0s and max_tries >= 1
-
-// On a line that's only just fast enough, repeats and their answers fill it, so a queue never
-// drains, and every offer times out behind the repeats of the one before. An end that's starting
-// over or calling again after being held up waits this many times as long between its tries.
-const held_up_spacing = 3
-
 pub type Negotiator {
   pub readonly policy: Policy,
-  pub readonly patience: Patience,
+  pub readonly timer: RetryTimer,
   pub readonly next_ticket: Ticket,
   pub readonly session: Session = Session {},
   pub readonly phase: Phase = :idle,
@@ -70,15 +61,6 @@ pub type Negotiator {
 
   // Whether this end's message ended the session, so that it may have to repeat it.
   pub readonly has_last_word: Bool = false,
-
-  // These are about the message that this end is waiting to have answered. A longer wait uses up
-  // more than one retry, so a message gets the same time however often it's sent.
-  pub readonly retries_left: Int = 0,
-  pub readonly time_to_retry: Duration = 0s,
-
-  // Whether the last answer took `retry_after` or longer, or this end has since heard data while
-  // it was calling.
-  pub readonly is_held_up: Bool = false,
 
   // How many times this end has started over since `call`, or since the other end showed that it
   // had finished a session. This end's own last word shows nothing, since it may be lost.
@@ -119,10 +101,7 @@ pub type Negotiator {
   // No settings are offered twice, so the turns run out.
   claim if @phase is :offering(_) { 1 <= @turn <= 2 * @bargain.offered.size() }
   claim if @phase is :offering(_) { @turn <= 126 }
-  claim 0 <= @retries_left < @patience.max_tries and 0s <= @time_to_retry
-  claim @time_to_retry.micros()
-    <= (@patience.max_tries - @retries_left) * @patience.retry_after.micros()
-  claim @false_starts <= @patience.max_tries
+  claim @false_starts <= @patience().max_tries
 
 // Whether this end has made no call since its session began.
 pub spec fn Negotiator.has_not_called_since(self) -> Bool {
@@ -137,12 +116,14 @@ pub fn Negotiator.new(
 ) -> Negotiator {
   Negotiator {
     policy,
-    patience,
+    timer: RetryTimer(patience),
     next_ticket: (u64(seed) << 31) + 1,
     bargain: Bargain.new(),
     declined_steps: SettingsSet.new(),
   }
 }
+
+pub fn Negotiator.patience(self) -> Patience { @timer.patience }
 
 pub fn Negotiator.status(self) -> Status {
   match @phase {
@@ -194,7 +175,7 @@ fn Negotiator.greet(edit self, failure: Failure?, step: Settings? = none) -> Mes
   @next_ticket += 1
   @phase = :calling(failure)
   @has_last_word = false
-  @start_waiting()
+  @timer.start(@is_trying_again())
   @hello()
 }
 
@@ -226,7 +207,7 @@ fn Negotiator.close_for(edit self, closer: Closer) {
 // Data has come, so the other end believes that the link is open. If this end lost track of it, by
 // a restart or a fault in the cable, it calls again.
 pub fn Negotiator.notice_data(edit self) -> Message? {
-  if @phase is :calling(_) { @is_held_up = true }
+  if @phase is :calling(_) { @timer.note_hold_up() }  // The answer may be behind more data.
   match @phase {
     :idle => @greet(none)
     :overdue => @greet(:no_answer)
@@ -258,17 +239,19 @@ pub fn Negotiator.tick(edit self, elapsed: Duration) -> Message? {
   require elapsed >= 0s
 
   // Every wait runs out, and then uses up a retry, starts over or gives up.
+  spec timer = old @timer
   claim if not (old self).is_waiting() {
     identical(self, old self) and result is none
-  } else if elapsed < old @time_to_retry {
-    identical(self, Negotiator { ..old self, time_to_retry: old @time_to_retry - elapsed })
+  } else if elapsed < timer.time_to_retry {
+    identical(self, Negotiator { ..old self, timer: @timer })
+      and @timer.has_only_run_down(timer, elapsed)
       and result is none
-  } else if old @retries_left > 0 {
-    @retries_left < old @retries_left
+  } else if timer.retries_left > 0 {
+    @timer.retries_left < timer.retries_left
       and @phase == old @phase
       and @turn == old @turn
       and result is not none
-  } else if old @phase is :offering(_) and old @false_starts < @patience.max_tries {
+  } else if old @phase is :offering(_) and old @false_starts < @patience().max_tries {
     @false_starts == old @false_starts + 1 and @phase == :calling(none) and result?.kind == :hello
   } else {
     @status() == :failed(:no_answer)
@@ -277,23 +260,21 @@ pub fn Negotiator.tick(edit self, elapsed: Duration) -> Message? {
   }
 
   if not @is_waiting() { return none }
-  if elapsed < @time_to_retry {
-    @time_to_retry -= elapsed
-    return none
+  match @timer.tick(elapsed, @is_trying_again()) {
+    :keep_waiting => none
+    :send_again => @standing_message()
+    :out_of_tries if @can_start_over() => @start_over()
+    :out_of_tries => {
+      if @phase is :calling(_) { @phase = :overdue } else { @give_up(:no_answer) }
+      none
+    }
   }
-
-  if @retries_left > 0 {
-    @wait(@retries_left)
-    return @standing_message()
-  }
-
-  if @can_start_over() { return @start_over() }
-  if @phase is :calling(_) { @phase = :overdue } else { @give_up(:no_answer) }
-  none
 }
 
+fn Negotiator.is_trying_again(self) -> Bool { @false_starts > 0 or @phase is :calling(some(_)) }
+
 fn Negotiator.can_start_over(self) -> Bool {
-  @phase is :offering(_) and @false_starts < @patience.max_tries
+  @phase is :offering(_) and @false_starts < @patience().max_tries
 }
 
 fn Negotiator.start_over(edit self) -> Message {
@@ -334,7 +315,7 @@ pub fn Negotiator.receive(edit self, message: Message) -> Message? {
       Message { kind: :welcome, from: @next_ticket, to: message.from, turn }
     }
     :welcome => {
-      @note_answer()
+      if @phase == :overdue { @timer.note_hold_up() } else { @timer.note_answer() }
       @start_session(message.from)
       @propose()
     }
@@ -353,12 +334,12 @@ pub fn Negotiator.receive(edit self, message: Message) -> Message? {
       none
     }
     :counteroffer => {
-      @note_answer()
+      @timer.note_answer()
       if @step is not none and @phase is :offering(offered) { @declined_steps.add(offered) }
       @answer(message)
     }
     :ending(phase) => {
-      @note_answer()
+      @timer.note_answer()
       @bargain.note_refusals(message.refused)
       @is_unanswered = false
       @phase = phase
@@ -514,7 +495,7 @@ fn Negotiator.propose(edit self) -> Message? {
   @turn = 1
   @is_unanswered = true
   @phase = :offering(favorite)
-  @start_waiting()
+  @timer.start(@is_trying_again())
   @standing_message()
 }
 
@@ -539,7 +520,7 @@ fn Negotiator.answer(edit self, offer: Message) -> Message? {
     @next_ticket += 1
   }
 
-  @start_waiting()
+  @timer.start(@is_trying_again())
   @standing_message()
 }
 
@@ -547,23 +528,6 @@ fn Negotiator.answer(edit self, offer: Message) -> Message? {
 // every real end has.
 fn Negotiator.floor(self) -> Check {
   if @step is some(step) and @session.theirs < u64.max_value() { step.check } else { :sum8 }
-}
-
-fn Negotiator.start_waiting(edit self) { @wait(@patience.max_tries) }
-
-// Waits for the answer to a message that has just been sent, with this many tries left in all.
-fn Negotiator.wait(edit self, tries: Int) {
-  proved require 1 <= tries <= @patience.max_tries
-
-  is_trying_again = @false_starts > 0 or @phase is :calling(some(_))
-  spacing = if @is_held_up and is_trying_again { min(held_up_spacing, tries) } else { 1 }
-  @retries_left = tries - spacing
-  @time_to_retry = @patience.retry_after * spacing
-}
-
-fn Negotiator.note_answer(edit self) {
-  waited = @patience.retry_after * (@patience.max_tries - @retries_left) - @time_to_retry
-  @is_held_up = @phase == :overdue or waited >= @patience.retry_after
 }
 
 fn Negotiator.give_up(edit self, failure: Failure) {

@@ -5,8 +5,9 @@ must only panic explicitly
 import ./agreement { Agreement, Expectation, Expected, full_grace, is_data }
 import ./frame { Header, Style }
 import ./message { Message }
-import ./negotiator { Negotiator, Patience }
+import ./negotiator { Negotiator }
 import ./policy { Policy }
+import ./retry_timer { Patience }
 import ./settings { Settings }
 import ./status { Status }
 import ./step_down { next_step }
@@ -27,7 +28,7 @@ pub type Station {
   claim if @negotiator.phase is :offering(settings) | :open(settings) {
     @expected.latest is some(latest)
       and latest.agreement == Agreement { session: @negotiator.session, settings }
-      and latest.grace == full_grace(@negotiator.patience)
+      and latest.grace == full_grace(@negotiator.patience())
   }
 
   claim if @negotiator.phase is :open(_) { @expected.earlier is none }
@@ -40,7 +41,7 @@ pub type Station {
 // Forbidden settings are only expected during a negotiation, and while they have some grace left.
 spec fn may_expect(end: Negotiator, expectation: Expectation?) -> Bool {
   it = expectation else return true
-  0s < it.grace <= full_grace(end.patience)
+  0s < it.grace <= full_grace(end.patience())
     and (end.policy.permits(it.agreement.settings) or end.status() == :negotiating)
 }
 
@@ -94,7 +95,7 @@ pub fn Station.time_to_retry(self) -> Duration? {
     == (@negotiator.is_waiting()
       or @watch is not none and @status() is :open(_) | :failed(:no_answer) | :failed(:looped_back))
 
-  if @negotiator.is_waiting() { return @negotiator.time_to_retry }
+  if @negotiator.is_waiting() { return @negotiator.timer.time_to_retry }
   if is_on_duty(@negotiator) { @watch?.time_to_act(@negotiator) } else { none }
 }
 

@@ -46,7 +46,7 @@ pub fn Watch.time_to_act(self, end: Negotiator) -> Duration {
 
 // The tries are measured by the clock and not counted, so that late ticks can't stretch them.
 fn Watch.longest_quiet(self, end: Negotiator) -> Duration {
-  @interval + end.patience.retry_after * end.patience.max_tries
+  @interval + end.patience().time_for_all_tries()
 }
 
 // Lets time pass while the watch is on duty, and returns a poll or a call if one is due.
@@ -64,7 +64,7 @@ pub fn Watch.tick(edit self, edit end: Negotiator, elapsed: Duration) -> Message
     @is_polling = true
   }
 
-  @due_at = @quiet_for + end.patience.retry_after
+  @due_at = @quiet_for + end.patience().retry_after
   end.poll(@poll_number)
 }
 

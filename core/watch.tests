@@ -1,6 +1,6 @@
 import ./agreement { Agreement }
 import ./message { Kind }
-import ./negotiator { Patience }
+import ./retry_timer { Patience }
 import ./policy { Policy }
 import ./settings { Settings }
 import ./station { Reaction, Station, message_header }

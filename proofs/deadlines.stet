@@ -5,7 +5,7 @@ part of proved
 // How long the end will go on with the message that it's waiting to have answered.
 spec fn time_left_on_message(end: Negotiator) -> Int {
   if end.phase == :overdue { return 0 }
-  end.retries_left * end.patience.retry_after.micros() + end.time_to_retry.micros()
+  end.timer.retries_left * end.patience().retry_after.micros() + end.timer.time_to_retry.micros()
 }
 
 // How many more messages it may wait on after that. A start has a hello and up to 64 offers, of
@@ -13,34 +13,34 @@ spec fn time_left_on_message(end: Negotiator) -> Int {
 spec fn messages_left(end: Negotiator) -> Int {
   offers_left = 63 - end.bargain.offered.size() + Int(end.turn == 1 and end.would_give_way())
   in_this_start = if end.phase is :offering(_) { offers_left } else { 64 }
-  (end.patience.max_tries - end.false_starts) * 65 + in_this_start
+  (end.patience().max_tries - end.false_starts) * 65 + in_this_start
 }
 
 spec fn time_left(end: Negotiator) -> Int {
-  messages_left(end) * time_per_message(end.patience) + time_left_on_message(end)
+  messages_left(end) * time_per_message(end.patience()) + time_left_on_message(end)
 }
 
 // If no message arrives, there's only the hello that follows an unanswered offer.
 spec fn time_left_in_silence(end: Negotiator) -> Int {
   match end.phase {
-    :idle | :open(_) => time_per_message(end.patience)
+    :idle | :open(_) => time_per_message(end.patience())
     :calling(none) => time_left_on_message(end)
-    :offering(_) => time_left_on_message(end) + time_per_message(end.patience)
+    :offering(_) => time_left_on_message(end) + time_per_message(end.patience())
     :calling(some(_)) | :overdue | :closed(_) | :failed(_) => 0
   }
 }
 
 proof fn times_are_bounded(end: Negotiator) {
-  claim 0 <= time_left_on_message(end) <= time_per_message(end.patience)
-  claim 0 <= time_left_in_silence(end) <= 2 * time_per_message(end.patience)
+  claim 0 <= time_left_on_message(end) <= time_per_message(end.patience())
+  claim 0 <= time_left_in_silence(end) <= 2 * time_per_message(end.patience())
   claim if end.is_waiting() or end.phase == :overdue {
-    0 <= time_left(end) <= longest_negotiation(end.patience)
+    0 <= time_left(end) <= longest_negotiation(end.patience())
   }
 }
 
 fn act_in_silence(edit end: Station, input: Input) {
   proved require not input.is_users_call() and input.message() is none
-  claim end.negotiator.patience == old end.negotiator.patience
+  claim end.negotiator.patience() == (old end.negotiator).patience()
   claim time_left_in_silence(end.negotiator) + time_spent(old end, input)
     <= time_left_in_silence(old end.negotiator)
 
@@ -48,7 +48,7 @@ fn act_in_silence(edit end: Station, input: Input) {
 }
 
 fn act_against_the_clock(edit end: Station, input: Input) {
-  claim end.negotiator.patience == old end.negotiator.patience
+  claim end.negotiator.patience() == (old end.negotiator).patience()
   claim if is_on_the_clock(end) and not starts_the_clock(old end, input) {
     time_left(end.negotiator) + time_spent(old end, input) <= time_left(old end.negotiator)
   }
@@ -58,7 +58,7 @@ fn act_against_the_clock(edit end: Station, input: Input) {
 }
 
 fn act_and_count_down(edit end: Station, input: Input) {
-  claim end.negotiator.patience == old end.negotiator.patience
+  claim end.negotiator.patience() == (old end.negotiator).patience()
   claim if is_on_the_clock(end) and not starts_the_clock(old end, input) {
     counts_down(old end.negotiator, end.negotiator, time_spent(old end, input))
   }
@@ -76,7 +76,7 @@ fn act_and_count_down(edit end: Station, input: Input) {
 
 fn hear_and_count_down(edit end: Negotiator, heard: Message) -> Message? {
   spec is_proposal = heard.kind == :offer and heard.turn == 1 and heard.to == old end.next_ticket
-  claim end.patience == old end.patience
+  claim end.patience() == (old end).patience()
   claim if is_timed(old end) and is_timed(end) and not is_proposal { counts_down(old end, end, 0) }
 
   end.receive(heard)
@@ -105,13 +105,13 @@ spec fn follows_negotiator(
       and (identical(after.negotiator, before.negotiator) and reply is none
         or (after.negotiator.phase is :calling(_)
           and after.negotiator.false_starts == before.negotiator.false_starts
-          and after.negotiator.patience == before.negotiator.patience
+          and after.negotiator.patience() == before.negotiator.patience()
           and reply?.kind == :hello)))
 }
 
 // It makes one for the call that's unanswered, and one each time that it starts over.
 spec fn proposals_left(end: Negotiator) -> Int {
-  Int(end.phase is :calling(_) | :overdue) + end.patience.max_tries - end.false_starts
+  Int(end.phase is :calling(_) | :overdue) + end.patience().max_tries - end.false_starts
 }
 
 fn act_while_unsettled(edit end: Station, input: Input) -> Message? {

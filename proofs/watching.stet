@@ -23,7 +23,7 @@ spec fn Vigil.after(self, before: Station, input: Input, end: Station, reply: Me
 spec fn is_kept_by(vigil: Vigil, end: Station, interval: Interval, patience: Patience) -> Bool {
   watch = end.watch else return false
   watch.interval == interval
-    and end.negotiator.patience == patience
+    and end.negotiator.patience() == patience
     and (if end.status() is :open(_) {
       vigil.quiet == watch.quiet_for.micros()
         and 0 <= vigil.quiet < interval.micros() + time_per_message(patience)

@@ -4,7 +4,7 @@ import random { Rng }
 import ../core/agreement { Agreement }
 import ../core/frame { Header }
 import ../core/message { Kind, Message }
-import ../core/negotiator { Patience }
+import ../core/retry_timer { Patience }
 import ../core/station { Station, message_header }
 import ../parley { Check, Policy }
 import ./devices { Device, random_device }

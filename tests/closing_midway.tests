@@ -3,7 +3,7 @@
 
 import random { Rng }
 import ../core/message { Message }
-import ../core/negotiator { Patience }
+import ../core/retry_timer { Patience }
 import ../core/station { Station, message_header }
 import ../parley { Interval }
 import ./devices { Device, random_device }
