@@ -124,7 +124,7 @@ spec fn treats_answer_rightly(
     and reply is some(sent)
     and (sent.kind == :offer and sent.turn == 1 and sent.from == heard.to and sent.to == heard.from)
     and sent.options
-      == (before.negotiator.step else before.negotiator.policy.permitted[0]).options()
+      == (before.negotiator.steps.current else before.negotiator.policy.permitted[0]).options()
 }
 
 spec fn is_watching_an_open_link(end: Station) -> Bool {
@@ -332,7 +332,7 @@ spec fn is_prompted_by_watch(before: Station, after: Station) -> Bool {
 // A step goes on to a new session with no call, and offers settings that it hasn't since the call.
 spec fn insists(was: Negotiator, now: Negotiator) -> Bool {
   was.phase is :offering(_)
-    and now.step is not none
+    and now.steps.current is not none
     and now.session != was.session
     and now.bargain.offered.size() == was.bargain.offered.size() + 1
 }
@@ -409,11 +409,12 @@ spec fn begins_afresh(before: Station, input: Input, after: Station) -> Bool {
 // A call for any other reason forgets the steps down, and so begins from the policy's first choice.
 pub fn other_calls_forget_the_steps(edit end: Station, input: Input) {
   claim if input is not :step_down {
-    end.negotiator.step is none or end.negotiator.step == old end.negotiator.step
+    end.negotiator.steps.current is none
+      or end.negotiator.steps.current == old end.negotiator.steps.current
   }
 
   claim if begins_afresh(old end, input, end) and end.negotiator.phase is :calling(_) {
-    end.negotiator.step is none and end.negotiator.declined_steps.size() == 0
+    end.negotiator.steps.current is none and end.negotiator.steps.declined.size() == 0
   }
 
   _ = act(edit end, input)

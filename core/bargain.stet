@@ -36,28 +36,28 @@ pub fn Bargain.opening_with(first: Settings) -> Bargain {
 pub fn Bargain.note_refusals(edit self, refused: Options) { @refused = @refused.union(refused) }
 
 // Answers an offer, which came with the options that the other end refuses. It only accepts or
-// offers a check that's weaker than `floor` once it has nothing else left to offer.
+// offers a check that's weaker than `check_to_keep` once it has nothing else left to offer.
 pub fn Bargain.answer(
   edit self,
   policy: Policy,
   offer: Options,
   refused: Options,
-  floor: Check = :sum8,
+  check_to_keep: Check? = none,
 ) -> Answer {
   claim @refused == (old @refused).union(refused)
   claim if result is :accept(settings) { policy.permits(settings) and settings.options() == offer }
   claim if offer.settings() is some(settings) and policy.permits(settings) {
-    result == :accept(settings) or (result is :insist(_) and settings.check.is_weaker_than(floor))
+    result == :accept(settings) or (result is :insist(_) and weakens(settings, check_to_keep))
   }
 
   claim if result is :insist(_) {
     offer.settings() is some(settings) and policy.permits(settings)
   }
 
-  claim if result is :insist(settings) { not settings.check.is_weaker_than(floor) }
-  claim if result is :accept(weak) | :counter(weak) and weak.check.is_weaker_than(floor) {
+  claim if result is :insist(settings) { not weakens(settings, check_to_keep) }
+  claim if result is :accept(weak) | :counter(weak) and weakens(weak, check_to_keep) {
     every settings in policy.permitted {
-      if @can_offer(settings) { settings.check.is_weaker_than(floor) }
+      if @can_offer(settings) { weakens(settings, check_to_keep) }
     }
   }
 
@@ -94,8 +94,8 @@ pub fn Bargain.answer(
   @note_refusals(refused)
   if offer.settings() is some(settings) {
     if policy.permits(settings) {
-      if not settings.check.is_weaker_than(floor) { return :accept(settings) }
-      stronger = @closest_to(offer, policy, floor) else return :accept(settings)
+      if not weakens(settings, check_to_keep) { return :accept(settings) }
+      stronger = @closest_to(offer, policy, check_to_keep) else return :accept(settings)
       @offered.add(stronger)
 
       // It's asked in a new session, where the other end begins again.
@@ -110,10 +110,14 @@ pub fn Bargain.answer(
   // Each of our offers lists what we refuse, so after the first, the other end knows better.
   if @offered.size() > 0 and not offer.is_within(policy.supported) { return :circling }
 
-  closest = @closest_to(offer, policy, floor) else @closest_to(offer, policy, :sum8)
+  closest = @closest_to(offer, policy, check_to_keep) else @closest_to(offer, policy, none)
   counter = closest else return :nothing_left
   @offered.add(counter)
   :counter(counter)
+}
+
+fn weakens(settings: Settings, check_to_keep: Check?) -> Bool {
+  check_to_keep is some(check) and settings.check.is_weaker_than(check)
 }
 
 pub fn Bargain.can_offer(self, settings: Settings) -> Bool {
@@ -121,20 +125,20 @@ pub fn Bargain.can_offer(self, settings: Settings) -> Bool {
 }
 
 // A counteroffer keeps as much of the offer as it can. The policy's preferences break ties.
-fn Bargain.closest_to(self, offer: Options, policy: Policy, floor: Check) -> Settings? {
+fn Bargain.closest_to(self, offer: Options, policy: Policy, check_to_keep: Check?) -> Settings? {
   claim if result is some(settings) {
-    policy.permits(settings) and @can_offer(settings) and not settings.check.is_weaker_than(floor)
+    policy.permits(settings) and @can_offer(settings) and not weakens(settings, check_to_keep)
   }
 
   claim if result is none {
     every settings in policy.permitted {
-      if @can_offer(settings) { settings.check.is_weaker_than(floor) }
+      if @can_offer(settings) { weakens(settings, check_to_keep) }
     }
   }
 
   var best: Settings? = none, most_shared = 0
   for settings in policy.permitted {
-    if settings.check.is_weaker_than(floor) { continue }
+    if weakens(settings, check_to_keep) { continue }
     shared_count = settings.options().intersection(offer).size()
     if @can_offer(settings) and (best is none or shared_count > most_shared) {
       (best, most_shared) = (settings, shared_count)

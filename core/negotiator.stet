@@ -27,9 +27,9 @@ import ./bargain { Bargain }
 import ./message { Kind, Message, Ticket, not_open_turn }
 import ./policy { Policy }
 import ./retry_timer { Patience, RetryTimer }
-import ./settings { Check, Options, Settings, SettingsSet }
+import ./settings { Check, Options, Settings }
 import ./status { Closer, Disagreement, Failure, Status }
-import ./step_down { next_step }
+import ./step_down { StepsDown }
 
 // One negotiation, and the link that it opens.
 pub data Session { mine: Ticket = 0, theirs: Ticket = 0 }
@@ -73,11 +73,7 @@ pub type Negotiator {
   // this end then makes by itself.
   pub readonly users_call: Ticket? = none,
 
-  // If this negotiation is a step down, this is proposed in place of the policy's first choice.
-  pub readonly step: Settings? = none,
-
-  // What the other end has declined in steps down, since this end last called for another reason.
-  pub readonly declined_steps: SettingsSet,
+  pub readonly steps: StepsDown,
 }
   claim @session.mine < @next_ticket
   claim if @users_call is some(ticket) { ticket <= @next_ticket }
@@ -85,7 +81,7 @@ pub type Negotiator {
   claim if @phase is :offering(_) | :open(_) or @has_last_word { @session.has_two_ends() }
   claim if @phase is :open(settings) { @policy.permits(settings) }
   claim if @phase is :offering(settings) { @policy.permits(settings) }
-  claim if @step is some(settings) { @policy.permits(settings) }
+  claim if @steps.current is some(settings) { @policy.permits(settings) }
   claim if @phase == :closed(:other_end) { not @has_last_word }
   claim if @is_unanswered { @phase is not :open(_) and @session.has_two_ends() }
 
@@ -119,7 +115,7 @@ pub fn Negotiator.new(
     timer: RetryTimer(patience),
     next_ticket: (u64(seed) << 31) + 1,
     bargain: Bargain.new(),
-    declined_steps: SettingsSet.new(),
+    steps: StepsDown(),
   }
 }
 
@@ -160,7 +156,7 @@ pub fn Negotiator.call_again(edit self, failure: Failure?) -> Message { @greet(f
 // Asks for settings that may suit a bad line better, if the link is open and any are left.
 pub fn Negotiator.step_down(edit self) -> Message? {
   :open(in_use) = @phase else return none
-  step = try next_step(in_use, @policy, @bargain.refused, @declined_steps)
+  step = try @steps.next(in_use, @policy, @bargain.refused)
   @false_starts = 0
   @greet(none, step)
 }
@@ -168,8 +164,7 @@ pub fn Negotiator.step_down(edit self) -> Message? {
 fn Negotiator.greet(edit self, failure: Failure?, step: Settings? = none) -> Message {
   proved require if step is some(settings) { @policy.permits(settings) }
 
-  @step = step
-  if step is none { @declined_steps = SettingsSet.new() }
+  @steps.note_call(step)
 
   // A new ticket makes the answers to earlier calls stale.
   @next_ticket += 1
@@ -181,10 +176,10 @@ fn Negotiator.greet(edit self, failure: Failure?, step: Settings? = none) -> Mes
 
 // Calls the other end under a new policy.
 pub fn Negotiator.change(edit self, take policy: Policy) -> Message {
-  @phase = :calling(none)
-  @step = none
+  // The call comes first, since it gives up any settings that the new policy may not permit.
+  hello = @call()
   @policy = policy
-  @call()
+  hello
 }
 
 // Gives up whatever this end was doing, and returns a goodbye if the link was open.
@@ -281,7 +276,7 @@ fn Negotiator.start_over(edit self) -> Message {
   proved require @can_start_over()
 
   @false_starts += 1
-  @greet(none, @step)
+  @greet(none, @steps.current)
 }
 
 // Acts on a message from the wire, and returns the reply, if there is one.
@@ -299,7 +294,7 @@ pub fn Negotiator.receive(edit self, message: Message) -> Message? {
 
   // Only a step begins a session unasked, and each time it uses up one of the 63 settings.
   claim if @session != old @session and message.to != @session.mine {
-    @step is not none and @bargain.offered.size() == (old @bargain).offered.size() + 1
+    @steps.current is not none and @bargain.offered.size() == (old @bargain).offered.size() + 1
   }
 
   match @meaning_of(message) {
@@ -320,12 +315,12 @@ pub fn Negotiator.receive(edit self, message: Message) -> Message? {
       @propose()
     }
     :proposal => {
-      @step = none
+      @steps.drop_current()
       @start_session(message.from)
       @answer(message)
     }
     :crossed_proposal => {
-      @step = none
+      @steps.drop_current()
       @clear_bargain()
       @answer(message)
     }
@@ -335,7 +330,7 @@ pub fn Negotiator.receive(edit self, message: Message) -> Message? {
     }
     :counteroffer => {
       @timer.note_answer()
-      if @step is not none and @phase is :offering(offered) { @declined_steps.add(offered) }
+      if @phase is :offering(offered) { @steps.note_declined(offered) }
       @answer(message)
     }
     :ending(phase) => {
@@ -490,7 +485,7 @@ fn Negotiator.clear_bargain(edit self) {
 fn Negotiator.propose(edit self) -> Message? {
   proved require @session.has_two_ends() and @has_not_called_since()
 
-  favorite = @step else @policy.permitted[0]
+  favorite = @steps.current else @policy.permitted[0]
   @bargain = Bargain.opening_with(favorite)
   @turn = 1
   @is_unanswered = true
@@ -502,9 +497,9 @@ fn Negotiator.propose(edit self) -> Message? {
 fn Negotiator.answer(edit self, offer: Message) -> Message? {
   proved require @session.has_two_ends() and @has_not_called_since()
   proved require 1 <= offer.turn <= 2 * @bargain.offered.size() + 1
-  proved require if @step is not none { @bargain.offered.size() > 0 }
+  proved require if @steps.current is not none { @bargain.offered.size() > 0 }
 
-  answer = @bargain.answer(@policy, offer.options, offer.refused, @floor())
+  answer = @bargain.answer(@policy, offer.options, offer.refused, @check_to_keep())
   @turn = if answer is :insist(_) { 1 } else { offer.turn + 1 }
   @is_unanswered = false
   @has_last_word = answer is not :counter(_) | :insist(_)
@@ -526,8 +521,8 @@ fn Negotiator.answer(edit self, offer: Message) -> Message? {
 
 // A step keeps its check if it can. Insisting on that needs a ticket after the other end's, which
 // every real end has.
-fn Negotiator.floor(self) -> Check {
-  if @step is some(step) and @session.theirs < u64.max_value() { step.check } else { :sum8 }
+fn Negotiator.check_to_keep(self) -> Check? {
+  if @session.theirs < u64.max_value() { @steps.check_to_keep() } else { none }
 }
 
 fn Negotiator.give_up(edit self, failure: Failure) {

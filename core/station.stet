@@ -35,7 +35,7 @@ pub type Station {
   claim if @negotiator.phase is :closed(_) {
     @expected.latest is none and @expected.earlier is none
   }
-  claim if @watch is none { @negotiator.step is none }
+  claim if @watch is none { @negotiator.steps.current is none }
   claim may_expect(@negotiator, @expected.latest) and may_expect(@negotiator, @expected.earlier)
 
 // Forbidden settings are only expected during a negotiation, and while they have some grace left.
@@ -77,8 +77,12 @@ pub fn Station.close(edit self) -> Message? {
 pub fn Station.step_down(edit self) -> Message? {
   spec end = old @negotiator
   claim if old @watch is not none and end.status() is :open(in_use) {
-    step = next_step(in_use, end.policy, end.bargain.refused, end.declined_steps)
-    if step is none { result is none } else { result?.kind == :hello and @negotiator.step == step }
+    step = next_step(in_use, end.policy, end.bargain.refused, end.steps.declined)
+    if step is none {
+      result is none
+    } else {
+      result?.kind == :hello and @negotiator.steps.current == step
+    }
   } else {
     result is none
   }

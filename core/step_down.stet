@@ -4,7 +4,7 @@ must only panic explicitly
 
 import ./negotiator { Session }
 import ./policy { Policy }
-import ./settings { FrameSize, Options, Settings, SettingsSet }
+import ./settings { Check, FrameSize, Options, Settings, SettingsSet }
 
 const frames_judged = 20
 const damaged_on_a_bad_line = 5
@@ -24,6 +24,37 @@ pub fn RecentFrames.note_damaged(edit self, session: Session) -> Bool {
   @damaged = (earlier | 1) & ((1 << frames_judged) - 1)
   @damaged.count_ones() >= damaged_on_a_bad_line
 }
+
+// What an end remembers of its steps down, since it last called for another reason.
+pub type StepsDown {
+  // If this negotiation is a step down, this is proposed in place of the policy's first choice.
+  pub readonly current: Settings? = none,
+
+  // What the other end has declined in those steps.
+  pub readonly declined: SettingsSet,
+}
+
+pub fn StepsDown.new() -> StepsDown { StepsDown { declined: SettingsSet() } }
+
+pub fn StepsDown.next(self, in_use: Settings, policy: Policy, refused: Options) -> Settings? {
+  next_step(in_use, policy, refused, @declined)
+}
+
+// The end is calling to ask for this step, or else for another reason, which forgets them all.
+pub fn StepsDown.note_call(edit self, step: Settings?) {
+  @current = step
+  if step is none { @declined = SettingsSet() }
+}
+
+// The other end has declined an offer, which only matters if it was part of a step.
+pub fn StepsDown.note_declined(edit self, offered: Settings) {
+  if @current is not none { @declined.add(offered) }
+}
+
+pub fn StepsDown.drop_current(edit self) { @current = none }
+
+// A step keeps its check if it can. Any other negotiation may end in any check.
+pub fn StepsDown.check_to_keep(self) -> Check? { @current?.check }
 
 // Returns the first step down from the settings in use that's worth asking for. `refused` has the
 // options that the other end doesn't support, and `declined` has the steps that it has turned down.

@@ -1,4 +1,4 @@
-import ./settings { Check, Escaping }
+import ./settings { Escaping }
 
 // Every step from these settings, in the order in which they're tried if each is declined.
 fn steps_from(in_use: Settings, policy: Policy, refused: Options = Options {}) -> List<Text> {

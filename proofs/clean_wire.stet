@@ -20,7 +20,7 @@ fn follow_call(edit caller: Station, edit other: Station, hello: Message) {
   loop {
     // These are defined below, and each turn preserves them.
     invariant is_due(caller.negotiator, other.negotiator, offer) and keeps_step(caller, old caller)
-    invariant offer.turn == 1 or other.negotiator.step is none
+    invariant offer.turn == 1 or other.negotiator.steps.current is none
     decreases 63 - caller.negotiator.bargain.offered.size()
 
     offer = take_turn(edit caller, edit other, offer) else return
@@ -34,7 +34,7 @@ fn take_turn(edit sender: Station, edit receiver: Station, offer: Message) -> Me
   claim keeps_policy(sender, old sender) and keeps_policy(receiver, old receiver)
   claim keeps_step(sender, old sender)
   claim if offer.turn == 1 {
-    receiver.negotiator.step is none
+    receiver.negotiator.steps.current is none
   } else {
     keeps_step(receiver, old receiver)
   }
@@ -42,7 +42,7 @@ fn take_turn(edit sender: Station, edit receiver: Station, offer: Message) -> Me
   claim if result is some(next) {
     is_due(receiver.negotiator, sender.negotiator, next)
       and identical(sender, old sender)
-      and (next.turn != 1 or receiver.negotiator.step is not none)
+      and (next.turn != 1 or receiver.negotiator.steps.current is not none)
       and (offer.turn == 1 or has_made_an_offer(receiver.negotiator, old receiver.negotiator))
   } else {
     have_right_outcome(sender, receiver)
@@ -93,7 +93,7 @@ fn answer_call(caller: Negotiator, edit other: Station, hello: Message) -> Messa
 
 fn answer_proposal(sender: Negotiator, edit receiver: Station, offer: Message) -> Message? {
   proved require has_proposed(sender, receiver.negotiator, offer)
-  claim keeps_policy(receiver, old receiver) and receiver.negotiator.step is none
+  claim keeps_policy(receiver, old receiver) and receiver.negotiator.steps.current is none
   claim result is some(answer) and is_right_answer(receiver.negotiator, sender, answer)
 
   // Working on a bare Negotiator first keeps each search well inside its limit.
@@ -111,7 +111,7 @@ fn answer_proposal_alone(
 ) -> Message? {
   proved require has_proposed(sender, receiver, offer)
   claim result is some(answer) and is_right_answer(receiver, sender, answer)
-  claim receiver.step is none
+  claim receiver.steps.current is none
 
   receiver.receive(offer)
 }
@@ -137,7 +137,8 @@ fn answer_counteroffer_alone(
   offer: Message,
 ) -> Message? {
   proved require is_in_step(sender, receiver, offer)
-  claim receiver.policy == old receiver.policy and receiver.step == old receiver.step
+  claim receiver.policy == old receiver.policy
+    and receiver.steps.current == old receiver.steps.current
   claim result is some(answer) and is_right_answer(receiver, sender, answer)
   claim if result?.kind == :offer { has_made_an_offer(receiver, old receiver) }
 
@@ -191,7 +192,7 @@ spec fn keeps_policy(now: Station, before: Station) -> Bool {
 }
 
 spec fn keeps_step(now: Station, before: Station) -> Bool {
-  now.negotiator.step == before.negotiator.step
+  now.negotiator.steps.current == before.negotiator.steps.current
 }
 
 spec fn has_made_an_offer(now: Negotiator, before: Negotiator) -> Bool {
@@ -200,7 +201,7 @@ spec fn has_made_an_offer(now: Negotiator, before: Negotiator) -> Bool {
 
 // If x is stepping down, these settings don't weaken its check without need.
 spec fn is_safe_for(x: Negotiator, y: Negotiator, settings: Settings) -> Bool {
-  if x.step is some(step) { keeps_check(step.check, settings, x.policy, y.policy) }
+  if x.steps.current is some(step) { keeps_check(step.check, settings, x.policy, y.policy) }
 }
 
 spec fn ends_safely(x: Negotiator, y: Negotiator) -> Bool {
@@ -260,7 +261,7 @@ spec fn is_in_step(x: Negotiator, y: Negotiator, offer: Message) -> Bool {
 
 spec fn is_right_answer(x: Negotiator, y: Negotiator, answer: Message) -> Bool {
   if answer.kind == :offer {
-    return is_due(x, y, answer) and (answer.turn != 1 or x.step is not none)
+    return is_due(x, y, answer) and (answer.turn != 1 or x.steps.current is not none)
   }
 
   follows(answer, x, y) and match (answer.kind, x.phase) {

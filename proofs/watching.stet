@@ -44,17 +44,17 @@ fn act_while_watching(edit end: Station, input: Input) -> Message? {
 // Each step that's accepted leaves the settings lower. Each that's declined may leave them
 // anywhere, but is never asked for again.
 spec fn steps_left(end: Negotiator) -> Int {
-  undeclined = settings_count - end.declined_steps.size()
+  undeclined = settings_count - end.steps.declined.size()
   if end.phase is :open(in_use) { return undeclined * 9 + height(in_use) }
   if end.phase is :idle | :closed(_) | :failed(_) { return 0 }
-  step = end.step else return most_steps
-  undeclined * 9 + (if end.declined_steps.has(step) { 8 } else { height(step) })
+  step = end.steps.current else return most_steps
+  undeclined * 9 + (if end.steps.declined.has(step) { 8 } else { height(step) })
 }
 
 // A step's first offer is the step itself.
 spec fn is_true_to_its_step(end: Negotiator) -> Bool {
-  if end.phase is :offering(offered) and end.step is some(step) {
-    offered == step or end.declined_steps.has(step)
+  if end.phase is :offering(offered) and end.steps.current is some(step) {
+    offered == step or end.steps.declined.has(step)
   }
 }
 
