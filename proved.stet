@@ -11,13 +11,14 @@ part proofs/watching
 
 import ./core/agreement { Agreement, Expectation, is_data }
 import ./core/frame { Header }
-import ./core/message { Message, Ticket, first_poll_number }
-import ./core/negotiator { Negotiator, Session }
+import ./core/message { Message }
+import ./core/negotiator { Negotiator }
 import ./core/policy { Policy }
 import ./core/retry_timer { Patience }
 import ./core/settings { Check, Options, Settings, settings_count }
 import ./core/station { Reaction, Station, fits, is_permitted, message_header }
 import ./core/step_down { height }
+import ./core/ticket { Session, Ticket, first_poll_number }
 import ./core/watch { Interval }
 import ./parley { Link }
 

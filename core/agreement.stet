@@ -3,10 +3,10 @@
 must only panic explicitly
 
 import ./frame { Header, Style }
-import ./message { Ticket }
-import ./negotiator { Negotiator, Session }
+import ./negotiator { Negotiator }
 import ./retry_timer { Patience }
 import ./settings { Settings }
+import ./ticket { Session, Ticket, seed_of }
 
 const data_bit: u16 = 0x8000
 
@@ -35,7 +35,7 @@ fn Agreement.header(self, from: Ticket, to: Ticket) -> Header {
   claim is_data(result) and (result.channel & 1) == Int(from > to)
 
   sum = from +% to
-  digest = u16.wrap(sum +% (sum >> 31) *% 0x9e37)  // A ticket's seed begins at bit 31.
+  digest = u16.wrap(sum +% seed_of(sum) *% 0x9e37)  // The seeds tell restarts apart.
   Header {
     style: Style { check: @settings.check, escaping: @settings.escaping },
     channel: data_bit | (digest <<% 1) | (if from > to { 1 } else { 0 }),

@@ -3,13 +3,7 @@
 must only panic explicitly
 
 import ./settings { Options }
-
-// A number that names one end in one negotiation. An end never uses a ticket twice, so a message
-// that outlives its negotiation can't be taken for part of another. No end has ticket 0.
-pub type Ticket = u64
-
-// Polls are numbered from here up, which is above every seed's tickets.
-pub const first_poll_number: u64 = 1 << 63
+import ./ticket { Ticket }
 
 pub table Kind | code: u8 {
   hello        | 0x41  // Asks the other end for a ticket, or polls it.

@@ -24,17 +24,13 @@
 must only panic explicitly
 
 import ./bargain { Bargain }
-import ./message { Kind, Message, Ticket, not_open_turn }
+import ./message { Kind, Message, not_open_turn }
 import ./policy { Policy }
 import ./retry_timer { Patience, RetryTimer }
 import ./settings { Check, Options, Settings }
 import ./status { Closer, Disagreement, Failure, Status }
 import ./step_down { StepsDown }
-
-// One negotiation, and the link that it opens.
-pub data Session { mine: Ticket = 0, theirs: Ticket = 0 }
-
-pub spec fn Session.has_two_ends(self) -> Bool { @mine != 0 and @theirs != 0 and @mine != @theirs }
+import ./ticket { Session, Ticket, first_ticket, ticket_after }
 
 // An end that has failed, and then calls by itself, goes on reporting the failure while it calls.
 // Otherwise a steady stream of data would hide the explanation for good.
@@ -104,7 +100,6 @@ pub spec fn Negotiator.has_not_called_since(self) -> Bool {
   @next_ticket == @session.mine + 1 and (if @users_call is some(ticket) { ticket <= @session.mine })
 }
 
-// Each seed has a range of 2^31 tickets to itself.
 pub fn Negotiator.new(
   take policy: Policy,
   seed: u32,
@@ -113,7 +108,7 @@ pub fn Negotiator.new(
   Negotiator {
     policy,
     timer: RetryTimer(patience),
-    next_ticket: (u64(seed) << 31) + 1,
+    next_ticket: first_ticket(seed),
     bargain: Bargain.new(),
     steps: StepsDown(),
   }
@@ -450,7 +445,7 @@ fn Negotiator.meaning_of_goodbye(self, goodbye: Message) -> Meaning {
   if @phase is :closed(_) { return :stale }
 
   // An open end's welcome has the ticket after its link's, so this end had called that very link.
-  is_ahead_of_proposal = @is_unanswered and goodbye.from == @session.theirs - 1
+  is_ahead_of_proposal = @is_unanswered and ticket_after(goodbye.from) == @session.theirs
   is_for_session = goodbye.to == @session.mine and goodbye.from == @session.theirs
   if not (is_for_session or is_ahead_of_proposal) { return :stale }
 
@@ -499,7 +494,10 @@ fn Negotiator.answer(edit self, offer: Message) -> Message? {
   proved require 1 <= offer.turn <= 2 * @bargain.offered.size() + 1
   proved require if @steps.current is not none { @bargain.offered.size() > 0 }
 
-  answer = @bargain.answer(@policy, offer.options, offer.refused, @check_to_keep())
+  // To insist on a check is to propose to the other end's next ticket, which every real end has.
+  their_next = ticket_after(@session.theirs)
+  check_to_keep: Check? = if their_next is none { none } else { @steps.check_to_keep() }
+  answer = @bargain.answer(@policy, offer.options, offer.refused, check_to_keep)
   @turn = if answer is :insist(_) { 1 } else { offer.turn + 1 }
   @is_unanswered = false
   @has_last_word = answer is not :counter(_) | :insist(_)
@@ -510,19 +508,13 @@ fn Negotiator.answer(edit self, offer: Message) -> Message? {
     :circling => :failed(:circling)
   }
 
-  if answer is :insist(_) {
-    @session = Session { mine: @next_ticket, theirs: @session.theirs + 1 }
+  if answer is :insist(_) and their_next is some(theirs) {
+    @session = Session { mine: @next_ticket, theirs }
     @next_ticket += 1
   }
 
   @timer.start(@is_trying_again())
   @standing_message()
-}
-
-// A step keeps its check if it can. Insisting on that needs a ticket after the other end's, which
-// every real end has.
-fn Negotiator.check_to_keep(self) -> Check? {
-  if @session.theirs < u64.max_value() { @steps.check_to_keep() } else { none }
 }
 
 fn Negotiator.give_up(edit self, failure: Failure) {

@@ -2,9 +2,9 @@
 
 must only panic explicitly
 
-import ./negotiator { Session }
 import ./policy { Policy }
 import ./settings { Check, FrameSize, Options, Settings, SettingsSet }
+import ./ticket { Session }
 
 const frames_judged = 20
 const damaged_on_a_bad_line = 5

@@ -6,8 +6,9 @@
 
 must only panic explicitly
 
-import ./message { Message, Ticket, first_poll_number, not_open_turn }
+import ./message { Message, not_open_turn }
 import ./negotiator { Negotiator }
+import ./ticket { Ticket, first_poll_number, is_later_ticket, start_of_poll_numbers, ticket_after }
 
 pub type Interval = Duration where it > 0s
 
@@ -21,9 +22,8 @@ pub type Watch {
 }
   claim @poll_number >= first_poll_number
 
-// The numbers start from the seed, so that an answer from before a restart doesn't count.
 pub fn Watch.new(interval: Interval, seed: u32) -> Watch {
-  Watch { interval, poll_number: first_poll_number + (u64(seed) << 31), due_at: interval }
+  Watch { interval, poll_number: start_of_poll_numbers(seed), due_at: interval }
 }
 
 // Begins a new interval. Call this whenever the end's session or phase has changed.
@@ -98,10 +98,5 @@ pub fn Watch.take_answer(edit self, edit end: Negotiator, answer: Message) -> Me
 // An open end's next ticket is the one after its session's. So the ticket shows a restart or a
 // call, even from a version that doesn't say when it isn't open.
 fn shows_open(answer: Message, theirs: Ticket) -> Bool {
-  answer.turn != not_open_turn and answer.from == theirs +% 1
-}
-
-// A ticket's seed begins at bit 31, and an end that has restarted has another seed.
-fn is_later_ticket(ticket: Ticket, earlier: Ticket) -> Bool {
-  ticket > earlier and (ticket >> 31) == (earlier >> 31)
+  answer.turn != not_open_turn and answer.from == ticket_after(theirs)
 }
