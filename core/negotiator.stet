@@ -46,6 +46,11 @@ pub type Phase =
   | closed(Closer)
   | failed(Failure)
 
+// A message that isn't answered, so its sender repeats it whenever the other end shows that it was
+// lost. A last word accepts an offer or gives up the bargain, and is repeated if that offer is. A
+// goodbye is repeated in answer to polls, for as long as the end is closed.
+pub type FinalMessage = last_word | goodbye
+
 pub type Negotiator {
   pub readonly policy: Policy,
   pub readonly timer: RetryTimer,
@@ -55,14 +60,15 @@ pub type Negotiator {
   pub readonly bargain: Bargain,
   pub readonly turn: u8 = 0,  // The last turn that this end took in the session.
 
-  // Whether this end's message ended the session, so that it may have to repeat it.
-  pub readonly has_last_word: Bool = false,
+  // What this end finished the session with, if it may have to repeat that.
+  pub readonly final_message: FinalMessage? = none,
 
   // How many times this end has started over since `call`, or since the other end showed that it
   // had finished a session. This end's own last word shows nothing, since it may be lost.
   pub readonly false_starts: Size = 0,
 
-  // Whether this end proposed the session, and the other end hasn't taken a turn in it.
+  // Whether this end proposed the session on being welcomed, and the other end hasn't taken a turn
+  // in it.
   pub readonly is_unanswered: Bool = false,
 
   // The ticket of the user's latest call, unless that was given up. It lasts through the calls that
@@ -74,11 +80,14 @@ pub type Negotiator {
   claim @session.mine < @next_ticket
   claim if @users_call is some(ticket) { ticket <= @next_ticket }
   claim if @phase is :offering(_) | :open(_) { @has_not_called_since() }
-  claim if @phase is :offering(_) | :open(_) or @has_last_word { @session.has_two_ends() }
+  claim if @phase is :offering(_) | :open(_) or @final_message is not none {
+    @session.has_two_ends()
+  }
   claim if @phase is :open(settings) { @policy.permits(settings) }
   claim if @phase is :offering(settings) { @policy.permits(settings) }
   claim if @steps.current is some(settings) { @policy.permits(settings) }
-  claim if @phase == :closed(:other_end) { not @has_last_word }
+  claim if @phase is :closed(_) { not @has_last_word() }
+  claim if @has_said_goodbye() { @phase == :closed(:this_end) }
   claim if @is_unanswered { @phase is not :open(_) and @session.has_two_ends() }
 
   // Only a proposal can be refused while it stands, and only at the end that doesn't give way.
@@ -130,8 +139,9 @@ pub fn Negotiator.status(self) -> Status {
 // Whether this end has sent a message, and is waiting for the answer.
 pub fn Negotiator.is_waiting(self) -> Bool { @phase is :calling(_) | :offering(_) }
 
-// A goodbye is a last word, which is repeated in answer to polls for as long as the end is closed.
-pub fn Negotiator.has_said_goodbye(self) -> Bool { @phase is :closed(_) and @has_last_word }
+pub fn Negotiator.has_last_word(self) -> Bool { @final_message == :last_word }
+
+pub fn Negotiator.has_said_goodbye(self) -> Bool { @final_message == :goodbye }
 
 pub spec fn Negotiator.without_false_starts(self) -> Negotiator {
   Negotiator { ..self, false_starts: 0 }
@@ -164,7 +174,7 @@ fn Negotiator.greet(edit self, failure: Failure?, step: Settings? = none) -> Mes
   // A new ticket makes the answers to earlier calls stale.
   @next_ticket += 1
   @phase = :calling(failure)
-  @has_last_word = false
+  @final_message = none
   @timer.start(@is_trying_again())
   @hello()
 }
@@ -182,7 +192,7 @@ pub fn Negotiator.close(edit self) -> Message? {
   was_open = @phase is :open(_)
   has_said_goodbye = was_open or @has_said_goodbye()
   @close_for(:this_end)
-  @has_last_word = has_said_goodbye
+  if has_said_goodbye { @final_message = :goodbye }
   @next_ticket += 1
   if was_open { @goodbye() } else { none }
 }
@@ -190,7 +200,7 @@ pub fn Negotiator.close(edit self) -> Message? {
 fn Negotiator.close_for(edit self, closer: Closer) {
   @phase = :closed(closer)
   @users_call = none
-  @has_last_word = false
+  @final_message = none
   @false_starts = 0
 }
 
@@ -310,15 +320,10 @@ pub fn Negotiator.receive(edit self, message: Message) -> Message? {
       @propose()
     }
     :proposal => {
-      @steps.drop_current()
       @start_session(message.from)
-      @answer(message)
+      @join(message)
     }
-    :crossed_proposal => {
-      @steps.drop_current()
-      @clear_bargain()
-      @answer(message)
-    }
+    :crossed_proposal => @join(message)
     :overruled_proposal => {
       @bargain.note_refusals(message.refused)
       none
@@ -422,7 +427,7 @@ fn Negotiator.meaning_of(self, message: Message) -> Meaning {
   }
 
   :offering(offered) = @phase else {
-    is_repeat = message.kind == :offer and @has_last_word and Int(message.turn) + 1 == @turn
+    is_repeat = message.kind == :offer and @has_last_word() and Int(message.turn) + 1 == @turn
     return if is_repeat { :repeated_offer } else { :stale }
   }
 
@@ -464,17 +469,18 @@ pub fn Negotiator.would_give_way(self) -> Bool {
   @session.mine < @session.theirs and @bargain.offered.size() == 1
 }
 
+// Uses up the next ticket. The bargain is left as it is, since a step that insists carries it on.
 fn Negotiator.start_session(edit self, theirs: Ticket) {
-  @clear_bargain()
+  @withdraw()
   @session = Session { mine: @next_ticket, theirs }
   @next_ticket += 1
 }
 
-fn Negotiator.clear_bargain(edit self) {
+// Drops whatever this end last offered or agreed to, ahead of its next turn.
+fn Negotiator.withdraw(edit self) {
   @phase = :idle
   @is_unanswered = false
-  @has_last_word = false
-  @bargain = Bargain.new()
+  @final_message = none
 }
 
 fn Negotiator.propose(edit self) -> Message? {
@@ -489,28 +495,36 @@ fn Negotiator.propose(edit self) -> Message? {
   @standing_message()
 }
 
+// Takes up the other end's proposal, in place of any bargain or step of this end's.
+fn Negotiator.join(edit self, proposal: Message) -> Message? {
+  proved require @session.has_two_ends() and @has_not_called_since() and proposal.turn == 1
+
+  @withdraw()
+  @steps.drop_current()
+  @bargain = Bargain.new()
+  @answer(proposal)
+}
+
 fn Negotiator.answer(edit self, offer: Message) -> Message? {
   proved require @session.has_two_ends() and @has_not_called_since()
   proved require 1 <= offer.turn <= 2 * @bargain.offered.size() + 1
   proved require if @steps.current is not none { @bargain.offered.size() > 0 }
 
+  @withdraw()
+
   // To insist on a check is to propose to the other end's next ticket, which every real end has.
   their_next = ticket_after(@session.theirs)
   check_to_keep: Check? = if their_next is none { none } else { @steps.check_to_keep() }
   answer = @bargain.answer(@policy, offer.options, offer.refused, check_to_keep)
+  if answer is :insist(_) and their_next is some(theirs) { @start_session(theirs) }
+
   @turn = if answer is :insist(_) { 1 } else { offer.turn + 1 }
-  @is_unanswered = false
-  @has_last_word = answer is not :counter(_) | :insist(_)
+  if answer is not :counter(_) | :insist(_) { @final_message = :last_word }
   @phase = match answer {
     :counter(settings) | :insist(settings) => :offering(settings)
     :accept(settings) => :open(settings)
     :nothing_left => disagreement(@policy, @bargain.refused)
     :circling => :failed(:circling)
-  }
-
-  if answer is :insist(_) and their_next is some(theirs) {
-    @session = Session { mine: @next_ticket, theirs }
-    @next_ticket += 1
   }
 
   @timer.start(@is_trying_again())
@@ -520,7 +534,7 @@ fn Negotiator.answer(edit self, offer: Message) -> Message? {
 fn Negotiator.give_up(edit self, failure: Failure) {
   @phase = :failed(failure)
   @users_call = none
-  @has_last_word = false
+  @final_message = none
 }
 
 fn disagreement(policy: Policy, refused: Options) -> Phase {
@@ -534,9 +548,9 @@ fn Negotiator.standing_message(self) -> Message? {
     // If a crossed proposal has refused part of this one, that part is left out. The other end
     // declines either version, with the same answer, so it doesn't matter which of them it hears.
     :offering(settings) => @turn_message(:offer, settings.options().without(@bargain.refused))
-    :open(settings) if @has_last_word => @turn_message(:accept, settings.options())
-    :failed(:disagreement(_)) if @has_last_word => @turn_message(:refuse, Options {})
-    :failed(:circling) if @has_last_word => @turn_message(:circling, Options {})
+    :open(settings) if @has_last_word() => @turn_message(:accept, settings.options())
+    :failed(:disagreement(_)) if @has_last_word() => @turn_message(:refuse, Options {})
+    :failed(:circling) if @has_last_word() => @turn_message(:circling, Options {})
     :idle | :overdue | :open(_) | :closed(_) | :failed(_) => none
   }
 }

@@ -100,13 +100,13 @@ spec fn Side.has_reached(self, ticket: Ticket) -> Bool {
 }
 
 spec fn has_sound_tickets(x: Side, y: Side) -> Bool {
-  is_in_session = x.end().phase is :offering(_) | :open(_) or x.end().has_last_word
+  is_in_session = x.end().phase is :offering(_) | :open(_) or x.end().has_last_word()
   0 < x.first_ticket <= x.end().next_ticket <= x.last_ticket < first_poll_number
     and x.latest.mine < x.end().next_ticket
     and (x.latest == Session {} or x.has_reached(x.latest.mine) and y.has_reached(x.latest.theirs))
     and (x.end().session == x.latest or x.end().session == Session {})
     and (if is_in_session { x.end().session.mine != 0 })
-    and (if x.end().phase is :offering(_) { not x.end().has_last_word })
+    and (if x.end().phase is :offering(_) { not x.end().has_last_word() })
     and (if x.latest.theirs == y.end().next_ticket { x.latest.mine >= y.latest.theirs })
 }
 
@@ -118,7 +118,7 @@ spec fn is_rightly_open(x: Side, y: Side) -> Bool {
   x.latest.theirs <= y.latest.mine
     and x.latest.mine <= y.latest.theirs
     and (if is_shared and y.end().phase is :offering(_) {
-      x.end().has_last_word and x.end().turn <= y.end().turn + 1
+      x.end().has_last_word() and x.end().turn <= y.end().turn + 1
     })
     and (if y.end().phase is :open(theirs) { settings == theirs })
 }
@@ -150,7 +150,7 @@ spec fn fits_session(x: Side, message: Message) -> Bool {
     (:accept, :open(settings)) => message.options == settings.options()
     (:offer, :offering(_)) => message.turn <= x.end().turn
     // It came before the offer that x accepted, or else it's a proposal that x withdrew.
-    (:offer, :open(_)) if x.end().has_last_word =>
+    (:offer, :open(_)) if x.end().has_last_word() =>
       message.turn < x.end().turn - 1 or (message.turn == 1 and x.latest.mine < x.latest.theirs)
     else => true
   }
