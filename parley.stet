@@ -8,14 +8,14 @@ pub module
 
 must only panic explicitly
 
-import ./core/agreement { Agreement, is_data }
-import ./core/deframer { Deframer }
+import ./core/agreement { Agreement }
+import ./core/deframer { Damage, Deframer }
 import ./core/frame { Framer, write_frame }
 import ./core/message { Message }
 import ./core/policy
 import ./core/retry_timer
 import ./core/settings
-import ./core/station { Reaction, Station, fits, message_header }
+import ./core/station { Station, fits, message_header }
 import ./core/status
 import ./core/step_down { RecentFrames }
 import ./core/watch
@@ -178,35 +178,50 @@ pub fn Link.receive<E>(edit self, bytes: [u8], write: fn([u8]) fails E, deliver:
   claim @buffer_size() == (old self).buffer_size()
 
   var write_error: E? = none
-  @deframer.receive(bytes, arrival => {
-    reaction = match arrival {
-      :good(header, payload) => {
-        @recent.note_good()
-        @station.receive(header, payload)
-      }
-      // It can't be delivered, but like any data, it shows that the other end believes it's open.
-      :too_long(header) if is_data(header) and @station.status() is not :open(_) => {
-        @counts.damaged += 1
-        Reaction { reply: @station.receive(header, []).reply }
-      }
-      :too_long(_) | :damaged => {
-        @counts.damaged += 1
-        is_bad = @station.status() is :open(_) and @recent.note_damaged(@station.negotiator.session)
-        Reaction { reply: if is_bad { @station.step_down() } else { none } }
+  @deframer.receive(bytes, arrival => match arrival {
+    :good(header, payload) => {
+      @recent.note_good()
+      reaction = @station.receive(header, payload)
+      write_reply(edit @framer, reaction.reply, write, edit write_error)
+      if reaction.delivers {
+        deliver(payload)
+        @counts.delivered += 1
       }
     }
-
-    write_message(edit @framer, reaction.reply, write) catch error {
-      if write_error is none { write_error = error }
-    }
-
-    if reaction.delivers and arrival is :good(_, payload) {
-      deliver(payload)
-      @counts.delivered += 1
+    :damaged(damage) => {
+      @counts.damaged += 1
+      reply = act_on_damage(edit @station, edit @recent, damage)
+      write_reply(edit @framer, reply, write, edit write_error)
     }
   })
 
   if take write_error is some(error) { fail error }
+}
+
+// While the link is open, damage of either kind counts toward a step down. Otherwise none does, but
+// a frame that was only too long may show that the other end believes that it's open.
+fn act_on_damage(edit end: Station, edit recent: RecentFrames, damage: Damage) -> Message? {
+  if end.status() is :open(_) {
+    is_line_bad = recent.note_damaged(end.negotiator.session)
+    return if is_line_bad { end.step_down() } else { none }
+  }
+
+  match damage {
+    :too_long(header) => end.notice_long_frame(header)
+    :garbled => none
+  }
+}
+
+// A reply that can't be written mustn't stop `receive`, so the first error is kept for its end.
+fn write_reply<E>(
+  edit framer: Framer,
+  reply: Message?,
+  write: fn([u8]) fails E,
+  edit first_error: E?,
+) {
+  write_message(edit framer, reply, write) catch error {
+    if first_error is none { first_error = error }
+  }
 }
 
 fn write_message<E>(edit framer: Framer, outgoing: Message?, write: fn([u8]) fails E) fails E {

@@ -640,6 +640,22 @@ pub fn finds_a_loop_by_data(take end: Station, payload: [u8]) -> Bool {
   not reaction.delivers and end.status() == :failed(:looped_back)
 }
 
+// An end that isn't open acts on a frame that's too long for its buffer as it would on one that
+// fits, unless that would be a message, which is dropped. So the other laws cover long frames too.
+pub fn treats_a_long_frame_as_any_other(
+  take end: Station,
+  header: Header,
+  payload: [u8],
+) -> ProofOnly<Bool> {
+  proved require end.status() is not :open(_)
+  claim result
+
+  var roomy = copy end
+  reply = if header == message_header { none } else { roomy.receive(header, payload).reply }
+  reply_if_long = end.notice_long_frame(header)
+  proof_only(reply_if_long == reply and identical(end, roomy))
+}
+
 // Once a Link has been made, these calls need no more memory, whatever arrives.
 pub fn runs_in_its_buffer(edit link: Link, bytes: [u8], elapsed: Elapsed) {
   claim never allocates

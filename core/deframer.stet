@@ -19,9 +19,11 @@ pub type Deframer {
 
 type State = before_style | inside(Style) | after_escape(Style) | skipping
 
-// A frame that's too long for the buffer has lost its payload, but has passed its check. A damaged
+pub type Arrival = good(Header, [u8]) | damaged(Damage)
+
+// A frame that's too long for the buffer has lost its payload, but has passed its check. A garbled
 // one is malformed or has a bad check.
-pub type Arrival = good(Header, [u8]) | too_long(Header) | damaged
+pub type Damage = too_long(Header) | garbled
 
 pub fn Deframer.new(largest: FrameSize) -> Deframer {
   Deframer { buffer: List.filled(room_for(largest), u8(0)) }
@@ -136,7 +138,7 @@ fn Deframer.finish<E>(edit self, before_flag: [u8], on_frame: fn(Arrival) fails 
   if state is :inside(style) and checked_frame(style, contents, spilled) is some(frame) {
     on_frame(frame)
   } else if state != :before_style and not was_interrupted and not @ends_in_escape(before_flag) {
-    on_frame(:damaged)
+    on_frame(:damaged(:garbled))
   }
 
   @was_interrupted = false
@@ -149,5 +151,6 @@ fn checked_frame(style: Style, contents: [u8], spilled: u32?) -> Arrival? {
   expected = checksum_so_far(style.check, contents[..check_at], spilled).le_bytes()
   if contents[check_at..] != expected[..style.check.size] { return none }
   header = Header { style, channel: contents.load_be16(1) }
-  if spilled is none { :good(header, contents[header_size..check_at]) } else { :too_long(header) }
+  if spilled is not none { return :damaged(:too_long(header)) }
+  :good(header, contents[header_size..check_at])
 }

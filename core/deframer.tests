@@ -17,7 +17,7 @@ fn read(wire: [u8], piece_size: Int = 1000) -> List<Frame> {
 fn damage_in(wire: [u8], piece_size: Int = 1000) -> Int {
   var deframer = Deframer(:bytes_32), count = 0
   for piece in wire.chunks(piece_size) {
-    deframer.receive(piece, arrival => { count += Int(arrival is :too_long(_) | :damaged) })
+    deframer.receive(piece, arrival => { count += Int(arrival is :damaged(_)) })
   }
 
   count

@@ -186,6 +186,14 @@ pub fn Station.receive(edit self, header: Header, payload: [u8]) -> Reaction {
   }
 }
 
+// Acts on a frame that passed its check but didn't fit the buffer, while the link isn't open. It
+// can't be delivered, but if it's the other end's data, it may prompt a call as any data does.
+pub fn Station.notice_long_frame(edit self, header: Header) -> Message? {
+  proved require @status() is not :open(_)
+
+  if is_data(header) and not @expected.is_echo(header) { @negotiator.notice_data() } else { none }
+}
+
 fn hear(edit end: Negotiator, edit watch: Watch?, message: Message) -> Message? {
   if edit watch is some(it) and it.is_answered_by(end, message) {
     return it.take_answer(edit end, message)
