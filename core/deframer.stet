@@ -116,7 +116,7 @@ fn Deframer.store(edit self, byte: u8, style: Style) {
 fn Deframer.spill(edit self, check: Check) {
   kept_at = @buffer.size - max_check_size
   @spilled = checksum_so_far(check, @buffer[..kept_at], @spilled)
-  @buffer.store_be32(header_size, @buffer.load_be32(kept_at))
+  @buffer.copy_items(from: kept_at, to: header_size, n: max_check_size)
   @used = header_size + max_check_size
 }
 
