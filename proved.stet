@@ -6,6 +6,7 @@ part proofs/clean_wire
 part proofs/closing
 part proofs/deadlines
 part proofs/delivery
+part proofs/refusals_and_calls
 part proofs/two_ends
 part proofs/watching
 
@@ -22,7 +23,18 @@ import ./core/ticket { Session, Ticket, first_poll_number }
 import ./core/watch { Interval }
 import ./parley { Link }
 
+// ---- An end, and what can happen to it ----
+
 pub type Elapsed = Duration where it >= 0s
+
+pub data Start {
+  policy: Policy,
+  seed: u32,
+  patience: Patience = Patience {},
+  watch_interval: Interval? = none,
+}
+
+fn Start.end(self) -> Station { Station(@policy, @seed, @patience, @watch_interval) }
 
 // Everything that a Link does to its Station. A frame may be any at all that has passed its check.
 pub type Input = call | change(Policy) | close | tick(Elapsed) | step_down | frame(Header, List<u8>)
@@ -49,6 +61,109 @@ fn hear(edit end: Station, message: Message) -> Message? {
   end.receive(message_header, message.encode()).reply
 }
 
+// ---- Two ends agree ----
+
+// What can happen to one of two ends. A message is picked by its place among all that were ever
+// sent, so it may come late, out of order, many times or never. An input can be any frame
+// that isn't a message, so data may be old, damaged or made up.
+pub type Event = input(Input) | restart(Start) | hear_other(Size) | hear_self(Size)
+
+pub type Step = at_a(Event) | at_b(Event)
+
+// When both ends are open, they hold the same settings, and both permit them. So that no ticket is
+// used twice, a restart only counts if its seed is higher than before, A's tickets stay below B's,
+// and B's stay below the numbers of polls.
+pub fn run_two_ends(a_start: Start, b_start: Start, steps: [Step]) -> (Station, Station) {
+  require a_start.seed < b_start.seed
+
+  claim if result.0.status() is :open(at_a) and result.1.status() is :open(at_b) {
+    at_a == at_b
+      and result.0.negotiator.policy.permits(at_a)
+      and result.1.negotiator.policy.permits(at_a)
+  }
+
+  // So each delivers whatever the other sends, by the first claim of Station.receive.
+  claim if Agreement.held_by(result.0.negotiator) is some(at_a)
+      and Agreement.held_by(result.1.negotiator) is some(at_b) {
+    admits_all_from(at_a, at_b) and admits_all_from(at_b, at_a)
+  }
+
+  // An end only reports a loop if it has heard a message of its own.
+  claim if reports_a_loop(result.0) { steps.any(step => step is :at_a(:hear_self(_))) }
+  claim if reports_a_loop(result.1) { steps.any(step => step is :at_b(:hear_self(_))) }
+
+  a_end = a_start.end()
+  b_end = b_start.end()
+  (a_first, b_first) = (a_end.negotiator.next_ticket, b_end.negotiator.next_ticket)
+  var a = Side { station: a_end, first_ticket: a_first, last_ticket: b_first - 1 }
+  var b = Side { station: b_end, first_ticket: b_first, last_ticket: first_poll_number - 1 }
+  for at, step in steps {
+    // proofs/two_ends.stet defines this, and shows that each event preserves it.
+    invariant are_consistent(a, b)
+
+    // A report of a loop goes back to a step in which that end heard itself.
+    invariant if reports_a_loop(a.station) { steps[..at].any(it => it is :at_a(:hear_self(_))) }
+
+    // The same goes for B.
+    invariant if reports_a_loop(b.station) { steps[..at].any(it => it is :at_b(:hear_self(_))) }
+
+    match step {
+      :at_a(event) => happen(edit a, b, event)
+      :at_b(event) => happen(edit b, a, event)
+    }
+  }
+
+  (a.station, b.station)
+}
+
+spec fn admits_all_from(receiver: Agreement, sender: Agreement) -> Bool {
+  sender.outgoing_header() == receiver.incoming_header()
+    and (every size: Size {
+      receiver.admits(sender.outgoing_header(), size) == (size <= sender.settings.frame_size.bytes)
+    })
+}
+
+spec fn reports_a_loop(end: Station) -> Bool { end.status() == :failed(:looped_back) }
+
+// Whatever state two ends are in, if one calls and their messages get through, the link opens if
+// any settings suit both, and otherwise each explains the disagreement.
+pub fn negotiate_on_a_clean_wire(edit caller: Station, edit other: Station) {
+  proved require have_distinct_tickets(caller.negotiator, other.negotiator)
+  claim terminates
+  claim have_right_outcome(caller, other)
+  claim keeps_policy(caller, old caller) and keeps_policy(other, old other)
+
+  hello = caller.call()
+  follow_call(edit caller, edit other, hello)
+}
+
+spec fn have_right_outcome(x: Station, y: Station) -> Bool {
+  (x_policy, y_policy) = (x.negotiator.policy, y.negotiator.policy)
+  match (x.status(), y.status()) {
+    (:open(at_x), :open(at_y)) => at_x == at_y
+    (:failed(:disagreement(at_x)), :failed(:disagreement(at_y))) => {
+      have_nothing_in_common(x_policy, y_policy)
+        and at_x.ours == x_policy.supported
+        and at_x.theirs == y_policy.supported
+        and at_y.ours == y_policy.supported
+        and at_y.theirs == x_policy.supported
+    }
+    else => false
+  }
+}
+
+spec fn have_nothing_in_common(x: Policy, y: Policy) -> Bool {
+  every settings: Settings { not (x.permits(settings) and y.permits(settings)) }
+}
+
+// The tickets that this negotiation uses aren't also the other end's. Different seeds see to that.
+spec fn have_distinct_tickets(x: Negotiator, y: Negotiator) -> Bool {
+  (x.next_ticket + 2 < y.next_ticket or y.next_ticket + 2 < x.next_ticket)
+    and y.session.mine != x.next_ticket + 1
+}
+
+// ---- Refusals stand, and stale answers change nothing ----
+
 // Whatever the other end sends, this end never offers an option that either of them has refused in
 // the session. This keeps its own record of the refusals in every offer that comes in its turn,
 // whether or not the end answers it. The other offers are stale, and mustn't change anything.
@@ -66,29 +181,6 @@ pub fn keeps_to_refusals(start: Start, inputs: [Input]) -> Bool {
 
 fn breaks_a_refusal(reply: Message?, refused: Options) -> Bool {
   reply is some(sent) and sent.kind == :offer and sent.options.overlaps(refused.union(sent.refused))
-}
-
-spec fn remembers(end: Negotiator, refused: Options) -> Bool {
-  if end.phase is :offering(_) { refused == end.bargain.refused }
-}
-
-fn act_and_note_refusals(edit end: Station, edit refused: Options, input: Input) -> Message? {
-  proved require remembers(end.negotiator, refused)
-  claim remembers(end.negotiator, refused) and not breaks_a_refusal(result, refused)
-
-  (session, turn) = (end.negotiator.session, end.negotiator.turn)
-  reply = act(edit end, input).reply
-  is_new = end.negotiator.session != session
-
-  // A step that insists on its check keeps to the refusals of the session before.
-  if is_new and input.message()?.to != session.mine { refused = Options {} }
-  if input.message() is some(heard) and heard.kind == :offer {
-    is_in_turn = Session { mine: heard.to, theirs: heard.from } == session
-      and (heard.turn == Int(turn) + 1 or (heard.turn == 1 and turn == 1))
-    if is_new or is_in_turn { refused = refused.union(heard.refused) }
-  }
-
-  reply
 }
 
 // However much time passes, an end takes up the first answer to its latest call, and any other
@@ -132,107 +224,7 @@ spec fn is_watching_an_open_link(end: Station) -> Bool {
   end.watch is not none and end.status() is :open(_)
 }
 
-spec fn remembers_call(end: Negotiator, call: Ticket?) -> Bool {
-  if end.phase is :calling(_) | :overdue { call == end.next_ticket } else { call is none }
-}
-
-// A call is over when the end joins a negotiation, finds a loop or is closed, and not when its
-// tries run out.
-fn act_and_note_calls(edit end: Station, edit call: Ticket?, input: Input) -> Message? {
-  proved require remembers_call(end.negotiator, call)
-  claim remembers_call(end.negotiator, call)
-  claim treats_answer_rightly(old end, old call, input, end, result)
-
-  session = end.negotiator.session
-  reply = act(edit end, input).reply
-  if end.negotiator.session != session
-      or end.negotiator.phase is :failed(:looped_back) | :closed(_) {
-    call = none
-  }
-
-  // An open end's hello is only a poll, or a test for a loop.
-  if reply is some(sent) and sent.kind == :hello and end.status() is not :open(_) {
-    call = sent.from
-  }
-
-  reply
-}
-
-// Whatever state two ends are in, if one calls and their messages get through, the link opens if
-// any settings suit both, and otherwise each explains the disagreement.
-pub fn negotiate_on_a_clean_wire(edit caller: Station, edit other: Station) {
-  proved require have_distinct_tickets(caller.negotiator, other.negotiator)
-  claim terminates
-  claim have_right_outcome(caller, other)
-  claim keeps_policy(caller, old caller) and keeps_policy(other, old other)
-
-  hello = caller.call()
-  follow_call(edit caller, edit other, hello)
-}
-
-// So a step down never causes a disagreement, since both ends permit the settings in use. It only
-// weakens the check if both permit nothing else. The other end may be in any state, as after a
-// restart.
-pub fn step_down_on_a_clean_wire(edit stepper: Station, edit other: Station) {
-  proved require have_distinct_tickets(stepper.negotiator, other.negotiator)
-  claim terminates
-  claim if (old stepper).status() is :open(_) and (old other).status() == (old stepper).status() {
-    stepper.status() is :open(_) and other.status() == stepper.status()
-  }
-
-  claim have_right_outcome(stepper, other)
-    or (identical(stepper, old stepper) and identical(other, old other))
-
-  claim if (old stepper).status() is :open(before) and stepper.status() is :open(after) {
-    keeps_check(before.check, after, stepper.negotiator.policy, other.negotiator.policy)
-  }
-
-  claim keeps_policy(stepper, old stepper) and keeps_policy(other, old other)
-
-  hello = stepper.step_down() else return
-  follow_call(edit stepper, edit other, hello)
-}
-
-spec fn keeps_check(before: Check, after: Settings, x: Policy, y: Policy) -> Bool {
-  if strength(after.check) < strength(before) {
-    every settings: Settings {
-      if x.permits(settings) and y.permits(settings) { strength(settings.check) < strength(before) }
-    }
-  }
-}
-
-spec fn strength(check: Check) -> Int {
-  match check {
-    :sum8 => 1
-    :crc16 => 2
-    :crc32 => 3
-  }
-}
-
-spec fn have_right_outcome(x: Station, y: Station) -> Bool {
-  (x_policy, y_policy) = (x.negotiator.policy, y.negotiator.policy)
-  match (x.status(), y.status()) {
-    (:open(at_x), :open(at_y)) => at_x == at_y
-    (:failed(:disagreement(at_x)), :failed(:disagreement(at_y))) => {
-      have_nothing_in_common(x_policy, y_policy)
-        and at_x.ours == x_policy.supported
-        and at_x.theirs == y_policy.supported
-        and at_y.ours == y_policy.supported
-        and at_y.theirs == x_policy.supported
-    }
-    else => false
-  }
-}
-
-spec fn have_nothing_in_common(x: Policy, y: Policy) -> Bool {
-  every settings: Settings { not (x.permits(settings) and y.permits(settings)) }
-}
-
-// The tickets that this negotiation uses aren't also the other end's. Different seeds see to that.
-spec fn have_distinct_tickets(x: Negotiator, y: Negotiator) -> Bool {
-  (x.next_ticket + 2 < y.next_ticket or y.next_ticket + 2 < x.next_ticket)
-    and y.session.mine != x.next_ticket + 1
-}
+// ---- Bargaining ends ----
 
 // If no message gets through, an end spends at most twice the time that it gives one message on
 // negotiating, however much data arrives.
@@ -355,6 +347,8 @@ spec fn is_new_proposal(reply: Message?, before: Session) -> Bool {
   reply is some(sent) and sent.kind == :offer and sent.turn == 1 and sent.from != before.mine
 }
 
+// ---- Watching and stepping down ----
+
 // A watching end is never open for as long as one interval and its tries since it opened or its
 // latest poll was answered, however it's ticked. This keeps its own record of that poll and time.
 pub fn is_only_open_while_answered(start: Start, inputs: [Input]) -> ProofOnly<Bool> {
@@ -373,6 +367,45 @@ pub fn is_only_open_while_answered(start: Start, inputs: [Input]) -> ProofOnly<B
 
   spec limit = interval.micros() + time_per_message(start.patience)
   proof_only(end.status() is not :open(_) or vigil.quiet < limit)
+}
+
+// On a clean wire, a step down never causes a disagreement, since both ends permit the settings in
+// use. It only weakens the check if both permit nothing else. The other end may be in any state, as
+// after a restart.
+pub fn step_down_on_a_clean_wire(edit stepper: Station, edit other: Station) {
+  proved require have_distinct_tickets(stepper.negotiator, other.negotiator)
+  claim terminates
+  claim if (old stepper).status() is :open(_) and (old other).status() == (old stepper).status() {
+    stepper.status() is :open(_) and other.status() == stepper.status()
+  }
+
+  claim have_right_outcome(stepper, other)
+    or (identical(stepper, old stepper) and identical(other, old other))
+
+  claim if (old stepper).status() is :open(before) and stepper.status() is :open(after) {
+    keeps_check(before.check, after, stepper.negotiator.policy, other.negotiator.policy)
+  }
+
+  claim keeps_policy(stepper, old stepper) and keeps_policy(other, old other)
+
+  hello = stepper.step_down() else return
+  follow_call(edit stepper, edit other, hello)
+}
+
+spec fn keeps_check(before: Check, after: Settings, x: Policy, y: Policy) -> Bool {
+  if strength(after.check) < strength(before) {
+    every settings: Settings {
+      if x.permits(settings) and y.permits(settings) { strength(settings.check) < strength(before) }
+    }
+  }
+}
+
+spec fn strength(check: Check) -> Int {
+  match check {
+    :sum8 => 1
+    :crc16 => 2
+    :crc32 => 3
+  }
 }
 
 // However often its line is found bad, and whatever the other end answers, an end only takes so
@@ -420,6 +453,8 @@ pub fn other_calls_forget_the_steps(edit end: Station, input: Input) {
 
   _ = act(edit end, input)
 }
+
+// ---- Closing ----
 
 // If one of two open ends closes, the other delivers all the data that comes ahead of the goodbye,
 // and is then closed too, and doesn't answer. That's so however long the goodbye takes, whatever
@@ -562,6 +597,8 @@ pub fn is_only_closed_by_a_user(edit end: Station, input: Input) {
   _ = act(edit end, input)
 }
 
+// ---- Data ----
+
 // An end only delivers a frame that keeps to an offer or an acceptance that it has sent. This keeps
 // its own record of those.
 pub fn delivers_only_what_it_agreed_to(start: Start, inputs: [Input]) -> ProofOnly<Bool> {
@@ -618,6 +655,24 @@ pub fn delivers_forbidden_data(
   time_left <= 0s and end.receive(header, payload).delivers
 }
 
+// An end that isn't open acts on a frame that's too long for its buffer as it would on one that
+// fits, unless that would be a message, which is dropped. So the other laws cover long frames too.
+pub fn treats_a_long_frame_as_any_other(
+  take end: Station,
+  header: Header,
+  payload: [u8],
+) -> ProofOnly<Bool> {
+  proved require end.status() is not :open(_)
+  claim result
+
+  var roomy = copy end
+  reply = if header == message_header { none } else { roomy.receive(header, payload).reply }
+  reply_if_long = end.notice_long_frame(header)
+  proof_only(reply_if_long == reply and identical(end, roomy))
+}
+
+// ---- Looped cables ----
+
 // Whatever message an end has just sent, it reports a loop if that's the next thing that it hears.
 // But a closed end stays as it is.
 pub fn finds_a_loop_by_a_message(take end: Station, input: Input) -> Bool {
@@ -640,21 +695,7 @@ pub fn finds_a_loop_by_data(take end: Station, payload: [u8]) -> Bool {
   not reaction.delivers and end.status() == :failed(:looped_back)
 }
 
-// An end that isn't open acts on a frame that's too long for its buffer as it would on one that
-// fits, unless that would be a message, which is dropped. So the other laws cover long frames too.
-pub fn treats_a_long_frame_as_any_other(
-  take end: Station,
-  header: Header,
-  payload: [u8],
-) -> ProofOnly<Bool> {
-  proved require end.status() is not :open(_)
-  claim result
-
-  var roomy = copy end
-  reply = if header == message_header { none } else { roomy.receive(header, payload).reply }
-  reply_if_long = end.notice_long_frame(header)
-  proof_only(reply_if_long == reply and identical(end, roomy))
-}
+// ---- Memory ----
 
 // Once a Link has been made, these calls need no more memory, whatever arrives.
 pub fn runs_in_its_buffer(edit link: Link, bytes: [u8], elapsed: Elapsed) {
@@ -690,74 +731,3 @@ pub fn changes_out_of_room(edit link: Link, take policy: Policy, edit room: Size
 data NoRoom {}
 
 fn use_up(edit room: Size, bytes: [u8]) { room = Size.of(room - bytes.size) else fail NoRoom {} }
-
-pub data Start {
-  policy: Policy,
-  seed: u32,
-  patience: Patience = Patience {},
-  watch_interval: Interval? = none,
-}
-
-fn Start.end(self) -> Station { Station(@policy, @seed, @patience, @watch_interval) }
-
-// What can happen to one of two ends. A message is picked by its place among all that were ever
-// sent, so it may come late, out of order, many times or never. An input can be any frame
-// that isn't a message, so data may be old, damaged or made up.
-pub type Event = input(Input) | restart(Start) | hear_other(Size) | hear_self(Size)
-
-pub type Step = at_a(Event) | at_b(Event)
-
-// When both ends are open, they hold the same settings, and both permit them. So that no ticket is
-// used twice, a restart only counts if its seed is higher than before, A's tickets stay below B's,
-// and B's stay below the numbers of polls.
-pub fn run_two_ends(a_start: Start, b_start: Start, steps: [Step]) -> (Station, Station) {
-  require a_start.seed < b_start.seed
-
-  claim if result.0.status() is :open(at_a) and result.1.status() is :open(at_b) {
-    at_a == at_b
-      and result.0.negotiator.policy.permits(at_a)
-      and result.1.negotiator.policy.permits(at_a)
-  }
-
-  // So each delivers whatever the other sends, by the first claim of Station.receive.
-  claim if Agreement.held_by(result.0.negotiator) is some(at_a)
-      and Agreement.held_by(result.1.negotiator) is some(at_b) {
-    admits_all_from(at_a, at_b) and admits_all_from(at_b, at_a)
-  }
-
-  // An end only reports a loop if it has heard a message of its own.
-  claim if reports_a_loop(result.0) { steps.any(step => step is :at_a(:hear_self(_))) }
-  claim if reports_a_loop(result.1) { steps.any(step => step is :at_b(:hear_self(_))) }
-
-  a_end = a_start.end()
-  b_end = b_start.end()
-  (a_first, b_first) = (a_end.negotiator.next_ticket, b_end.negotiator.next_ticket)
-  var a = Side { station: a_end, first_ticket: a_first, last_ticket: b_first - 1 }
-  var b = Side { station: b_end, first_ticket: b_first, last_ticket: first_poll_number - 1 }
-  for at, step in steps {
-    // proofs/two_ends.stet defines this, and shows that each event preserves it.
-    invariant are_consistent(a, b)
-
-    // A report of a loop goes back to a step in which that end heard itself.
-    invariant if reports_a_loop(a.station) { steps[..at].any(it => it is :at_a(:hear_self(_))) }
-
-    // The same goes for B.
-    invariant if reports_a_loop(b.station) { steps[..at].any(it => it is :at_b(:hear_self(_))) }
-
-    match step {
-      :at_a(event) => happen(edit a, b, event)
-      :at_b(event) => happen(edit b, a, event)
-    }
-  }
-
-  (a.station, b.station)
-}
-
-spec fn admits_all_from(receiver: Agreement, sender: Agreement) -> Bool {
-  sender.outgoing_header() == receiver.incoming_header()
-    and (every size: Size {
-      receiver.admits(sender.outgoing_header(), size) == (size <= sender.settings.frame_size.bytes)
-    })
-}
-
-spec fn reports_a_loop(end: Station) -> Bool { end.status() == :failed(:looped_back) }
