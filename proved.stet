@@ -1,5 +1,5 @@
 // This file is only here for its proofs, which are about many calls in a row. It has no "pub
-// module" line, so the package's users can't import it. The laws are here, and the steps that lead
+// module" line, so the package's users can't import it. The laws are here, and the lemmas that lead
 // to them are in proofs/.
 
 part proofs/clean_wire
@@ -68,12 +68,13 @@ fn hear(edit end: Station, message: Message) -> Message? {
 // that isn't a message, so data may be old, damaged or made up.
 pub type Event = input(Input) | restart(Start) | hear_other(Size) | hear_self(Size)
 
-pub type Step = at_a(Event) | at_b(Event)
+// An event, and which end it happens to.
+pub type Move = at_a(Event) | at_b(Event)
 
 // When both ends are open, they hold the same settings, and both permit them. So that no ticket is
 // used twice, a restart only counts if its seed is higher than before, A's tickets stay below B's,
 // and B's stay below the numbers of polls.
-pub fn run_two_ends(a_start: Start, b_start: Start, steps: [Step]) -> (Station, Station) {
+pub fn run_two_ends(a_start: Start, b_start: Start, moves: [Move]) -> (Station, Station) {
   require a_start.seed < b_start.seed
 
   claim if result.0.status() is :open(at_a) and result.1.status() is :open(at_b) {
@@ -89,25 +90,25 @@ pub fn run_two_ends(a_start: Start, b_start: Start, steps: [Step]) -> (Station, 
   }
 
   // An end only reports a loop if it has heard a message of its own.
-  claim if reports_a_loop(result.0) { steps.any(step => step is :at_a(:hear_self(_))) }
-  claim if reports_a_loop(result.1) { steps.any(step => step is :at_b(:hear_self(_))) }
+  claim if reports_a_loop(result.0) { moves.any(move => move is :at_a(:hear_self(_))) }
+  claim if reports_a_loop(result.1) { moves.any(move => move is :at_b(:hear_self(_))) }
 
   a_end = a_start.end()
   b_end = b_start.end()
   (a_first, b_first) = (a_end.negotiator.next_ticket, b_end.negotiator.next_ticket)
   var a = Side { station: a_end, first_ticket: a_first, last_ticket: b_first - 1 }
   var b = Side { station: b_end, first_ticket: b_first, last_ticket: first_poll_number - 1 }
-  for at, step in steps {
+  for at, move in moves {
     // proofs/two_ends.stet defines this, and shows that each event preserves it.
     invariant are_consistent(a, b)
 
-    // A report of a loop goes back to a step in which that end heard itself.
-    invariant if reports_a_loop(a.station) { steps[..at].any(it => it is :at_a(:hear_self(_))) }
+    // A report of a loop goes back to a move in which that end heard itself.
+    invariant if reports_a_loop(a.station) { moves[..at].any(it => it is :at_a(:hear_self(_))) }
 
     // The same goes for B.
-    invariant if reports_a_loop(b.station) { steps[..at].any(it => it is :at_b(:hear_self(_))) }
+    invariant if reports_a_loop(b.station) { moves[..at].any(it => it is :at_b(:hear_self(_))) }
 
-    match step {
+    match move {
       :at_a(event) => happen(edit a, b, event)
       :at_b(event) => happen(edit b, a, event)
     }
@@ -251,7 +252,7 @@ pub fn bargaining_ends(take end: Station, inputs: [Input]) -> ProofOnly<Bool> {
   spec patience = end.negotiator.patience()
   spec var spent = 0
   for input in inputs {
-    invariant if is_on_the_clock(end) {
+    invariant if is_on_the_clock(end.negotiator) {
       spent + time_left(end.negotiator) <= longest_negotiation(patience)
     }
 
@@ -259,17 +260,17 @@ pub fn bargaining_ends(take end: Station, inputs: [Input]) -> ProofOnly<Bool> {
     act_against_the_clock(edit end, input)
   }
 
-  proof_only(not is_on_the_clock(end) or spent <= longest_negotiation(patience))
+  proof_only(not is_on_the_clock(end.negotiator) or spent <= longest_negotiation(patience))
 }
 
 // The clock only pauses while a call is overdue, so late answers can't buy more time.
-spec fn is_on_the_clock(end: Station) -> Bool {
-  end.status() == :negotiating or end.negotiator.phase == :overdue
+spec fn is_on_the_clock(end: Negotiator) -> Bool {
+  end.status() == :negotiating or end.phase == :overdue
 }
 
 // It starts when the end begins negotiating, and again if its user or the other end begins anew.
 spec fn starts_the_clock(end: Station, input: Input) -> Bool {
-  not is_on_the_clock(end) or input.is_users_call() or is_proposal_to(end, input)
+  not is_on_the_clock(end.negotiator) or input.is_users_call() or is_proposal_to(end, input)
 }
 
 spec fn is_proposal_to(end: Station, input: Input) -> Bool {
@@ -293,8 +294,12 @@ spec fn time_per_message(patience: Patience) -> Int {
   patience.max_tries * patience.retry_after.micros()
 }
 
+// A start has a hello and up to 64 offers. That's one for each of the 63 settings, and a proposal
+// that's withdrawn, since no settings are offered twice otherwise.
+const messages_per_start = 65
+
 spec fn longest_negotiation(patience: Patience) -> Int {
-  (patience.max_tries + 1) * 65 * time_per_message(patience)
+  (patience.max_tries + 1) * messages_per_start * time_per_message(patience)
 }
 
 // Each proposal starts the other end's clock again, so those have to run out too. Until its user
@@ -312,13 +317,13 @@ pub fn proposals_run_out(take end: Station, inputs: [Input]) -> ProofOnly<Bool> 
     spec before = end
     reply = act_while_unsettled(edit end, input)
     spec proposals += Int(is_new_proposal(reply, before.negotiator.session))
-    spec limit += Int(is_prompted_by_watch(before, end))
+    spec limit += Int(earns_another_proposal(before, end))
   }
 
   proof_only(proposals <= limit)
 }
 
-spec fn is_prompted_by_watch(before: Station, after: Station) -> Bool {
+spec fn earns_another_proposal(before: Station, after: Station) -> Bool {
   is_call_by_watch(before, after) or insists(before.negotiator, after.negotiator)
 }
 
@@ -419,7 +424,7 @@ pub fn steps_run_out(start: Start, inputs: [Input]) -> ProofOnly<Bool> {
     invariant steps + steps_left(end.negotiator) <= most_steps
 
     spec before = end
-    reply = act_and_step(edit end, input)
+    reply = act_and_count_steps_down(edit end, input)
     spec steps += Int(input is :step_down and reply is not none)
     spec steps = if begins_afresh(before, input, end) { 0 } else { steps }
   }
@@ -466,7 +471,7 @@ pub fn close_on_a_clean_wire(
   meanwhile: [Input],
 ) -> Bool {
   proved require are_open_together(closer.negotiator, other.negotiator)
-  proved require stays_clear_of(closer.negotiator.session.mine, other.negotiator, meanwhile.size)
+  proved require stays_clear_of(other.negotiator.session, other.negotiator, meanwhile.size)
   proved require every input in meanwhile { can_precede_goodbye(input, closer.negotiator) }
   claim result
   claim closer.status() == :closed(:this_end) and other.status() == :closed(:other_end)
@@ -497,10 +502,10 @@ spec fn are_open_together(x: Negotiator, y: Negotiator) -> Bool {
     and y.session == Session { mine: x.session.theirs, theirs: x.session.mine }
 }
 
-// The end can make this many calls without coming to that ticket or the next. Different seeds see
-// to that.
-spec fn stays_clear_of(ticket: Ticket, end: Negotiator, calls: Int) -> Bool {
-  ticket + 1 < end.session.mine or end.next_ticket + calls < ticket
+// The end can make this many calls without coming to the other end's ticket for this link, or the
+// one after. Different seeds see to that.
+spec fn stays_clear_of(link: Session, end: Negotiator, calls: Int) -> Bool {
+  link.theirs + 1 < link.mine or end.next_ticket + calls < link.theirs
 }
 
 // Time, damage, data and the open end's answers to polls and calls, but not the user's calls and

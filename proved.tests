@@ -7,7 +7,7 @@ fn start(checks: [Check], seed: u32) -> Start {
 }
 
 test "two ends can open, restart, and open again with other settings" {
-  steps: List<Step> = [
+  moves: List<Move> = [
     :at_a(:input(:call)),
     :at_b(:hear_other(0)),
     :at_a(:hear_other(0)),
@@ -22,7 +22,7 @@ test "two ends can open, restart, and open again with other settings" {
   ]
 
   (count, check) = each((5, Check.crc16), (11, Check.sum8))
-  (a, b) = run_two_ends(start([:crc16], 1), start([:sum8, :crc16], 9), steps[..count])
+  (a, b) = run_two_ends(start([:crc16], 1), start([:sum8, :crc16], 9), moves[..count])
   expected = Settings { frame_size: :bytes_64, check, escaping: :minimal }
   expect a.status() == :open(expected) and b.status() == :open(expected)
 }

@@ -29,7 +29,7 @@ import ./bargain { Bargain }
 import ./message { Kind, Message, not_open_turn }
 import ./policy { Policy }
 import ./retry_timer { Patience, RetryTimer }
-import ./settings { Check, Options, Settings }
+import ./settings { Check, Options, Settings, settings_count }
 import ./status { Closer, Disagreement, Failure, Status }
 import ./step_down { StepsDown }
 import ./ticket { Session, Ticket, first_ticket, ticket_after }
@@ -103,7 +103,7 @@ pub type Negotiator {
 
   // No settings are offered twice, so the turns run out.
   claim if @phase is :offering(_) { 1 <= @turn <= 2 * @bargain.offered.size() }
-  claim if @phase is :offering(_) { @turn <= 126 }
+  claim if @phase is :offering(_) { @turn <= 2 * settings_count }
   claim @false_starts <= @patience().max_tries
 
 // Whether this end has made no call since its session began.

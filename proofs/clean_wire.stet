@@ -21,7 +21,7 @@ fn follow_call(edit caller: Station, edit other: Station, hello: Message) {
     // These are defined below, and each turn preserves them.
     invariant is_due(caller.negotiator, other.negotiator, offer) and keeps_step(caller, old caller)
     invariant offer.turn == 1 or other.negotiator.steps.current is none
-    decreases 63 - caller.negotiator.bargain.offered.size()
+    decreases settings_count - caller.negotiator.bargain.offered.size()
 
     offer = take_turn(edit caller, edit other, offer) else return
     offer = take_turn(edit other, edit caller, offer) else return
@@ -117,7 +117,7 @@ fn answer_proposal_alone(
 }
 
 fn answer_counteroffer(sender: Negotiator, edit receiver: Station, offer: Message) -> Message? {
-  proved require is_in_step(sender, receiver.negotiator, offer)
+  proved require has_countered(sender, receiver.negotiator, offer)
   claim keeps_policy(receiver, old receiver) and keeps_step(receiver, old receiver)
   claim result is some(answer) and is_right_answer(receiver.negotiator, sender, answer)
   claim if result?.kind == :offer {
@@ -136,7 +136,7 @@ fn answer_counteroffer_alone(
   edit receiver: Negotiator,
   offer: Message,
 ) -> Message? {
-  proved require is_in_step(sender, receiver, offer)
+  proved require has_countered(sender, receiver, offer)
   claim receiver.policy == old receiver.policy
     and receiver.steps.current == old receiver.steps.current
   claim result is some(answer) and is_right_answer(receiver, sender, answer)
@@ -169,7 +169,7 @@ fn answer_counteroffer_alone(
   }
 
   prove if not has_insisted and reply is some(answer) and answer.kind == :offer {
-    is_in_step(receiver, sender, answer)
+    has_countered(receiver, sender, answer)
   }
 
   reply
@@ -218,7 +218,7 @@ spec fn has_called(x: Negotiator, y: Negotiator, hello: Message) -> Bool {
 }
 
 spec fn is_due(x: Negotiator, y: Negotiator, offer: Message) -> Bool {
-  if offer.turn == 1 { has_proposed(x, y, offer) } else { is_in_step(x, y, offer) }
+  if offer.turn == 1 { has_proposed(x, y, offer) } else { has_countered(x, y, offer) }
 }
 
 spec fn has_proposed(x: Negotiator, y: Negotiator, offer: Message) -> Bool {
@@ -239,7 +239,7 @@ spec fn has_proposed(x: Negotiator, y: Negotiator, offer: Message) -> Bool {
     })
 }
 
-spec fn is_in_step(x: Negotiator, y: Negotiator, offer: Message) -> Bool {
+spec fn has_countered(x: Negotiator, y: Negotiator, offer: Message) -> Bool {
   :offering(standing) = x.phase else return false
   is_standing_offer(x, offer)
     and follows(offer, x, y)

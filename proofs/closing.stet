@@ -1,4 +1,4 @@
-// The steps for the laws about closing.
+// The lemmas for the laws about closing.
 
 part of proved
 
@@ -25,13 +25,9 @@ spec fn awaits_goodbye(end: Station, agreement: Agreement) -> Bool {
     }
 }
 
-spec fn is_clear_of(agreement: Agreement, end: Negotiator, calls: Int) -> Bool {
-  link = agreement.session
-  link.theirs + 1 < link.mine or end.next_ticket + calls < link.theirs
-}
-
 fn act_before_goodbye(edit end: Station, agreement: Agreement, input: Input) -> Reaction {
-  proved require awaits_goodbye(end, agreement) and is_clear_of(agreement, end.negotiator, 0)
+  proved require awaits_goodbye(end, agreement)
+    and stays_clear_of(agreement.session, end.negotiator, 0)
   proved require input is :tick(_) | :step_down | :frame(_, _)
   proved require if input.message() is some(heard) {
     is_answer_from(agreement.session.theirs + 1, heard)
@@ -57,7 +53,8 @@ fn hear_while_closed(edit end: Station, message: Message) {
 }
 
 fn hear_goodbye(edit end: Station, agreement: Agreement, goodbye: Message) -> Message? {
-  proved require awaits_goodbye(end, agreement) and is_clear_of(agreement, end.negotiator, 0)
+  proved require awaits_goodbye(end, agreement)
+    and stays_clear_of(agreement.session, end.negotiator, 0)
   proved require goodbye.kind == :goodbye
     and Session { mine: goodbye.to, theirs: goodbye.from } == agreement.session
   claim result is none and end.status() == :closed(:other_end)

@@ -1,4 +1,4 @@
-// The steps for the laws about how long an end can negotiate. All times are in microseconds.
+// The lemmas for the laws about how long an end can negotiate. All times are in microseconds.
 
 part of proved
 
@@ -8,12 +8,12 @@ spec fn time_left_on_message(end: Negotiator) -> Int {
   end.timer.retries_left * end.patience().retry_after.micros() + end.timer.time_to_retry.micros()
 }
 
-// How many more messages it may wait on after that. A start has a hello and up to 64 offers, of
-// which one may be a proposal that's withdrawn, since no settings are offered twice otherwise.
+// How many more messages it may wait on after that.
 spec fn messages_left(end: Negotiator) -> Int {
-  offers_left = 63 - end.bargain.offered.size() + Int(end.turn == 1 and end.would_give_way())
-  in_this_start = if end.phase is :offering(_) { offers_left } else { 64 }
-  (end.patience().max_tries - end.false_starts) * 65 + in_this_start
+  offers_left =
+    settings_count - end.bargain.offered.size() + Int(end.turn == 1 and end.would_give_way())
+  in_this_start = if end.phase is :offering(_) { offers_left } else { messages_per_start - 1 }
+  (end.patience().max_tries - end.false_starts) * messages_per_start + in_this_start
 }
 
 spec fn time_left(end: Negotiator) -> Int {
@@ -30,12 +30,15 @@ spec fn time_left_in_silence(end: Negotiator) -> Int {
   }
 }
 
+// An end that calls while it reports a failure is off the clock, but its time counts down too.
+spec fn awaits_an_answer(end: Negotiator) -> Bool {
+  is_on_the_clock(end) or end.phase is :calling(some(_))
+}
+
 proof fn times_are_bounded(end: Negotiator) {
   claim 0 <= time_left_on_message(end) <= time_per_message(end.patience())
   claim 0 <= time_left_in_silence(end) <= 2 * time_per_message(end.patience())
-  claim if end.is_waiting() or end.phase == :overdue {
-    0 <= time_left(end) <= longest_negotiation(end.patience())
-  }
+  claim if awaits_an_answer(end) { 0 <= time_left(end) <= longest_negotiation(end.patience()) }
 }
 
 fn act_in_silence(edit end: Station, input: Input) {
@@ -49,7 +52,7 @@ fn act_in_silence(edit end: Station, input: Input) {
 
 fn act_against_the_clock(edit end: Station, input: Input) {
   claim end.negotiator.patience() == (old end.negotiator).patience()
-  claim if is_on_the_clock(end) and not starts_the_clock(old end, input) {
+  claim if is_on_the_clock(end.negotiator) and not starts_the_clock(old end, input) {
     time_left(end.negotiator) + time_spent(old end, input) <= time_left(old end.negotiator)
   }
 
@@ -59,7 +62,7 @@ fn act_against_the_clock(edit end: Station, input: Input) {
 
 fn act_and_count_down(edit end: Station, input: Input) {
   claim end.negotiator.patience() == (old end.negotiator).patience()
-  claim if is_on_the_clock(end) and not starts_the_clock(old end, input) {
+  claim if is_on_the_clock(end.negotiator) and not starts_the_clock(old end, input) {
     counts_down(old end.negotiator, end.negotiator, time_spent(old end, input))
   }
 
@@ -77,12 +80,12 @@ fn act_and_count_down(edit end: Station, input: Input) {
 fn hear_and_count_down(edit end: Negotiator, heard: Message) -> Message? {
   spec is_proposal = heard.kind == :offer and heard.turn == 1 and heard.to == old end.next_ticket
   claim end.patience() == (old end).patience()
-  claim if is_timed(old end) and is_timed(end) and not is_proposal { counts_down(old end, end, 0) }
+  claim if awaits_an_answer(old end) and awaits_an_answer(end) and not is_proposal {
+    counts_down(old end, end, 0)
+  }
 
   end.receive(heard)
 }
-
-spec fn is_timed(end: Negotiator) -> Bool { end.is_waiting() or end.phase == :overdue }
 
 // The end has used up some of the time for its message, or else has gone on to another.
 spec fn counts_down(before: Negotiator, after: Negotiator, spent: Int) -> Bool {
@@ -117,7 +120,7 @@ spec fn proposals_left(end: Negotiator) -> Int {
 fn act_while_unsettled(edit end: Station, input: Input) -> Message? {
   proved require leaves_it_unsettled(input)
   claim proposals_left(end.negotiator) + Int(is_new_proposal(result, old end.negotiator.session))
-    <= proposals_left(old end.negotiator) + Int(is_prompted_by_watch(old end, end))
+    <= proposals_left(old end.negotiator) + Int(earns_another_proposal(old end, end))
 
   if input.message() is some(heard) {
     // Working on a bare Negotiator first keeps each search well inside its limit.

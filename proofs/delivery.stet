@@ -1,4 +1,4 @@
-// The steps for the laws about which data an end delivers.
+// The lemmas for the laws about which data an end delivers.
 
 part of proved
 

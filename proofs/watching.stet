@@ -1,4 +1,4 @@
-// The steps for the laws about watching and stepping down.
+// The lemmas for the laws about watching and stepping down.
 
 part of proved
 
@@ -58,7 +58,7 @@ spec fn is_true_to_its_step(end: Negotiator) -> Bool {
   }
 }
 
-fn act_and_step(edit end: Station, input: Input) -> Message? {
+fn act_and_count_steps_down(edit end: Station, input: Input) -> Message? {
   proved require is_true_to_its_step(end.negotiator)
   claim is_true_to_its_step(end.negotiator)
   claim if not begins_afresh(old end, input, end) {
