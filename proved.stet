@@ -18,7 +18,7 @@ import ./core/policy { Policy }
 import ./core/retry_timer { Patience }
 import ./core/settings { Check, Options, Settings, settings_count }
 import ./core/station { Reaction, Station, fits, is_permitted, message_header }
-import ./core/step_down { height }
+import ./core/step_down { StepsDown, height }
 import ./core/ticket { Session, Ticket, first_poll_number }
 import ./core/watch { Interval }
 import ./parley { Link }
@@ -456,7 +456,7 @@ pub fn other_calls_forget_the_steps(edit end: Station, input: Input) {
     end.negotiator.steps.current is none and end.negotiator.steps.declined.size() == 0
   }
 
-  _ = act(edit end, input)
+  act_and_follow_the_step(edit end, input)
 }
 
 // ---- Closing ----

@@ -318,8 +318,7 @@ pub fn Negotiator.receive(edit self, message: Message) -> Message? {
     }
     :welcome => {
       if @phase == :overdue { @timer.note_hold_up() } else { @timer.note_answer() }
-      @start_session(message.from)
-      @propose()
+      @propose_to(message.from)
     }
     :proposal => {
       @start_session(message.from)
@@ -398,9 +397,10 @@ fn Negotiator.withdraw(edit self) {
   @final_message = none
 }
 
-fn Negotiator.propose(edit self) -> Message? {
-  proved require @session.has_two_ends() and @has_not_called_since()
+fn Negotiator.propose_to(edit self, theirs: Ticket) -> Message? {
+  proved require theirs != 0 and theirs != @next_ticket
 
+  @start_session(theirs)
   favorite = @steps.current else @policy.permitted[0]
   @bargain = Bargain.opening_with(favorite)
   @turn = 1

@@ -41,7 +41,32 @@ fn act_before_goodbye(edit end: Station, agreement: Agreement, input: Input) -> 
 
   claim if result.reply is some(sent) { sent.to <= agreement.session.theirs + 1 }
 
+  if input.message() is some(heard) {
+    // Working on a bare Negotiator first keeps each search well inside its limit.
+    var bare = copy end.negotiator
+    bare_reply = hear_welcome(edit bare, heard)
+    reaction = act(edit end, input)
+    prove follows_negotiator(old end, end, reaction.reply, bare, bare_reply)
+    return reaction
+  }
+
   act(edit end, input)
+}
+
+// The other end's welcome either changes nothing, or leads to a proposal.
+fn hear_welcome(edit end: Negotiator, welcome: Message) -> Message? {
+  proved require welcome.kind == :welcome and not end.has_ticket(welcome.from)
+  claim if result is some(sent) {
+    sent.to == welcome.from
+      and end.phase is :offering(_)
+      and end.is_unanswered
+      and end.session == Session { mine: old end.next_ticket, theirs: welcome.from }
+      and end.users_call == old end.users_call
+  } else {
+    identical(end, old end)
+  }
+
+  end.receive(welcome)
 }
 
 fn hear_while_closed(edit end: Station, message: Message) {

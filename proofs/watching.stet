@@ -68,3 +68,36 @@ fn act_and_count_steps_down(edit end: Station, input: Input) -> Message? {
 
   act(edit end, input).reply
 }
+
+// The end hasn't begun a step. If it's calling, it has either forgotten its steps, or is carrying
+// on with a negotiation that was under way.
+spec fn begins_no_step(was: Negotiator, now: Negotiator) -> Bool {
+  (now.steps.current is none or now.steps.current == was.steps.current)
+    and (if now.phase is :calling(_) {
+      now.steps == StepsDown()
+        or (was.is_waiting() and now.session == was.session and now.turn == was.turn)
+    })
+}
+
+fn act_and_follow_the_step(edit end: Station, input: Input) {
+  claim if input is not :step_down { begins_no_step(old end.negotiator, end.negotiator) }
+  claim if input.is_users_call() { end.negotiator.steps == StepsDown() }
+
+  if input.message() is some(heard) {
+    // Working on a bare Negotiator first keeps each search well inside its limit.
+    var bare = copy end.negotiator
+    hear_and_follow_the_step(edit bare, heard)
+    _ = act(edit end, input)
+    prove identical(end.negotiator, bare)
+      or identical(end.negotiator, old end.negotiator)
+      or end.negotiator.steps == StepsDown()
+  } else {
+    _ = act(edit end, input)
+  }
+}
+
+fn hear_and_follow_the_step(edit end: Negotiator, heard: Message) {
+  claim begins_no_step(old end, end)
+
+  _ = end.receive(heard)
+}
