@@ -170,7 +170,7 @@ pub fn Station.receive(edit self, header: Header, payload: [u8]) -> Reaction {
 
   if header == message_header {
     message = Message.decode(payload) else return Reaction {}
-    reply = hear(edit @negotiator, edit @watch, message)
+    reply = pass_message(edit @negotiator, edit @watch, message)
     @expected.follow(@negotiator)
     @expected.expire(@negotiator, 0s)
     return Reaction { reply }
@@ -194,7 +194,7 @@ pub fn Station.notice_long_frame(edit self, header: Header) -> Message? {
   if is_data(header) and not @expected.is_echo(header) { @negotiator.notice_data() } else { none }
 }
 
-fn hear(edit end: Negotiator, edit watch: Watch?, message: Message) -> Message? {
+fn pass_message(edit end: Negotiator, edit watch: Watch?, message: Message) -> Message? {
   if edit watch is some(it) and it.is_answered_by(end, message) {
     return it.take_answer(edit end, message)
   }

@@ -1,20 +1,9 @@
-import ./agreement { Agreement }
 import ./message { Kind }
 import ./retry_timer { Patience }
-import ./policy { Policy }
 import ./settings { Settings }
-import ./station { Reaction, Station, message_header }
+import ./station { Reaction, Station }
 import ./status { Failure }
-
-fn device() -> Policy { Policy([:bytes_256, :bytes_64], [:crc32], [:minimal]) }
-
-fn Station.hear(edit self, message: Message) -> Message? {
-  @receive(message_header, message.encode()).reply
-}
-
-fn Station.reply(edit self, message: Message) -> Message {
-  @hear(message) else panic("expected a reply")
-}
+import ./two_stations { converse, data_header, device, hear, open_ends, reply }
 
 // Sleeps for just as long as it may, and returns what it then sends.
 fn Station.wake(edit self) -> Message {
@@ -22,24 +11,7 @@ fn Station.wake(edit self) -> Message {
 }
 
 fn Station.hear_data_from(edit self, other: Station) -> Reaction {
-  agreement = Agreement.held_by(other.negotiator) else panic("not open")
-  @receive(agreement.outgoing_header(), "data")
-}
-
-// Passes messages back and forth until there are none.
-fn converse(edit sender: Station, edit other: Station, first: Message) {
-  var message = first
-  loop {
-    message = sender.hear(other.hear(message) else return) else return
-  }
-}
-
-// The first of them watches.
-fn open_ends() -> (Station, Station) {
-  var a = Station(device(), 1, watch_interval: 10s), b = Station(device(), 2)
-  hello = a.call()
-  converse(edit a, edit b, hello)
-  (a, b)
+  @receive(data_header(other), "data")
 }
 
 test "an idle end doesn't poll" {
@@ -56,7 +28,7 @@ test "the end that was called polls an interval after it opens, and after each a
     expect a.time_to_retry() == 10s
     poll = a.wake()
     expect a.tick(2s) is none and a.time_to_retry() == 1s
-    expect a.hear(b.reply(poll)) is none
+    expect hear(edit a, reply(edit b, poll)) is none
   }
 }
 
@@ -66,7 +38,7 @@ test "a poll is repeated as patience says, and changes nothing at the other end"
   hello = a.call()
   converse(edit a, edit b, hello)
   (poll, before) = (a.wake(), b)
-  _ = b.reply(poll)
+  _ = reply(edit b, poll)
   expect b == before
   for _ in 0..2 { expect a.time_to_retry() == 1s and a.wake() == poll }
   expect a.time_to_retry() == 1s and not a.wake().is_poll() and a.status() == :failed(:no_answer)
@@ -74,18 +46,18 @@ test "a poll is repeated as patience says, and changes nothing at the other end"
 
 test "only the first answer to the latest poll counts" {
   var (a, b) = open_ends()
-  answer = b.reply(a.wake())
-  _ = a.hear(answer)
+  answer = reply(edit b, a.wake())
+  _ = hear(edit a, answer)
   for elapsed in [5s, 5s] {
     _ = a.tick(elapsed)
     before = a
-    expect a.hear(answer) is none and a == before
+    expect hear(edit a, answer) is none and a == before
   }
 }
 
 test "nor does one count after the link has opened again, or its tries have run out" {
   var (a, b) = open_ends()
-  answer = b.reply(a.wake())
+  answer = reply(edit b, a.wake())
   if each(false, true) {
     hello = b.call()
     converse(edit b, edit a, hello)
@@ -95,7 +67,7 @@ test "nor does one count after the link has opened again, or its tries have run 
   }
 
   before = a
-  expect a.hear(answer) is none and a == before
+  expect hear(edit a, answer) is none and a == before
 }
 
 test "data is no answer, and is still delivered when the tries have run out" {
@@ -137,7 +109,7 @@ test "an end calls one interval after each failed call, or each finding of a loo
   var a = Station(device(), 1, Patience { max_tries: 1 }, 10s), hello = a.call()
   for _ in 0..3 {
     failure = each(Failure.no_answer, Failure.looped_back)
-    expect (if failure == :no_answer { a.tick(3s) } else { a.hear(hello) }) is none
+    expect (if failure == :no_answer { a.tick(3s) } else { hear(edit a, hello) }) is none
     expect a.status() == :failed(failure) and a.time_to_retry() == 10s
     expect a.tick(9s) is none
 
@@ -148,8 +120,8 @@ test "an end calls one interval after each failed call, or each finding of a loo
 
 test "so does one that has given up on an offer" {
   var a = Station(device(), 1, Patience { max_tries: 1 }, 10s), b = Station(device(), 2)
-  _ = a.reply(b.reply(a.call()))
-  _ = a.reply(b.reply(a.wake()))
+  _ = reply(edit a, reply(edit b, a.call()))
+  _ = reply(edit a, reply(edit b, a.wake()))
   expect a.tick(3s) is none and a.status() == :failed(:no_answer) and a.time_to_retry() == 10s
 
   hello = a.wake()
@@ -159,9 +131,9 @@ test "so does one that has given up on an offer" {
 
 test "it doesn't call again after a disagreement or circling" {
   var (a, b) = open_ends()
-  proposal = a.reply(b.reply(a.call()))
+  proposal = reply(edit a, reply(edit b, a.call()))
   kind = each(Kind.refuse, Kind.circling)
-  _ = a.hear(Message { kind, from: proposal.to, to: proposal.from, turn: 2 })
+  _ = hear(edit a, Message { kind, from: proposal.to, to: proposal.from, turn: 2 })
   expect a.status() is :failed(_) and a.time_to_retry() is none and a.tick(24h) is none
 }
 
@@ -174,23 +146,23 @@ test "an end calls on the second answer from one that's no longer open" {
   match lapse {
     :restart | :restart_before_each_poll => b = Station(device(), 3)
     :lost_call => _ = b.call()
-    :loop_found => _ = b.hear(b.negotiator.test_for_loop() else panic("not open"))
+    :loop_found => _ = hear(edit b, b.negotiator.test_for_loop() else panic("not open"))
   }
 
   // The version from before watching takes a poll for any other hello.
-  var reply: Message? = none
+  var call: Message? = none
   for _ in 0..2 {
-    expect reply is none and a.status() is :open(_)
+    expect call is none and a.status() is :open(_)
     poll = a.wake()
-    reply = a.hear(b.reply(if is_older { Message { ..poll, to: 0 } } else { poll }))
+    call = hear(edit a, reply(edit b, if is_older { Message { ..poll, to: 0 } } else { poll }))
     if lapse == :restart_before_each_poll { b = Station(device(), 4) }
   }
 
   if is_older and lapse == :loop_found {
-    expect reply is none and a.status() is :open(_)
+    expect call is none and a.status() is :open(_)
   } else {
     expect a.status() == :negotiating
-    converse(edit a, edit b, reply else panic("expected a call"))
+    converse(edit a, edit b, call else panic("expected a call"))
     expect a.status() is :open(_) and b.status() == a.status()
   }
 }
@@ -206,9 +178,9 @@ test "but not while that end keeps changing, each time before it has heard its w
   for _ in 0..5 {
     poll = a.wake()
     change = b.change(device().preferring(small))
-    if welcome is some(stale) { expect b.hear(stale) is none }
-    welcome = a.reply(change)
-    expect a.hear(b.reply(poll)) is none
+    if welcome is some(stale) { expect hear(edit b, stale) is none }
+    welcome = reply(edit a, change)
+    expect hear(edit a, reply(edit b, poll)) is none
   }
 
   converse(edit a, edit b, welcome else panic("no welcome"))
@@ -217,14 +189,14 @@ test "but not while that end keeps changing, each time before it has heard its w
 
 test "an answer from an end whose acceptance was lost is forgotten once it's open" {
   var (a, b) = open_ends()
-  proposal = b.reply(a.reply(b.call()))
-  acceptance = a.reply(proposal)
-  expect a.hear(b.reply(a.wake())) is none
-  _ = b.hear(acceptance)
-  expect a.hear(b.reply(a.wake())) is none
+  proposal = reply(edit b, reply(edit a, b.call()))
+  acceptance = reply(edit a, proposal)
+  expect hear(edit a, reply(edit b, a.wake())) is none
+  _ = hear(edit b, acceptance)
+  expect hear(edit a, reply(edit b, a.wake())) is none
 
   b = Station(device(), 3)
-  expect a.hear(b.reply(a.wake())) is none
+  expect hear(edit a, reply(edit b, a.wake())) is none
 }
 
 test "the numbers of polls never run into the tickets" {
