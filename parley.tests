@@ -1,5 +1,6 @@
 import random
 import ./core/frame { Header, Style }
+import ./tests/full_port { PortFull, write_up_to }
 
 // Two ends, the bytes that are on their way to each, and the data that each has been given.
 type Pair {
@@ -89,14 +90,12 @@ test "an end keeps to the patience that it was given" {
   expect link.status() == :failed(:no_answer)
 }
 
-data LineBusy {}
-
 test "a write that fails is like a lost frame" {
   var pair = idle_pair()
   expect pair.a.connect(bytes => {
-    if pair.to_b.size > 5 { fail LineBusy {} }
+    if pair.to_b.size > 5 { fail PortFull {} }
     pair.to_b.extend(bytes)
-  }) fails LineBusy {}
+  }) fails PortFull {}
 
   pair.a.tick(3s, bytes => pair.to_b.extend(bytes))
   pair.settle()
@@ -106,10 +105,7 @@ test "a write that fails is like a lost frame" {
 // Sends from A through a queue that only has room for this many more bytes.
 fn Pair.send_with_room(edit self, payload: [u8], room: Size) {
   limit = @to_b.size + room
-  @a.send(payload, bytes => {
-    if @to_b.size + bytes.size > limit { fail LineBusy {} }
-    @to_b.extend(bytes)
-  })
+  @a.send(payload, bytes => write_up_to(limit, edit @to_b, bytes))
 }
 
 test "data whose send has failed isn't delivered, in whole or in part" {
@@ -120,7 +116,7 @@ test "data whose send has failed isn't delivered, in whole or in part" {
   // The queue fills up just before the check or the closing flag, unless a byte is escaped.
   room = each(7, 8)
   for last in 0..256 {
-    expect pair.send_with_room(['a', 'b', u8(last)], room) fails LineBusy {}
+    expect pair.send_with_room(['a', 'b', u8(last)], room) fails PortFull {}
   }
 
   pair.send_from_a("next")
@@ -132,7 +128,7 @@ test "data whose send has failed isn't delivered, in whole or in part" {
 fn write_some(edit queue: List<u8>, bytes: [u8], edit rng: random.Rng) {
   if rng.chance(0.05) {
     queue.extend(bytes[..rng.below(bytes.size)])
-    fail LineBusy {}
+    fail PortFull {}
   }
 
   queue.extend(bytes)
@@ -160,7 +156,7 @@ test "exactly the data whose send returned is delivered, whichever writes fail" 
           sent.push(payload)
         }
       }
-    } catch LineBusy {} {}
+    } catch PortFull {} {}
 
     b.receive(replace(edit to_b, []), bytes => to_a.extend(bytes), data => delivered.push(data))
   }
@@ -222,8 +218,8 @@ test "a frame isn't delivered again after its delivery has failed" {
   expect pair.b.receive(
     replace(edit pair.to_b, []),
     _ => {},
-    _ => { fail LineBusy {} },
-  ) fails LineBusy {}
+    _ => { fail PortFull {} },
+  ) fails PortFull {}
   pair.send_from_a("second")
   pair.settle()
   expect pair.at_b == ["second"]
@@ -249,7 +245,7 @@ test "a delivery that fails isn't counted, and nor is the frame that it cuts in 
   var pair = open_pair()
   for text in ["first", "second", "third"] { pair.send_from_a(text) }
   rest = pair.to_b.split_off(pair.to_b.find_bytes("cond") else panic("no second frame"))
-  expect pair.b.receive(pair.to_b, _ => {}, _ => { fail LineBusy {} }) fails LineBusy {}
+  expect pair.b.receive(pair.to_b, _ => {}, _ => { fail PortFull {} }) fails PortFull {}
   pair.to_b = rest
   pair.settle()
   expect pair.at_b == ["third"] and pair.b.counts() == Counts { delivered: 1 }

@@ -2,6 +2,7 @@
 
 import ../cable { Cable, Line }
 import ../parley { Link, Policy, Settings }
+import ./full_port { PortFull }
 
 fn device() -> Policy {
   Policy([:bytes_1024, :bytes_256], [:crc32, :crc16], [:minimal])
@@ -13,7 +14,6 @@ const small = Settings { frame_size: :bytes_256, check: :crc16, escaping: :minim
 // A Link, the bytes that it has written, and the data that it has delivered.
 type Port { link: Link, queue: List<u8> = [], delivered: List<Text> = [] }
 
-data QueueFull {}
 data Unwanted {}
 
 fn Port.connect(edit self) { @link.connect(bytes => @queue.extend(bytes)) }
@@ -37,7 +37,7 @@ fn Port.receive(edit self, arrived: [u8]) {
 fn Port.receive_while_full(edit self, arrived: [u8], unwanted: Str = "") {
   @link.receive(
     arrived,
-    _ => { fail QueueFull {} },
+    _ => { fail PortFull {} },
     data => {
       if data == unwanted.bytes { fail Unwanted {} }
       @delivered.push(data.utf8_lossy())
@@ -81,7 +81,7 @@ fn pair_with_data_behind_an_answer() -> Pair {
 
 test "data that follows an answer is delivered, though the reply can't be written" {
   var pair = pair_with_data_behind_an_answer()
-  expect pair.b.receive_while_full(pair.a.drain()) fails QueueFull {}
+  expect pair.b.receive_while_full(pair.a.drain()) fails PortFull {}
   expect pair.b.delivered == ["one", "two", "three"]
 
   pair.b.wait(3)
@@ -104,7 +104,7 @@ test "data that prompts a call is delivered, though the call can't be written" {
 
   pair.a.send("one")
   pair.a.send("two")
-  expect pair.b.receive_while_full(pair.a.drain()) fails QueueFull {}
+  expect pair.b.receive_while_full(pair.a.drain()) fails PortFull {}
   expect pair.b.delivered == ["one", "two"]
 }
 
@@ -112,9 +112,9 @@ test "data whose send failed at the closing flag isn't delivered when a change f
   var pair = open_pair(), whole = copy pair.a
   whole.send("hello")
   expect pair.a.link.send("hello", bytes => {
-    if pair.a.queue.size + bytes.size == whole.queue.size { fail QueueFull {} }
+    if pair.a.queue.size + bytes.size == whole.queue.size { fail PortFull {} }
     pair.a.queue.extend(bytes)
-  }) fails QueueFull {}
+  }) fails PortFull {}
 
   expect pair.a.queue + [0x7e] == whole.queue
   pair.a.change()

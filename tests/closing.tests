@@ -2,6 +2,7 @@
 
 import ../cable { End, give, queued_at }
 import ../parley { Counts, Link, Policy, SendError }
+import ./full_port { PortFull, write_up_to }
 import ./scenes { Scene, crc32_with, device, first_choice }
 
 fn letters() -> Text { "x".repeat(1000) }
@@ -89,18 +90,13 @@ test "an end that misses it and doesn't watch goes on saying that it's open" {
   expect scene.cable.a.link.status() == :open(first_choice) and scene.b_wrote_at.is_empty()
 }
 
-data PortFull {}
-
 test "an end is closed though its goodbye is cut short, and the next one gets through" {
   var scene = Scene(), port = List<u8>(), spare = copy scene.cable.b
   spare.close()
   room = each(0..queued_at(spare).size)
   scene.run_until(5s)
   expect scene.cable.b.link.close(bytes => {
-    for byte in bytes {
-      if port.size == room { fail PortFull {} }
-      port.push(byte)
-    }
+    for byte in bytes { write_up_to(room, edit port, [byte]) }
   }) fails PortFull {}
 
   give(edit scene.cable.a, port)

@@ -4,9 +4,10 @@ import random { Rng }
 import ../core/deframer { Deframer }
 import ../parley { Link, Patience, Policy }
 import ./devices { random_device }
+import ./full_port { PortFull, write_up_to }
 
 // Each of a call's failed writes has the next number, from 0.
-type Trouble = queue_full(Int) | unwanted
+type Trouble = port_full(Int) | unwanted
 
 // All that a call of `receive` did.
 data Outcome {
@@ -25,7 +26,7 @@ fn receive(edit link: Link, bytes: [u8], chance: F64, wanted: Int, edit rng: Rng
     piece => {
       if rng.chance(chance) {
         outcome.failed_writes += 1
-        fail Trouble.queue_full(outcome.failed_writes - 1)
+        fail Trouble.port_full(outcome.failed_writes - 1)
       }
 
       outcome.written.extend(piece)
@@ -64,7 +65,7 @@ fn receive_and_compare(edit link: Link, bytes: [u8], edit queue: List<u8>, edit 
   expect replies.all(reply => all_replies.has(reply))
   expect replies.size + rough.failed_writes == all_replies.size
 
-  first_write_error: Trouble? = if rough.failed_writes > 0 { :queue_full(0) } else { none }
+  first_write_error: Trouble? = if rough.failed_writes > 0 { :port_full(0) } else { none }
   expect rough.error == (smooth.error else first_write_error)
   queue.extend(rough.written)
 }
@@ -108,24 +109,19 @@ fn attempt(edit link: Link, call: Call, hello: [u8], edit queue: List<u8>, room:
   limit = queue.size + room
   {
     match call {
-      :connect => link.connect(piece => add(edit queue, piece, limit))
-      :change => link.change(link.policy(), piece => add(edit queue, piece, limit))
-      :close => link.close(piece => add(edit queue, piece, limit))
-      :tick => link.tick(3s, piece => add(edit queue, piece, limit))
-      :receive => link.receive(hello, piece => add(edit queue, piece, limit), _ => {})
+      :connect => link.connect(piece => write_up_to(limit, edit queue, piece))
+      :change => link.change(link.policy(), piece => write_up_to(limit, edit queue, piece))
+      :close => link.close(piece => write_up_to(limit, edit queue, piece))
+      :tick => link.tick(3s, piece => write_up_to(limit, edit queue, piece))
+      :receive => link.receive(hello, piece => write_up_to(limit, edit queue, piece), _ => {})
       :send => if link.status() is :open(_) {
-        link.send("later", piece => add(edit queue, piece, limit))
+        link.send("later", piece => write_up_to(limit, edit queue, piece))
         return "later"
       }
     }
-  } catch Trouble(_) {}
+  } catch PortFull {} {}
 
   none
-}
-
-fn add(edit queue: List<u8>, piece: [u8], limit: Int) {
-  if queue.size + piece.size > limit { fail Trouble.queue_full(0) }
-  queue.extend(piece)
 }
 
 test "data whose send failed isn't delivered, whichever calls write next and however they fail" {
@@ -140,9 +136,7 @@ test "data whose send failed isn't delivered, whichever calls write next and how
   // With all but its closing flag written, any flag would finish the frame.
   var whole = List<u8>(), hello = List<u8>(), spare = copy a, caller = copy b
   spare.send("failed", piece => whole.extend(piece))
-  expect a.send("failed", piece => add(edit to_b, piece, whole.size - 1)) fails Trouble.queue_full(
-    0
-  )
+  expect a.send("failed", piece => write_up_to(whole.size - 1, edit to_b, piece)) fails PortFull {}
   caller.connect(piece => hello.extend(piece))
 
   var sent = List<Text>(), delivered = List<Text>()

@@ -3,6 +3,7 @@
 import ../cable { Line, give, queued_at }
 import ../parley { Check, Combination, Counts, Link, Policy, SendError, Settings }
 import ./devices { only }
+import ./full_port { PortFull, write_up_to }
 import ./scenes { Scene, crc32_with, device, first_choice }
 
 test "an end asks for more escaping on a line that swallows XON, but only if it watches" {
@@ -79,16 +80,13 @@ test "frames from before the link last opened don't count" {
   expect scene.a_is_undisturbed()
 }
 
-data NoRoom {}
-
 test "nor do frames that were abandoned" {
   var scene = Scene(), wire = List<u8>()
   for _ in 0..5 {
     limit = wire.size + 10
     expect scene.cable.b.link.send("some data", bytes => {
-      if wire.size + bytes.size > limit { fail NoRoom {} }
-      wire.extend(bytes)
-    }) fails NoRoom {}
+      write_up_to(limit, edit wire, bytes)
+    }) fails PortFull {}
   }
 
   give(edit scene.cable.a, wire)
@@ -135,9 +133,9 @@ test "a step whose call can't be written fails the call at its end, and is tried
   var delivered = 0
   expect scene.cable.a.link.receive(
     good.replace("some", "same") + good,
-    _ => { fail NoRoom {} },
+    _ => { fail PortFull {} },
     _ => { delivered += 1 },
-  ) fails NoRoom {}
+  ) fails PortFull {}
 
   scene.cable.settle()
   expect delivered == 1 and scene.is_open_with(crc32_with(:bytes_1024, :xon_xoff))

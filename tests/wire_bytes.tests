@@ -3,6 +3,7 @@
 
 import codec
 import ../parley { Check, Combination, Escaping, FrameSize, Interval, Link, Policy }
+import ./full_port { PortFull }
 
 const caller_seed: u32 = 0xdead_beef
 const other_seed: u32 = 0x1234_5678
@@ -140,12 +141,10 @@ test "a goodbye" {
   expect reply(edit caller, goodbye) == "" and caller.status() == :closed(:other_end)
 }
 
-data LineBusy {}
-
 test "an escape byte abandons a frame that was cut short" {
   var link = new_other()
   _ = reply(edit link, proposal + second_offer)
-  expect link.send(payload, _ => { fail LineBusy {} }) fails LineBusy {}
+  expect link.send(payload, _ => { fail PortFull {} }) fails PortFull {}
   expect sent_data(edit link) == "7d" + data_from_other
   expect sent_data(edit link) == data_from_other
 }
