@@ -1,48 +1,7 @@
 import random
 import ./core/frame { Header, Style }
 import ./tests/full_port { PortFull, write_up_to }
-
-// Two ends, the bytes that are on their way to each, and the data that each has been given.
-type Pair {
-  a: Link,
-  b: Link,
-  to_a: List<u8> = [],
-  to_b: List<u8> = [],
-  at_a: List<Text> = [],
-  at_b: List<Text> = [],
-}
-
-fn Pair.run_a(edit self) {
-  @a.receive(
-    replace(edit @to_a, []),
-    bytes => @to_b.extend(bytes),
-    data => @at_a.push(data.utf8_lossy()),
-  )
-}
-
-fn Pair.run_b(edit self) {
-  @b.receive(
-    replace(edit @to_b, []),
-    bytes => @to_a.extend(bytes),
-    data => @at_b.push(data.utf8_lossy()),
-  )
-}
-
-fn Pair.settle(edit self) {
-  while not @to_a.is_empty() or not @to_b.is_empty() {
-    @run_b()
-    @run_a()
-  }
-}
-
-fn Pair.send_from_a(edit self, text: Str) { @a.send(text, bytes => @to_b.extend(bytes)) }
-
-fn Pair.send_from_b(edit self, text: Str) { @b.send(text, bytes => @to_a.extend(bytes)) }
-
-fn Pair.tick(edit self, elapsed: Duration) {
-  @a.tick(elapsed, bytes => @to_b.extend(bytes))
-  @b.tick(elapsed, bytes => @to_a.extend(bytes))
-}
+import ./tests/pairs { Pair }
 
 fn new_device() -> Policy {
   Policy([:bytes_1024, :bytes_64], [:crc32, :crc16], [:minimal, :xon_xoff])
@@ -54,16 +13,11 @@ const in_common = Settings { frame_size: :bytes_64, check: :crc16, escaping: :xo
 
 fn idle_pair() -> Pair { Pair { a: Link(new_device(), 1), b: Link(old_device(), 2) } }
 
-fn open_pair() -> Pair {
-  var pair = idle_pair()
-  pair.a.connect(bytes => pair.to_b.extend(bytes))
-  pair.settle()
-  pair
-}
+fn open_pair() -> Pair { Pair.connected(new_device(), old_device()) }
 
 test "a new device and an old one find what they have in common" {
   pair = open_pair()
-  expect pair.a.status() == :open(in_common) and pair.b.status() == :open(in_common)
+  expect pair.is_open_with(in_common)
 }
 
 test "an end's buffer is just large enough for its largest frame" {
@@ -109,9 +63,7 @@ fn Pair.send_with_room(edit self, payload: [u8], room: Size) {
 }
 
 test "data whose send has failed isn't delivered, in whole or in part" {
-  var pair = Pair { a: Link(with_checks([:sum8]), 1), b: Link(with_checks([:sum8]), 2) }
-  pair.a.connect(bytes => pair.to_b.extend(bytes))
-  pair.settle()
+  var pair = Pair.connected(with_checks([:sum8]), with_checks([:sum8]))
 
   // The queue fills up just before the check or the closing flag, unless a byte is escaped.
   room = each(7, 8)
@@ -205,7 +157,7 @@ test "data from an earlier session isn't delivered, though the settings are the 
   pair.send_from_a("late")
   late = replace(edit pair.to_b, [])
   if each(false, true) { pair.a = Link(new_device(), 3) }
-  pair.a.connect(bytes => pair.to_b.extend(bytes))
+  pair.connect_a()
   pair.settle()
   pair.to_b = late
   pair.settle()
@@ -235,7 +187,7 @@ test "each end counts the data that it sent and delivered, and the damaged frame
   pair.settle()
 
   // Neither the messages nor a new negotiation make any difference.
-  pair.a.connect(bytes => pair.to_b.extend(bytes))
+  pair.connect_a()
   pair.settle()
   expect pair.a.counts() == Counts { sent: 2, delivered: 1, damaged: 0 }
   expect pair.b.counts() == Counts { sent: 1, delivered: 1, damaged: 1 }
@@ -254,35 +206,22 @@ test "a delivery that fails isn't counted, and nor is the frame that it cuts in 
 const small = Settings { frame_size: :bytes_64, check: :crc16, escaping: :xon_xoff }
 
 // Two new devices, open with 1024-byte frames.
-fn open_twins() -> Pair {
-  var pair = Pair { a: Link(new_device(), 1), b: Link(new_device(), 2) }
-  pair.a.connect(bytes => pair.to_b.extend(bytes))
-  pair.settle()
-  pair
-}
-
-fn Pair.change_a(edit self, new_policy: Policy) {
-  @a.change(new_policy, bytes => @to_b.extend(bytes))
-}
+fn open_twins() -> Pair { Pair.connected(new_device(), new_device()) }
 
 test "either end can ask for other settings" {
   var pair = open_twins()
   wanted = new_device().preferring(small)
-  if each(false, true) {
-    pair.change_a(wanted)
-  } else {
-    pair.b.change(wanted, bytes => pair.to_a.extend(bytes))
-  }
+  if each(false, true) { pair.change_a(wanted) } else { pair.change_b(wanted) }
 
   pair.settle()
-  expect pair.a.status() == :open(small) and pair.b.status() == :open(small)
+  expect pair.is_open_with(small)
 }
 
 test "asking for what the other end can't do leaves the link open" {
   var pair = open_pair()
   pair.change_a(new_device().preferring(Settings { ..in_common, frame_size: :bytes_1024 }))
   pair.settle()
-  expect pair.a.status() == :open(in_common) and pair.b.status() == :open(in_common)
+  expect pair.is_open_with(in_common)
 }
 
 test "data that's on its way during a change still arrives" {
@@ -304,7 +243,7 @@ test "a change to larger frames grows the buffer, even in the middle of a frame"
   pair.send_from_a("cut in two")
   rest = pair.to_b.split_off(8)
   pair.run_b()
-  pair.b.change(new_device(), bytes => pair.to_a.extend(bytes))
+  pair.change_b(new_device())
   pair.to_b = rest
   pair.settle()
   pair.send_from_a("x".repeat(1024))
@@ -320,7 +259,7 @@ test "after a change that ends in disagreement, the ends can still reach each ot
     and pair.b.status() is :failed(:disagreement(_))
   pair.change_a(new_device())
   pair.settle()
-  expect pair.a.status() == :open(in_common) and pair.b.status() == :open(in_common)
+  expect pair.is_open_with(in_common)
 }
 
 test "an end that gave up on a change calls again when it hears data" {
@@ -333,7 +272,7 @@ test "an end that gave up on a change calls again when it hears data" {
   expect pair.a.status() == :failed(:no_answer) and pair.b.status() is :open(_)
   pair.send_from_b("still here")
   pair.settle()
-  expect pair.a.status() == :open(small) and pair.b.status() == :open(small)
+  expect pair.is_open_with(small)
   expect pair.at_a == ["still here"]
 }
 
@@ -342,7 +281,7 @@ test "so does an end that has restarted" {
   pair.a = Link(old_device(), 3)
   pair.send_from_b("hello?")
   pair.settle()
-  expect pair.a.status() == :open(in_common) and pair.b.status() == :open(in_common)
+  expect pair.is_open_with(in_common)
   expect pair.at_a.is_empty()
 }
 
@@ -351,7 +290,7 @@ test "the link opens though the other end restarts after its welcome or its coun
   forbidden = [Combination { check: :sum8 }]
   wary = Policy([:bytes_64], [:crc32, :crc16, :sum8], [:xon_xoff], forbidden)
   var pair = Pair { a: Link(wary, 1), b: Link(old_device(), 2) }
-  pair.a.connect(bytes => pair.to_b.extend(bytes))
+  pair.connect_a()
   pair.run_b()
   if each(false, true) {
     pair.run_a()
@@ -366,7 +305,7 @@ test "the link opens though the other end restarts after its welcome or its coun
   }
 
   pair.settle()
-  expect pair.a.status() == :open(in_common) and pair.b.status() == :open(in_common)
+  expect pair.is_open_with(in_common)
 }
 
 // Runs for 100 ms, in which A sends a frame and nothing that B sends gets through.
@@ -393,7 +332,7 @@ test "an end that can't be heard says so, though data keeps making it call" {
   pair.tick(3s)
   pair.send_from_a("data")
   pair.settle()
-  expect pair.a.status() == :open(in_common) and pair.b.status() == :open(in_common)
+  expect pair.is_open_with(in_common)
 }
 
 fn with_checks(checks: [Check]) -> Policy { Policy([:bytes_64], checks, [:minimal]) }
@@ -401,9 +340,7 @@ fn with_checks(checks: [Check]) -> Policy { Policy([:bytes_64], checks, [:minima
 // A has just forbidden the sum8 that the link was opened with, and B hasn't heard.
 fn pair_leaving_sum8() -> Pair {
   both = with_checks([:sum8, :crc16])
-  var pair = Pair { a: Link(both, 1), b: Link(both, 2) }
-  pair.a.connect(bytes => pair.to_b.extend(bytes))
-  pair.settle()
+  var pair = Pair.connected(both, both)
   pair.a.change(with_checks([:crc16]), _ => {})
   pair
 }
@@ -422,7 +359,7 @@ test "data under settings that are now forbidden stops when the change fails" {
   expect pair.at_a.size == 30 and pair.a.status() == :failed(:no_answer)
 
   // Trying again doesn't bring it back, but the link can still open.
-  pair.a.connect(bytes => pair.to_b.extend(bytes))
+  pair.connect_a()
   pair.send_from_b("data")
   pair.settle()
   expect pair.at_a.size == 30 and pair.a.status() is :open(settings) and settings.check == :crc16
@@ -497,7 +434,7 @@ test "once the loop is gone, it calls again when it hears the other end's data" 
   pair.run_a()
   expect pair.a.status() == :failed(:looped_back)
   pair.settle()
-  expect pair.a.status() == :open(in_common) and pair.b.status() == :open(in_common)
+  expect pair.is_open_with(in_common)
   expect pair.at_a == ["still here"]
 }
 
@@ -525,7 +462,7 @@ test "one stray copy of an end's own data doesn't close the link" {
   pair.send_from_a("anyone?")
   pair.to_a = replace(edit pair.to_b, [])
   pair.settle()
-  expect pair.a.status() == :open(in_common) and pair.b.status() == :open(in_common)
+  expect pair.is_open_with(in_common)
 }
 
 test "data isn't lost if a second change overtakes the acceptance of the first" {
@@ -557,9 +494,7 @@ test "nor if the proposals of several changes are lost, so that the other end st
 }
 
 test "nor if a lost proposal has since been forbidden, and forgotten" {
-  var pair = Pair { a: Link(with_checks([:crc16]), 1), b: Link(with_checks([:crc16]), 2) }
-  pair.a.connect(bytes => pair.to_b.extend(bytes))
-  pair.settle()
+  var pair = Pair.connected(with_checks([:crc16]), with_checks([:crc16]))
   pair.change_a(with_checks([:sum8, :crc16]))
   pair.run_b()
   pair.run_a()
@@ -567,7 +502,7 @@ test "nor if a lost proposal has since been forbidden, and forgotten" {
   for _ in 0..10 { pair.tick(3s) }
   pair.to_b.clear()
 
-  pair.a.connect(bytes => pair.to_b.extend(bytes))
+  pair.connect_a()
   pair.run_b()
   pair.send_from_b("still open")
   pair.settle()
@@ -581,11 +516,7 @@ test "data that comes after a disagreement isn't delivered, and doesn't start a 
 
   // If it's B that changes, A's own policy still permits the data.
   impossible = Policy([:bytes_2048], [:crc32], [:minimal])
-  if each(false, true) {
-    pair.change_a(impossible)
-  } else {
-    pair.b.change(impossible, bytes => pair.to_a.extend(bytes))
-  }
+  if each(false, true) { pair.change_a(impossible) } else { pair.change_b(impossible) }
 
   pair.settle()
   pair.to_a = late
