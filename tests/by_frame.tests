@@ -2,21 +2,12 @@
 
 import random { Rng }
 import ../core/agreement { Agreement }
-import ../core/frame { Header }
-import ../core/message { Kind, Message }
+import ../core/message { Kind }
 import ../core/retry_timer { Patience }
-import ../core/station { Station, message_header }
+import ../core/station { Station }
 import ../parley { Check, Policy }
 import ./devices { Device, random_device }
-
-type Frame = message(Message) | data(Header)
-
-// An end, and the frames that are on their way to it.
-type Side { station: Station, inbox: Deque<Frame> = Deque() }
-
-fn Side.post(edit self, sent: Message?) {
-  if sent is some(message) { @inbox.push_back(:message(message)) }
-}
+import ./sides { Side }
 
 // It always permits crc32, and the other checks come and go.
 fn policy_with_crc32(edit rng: Rng) -> Policy {
@@ -33,12 +24,9 @@ fn act_at_random(edit side: Side, edit other: Side, loss: F64, edit rng: Rng) {
       other.inbox.push_back(:data(agreement.outgoing_header()))
     }
     else => match side.inbox.pop_front() else return {
-      :message(message) => if not rng.chance(loss) {
-        other.post(side.station.receive(message_header, message.encode()).reply)
-      }
+      :message(message) => if not rng.chance(loss) { _ = side.hear(:message(message), edit other) }
       :data(header) => {
-        reaction = side.station.receive(header, "data")
-        other.post(reaction.reply)
+        reaction = side.hear(:data(header), edit other)
         if header.style.check == :crc32 { expect reaction.delivers }
       }
     }
@@ -63,9 +51,7 @@ test "data that arrives is delivered if it was never forbidden, whichever messag
 fn run_unattended(edit side: Side, edit other: Side, losses: [F64], edit rng: Rng) {
   other.post(side.station.tick(1s))
   while side.inbox.pop_front() is some(:message(message)) {
-    if not rng.chance(losses[Int(message.kind)]) {
-      other.post(side.station.receive(message_header, message.encode()).reply)
-    }
+    if not rng.chance(losses[Int(message.kind)]) { _ = side.hear(:message(message), edit other) }
   }
 }
 

@@ -2,23 +2,11 @@
 // them up for any time.
 
 import random { Rng }
-import ../core/message { Message }
 import ../core/retry_timer { Patience }
-import ../core/station { Station, message_header }
+import ../core/station { Station }
 import ../parley { Interval }
 import ./devices { Device, random_device }
-
-// An end, and the messages that are on their way to it.
-type Side { station: Station, inbox: Deque<Message> = Deque() }
-
-fn Side.post(edit self, sent: Message?) {
-  if sent is some(message) { @inbox.push_back(message) }
-}
-
-fn hear_next(edit side: Side, edit other: Side) {
-  message = side.inbox.pop_front() else return
-  other.post(side.station.receive(message_header, message.encode()).reply)
-}
+import ./sides { Side }
 
 // Anything that an end does without its user. `delay` is the chance that time passes instead.
 fn act_alone(edit side: Side, edit other: Side, delay: F64, edit rng: Rng) {
@@ -27,7 +15,7 @@ fn act_alone(edit side: Side, edit other: Side, delay: F64, edit rng: Rng) {
   } else if rng.chance(0.1) {
     other.post(side.station.step_down())
   } else {
-    hear_next(edit side, edit other)
+    side.hear_next(edit other)
   }
 }
 
@@ -60,8 +48,8 @@ fn Pair.step(edit self, edit rng: Rng) {
 
 fn Pair.drain(edit self) {
   while not (@a.inbox.is_empty() and @b.inbox.is_empty()) {
-    hear_next(edit @a, edit @b)
-    hear_next(edit @b, edit @a)
+    @a.hear_next(edit @b)
+    @b.hear_next(edit @a)
   }
 }
 
@@ -118,10 +106,6 @@ test "a user's call stands, if the other end closes before it has joined" (seed:
     closed.drain()
     expect closed.a.station.status() is :open(_)
     expect closed.b.station.status() == closed.a.station.status()
-    if rng.chance(0.5) {
-      hear_next(edit pair.a, edit pair.b)
-    } else {
-      hear_next(edit pair.b, edit pair.a)
-    }
+    if rng.chance(0.5) { pair.a.hear_next(edit pair.b) } else { pair.b.hear_next(edit pair.a) }
   }
 }
