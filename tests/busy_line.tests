@@ -2,6 +2,7 @@
 
 import ../cable { Cable, Line }
 import ../parley { Link, Policy, Settings }
+import ./cables { is_open_with, run_for }
 import ./full_port { PortFull, write_up_to }
 import ./pairs { Pair }
 
@@ -115,16 +116,8 @@ fn open_slow_cable() -> Cable {
   var cable = Cable(Link(device(), 1), Link(device(), 2), Line { baud: 1200 })
   cable.a.connect()
   cable.settle()
-  expect cable.is_open_with(large)
+  expect is_open_with(cable, large)
   cable
-}
-
-fn Cable.is_open_with(self, settings: Settings) -> Bool {
-  @a.link.status() == :open(settings) and @b.link.status() == :open(settings)
-}
-
-fn Cable.run_until(edit self, time: Duration) {
-  while @elapsed < time { @step() }
 }
 
 // Full frames, each of one letter.
@@ -134,13 +127,12 @@ fn letters(count: Size) -> List<List<u8>> {
 
 test "a change that waits behind this end's data is given up, and then goes through" {
   var cable = open_slow_cable()
-  start = cable.elapsed
   for frame in letters(4) { cable.a.send(frame) }
   cable.a.change(device().preferring(small))
-  cable.run_until(start + 31s)
+  run_for(edit cable, 31s)
   expect cable.a.link.status() == :failed(:no_answer)
-  cable.run_until(start + 60s)
-  expect cable.b.received == letters(4) and cable.is_open_with(small)
+  run_for(edit cable, 29s)
+  expect cable.b.received == letters(4) and is_open_with(cable, small)
 }
 
 test "so does one whose answer waits behind the other end's data" {
@@ -148,5 +140,5 @@ test "so does one whose answer waits behind the other end's data" {
   for frame in letters(7) { cable.b.send(frame) }
   cable.a.change(device().preferring(small))
   cable.settle()
-  expect cable.a.received == letters(7) and cable.is_open_with(small)
+  expect cable.a.received == letters(7) and is_open_with(cable, small)
 }

@@ -2,6 +2,7 @@
 
 import ../cable { End, give, queued_at }
 import ../parley { Counts, Link, Policy, SendError }
+import ./cables { spoil }
 import ./full_port { PortFull, write_up_to }
 import ./scenes { Scene, crc32_with, device, first_choice }
 
@@ -122,7 +123,7 @@ test "if both close at once, each says that it did, and so does one that closes 
 test "either user can open the link again, from the first choice" {
   var scene = Scene()
   scene.run_until(1s)
-  give(edit scene.cable.a, "~junk~".repeat(5))
+  spoil(edit scene.cable.a)
   scene.run_until(5s)
   expect scene.is_open_with(crc32_with(:bytes_1024, :xon_xoff))
   scene.cable.a.close()
@@ -162,7 +163,7 @@ test "a closed end sends and delivers no data, and neither data nor damage makes
   expect scene.cable.a.send("data") fails SendError.not_open
   scene.cable.b.send("data")
   scene.run_until(1s)
-  give(edit scene.cable.a, "~junk~".repeat(5))
+  spoil(edit scene.cable.a)
   scene.expect_silence_for(1m)
   expect scene.cable.a.link.status() == :closed(:this_end)
   expect scene.cable.a.link.time_to_retry() is none
@@ -183,7 +184,7 @@ test "a step down that crosses it doesn't" {
   var scene = Scene()
   scene.run_until(5s)
   scene.cable.b.close()
-  give(edit scene.cable.a, "~junk~".repeat(5))
+  spoil(edit scene.cable.a)
   expect scene.cable.a.link.status() == :negotiating
   scene.run_until(6s)
   scene.expect_silence_for(1m)
@@ -232,7 +233,7 @@ test "nor does such a call if it was answered before the close" {
 test "nor does a step down that was" {
   var scene = Scene()
   scene.run_until(1s)
-  give(edit scene.cable.a, "~junk~".repeat(5))
+  spoil(edit scene.cable.a)
   scene.close_b_for_good(at: 1120ms, until: 55s)
 }
 

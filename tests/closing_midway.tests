@@ -5,7 +5,7 @@ import random { Rng }
 import ../core/retry_timer { Patience }
 import ../core/station { Station }
 import ../parley { Interval }
-import ./devices { Device, random_device }
+import ./devices { Device, compatible_devices }
 import ./sides { Side }
 
 // Anything that an end does without its user. `delay` is the chance that time passes instead.
@@ -28,9 +28,7 @@ fn random_side(device: Device, edit rng: Rng) -> Side {
 }
 
 fn open_pair(edit rng: Rng) -> Pair {
-  first = random_device(edit rng)
-  var second = random_device(edit rng)
-  while not first.can_agree_with(second) { second = random_device(edit rng) }
+  (first, second) = compatible_devices(edit rng)
   (a, b) = (random_side(first, edit rng), random_side(second, edit rng))
   var pair = Pair { a, b, delay: rng.float() / 3.0 }
   pair.b.post(pair.a.station.call())

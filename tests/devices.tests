@@ -39,3 +39,15 @@ pub fn random_device(edit rng: Rng) -> Device {
 pub fn Device.can_agree_with(self, other: Device) -> Bool {
   @permitted.any(settings => other.permitted.has(settings))
 }
+
+pub fn Device.random_partner(self, edit rng: Rng) -> Device {
+  loop {
+    other = random_device(edit rng)
+    if @can_agree_with(other) { return other }
+  }
+}
+
+pub fn compatible_devices(edit rng: Rng) -> (Device, Device) {
+  first = random_device(edit rng)
+  (first, first.random_partner(edit rng))
+}

@@ -3,7 +3,7 @@
 import random { Rng }
 import ../cable { Cable, End, Line, Plug }
 import ../parley { Link, Patience, Policy, Settings }
-import ./devices { Device, random_device }
+import ./devices { Device, compatible_devices, random_device }
 
 const fast = Line { baud: 115_200 }
 const patience = Patience { retry_after: 50ms, max_tries: 10 }
@@ -100,9 +100,7 @@ test "through changes, restarts and faults, open ends agree, and can always meet
 // Nobody calls `connect` after the restarts. An open end is silent until it's given data.
 test "on a clean wire the ends meet by themselves, whenever the called end restarts" (seed: u32) {
   var rng = random.new(seed)
-  a = random_device(edit rng)
-  var b = random_device(edit rng)
-  while not a.can_agree_with(b) { b = random_device(edit rng) }
+  (a, b) = compatible_devices(edit rng)
   var cable = cable_between(a, b, fast, edit rng)
   cable.a.connect()
   if rng.chance(0.5) { cable.b.connect() }
@@ -136,9 +134,7 @@ fn keep_busy(edit end: End, device: Device, edit sent: List<List<u8>>, edit rng:
 
 test "on a clean wire no data is lost, though both ends keep changing the settings" (seed: u32) {
   var rng = random.new(seed), from_a = List<List<u8>>(), from_b = List<List<u8>>()
-  a = random_device(edit rng)
-  var b = random_device(edit rng)
-  while not a.can_agree_with(b) { b = random_device(edit rng) }
+  (a, b) = compatible_devices(edit rng)
   var cable = cable_between(a, b, fast, edit rng)
   cable.a.connect()
   for _ in 0..200 {

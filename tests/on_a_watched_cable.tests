@@ -1,9 +1,10 @@
 // The rules of NOTES.md, tried on whole links with random devices, of which one or both watch.
 
 import random { Rng }
-import ../cable { Cable, End, Line, Plug, give, queued_at }
+import ../cable { Cable, End, Line, Plug, queued_at }
 import ../parley { Interval, Link, Patience, Policy, Settings }
-import ./devices { Device, random_device }
+import ./cables { is_open, run_for, spoil }
+import ./devices { Device, compatible_devices, random_device }
 
 const fast = Line { baud: 115_200 }
 
@@ -19,23 +20,8 @@ fn open_cable(a: Device, b: Device, patience: Patience, line: Line, edit rng: Rn
   var cable = Cable(a_link, b_link, line, rng.below(1 << 32))
   if rng.chance(0.5) { cable.a.connect() } else { cable.b.connect() }
   cable.settle()
-  expect cable.is_open()
+  expect is_open(cable)
   cable
-}
-
-fn compatible_devices(edit rng: Rng) -> (Device, Device) {
-  loop {
-    (a, b) = (random_device(edit rng), random_device(edit rng))
-    if a.can_agree_with(b) { return (a, b) }
-  }
-}
-
-fn Cable.is_open(self) -> Bool {
-  @a.link.status() is :open(_) and @b.link.status() == @a.link.status()
-}
-
-fn Cable.run_for(edit self, time: Duration) {
-  for _ in 0..time / 10ms { @step() }
 }
 
 fn any_of(device: Device, edit rng: Rng) -> Settings {
@@ -75,13 +61,13 @@ test "with enough patience, watching never closes a clean link, or defeats a cha
 
     cable.step()
     expect cable.a.link.status() is not :failed(_) and cable.b.link.status() is not :failed(_)
-    is_as_wanted = cable.is_open() and cable.a.link.status() == :open(wanted)
+    is_as_wanted = is_open(cable) and cable.a.link.status() == :open(wanted)
     if is_as_wanted { is_changing = false }
     expect is_as_wanted or is_changing
   }
 
   cable.settle()
-  expect cable.is_open() and cable.a.link.status() == :open(wanted)
+  expect is_open(cable) and cable.a.link.status() == :open(wanted)
   expect cable.b.received == from_a and cable.a.received == from_b
 }
 
@@ -98,8 +84,8 @@ test "with too little, it still loses no data, and the link opens again" (seed: 
     cable.step()
   }
 
-  cable.run_for(5s)
-  expect cable.is_open() and cable.b.received == from_a and cable.a.received == from_b
+  run_for(edit cable, 5s)
+  expect is_open(cable) and cable.b.received == from_a and cable.a.received == from_b
 }
 
 test "a watching end's own change goes through, however much either had queued" (seed: u32) {
@@ -117,8 +103,8 @@ test "a watching end's own change goes through, however much either had queued" 
 
   wanted = any_of(device, edit rng)
   cable.a.change(device.policy.preferring(wanted))
-  cable.run_for(5s)
-  expect cable.is_open() and cable.a.link.status() == :open(wanted)
+  run_for(edit cable, 5s)
+  expect is_open(cable) and cable.a.link.status() == :open(wanted)
 }
 
 test "after any faults and restarts, the ends meet again without being told to" (seed: u32) {
@@ -137,19 +123,18 @@ test "after any faults and restarts, the ends meet again without being told to" 
     if rng.chance(0.03) { cable.line.plug = Plug.all[rng.below(3)] }
     cable.step()
     if cable.a.link.status() is :open(_) and cable.b.link.status() is :open(_) {
-      expect cable.is_open()
+      expect is_open(cable)
     }
   }
 
   cable.line = fast
-  cable.run_for(4s)
-  expect cable.is_open()
+  run_for(edit cable, 4s)
+  expect is_open(cable)
 }
 
-// Returns whether the end began a step.
-fn spoil(edit end: End) -> Bool {
+fn steps_down_if_spoiled(edit end: End) -> Bool {
   was_open = end.link.status() is :open(_)
-  give(edit end, "~junk~".repeat(5))
+  spoil(edit end)
   was_open and end.link.status() is not :open(_)
 }
 
@@ -161,15 +146,15 @@ test "stepping down ends without a disagreement, though both ends do it at once"
   (a, b) = compatible_devices(edit rng)
   var cable = open_cable(a, b, Patience {}, very_fast, edit rng), steps = 0, calm_steps = 0
   while calm_steps < 50 {
-    if rng.chance(0.5) and spoil(edit cable.a) { steps += 1 }
-    if rng.chance(0.5) and spoil(edit cable.b) { steps += 1 }
-    calm_steps = if cable.is_open() { calm_steps + 1 } else { 0 }
+    if rng.chance(0.5) and steps_down_if_spoiled(edit cable.a) { steps += 1 }
+    if rng.chance(0.5) and steps_down_if_spoiled(edit cable.b) { steps += 1 }
+    calm_steps = if is_open(cable) { calm_steps + 1 } else { 0 }
     cable.step()
     expect cable.a.link.status() is not :failed(_) and cable.b.link.status() is not :failed(_)
     expect steps < 300
   }
 
-  expect not spoil(edit cable.a) and not spoil(edit cable.b)
+  expect not steps_down_if_spoiled(edit cable.a) and not steps_down_if_spoiled(edit cable.b)
 }
 
 // B may restart before a step, as any device that can agree with A.
@@ -179,18 +164,17 @@ test "a step only weakens the check if both ends permit nothing else" (seed: u32
   a_link = Link(a.policy, u32(rng.below(1 << 32)), watch_interval: 1h)
   var cable = Cable(a_link, Link(b.policy, u32(rng.below(1 << 32))), very_fast)
   for _ in 0..20 {
-    if rng.chance(0.3) or not cable.is_open() { cable.a.connect() }
+    if rng.chance(0.3) or not is_open(cable) { cable.a.connect() }
     cable.settle()
     :open(before) = cable.a.link.status() else panic("the link isn't open")
-    if not spoil(edit cable.a) { continue }
+    if not steps_down_if_spoiled(edit cable.a) { continue }
 
     if rng.chance(0.3) {
-      b = random_device(edit rng)
-      while not a.can_agree_with(b) { b = random_device(edit rng) }
+      b = a.random_partner(edit rng)
       cable.b.link = Link(b.policy, u32(rng.below(1 << 32)))
     }
 
-    while not cable.is_open() {
+    while not is_open(cable) {
       cable.step()
       expect cable.a.link.status() is not :failed(_) and cable.b.link.status() is not :failed(_)
     }
@@ -214,7 +198,7 @@ test "on a line that spoils most large frames, it ends up with ones that get thr
   }
 
   // Without watching, about 25 would.
-  expect cable.is_open() and cable.a.received.size > 120
+  expect is_open(cable) and cable.a.received.size > 120
 }
 
 // The queues often outlast the tries, so the end that's left may be calling when the goodbye comes.
@@ -226,7 +210,7 @@ test "a close on a clean wire delivers its data, and leaves both closed and sile
   loop {
     maybe_fill(edit cable.a, 8000, edit from_a, edit rng)
     maybe_fill(edit cable.b, 8000, edit from_b, edit rng)
-    if cable.is_open() and rng.chance(0.05) { break }
+    if is_open(cable) and rng.chance(0.05) { break }
     cable.step()
   }
 
@@ -270,12 +254,12 @@ test "after any closes, calls and faults, one more call opens the link" (seed: u
     if rng.chance(0.03) { cable.line.plug = Plug.all[rng.below(3)] }
     cable.step()
     if cable.a.link.status() is :open(_) and cable.b.link.status() is :open(_) {
-      expect cable.is_open()
+      expect is_open(cable)
     }
   }
 
   cable.line = fast
   if rng.chance(0.5) { cable.a.connect() } else { cable.b.connect() }
-  cable.run_for(4s)
-  expect cable.is_open()
+  run_for(edit cable, 4s)
+  expect is_open(cable)
 }

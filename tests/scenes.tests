@@ -2,6 +2,7 @@
 
 import ../cable { Cable, Line, queued_at }
 import ../parley { Combination, Escaping, FrameSize, Interval, Link, Policy, Settings }
+import ./cables { is_open_with }
 
 pub fn device(forbidden: [Combination] = []) -> Policy {
   Policy([:bytes_1024, :bytes_256, :bytes_64], [:crc32], [:minimal, :xon_xoff], forbidden)
@@ -51,6 +52,4 @@ pub fn Scene.run_until(edit self, time: Duration) {
   while @time() < time { @step() }
 }
 
-pub fn Scene.is_open_with(self, settings: Settings) -> Bool {
-  @cable.a.link.status() == :open(settings) and @cable.b.link.status() == :open(settings)
-}
+pub fn Scene.is_open_with(self, settings: Settings) -> Bool { is_open_with(@cable, settings) }

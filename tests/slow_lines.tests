@@ -3,7 +3,8 @@
 import random { Rng }
 import ../cable { Cable, End, Line }
 import ../parley { Combination, Interval, Link, Patience, Policy, Settings }
-import ./devices { random_device }
+import ./cables { is_open, run_for }
+import ./devices { compatible_devices }
 import ./scenes { Scene }
 
 // The two devices of README.md's example.
@@ -24,16 +25,12 @@ fn controller_and_meter(baud: u32) -> Scene {
 
 const in_common = Settings { frame_size: :bytes_256, check: :crc16, escaping: :xon_xoff }
 
-fn Cable.run_for(edit self, time: Duration) {
-  for _ in 0..time / 10ms { @step() }
-}
-
 test "a change behind a queue opens the link at 200 baud" {
   var scene = controller_and_meter(200)
   (count, time) = each((2, 5m), (20, 10m))
   for _ in 0..count { scene.cable.b.send("x".repeat(250)) }
   scene.cable.b.change(scene.cable.b.link.policy())
-  scene.cable.run_for(time)
+  run_for(edit scene.cable, time)
   expect scene.cable.a.received.size == count and scene.is_open_with(in_common)
 }
 
@@ -51,10 +48,6 @@ test "so do two calls at once" {
 const retry_after = 300ms
 const slowest_baud: u32 = 2000
 
-fn Cable.is_open(self) -> Bool {
-  @a.link.status() is :open(_) and @b.link.status() == @a.link.status()
-}
-
 // Queues nothing, or enough to outlast the default patience up to 15 times over.
 fn fill_queue(edit end: End, edit rng: Rng) -> Int {
   count = rng.below([1, 30, 240][rng.below(3)])
@@ -71,9 +64,7 @@ test "on the slowest line that suits them, ends open after any calls, however mu
   watchers: Watchers,
 ) {
   var rng = random.new(seed)
-  a = random_device(edit rng)
-  var b = random_device(edit rng)
-  while not a.can_agree_with(b) { b = random_device(edit rng) }
+  (a, b) = compatible_devices(edit rng)
   patience = Patience {
     retry_after,
     max_tries: if rng.chance(0.7) { 10 } else { rng.between(3, 9) },
@@ -96,17 +87,17 @@ test "on the slowest line that suits them, ends open after any calls, however mu
   for _ in 0..rng.between(1, 2) {
     edit end = if rng.chance(0.5) { cable.a } else { cable.b }
     end.change(end.link.policy())
-    cable.run_for(10ms * rng.below(100))
+    run_for(edit cable, 10ms * rng.below(100))
   }
 
   cable.run_until_open()
   cable.settle()
-  expect cable.is_open() and cable.b.received.size == from_a and cable.a.received.size == from_b
+  expect is_open(cable) and cable.b.received.size == from_a and cable.a.received.size == from_b
 }
 
 fn Cable.run_until_open(edit self) {
   deadline = @elapsed + 5m
-  while not @is_open() {
+  while not is_open(self) {
     expect @elapsed < deadline
     @step()
   }

@@ -2,6 +2,7 @@
 
 import ../cable { Line, give, queued_at }
 import ../parley { Check, Combination, Counts, Link, Policy, SendError, Settings }
+import ./cables { spoil }
 import ./devices { only }
 import ./full_port { PortFull, write_up_to }
 import ./scenes { Scene, crc32_with, device, first_choice }
@@ -160,7 +161,7 @@ fn scene_with_a_liking_for_sum8() -> Scene {
 
 fn Scene.spoil_at(edit self, time: Duration) {
   @run_until(time)
-  give(edit @cable.a, "~junk~".repeat(5))
+  spoil(edit @cable.a)
 }
 
 test "a step keeps the settings in use sooner than weaken the check, but a user may weaken it" {
