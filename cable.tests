@@ -95,7 +95,7 @@ test "settling ends whatever is watched, even if the line is faulty or too slow"
   settle_a_random_cable(seed)
 }
 
-test "it ends though a watching end floods the line, so that each answer is later than the last" {
+test "settling ends though a watching end floods the line, so that its answers come ever later" {
   settle_a_random_cable(1737353763)
 }
 

@@ -276,7 +276,7 @@ test "an end that gave up on a change calls again when it hears data" {
   expect pair.at_a == ["still here"]
 }
 
-test "so does an end that has restarted" {
+test "an end that has restarted calls when it hears data" {
   var pair = open_twins()
   pair.a = Link(old_device(), 3)
   pair.send_from_b("hello?")
@@ -365,7 +365,7 @@ test "data under settings that are now forbidden stops when the change fails" {
   expect pair.at_a.size == 30 and pair.a.status() is :open(settings) and settings.check == :crc16
 }
 
-test "or after a minute, if its user never lets it fail" {
+test "forbidden data stops after a minute, if the user never lets the change fail" {
   var pair = pair_leaving_sum8()
   changes = each(false, true)
   for _ in 0..600 {
@@ -380,7 +380,7 @@ test "or after a minute, if its user never lets it fail" {
   expect pair.at_a.size == 60
 }
 
-test "none of it is lost if the hello and the proposal each take almost all of their time" {
+test "no forbidden data is lost if the hello and the proposal each take almost all of their time" {
   var pair = pair_leaving_sum8()
   for _ in 0..2 {
     for _ in 0..29 { pair.tick(1s) }
@@ -428,7 +428,7 @@ test "an end whose data comes back finds the loop, and doesn't deliver the data"
   expect pair.a.status() == :failed(:looped_back) and pair.at_a.is_empty()
 }
 
-test "once the loop is gone, it calls again when it hears the other end's data" {
+test "once a loop is gone, an end calls again when it hears the other's data" {
   var pair = looped_pair()
   pair.send_from_b("still here")
   pair.run_a()
@@ -438,7 +438,7 @@ test "once the loop is gone, it calls again when it hears the other end's data" 
   expect pair.at_a == ["still here"]
 }
 
-test "more of its own data doesn't make it send anything" {
+test "an end that has found a loop sends nothing when more of its own data comes back" {
   var pair = looped_pair(), before = open_pair()
   before.send_from_a("anyone?")
   pair.to_a = before.to_b
@@ -479,7 +479,7 @@ test "data isn't lost if a second change overtakes the acceptance of the first" 
   expect pair.at_a == ["under the first change", "still under it"]
 }
 
-test "nor if the proposals of several changes are lost, so that the other end stays open" {
+test "data isn't lost if the proposals of several changes are, so that the other end stays open" {
   var pair = open_twins()
   for attempt in 1..=3 {
     pair.change_a(new_device().preferring(small))
@@ -493,7 +493,7 @@ test "nor if the proposals of several changes are lost, so that the other end st
   expect pair.at_a == ["after 1", "after 2", "after 3"]
 }
 
-test "nor if a lost proposal has since been forbidden, and forgotten" {
+test "data isn't lost if a lost proposal has since been forbidden, and forgotten" {
   var pair = Pair.connected(with_checks([:crc16]), with_checks([:crc16]))
   pair.change_a(with_checks([:sum8, :crc16]))
   pair.run_b()

@@ -86,7 +86,7 @@ test "any bytes are read as the plain version reads them" (wire: List<u8>) {
   expect damage_in(wire) == count_damaged(wire, 39)
 }
 
-test "so are damaged frames" (seed: u32) {
+test "damaged frames are read as the plain version reads them" (seed: u32) {
   var rng = random.new(seed), wire = List<u8>()
   for _ in 0..20 {
     wire.extend(wire_of(sample(Check.all[rng.below(3)], Escaping.all[rng.below(3)], rng.below(40))))

@@ -22,7 +22,7 @@ test "frames are written as the plain version writes them" (header: Header, payl
   expect written(header, payload) == plain_frames.encode(header, payload)
 }
 
-test "so is the largest frame, with every byte in it" {
+test "the largest frame, with every byte in it, is written as the plain version writes it" {
   style = Style { check: each(Check.all), escaping: each(Escaping.all) }
   payload = List.filled_by(2048, i => u8.wrap(i * 7))
   header = Header { style, channel: 0x7e13 }

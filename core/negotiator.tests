@@ -82,7 +82,7 @@ test "a proposal is sent again without what a crossed proposal refused" {
   expect a.status() == :open(settings_with(:sum8)) and b.status() == a.status()
 }
 
-test "and that still gets a lost refusal repeated" {
+test "a proposal that's sent again without what was refused still gets a lost refusal repeated" {
   var a = end_with([:sum8], 1), b = end_with([:crc32], 2)
   refusal = a.reply(cross_proposals(edit a, edit b))
   expect a.reply(b.tick(3s) else panic("expected a retry")) == refusal
@@ -199,7 +199,7 @@ test "an end only starts over ten times in a row, until it's told to call" {
   }
 }
 
-test "or until the other end shows that it has finished, by its last word or its data" {
+test "the other end's last word or data lets an end that has run out of starts start over again" {
   var a = end_with([:crc32, :sum8], 1), b = end_with([:crc16, :sum8], 2)
   hello = a.call()
   _ = count_hellos(edit a, edit b, hello)
@@ -257,7 +257,7 @@ test "two ends that lose every counteroffer don't keep each other starting over"
   expect a.status() == :failed(:no_answer) and b.status() == :failed(:no_answer)
 }
 
-test "nor do two that lose every acceptance" {
+test "two ends that lose every acceptance don't keep each other starting over" {
   var a = end_with([:crc32, :sum8], 1), b = end_with([:crc16, :sum8], 2)
   run_losing(edit a, edit b, message => message.kind == :accept)
   expect a.status() is :open(_) and b.status() == :failed(:no_answer)
@@ -276,7 +276,7 @@ test "an end that hears its own call is looped back" {
   expect a.receive(hello) is none and a.status() == :failed(:looped_back)
 }
 
-test "an answer to that call changes nothing, even if the echo came after it was given up" {
+test "an answer to a call that was looped back changes nothing, even if the echo came late" {
   var a = end_with([:crc32], 1), b = end_with([:crc32], 2)
   hello = a.call()
   for _ in 0..each(0, 10) { _ = a.tick(3s) }
@@ -355,7 +355,7 @@ test "a step that was declined is skipped, until this end calls for another reas
   }
 }
 
-test "so is a counteroffer that was declined in a step, but not one in another negotiation" {
+test "a step skips a counteroffer that was declined in a step, but not one in another negotiation" {
   sizes: List<FrameSize> = [:bytes_256, :bytes_128, :bytes_64, :bytes_32]
   var a = end_sized([:bytes_64, :bytes_256, :bytes_128, :bytes_32], 1, forbidden: :bytes_32)
   middle = Combination { min_frame_size: :bytes_64, max_frame_size: :bytes_128 }
@@ -376,7 +376,7 @@ test "a step that starts over, or is answered late, asks for the same settings" 
   expect follow_call(edit a, edit b, hello) == sized(:bytes_128)
 }
 
-test "but once it has failed, a call that data prompts begins from the first choice" {
+test "once a step has failed, a call that data prompts begins from the first choice" {
   var a = end_sized(three_sizes, 1), b = end_sized(three_sizes, 2)
   _ = negotiate(edit a, edit b)
   _ = a.step_down()

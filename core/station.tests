@@ -73,7 +73,7 @@ test "an end repeats its goodbye for each poll, even if it's closed again, until
   expect reply(edit b, poll).kind == :welcome
 }
 
-test "it doesn't repeat it for a call, or for the offer that it had accepted" {
+test "an end doesn't repeat its goodbye for a call, or for the offer that it had accepted" {
   var a = Station(device(), 1), b = Station(device(), 2)
   proposal = reply(edit a, reply(edit b, a.call()))
   _ = reply(edit b, proposal)
@@ -122,7 +122,7 @@ test "an earlier version, which takes up a proposal from before its close, is cl
   expect a.status() == :closed(:other_end) and earlier_version.status() == :closed(:other_end)
 }
 
-test "its goodbye changes nothing once that proposal has been answered" {
+test "a goodbye changes nothing once the proposal that replaces its link has been answered" {
   var (a, b) = open_ends()
   proposal = propose_a_step(edit a, edit b)
   var closed = copy b

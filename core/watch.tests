@@ -55,7 +55,7 @@ test "only the first answer to the latest poll counts" {
   }
 }
 
-test "nor does one count after the link has opened again, or its tries have run out" {
+test "an answer to a poll doesn't count once the link has opened again, or its tries have run out" {
   var (a, b) = open_ends()
   answer = reply(edit b, a.wake())
   if each(false, true) {
@@ -118,7 +118,7 @@ test "an end calls one interval after each failed call, or each finding of a loo
   }
 }
 
-test "so does one that has given up on an offer" {
+test "a watching end calls one interval after it has given up on an offer" {
   var a = Station(device(), 1, Patience { max_tries: 1 }, 10s), b = Station(device(), 2)
   _ = reply(edit a, reply(edit b, a.call()))
   _ = reply(edit a, reply(edit b, a.wake()))
@@ -129,7 +129,7 @@ test "so does one that has given up on an offer" {
   expect a.status() is :open(_) and b.status() == a.status()
 }
 
-test "it doesn't call again after a disagreement or circling" {
+test "a watching end doesn't call again after a disagreement or circling" {
   var (a, b) = open_ends()
   proposal = reply(edit a, reply(edit b, a.call()))
   kind = each(Kind.refuse, Kind.circling)
@@ -167,7 +167,7 @@ test "an end calls on the second answer from one that's no longer open" {
   }
 }
 
-test "but not while that end keeps changing, each time before it has heard its welcome" {
+test "a watching end doesn't call while the other keeps changing before it has heard its welcome" {
   // A's proposal would stand if they crossed.
   var a = Station(device(), 9, watch_interval: 1ms), b = Station(device(), 2)
   hello = a.call()

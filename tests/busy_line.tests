@@ -135,7 +135,7 @@ test "a change that waits behind this end's data is given up, and then goes thro
   expect cable.b.received == letters(4) and is_open_with(cable, small)
 }
 
-test "so does one whose answer waits behind the other end's data" {
+test "a change whose answer waits behind the other end's data goes through" {
   var cable = open_slow_cable()
   for frame in letters(7) { cable.b.send(frame) }
   cable.a.change(device().preferring(small))

@@ -83,7 +83,7 @@ test "a goodbye that's lost is written again in answer to a poll" {
   scene.expect_silence_for(1h)
 }
 
-test "an end that misses it and doesn't watch goes on saying that it's open" {
+test "an end that misses a goodbye and doesn't watch goes on saying that it's open" {
   var scene = Scene(watch_interval: none)
   scene.cable.b.link.close(_ => {})
   scene.cable.a.send("data")
@@ -180,7 +180,7 @@ test "a change that crosses the goodbye opens the link again, however long the q
   expect scene.is_open_with(wanted)
 }
 
-test "a step down that crosses it doesn't" {
+test "a step down that crosses the goodbye doesn't open the link again" {
   var scene = Scene()
   scene.run_until(5s)
   scene.cable.b.close()
@@ -191,7 +191,7 @@ test "a step down that crosses it doesn't" {
   expect scene.is_closed_by_b()
 }
 
-test "nor do the calls of an end whose polls have waited too long behind the data" {
+test "an end whose polls have waited too long behind the data doesn't undo a close by its calls" {
   var scene = Scene()
   for _ in 0..100 { scene.cable.b.send(letters()) }
   scene.cable.b.close()
@@ -224,13 +224,13 @@ fn Scene.close_b_for_good(edit self, at: Duration, until: Duration) {
   expect @is_closed_by_b()
 }
 
-test "nor does such a call if it was answered before the close" {
+test "a watching end's call doesn't open the link again, though it was answered before the close" {
   var scene = scene_with_a_long_queue()
   scene.close_b_for_good(at: 45s, until: 55s)
   expect scene.cable.a.received.size == 50
 }
 
-test "nor does a step down that was" {
+test "a step down doesn't open the link again, though it was answered before the close" {
   var scene = Scene()
   scene.run_until(1s)
   spoil(edit scene.cable.a)

@@ -1,6 +1,8 @@
-// Two ends that are never closed go on writing the same bytes. The runs with one try have no
-// repeats, and their digests were recorded against the version from before closing. The others also
-// pin when an end that's held up repeats its messages.
+// Recorded runs of two ends that are never closed, which pin what they write and report, and when.
+//
+// The digests of the runs with one try for each message were recorded against the version from
+// before closing. Those with more tries are this version's own, since it spaces out the repeats of
+// an end that's held up, and earlier versions didn't.
 
 import crc
 import random { Rng }

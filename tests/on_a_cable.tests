@@ -47,7 +47,7 @@ test "two devices agree whenever they can, whichever of them calls, or if both d
   expect has_right_outcome(cable, a, b)
 }
 
-test "a line that spoils a third of the messages only slows that down" (seed: u32) {
+test "two devices agree whenever they can, though a third of the messages are spoiled" (seed: u32) {
   var rng = random.new(seed)
   a = random_device(edit rng)
   b = random_device(edit rng)
@@ -164,7 +164,7 @@ fn random_device_with(wanted: Settings, edit rng: Rng) -> Device {
   }
 }
 
-test "nor is any lost when their changes forbid the settings in use" (
+test "on a clean wire no data is lost, though both ends' changes forbid the settings in use" (
   seed: u32,
   in_common: Settings,
 ) {

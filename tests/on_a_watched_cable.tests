@@ -72,7 +72,7 @@ test "with enough patience, watching never closes a clean link, or defeats a cha
 }
 
 // Each queue takes up to 0.7 s, and the tries take 0.15 s at most.
-test "with too little, it still loses no data, and the link opens again" (seed: u32) {
+test "with too little patience, watching loses no data, and the link opens again" (seed: u32) {
   var rng = random.new(seed), from_a = List<List<u8>>(), from_b = List<List<u8>>()
   (a, b) = compatible_devices(edit rng)
   patience = Patience { retry_after: 50ms, max_tries: rng.between(1, 3) }
@@ -184,7 +184,9 @@ test "a step only weakens the check if both ends permit nothing else" (seed: u32
   }
 }
 
-test "on a line that spoils most large frames, it ends up with ones that get through" (seed: u32) {
+test "on a line that spoils most large frames, an end steps down to ones that get through" (
+  seed: u32,
+) {
   var rng = random.new(seed)
   policy = Policy([:bytes_1024, :bytes_256, :bytes_64], [:crc32], [:minimal, :xon_xoff])
   line = Line { ..fast, byte_damage: 0.002 }

@@ -18,7 +18,7 @@ test "an end that restarts with smaller frames is found by the first frame that'
   expect scene.cable.b.link.buffer_size() == 71
 }
 
-test "it writes nothing if its user has closed it" {
+test "data that's too long for the buffer doesn't make a closed end call" {
   var scene = Scene(watch_interval: none)
   scene.cable.b.link = Link(small_device(), 3)
   scene.cable.b.close()

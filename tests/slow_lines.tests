@@ -34,7 +34,7 @@ test "a change behind a queue opens the link at 200 baud" {
   expect scene.cable.a.received.size == count and scene.is_open_with(in_common)
 }
 
-test "so do two calls at once" {
+test "two calls at once behind a queue open the link at 200 or 300 baud" {
   var scene = controller_and_meter(each(200, 300))
   for _ in 0..3 { scene.cable.a.send("x".repeat(250)) }
   scene.cable.a.connect()

@@ -47,7 +47,7 @@ fn Scene.a_is_undisturbed(self, settings: Settings = first_choice) -> Bool {
   @is_open_with(settings) and queued_at(@cable.a).is_empty()
 }
 
-test "it steps down as soon as 5 of the last 20 frames are damaged" {
+test "an end steps down as soon as 5 of the last 20 frames are damaged" {
   var scene = Scene()
   (good, steps_down) = each((16, false), (15, true), (0, true))
   scene.give_damaged(4)
@@ -60,7 +60,7 @@ test "it steps down as soon as 5 of the last 20 frames are damaged" {
   expect scene.is_open_with(crc32_with(:bytes_1024, if steps_down { :xon_xoff } else { :minimal }))
 }
 
-test "messages count among those 20" {
+test "messages count among the 20 frames by which a line is judged" {
   var scene = Scene()
   (polls, steps_down) = each((16, false), (15, true))
   scene.give_damaged(4)
@@ -70,7 +70,7 @@ test "messages count among those 20" {
   expect scene.a_is_undisturbed() != steps_down
 }
 
-test "frames from before the link last opened don't count" {
+test "frames from before the link last opened don't count toward a step down" {
   var scene = Scene()
   scene.give_damaged(4)
   if each(false, true) { scene.cable.b.connect() } else { scene.cable.a.connect() }
@@ -81,7 +81,7 @@ test "frames from before the link last opened don't count" {
   expect scene.a_is_undisturbed()
 }
 
-test "nor do frames that were abandoned" {
+test "frames that were abandoned don't count toward a step down" {
   var scene = Scene(), wire = List<u8>()
   for _ in 0..5 {
     limit = wire.size + 10
@@ -109,7 +109,7 @@ fn Scene.step_all_the_way_down(edit self) -> List<Int> {
   }
 }
 
-test "it goes on until no step is left, and only goes back up when its user calls" {
+test "an end steps down until no step is left, and only goes back up when its user calls" {
   var scene = Scene()
   expect scene.step_all_the_way_down() == [1024, 256, 64]
   expect scene.a_is_undisturbed(crc32_with(:bytes_64, :xon_xoff))

@@ -31,7 +31,7 @@ test "an unplugged end repeats its poll, and then says that there's no answer an
   expect scene.is_open_with(first_choice)
 }
 
-test "it goes on calling, and opens the link when it's plugged in again" {
+test "an unplugged end goes on calling, and opens the link when it's plugged in again" {
   var scene = Scene()
   scene.run_until(5s)
   scene.cable.line.plug = :unplugged

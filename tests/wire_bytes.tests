@@ -92,7 +92,7 @@ test "the caller's side of a negotiation, and its data" {
   expect delivered(edit link, data_from_other) == [payload]
 }
 
-test "the other end's side of it" {
+test "the called end's side of a negotiation, and its data" {
   var link = new_other()
   expect reply(edit link, hello) == welcome
   expect reply(edit link, proposal) == counteroffer
