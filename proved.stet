@@ -1,6 +1,16 @@
 // This file is only here for its proofs, which are about many calls in a row. It has no "pub
 // module" line, so the package's users can't import it. The laws are here, and the lemmas that lead
-// to them are in proofs/.
+// to them are in proofs/. The laws of a single call are claims on that call, chiefly in
+// parley.stet, core/station.stet and core/step_down.stet.
+//
+// One end calls, and the other answers. The caller's first offer is its proposal. The ends trade
+// offers until one of them accepts or gives up, which is the last word. A step is a step down. If
+// it's countered with a weaker check it may insist, by making a new proposal with no call. These
+// are all messages, as are polls and goodbyes. Data carries a channel, which ties it to its
+// negotiation.
+//
+// The laws are about a Station, which is given whole frames. So they assume that a damaged message
+// fails its CRC-32. The times in these comments are for the default Patience.
 
 part proofs/clean_wire
 part proofs/closing
@@ -37,6 +47,7 @@ pub data Start {
 fn Start.end(self) -> Station { Station(@policy, @seed, @patience, @watch_interval) }
 
 // Everything that a Link does to its Station. A frame may be any at all that has passed its check.
+// That covers one that's too long for the buffer, by `treats_a_long_frame_as_any_other`.
 pub type Input = call | change(Policy) | close | tick(Elapsed) | step_down | frame(Header, List<u8>)
 
 fn act(edit end: Station, input: Input) -> Reaction {
@@ -73,7 +84,7 @@ pub type Move = at_a(Event) | at_b(Event)
 
 // When both ends are open, they hold the same settings, and both permit them. So that no ticket is
 // used twice, a restart only counts if its seed is higher than before, A's tickets stay below B's,
-// and B's stay below the numbers of polls.
+// and B's stay below the numbers of polls. Even the highest seed allows two billion negotiations.
 pub fn run_two_ends(a_start: Start, b_start: Start, moves: [Move]) -> (Station, Station) {
   require a_start.seed < b_start.seed
 
@@ -127,7 +138,8 @@ spec fn admits_all_from(receiver: Agreement, sender: Agreement) -> Bool {
 spec fn reports_a_loop(end: Station) -> Bool { end.status() == :failed(:looped_back) }
 
 // Whatever state two ends are in, if one calls and their messages get through, the link opens if
-// any settings suit both, and otherwise each explains the disagreement.
+// any settings suit both, and otherwise each explains the disagreement. Each message arrives before
+// it's due to be repeated, and nothing else happens meanwhile.
 pub fn negotiate_on_a_clean_wire(edit caller: Station, edit other: Station) {
   proved require have_distinct_tickets(caller.negotiator, other.negotiator)
   claim terminates
@@ -157,7 +169,8 @@ spec fn have_nothing_in_common(x: Policy, y: Policy) -> Bool {
   every settings: Settings { not (x.permits(settings) and y.permits(settings)) }
 }
 
-// The tickets that this negotiation uses aren't also the other end's. Different seeds see to that.
+// The tickets that this negotiation uses aren't also the other end's. Different seeds see to that,
+// for about a billion negotiations.
 spec fn have_distinct_tickets(x: Negotiator, y: Negotiator) -> Bool {
   (x.next_ticket + 2 < y.next_ticket or y.next_ticket + 2 < x.next_ticket)
     and y.session.mine != x.next_ticket + 1
@@ -185,7 +198,8 @@ fn breaks_a_refusal(reply: Message?, refused: Options) -> Bool {
 }
 
 // However much time passes, an end takes up the first answer to its latest call, and any other
-// answer changes nothing. This keeps its own record of the call that's still unanswered.
+// answer changes nothing. This keeps its own record of the call that's still unanswered, which
+// lasts until the end joins a negotiation, finds a loop or is closed.
 pub fn takes_up_only_first_answers(start: Start, inputs: [Input]) -> ProofOnly<Bool> {
   claim result
 
@@ -228,7 +242,7 @@ spec fn is_watching_an_open_link(end: Station) -> Bool {
 // ---- Bargaining ends ----
 
 // If no message gets through, an end spends at most twice the time that it gives one message on
-// negotiating, however much data arrives.
+// negotiating, however much data arrives. That's 60 s.
 pub fn gives_up_on_silence(take end: Station, inputs: [Input]) -> ProofOnly<Bool> {
   proved require every input in inputs { not input.is_users_call() and input.message() is none }
   claim result
@@ -246,6 +260,7 @@ pub fn gives_up_on_silence(take end: Station, inputs: [Input]) -> ProofOnly<Bool
 }
 
 // Whatever arrives, an end only stays "negotiating" for a limited time after the clock starts.
+// That's under 6 hours, which allows for the longest bargain, with every try and 11 starts.
 pub fn bargaining_ends(take end: Station, inputs: [Input]) -> ProofOnly<Bool> {
   claim result
 
@@ -303,7 +318,7 @@ spec fn longest_negotiation(patience: Patience) -> Int {
 }
 
 // Each proposal starts the other end's clock again, so those have to run out too. Until its user
-// calls, or the other end shows that it has finished a negotiation, an end only makes so many, and
+// calls, or the other end shows that it has finished a negotiation, an end only makes 11, and
 // one more for each call that it makes because it's watching, or each time that a step insists.
 pub fn proposals_run_out(take end: Station, inputs: [Input]) -> ProofOnly<Bool> {
   proved require every input in inputs { leaves_it_unsettled(input) }
@@ -432,7 +447,7 @@ pub fn steps_run_out(start: Start, inputs: [Input]) -> ProofOnly<Bool> {
   proof_only(steps <= most_steps)
 }
 
-// That's 8 steps from top to bottom, and 9 more for each of the settings that may be declined.
+// That's 575: 8 steps from top to bottom, and 9 more for each of the settings that may be declined.
 const most_steps = 8 + 9 * settings_count
 
 spec fn begins_afresh(before: Station, input: Input, after: Station) -> Bool {

@@ -56,7 +56,7 @@ test "an open end can be closed on a clean wire, while the other end calls by it
   expect b.status() == :closed(:other_end)
 }
 
-test "an open end can be closed while the other proposes a step that was answered before the close" {
+test "an open end can be closed while the other proposes a step that it had answered" {
   policy = Policy([:bytes_256, :bytes_64], [:crc16], [:minimal])
   var a = Start { policy, seed: 1 }.end(), b = Start { policy, seed: 2, watch_interval: 10s }.end()
   negotiate_on_a_clean_wire(edit a, edit b)

@@ -152,7 +152,7 @@ test "a call is sent as many times as patience allows, and then given up" {
   expect a.tick(1ms) is none and a.status() == :failed(:no_answer)
 }
 
-test "each new message gets all of its time, with fewer tries in a start that follows a slow answer" {
+test "each message gets all of its time, with fewer tries in a start that follows a slow answer" {
   var a = end_with([:crc32], 1), b = end_with([:crc32], 2)
   hello = a.call()
   (repeats, spacing) = each((0, 1), (1, 3), (9, 3))
@@ -407,7 +407,7 @@ test "an end that joins the other's negotiation drops its step" {
   expect follow_call(edit a, edit b, hello) == sized(:bytes_256)
 }
 
-test "a step that's countered with a weaker check is followed by a proposal, until that's answered" {
+test "a step that's countered with a weaker check repeats a new proposal until it's answered" {
   sizes: List<FrameSize> = [:bytes_256, :bytes_128]
   forbidden = [Combination { max_frame_size: :bytes_128, check: :crc32 }]
   var a = Negotiator(Policy(sizes, [:crc32, :sum8], [:minimal]), 1)
