@@ -56,6 +56,7 @@ fn act_against_the_clock(edit end: Station, input: Input) {
     time_left(end.negotiator) + time_spent(old end, input) <= time_left(old end.negotiator)
   }
 
+  // The time that counts down is never below zero, or above the longest negotiation.
   proof times_are_bounded(end.negotiator)
   act_and_count_down(edit end, input)
 }
